@@ -1,0 +1,41 @@
+# Notes
+
+## Open questions
+
+- **Should an old difficult review ever stop counting?** The brief says that any difficult review that applies keeps the answer from being easy, so none expires, even if the yard is rebuilt or its driver has left. Each review shows its date, and a dispatcher can describe the rebuild in the yard's notes.
+- **What is "time of day"?** Here it's a choice between daylight and darkness, and not a clock time, since the hour that it gets dark depends on the place and the season.
+- **Can a driver who becomes a dispatcher still correct their old reviews?** Here they can't, since the brief says that dispatchers can't edit or remove a driver's review.
+
+## Rules that must always hold
+
+### Who may see and do what
+
+| | Waiting | Driver | Dispatcher | Admin |
+|-|-|-|-|-|
+| See the yards, reviews, answers and fleet | | yes | yes | yes |
+| Add a yard | | yes | yes | yes |
+| Write a review, and edit or remove their own | | yes | | |
+| Edit or remove someone else's review | | | | |
+| Edit a yard, or remove one that has no reviews | | | yes | yes |
+| Change the list of the fleet's tankers | | | yes | yes |
+| See email addresses, and invite, let in or disable a driver | | | yes | yes |
+| Give any role | | | | yes |
+
+A visitor sees only the forms for signing in and joining. Whoever joins by themselves waits to be let in.
+
+### Reviews
+
+- Only drivers write reviews, and only in their own name.
+- Nobody but the driver who wrote a review can edit or remove it. Dispatchers and admins never can.
+- A review stays with its yard, and a yard that has reviews can't be removed.
+- A review keeps the name that its yard had when it was written, so renaming a yard can't quietly make it about somewhere else.
+- Nobody reviews a visit that hasn't happened yet.
+- No two yards have the same name.
+
+### Answers
+
+- An easy visit speaks for tankers of the same length or shorter, in the same light or better. It never vouches for a longer tanker, and a daylight success never vouches for darkness.
+- A difficult visit speaks for tankers of the same length or longer, in the same light or worse.
+- The answer is **easy** if only easy reviews apply, **difficult** if only difficult ones do, **disputed** if both do, and **unknown** if none does.
+- So one difficult review that applies keeps the answer from being easy, however many easy ones there are.
+- An answer comes with every review that applies to it.

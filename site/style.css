@@ -12,3 +12,5 @@
 fieldset[name=code] { display: contents }
 
 .account-link { display: flex; align-items: center; gap: 0.5rem; color: inherit; text-decoration: none }
+.short-form { max-width: 28rem }
+.refusal { margin-block-start: 15vh; align-items: center; text-align: center }

@@ -17,12 +17,12 @@ fn yard_named(name: YardName) -> Yard { Yard { name, address: "", notes: "" } }
 test "only staff can set someone else's name" {
   expect is_allowed("ann", current => current.names.put("ann", "Ann"))
   expect not is_allowed("bo", current => current.names.put("ann", "Ann"))
-  expect is_allowed("bo", Role.staff.rank(), current => current.names.put("ann", "Ann"))
+  expect is_allowed("bo", Role.dispatcher.rank(), current => current.names.put("ann", "Ann"))
 }
 
 test "only staff can edit or remove a yard" {
   expect is_allowed("ann", current => current.yards.put("quay", yard_named("Quay")))
   expect not is_allowed("ann", current => current.yards.put("mill", yard_named("Quay")))
   expect not is_allowed("ann", current => current.yards.remove("mill"))
-  expect is_allowed("ann", Role.staff.rank(), current => current.yards.remove("mill"))
+  expect is_allowed("ann", Role.dispatcher.rank(), current => current.yards.remove("mill"))
 }

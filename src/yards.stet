@@ -1,6 +1,7 @@
 // The delivery yards.
 import calls
 import server/backend { Tx, User }
+import ./access
 import ./state { Address, Note, State, YardName }
 
 pub data Details { name: YardName, address: Address = "", notes: Note = "" }
@@ -10,11 +11,12 @@ fn shown(id: Str, saved: state.Yard) -> Yard {
   Yard { id, details: Details { name: saved.name, address: saved.address, notes: saved.notes } }
 }
 
-export query list(_: User, db: State) -> List<Yard> {
-  db.yards.all_by(it => it.name).map(row => shown(row.key(), row.value()))
+export query list(user: User, db: State) -> List<Yard> {
+  access.yards(db, user).map(((id, saved)) => shown(id, saved))
 }
 
-export mutation add(_: User, edit db: State, edit tx: Tx, details: Details) -> Text {
+export mutation add(user: User, edit db: State, edit tx: Tx, details: Details) -> Text {
+  access.permit(user.role, :add_yard)
   id = tx.new_id()
   save(edit db, id, details)
   id

@@ -1,7 +1,7 @@
 import test_tabs { css }
 import server/scenarios { TestClient }
-import ./account { joined }
 import ./main { play }
+import ./people { dispatcher, driver }
 
 pub fn add_yard(member: TestClient, name: YardName, address: Address = "") -> Text {
   member.send(Server.yards.add(Details { name, address }))
@@ -9,7 +9,7 @@ pub fn add_yard(member: TestClient, name: YardName, address: Address = "") -> Te
 
 test "the yards are listed by name" with scenarios, test_tabs {
   play(() => {
-    ann = joined("ann")
+    ann = driver("ann")
     tab = ann.open_tab("/")
     expect tab.is_visible("There are no yards yet.")
     for name in ["Quay Marine", "ash Farm", "Mill Lane"] { _ = add_yard(ann, name) }
@@ -20,7 +20,7 @@ test "the yards are listed by name" with scenarios, test_tabs {
 
 test "a yard can't be listed twice, whatever its capitals and spaces" with scenarios {
   play(() => {
-    ann = joined("ann")
+    ann = driver("ann")
     _ = add_yard(ann, "Mill Lane")
     expect add_yard(ann, each("Mill Lane", " mill  LANE ")) fails e
       and e.message.starts_with("There's already a yard with that name.")
@@ -28,5 +28,5 @@ test "a yard can't be listed twice, whatever its capitals and spaces" with scena
 }
 
 test "a name can be as long as the form allows, in any alphabet" with scenarios {
-  play(() => { _ = add_yard(joined("ann"), "𝔜".repeat(80)) })
+  play(() => { _ = add_yard(driver("ann"), "𝔜".repeat(80)) })
 }

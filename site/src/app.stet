@@ -7,6 +7,7 @@ import ./people_screen
 import ./reset_screens
 import ./sign_in { SignInForm }
 import ./yards_screen
+import ../../src/account
 
 const config = site.Config {}
 
@@ -18,8 +19,24 @@ view ErrorPage(error: CallError) at else in Layout {
     if error.kind is :signed_out and not Server.session_ended {
       <SignInForm/>
     } else {
-      <h1>{error.message}</h1>
-      <a href="/">"Go to the yards"</a>
+      <Refusal message={error.message}/>
     }
   </main>
+}
+
+view Refusal(message: Str) {
+  live me = Server.account.me()
+
+  // This brings the screen back for someone who is let in while they wait.
+  task live { await Server.follow_changes() }
+
+  <div class="card stack refusal">
+    <h1>{message}</h1>
+    if @me?.role == :waiting {
+      <p>"Tell the office that you've joined. This page will open by itself once they have."</p>
+      <button on.click={Server.sign_out("/")}>"Sign out"</button>
+    } else {
+      <a class="button" href="/">"Go to the yards"</a>
+    }
+  </div>
 }

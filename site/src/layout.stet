@@ -2,7 +2,7 @@
 import avatar { Avatar }
 import icons { Icon }
 import router
-import ../../src/account
+import ../../src/account { Me }
 import ./sign_in { SignInAgain }
 
 // Goes around every screen, including those that a visitor sees.
@@ -19,8 +19,7 @@ pub view Layout(children: view()) {
 
 // Goes around the screens that need an account.
 pub view Shell(children: view()) in Layout {
-  live name = await Server.account.my_name()
-  live section = router.segments().first() else ""
+  live me = await Server.account.me()
 
   // An answer that's on the screen changes as soon as a driver's review does.
   task live { await Server.follow_changes() }
@@ -28,20 +27,31 @@ pub view Shell(children: view()) in Layout {
   <div class="shell">
     <header>
       <a class="brand" href="/"><Icon name={icons.truck}/>"Will My Tanker Fit"</a>
-      <nav>
-        <a href="/" aria-current={if @section == "" { "page" }}>
-          <Icon name={icons.warehouse}/>"Yards"
-        </a>
-      </nav>
+      if @me.may.has(:look) { <Sections me={@me}/> }
       <div class="row">
         <a class="account-link" href="/account" aria-label="Your account">
-          <Avatar name={@name}/><span class="wide-only">{@name}</span>
+          <Avatar name={@me.name}/><span class="wide-only">{@me.name}</span>
         </a>
         <button class="ghost small wide-only" on.click={Server.sign_out("/")}>"Sign out"</button>
       </div>
     </header>
     <main class="flow">children()</main>
   </div>
+}
+
+view Sections(me: Me) {
+  live section = router.segments().first() else "yards"
+
+  <nav>
+    <a href="/" aria-current={if @section == "yards" { "page" }}>
+      <Icon name={icons.warehouse}/>"Yards"
+    </a>
+    if me.may.has(:manage_drivers) {
+      <a href="/people" aria-current={if @section == "people" { "page" }}>
+        <Icon name={icons.users}/>"People"
+      </a>
+    }
+  </nav>
 }
 
 // Goes around the screens that work without an account.

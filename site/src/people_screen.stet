@@ -6,10 +6,10 @@ import ./layout { Field, Shell }
 
 view PeopleScreen() at "/people" in Shell {
   live everyone = await Server.people.list()
-  live is_admin = await Server.account.is_admin()
+  live me = await Server.account.me()
+  live is_admin = @me.may.has(:give_roles)
 
   <title>"People"</title>
-  <nav><a href="/account">"Back"</a></nav>
   <h1>"People"</h1>
   <ul class="list">
     for person in @everyone { <PersonRow person={person} is_admin={@is_admin}/> }
@@ -27,7 +27,8 @@ view PeopleScreen() at "/people" in Shell {
     <label>
       "Their role"
       <select name="role">
-        for role in Role.all.filter(it => @is_admin or it is :member) key role {
+        for role in Role.all.filter(it => it is :driver or (@is_admin and it != :waiting))
+            key role {
           <option value={role}>{role.name}</option>
         }
       </select>
@@ -49,6 +50,11 @@ view PersonRow(person: Person, is_admin: Bool) {
       </small>
     </div>
     if person.may_change {
+      if person.role is :waiting {
+        <button aria-label="Let in {person.email}" on.click={await Server.people.let_in(person.id)}>
+          "Let in"
+        </button>
+      }
       for role in Role.all.filter(it => is_admin and it != person.role) key role {
         <button
           aria-label="Make {person.email} {role.name}"

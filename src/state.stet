@@ -4,6 +4,7 @@ import unicode
 import server/members
 import server/saved_state
 import server/store
+import ../share/fit { Note }
 import ./roles { Role }
 
 // A form shows the message that follows each `where`.
@@ -14,7 +15,6 @@ pub type YardName = Text
   where not it.is_blank() and it.char_count() <= 80, "Enter a name of up to 80 characters."
 
 pub type Address = Text where it.char_count() <= 200, "Keep the address to 200 characters."
-pub type Note = Text where it.char_count() <= 1_000, "Keep this to 1,000 characters."
 
 pub data Yard { name: YardName, address: Address, notes: Note }
 

@@ -1,8 +1,9 @@
 // The delivery yards.
 import calls
 import server/backend { Tx, User }
+import ../share/fit { Note }
 import ./access
-import ./state { Address, Note, State, YardName }
+import ./state { Address, State, YardName }
 
 pub data Details { name: YardName, address: Address = "", notes: Note = "" }
 pub data Yard { key id: Text, details: Details }

@@ -1,8 +1,10 @@
 // Who may do what. Queries and mutations ask these functions, and don't test the user themselves.
 import calls
 import server/backend { User }
+import server/private_rows { Private }
+import server/store
 import ./roles { Role }
-import ./state { State }
+import ./state { Review, State, Yard }
 
 pub type Action = look | add_yard | review | manage_yards | manage_drivers | give_roles
 
@@ -38,7 +40,53 @@ pub fn permit(rank: Int, action: Action) {
 // ## Yards
 
 // Every yard with its id, in the order of their names.
-pub fn yards(db: State, user: User) -> List<(Text, state.Yard)> {
+pub fn yards(db: State, user: User) -> List<(Text, Yard)> {
   permit(user.role, :look)
   db.yards.all_by(it => it.name).to_list()
+}
+
+pub fn yard(db: State, user: User, id: Str, action: Action) -> Yard {
+  permit(user.role, action)
+  db.yards.get(id) else fail calls.not_found("That yard isn't on the list.")
+}
+
+// ## Reviews
+
+// Everyone who has been let in can read every review.
+pub fn read_review(user: User, stored: Private<Review>) -> Review {
+  claim succeeds == (roles.with_rank(user.role) != :waiting)
+
+  permit(user.role, :look)
+  stored.read(private_rows.read_as(stored.owner)) else panic("its owner can read it")
+}
+
+// A page of everyone's reviews or of the user's own, with the newest first.
+pub fn newest_reviews(
+  db: State,
+  user: User,
+  only_own: Bool,
+  cursor: Str,
+  limit: Int,
+) -> store.Page<(Text, Private<Review>)> {
+  permit(user.role, :look)
+  if only_own {
+    own = db.reviews.all_with_key(it => it.driver, user.id)
+    own.reversed().page(cursor, limit, (id, stored) => (id, stored))
+  } else {
+    db.reviews.all().reversed().page(cursor, limit, (id, stored) => (id, stored))
+  }
+}
+
+pub fn may_change(user: User, stored: Private<Review>) -> Bool {
+  may(roles.with_rank(user.role), :review) and stored.owner == user.id
+}
+
+pub fn review_to_change(db: State, user: User, id: Str) -> Review {
+  permit(user.role, :review)
+  stored = db.reviews.get(id) else fail calls.not_found("That review has been removed.")
+  if not may_change(user, stored) {
+    fail calls.forbidden("Only the driver who wrote a review can change it.")
+  }
+
+  read_review(user, stored)
 }

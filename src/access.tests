@@ -1,9 +1,12 @@
 import server/access_test { Customer }
 import server/scenarios { anonymous }
 import server/two_worlds
+import ../share/fit { visit }
 import ./account { joined, signed_in }
 import ./main { play }
-import ./people { dispatcher, driver, invited }
+import ./people { dispatcher, driver, id_of, invited }
+import ./reviews { removal, rerating, write_review }
+import ./yards { add_yard }
 
 // This fails if a user can see or change what's another's, or use what's only for staff. It finds
 // each export by itself. What the whole firm is meant to share is listed here.
@@ -13,6 +16,8 @@ test "each route keeps users apart" with scenarios {
     :shared("/_calls/account/join"),
     :shared("/_calls/reset/*"),
     :shared("/_calls/yards/*"),
+    :shared("/_calls/reviews/add"),
+    :shared("/_calls/reviews/newest"),
   ])
 }
 
@@ -24,10 +29,29 @@ test "only staff can tell what a member's email address is" with scenarios {
     (admin, (bo, _)) = (signed_in("admin"), invited("bo"))
     _ = worlds.secretly_either(
       owner: admin,
-      outsiders: [bo, anonymous()],
+      outsiders: [copy bo, anonymous()],
       () => admin.post_call(Server.people.invite("Ann", "ann@example.com", :driver)),
       () => admin.post_call(Server.people.invite("Ann", "amy@example.com", :driver)),
     )
+
+    review = write_review(bo, add_yard(bo, "Mill Lane"), visit(:easy, 12, :dark))
+    _ = bo.send(rerating(review, :easy))
+    bo.send(removal(review))
+  })
+}
+
+test "someone who hasn't been let in can't tell what's been reviewed" with scenarios {
+  set_time_limit(5m)
+  two_worlds.run(play, worlds => {
+    (ann, mal) = (driver("ann"), joined("mal"))
+    mill = add_yard(ann, "Mill Lane")
+    review = write_review(ann, mill, visit(:easy, 12, :dark))
+    adding = Server.reviews.add(mill, visit(:difficult, 16.5, :dark, note: "Narrow gate"))
+    _ = worlds.secretly(owner: ann, outsiders: [copy mal, anonymous()], () => ann.post_call(adding))
+
+    // The test can't make these calls up by itself.
+    _ = (mal.post_call(adding), mal.post_call(rerating(review, :difficult)))
+    _ = mal.post_call(removal(review))
   })
 }
 
@@ -37,6 +61,8 @@ const only_for_admins = """
   /_calls/people/set_disabled /_calls/people/let_in
   """
 
+const only_for_drivers = "/_calls/reviews/* except /_calls/reviews/newest"
+
 const only_for_insiders = """
   /_calls/* except /_calls/account/* /_calls/reset/* /_calls/session /_calls/sign_out
   """
@@ -44,17 +70,29 @@ const only_for_insiders = """
 // This is called for each of two drivers, on one server. If the test can't make an export work, it
 // prints a line to add here.
 fn set_up_users(name: Str) -> Customer {
-  (user, signed_out, admin) = (driver(name), driver("old-{name}"), signed_in("admin"))
+  (newcomer, signed_out, admin) = (joined(name), driver("old-{name}"), signed_in("admin"))
+  admin.send(Server.people.let_in(id_of(admin, name)))
+  new_password = Server.account.change_password("a-password", "another-password")
+  user = newcomer.with_login(newcomer.post_call(new_password))
   expect signed_out.post("/_calls/sign_out", "").status() == 204
   (clerk, (leaver, leaver_id)) = (dispatcher("clerk-{name}"), invited("left-{name}", :dispatcher))
   admin.send(Server.people.set_disabled(leaver_id, true))
+  yard_id = add_yard(user, "Yard of {name}")
+  report = visit(:difficult, 16.5, :dark, note: "Said by {name}")
+  user.send(removal(write_review(user, yard_id, report)))
+  for rating in fit.Rating.all {
+    _ = user.send(rerating(write_review(user, yard_id, report), rating))
+  }
+
   Customer {
     people: [user],
     staff: [copy admin, copy clerk],
     staff_only: ["/_calls/people/*"],
     refused: [
       (signed_out, "/_calls/account/me"),
-      (clerk, only_for_admins),
+      (copy clerk, only_for_admins),
+      (clerk, only_for_drivers),
+      (copy admin, only_for_drivers),
       (joined("new-{name}"), only_for_insiders),
       (leaver, only_for_insiders),
     ],

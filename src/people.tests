@@ -18,7 +18,7 @@ pub fn invited(name: Str, role: Role = :driver) -> (TestClient, Text) {
 pub fn driver(name: Str) -> TestClient { invited(name, :driver).0 }
 pub fn dispatcher(name: Str) -> TestClient { invited(name, :dispatcher).0 }
 
-fn id_of(staff: TestClient, name: Str) -> Text {
+pub fn id_of(staff: TestClient, name: Str) -> Text {
   everyone = staff.send(Server.people.list())
   copy (everyone.first_where(it => it.email == "{name}@example.com") else panic("not listed")).id
 }

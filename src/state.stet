@@ -1,10 +1,12 @@
 // What the server saves, and the rules that it follows. Rows are held in memory, and each change is
 // synced to a log on disk before the reply is sent.
+import time
 import unicode
 import server/members
+import server/private_rows { Private }
 import server/saved_state
 import server/store
-import ../share/fit { Note }
+import ../share/fit { Note, Visit }
 import ./roles { Role }
 
 // A form shows the message that follows each `where`.
@@ -28,10 +30,37 @@ pub YardIndexes is store.Indexes<Text, Yard> {
 // Names that differ only in capitals or spacing have the same key.
 pub fn name_key(name: Str) -> Text { unicode.name_key(name).replace(" ", "") }
 
+// `yard_name` and `yard_address` are as they were when it was written. Dispatchers can change a
+// yard's, and that mustn't quietly turn this into a review of somewhere else.
+pub data Review {
+  yard_id: Text,
+  yard_name: YardName,
+  yard_address: Address,
+  visit: Visit,
+  is_edited: Bool = false,
+}
+
+pub data ReviewIndexes { yard: store.Index<Text>, driver: store.Index<Text> }
+
+pub ReviewIndexes is store.Indexes<Text, Private<Review>> {
+  fn add_keys(edit self, _id: Text, stored: Private<Review>) {
+    @yard.add(stored.read_for_index(@yard).yard_id)
+    @driver.add(stored.owner)
+  }
+}
+
+// The server doesn't know a driver's time zone, so this is the date in the one that's furthest
+// ahead.
+pub fn latest_date(now: Moment) -> time.Date { time.date(now + 14h) }
+
 pub type State {
   // By user id. Show these to others, and not email addresses.
   pub names: store.Table<Text, UserName> = store.Table(),
   pub yards: store.Table<Text, Yard, store.InMemory, YardIndexes> = store.Table(),  // by id
+
+  // By id, which is the order they were written in. Each one's owner is its driver. They're private
+  // because they say who took fuel where, and when.
+  pub reviews: store.Table<Text, Private<Review>, store.InMemory, ReviewIndexes> = store.Table(),
 }
 
 pub State is store.Tables
@@ -57,7 +86,7 @@ pub State is saved_state.Stored {
   // nothing is saved.
   fn rules(before: State, after: State, edit tx: saved_state.Tx) {
     // A new table won't compile until it's listed here.
-    State { names, yards } = after
+    State { names, yards, reviews } = after
     is_staff = tx.role >= Role.dispatcher.rank()
 
     only_own_name = names.all_changes(before.names, (member_id, _, _) => member_id == tx.user_id)
@@ -65,5 +94,53 @@ pub State is saved_state.Stored {
 
     yards_are_only_added = yards.all_old_rows(before.yards, _ => false)
     tx.guard_rule("only staff can edit or remove a yard", yards_are_only_added or is_staff)
+
+    only_own_reviews = reviews.all_old_rows(before.reviews, stored => stored.owner == tx.user_id)
+      and reviews.all_new_values(before.reviews, stored => stored.owner, id => id == tx.user_id)
+    kept_own_reviews =
+      tx.keeps_rule("only its author can write, edit or remove a review", only_own_reviews)
+    proved require kept_own_reviews
+
+    only_drivers = reviews.all_changes(before.reviews, (_, _, _) => tx.role == Role.driver.rank())
+    kept_drivers = tx.keeps_rule("only drivers can write, edit or remove reviews", only_drivers)
+    proved require kept_drivers
+
+    names_its_yard = reviews.all_changes(before.reviews, (_, old_row, new_row) => {
+      row = new_row else return true
+      review = row.read(private_rows.read_as(row.owner)) else return false
+      if old_row is some(earlier) {
+        earlier.read(private_rows.read_as(earlier.owner)) is some(was)
+          and was.yard_id == review.yard_id
+          and was.yard_name == review.yard_name
+          and was.yard_address == review.yard_address
+      } else {
+        yards.get(review.yard_id) is some(yard)
+          and yard.name == review.yard_name
+          and yard.address == review.yard_address
+      }
+    })
+
+    kept_its_yard = tx.keeps_rule("a review keeps the yard that it was about", names_its_yard)
+    proved require kept_its_yard
+
+    has_happened = reviews.all_changes(before.reviews, (_, _, new_row) => {
+      row = new_row else return true
+      row.read(private_rows.read_as(row.owner)) is some(review)
+        and review.visit.day <= latest_date(tx.now)
+    })
+
+    kept_past = tx.keeps_rule("nobody reviews a visit that hasn't happened", has_happened)
+    proved require kept_past
+  }
+
+  // Removing a yard would be a way to remove its reviews.
+  fn invariants(before: State, after: State, edit checks: saved_state.Checks) {
+    State { yards, reviews, .. } = after
+    no_reviews_left = yards.all_changes(before.yards, (id, _, _) => {
+      yards.has(id) or reviews.count_by(it => it.yard, id) == 0
+    })
+
+    kept_yards = checks.keeps_rule("a yard that has reviews isn't removed", no_reviews_left)
+    proved require kept_yards
   }
 }

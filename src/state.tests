@@ -1,15 +1,24 @@
 // These tests break each rule in `State.rules` on purpose. The mutations never do, so nothing else
 // would notice if a rule were weakened or removed.
 
-// Returns whether the rules let `user_id` make this edit, starting from a State that has one
-// yard.
-fn is_allowed(user_id: Str, role: Int = 0, make_edit: fn(edit State)) -> Bool {
+const visited_on = time.Date { year: 2027, month: 2, day: 26 }
+
+// Returns whether the rules let `user_id` make this edit, starting from a State in which Ann has
+// reviewed Mill Lane, and nobody has reviewed Ash Farm.
+fn is_allowed(user_id: Str, role: Role = :driver, make_edit: fn(edit State)) -> Bool {
   var before = State {}
   before.yards.insert("mill", yard_named("Mill Lane"))
-  var after = copy before, tx = saved_state.fake_tx(user_id, Moment.epoch(), role)
+  before.yards.insert("ash", yard_named("Ash Farm"))
+  before.reviews.insert("1", Private("ann", mill_review()))
+  var after = copy before, tx = saved_state.fake_tx(user_id, visited_on.start_of_day(), role.rank())
   make_edit(edit after)
   saved_state.run_rules(before, after, edit tx)
   tx.broken_rule is none
+}
+
+fn mill_review() -> Review {
+  visit = Visit { length: 15, light: :dark, rating: :difficult, day: visited_on }
+  Review { yard_id: "mill", yard_name: "Mill Lane", yard_address: "", visit }
 }
 
 fn yard_named(name: YardName) -> Yard { Yard { name, address: "", notes: "" } }
@@ -17,12 +26,55 @@ fn yard_named(name: YardName) -> Yard { Yard { name, address: "", notes: "" } }
 test "only staff can set someone else's name" {
   expect is_allowed("ann", current => current.names.put("ann", "Ann"))
   expect not is_allowed("bo", current => current.names.put("ann", "Ann"))
-  expect is_allowed("bo", Role.dispatcher.rank(), current => current.names.put("ann", "Ann"))
+  expect is_allowed("bo", :dispatcher, current => current.names.put("ann", "Ann"))
 }
 
 test "only staff can edit or remove a yard" {
   expect is_allowed("ann", current => current.yards.put("quay", yard_named("Quay")))
   expect not is_allowed("ann", current => current.yards.put("mill", yard_named("Quay")))
-  expect not is_allowed("ann", current => current.yards.remove("mill"))
-  expect is_allowed("ann", Role.dispatcher.rank(), current => current.yards.remove("mill"))
+  expect not is_allowed("ann", current => current.yards.remove("ash"))
+  expect is_allowed("ann", :dispatcher, current => current.yards.remove("ash"))
+}
+
+test "only its author can write, edit or remove a review" {
+  edited = Review { ..mill_review(), is_edited: true }
+  expect is_allowed("ann", current => current.reviews.put(each("1", "2"), Private("ann", edited)))
+  expect is_allowed("ann", current => current.reviews.remove("1"))
+  expect not is_allowed("bo", current => current.reviews.put("2", Private("ann", edited)))
+  expect not is_allowed(
+    "bo",
+    current => current.reviews.put("1", Private(each("ann", "bo"), edited)),
+  )
+  expect not is_allowed("bo", current => current.reviews.remove("1"))
+}
+
+test "only drivers can write, edit or remove reviews" {
+  role = each(Role.waiting, Role.dispatcher, Role.admin)
+  edited = Private("ann", Review { ..mill_review(), is_edited: true })
+  expect not is_allowed("ann", role, current => current.reviews.put(each("1", "2"), edited))
+  expect not is_allowed("ann", role, current => current.reviews.remove("1"))
+}
+
+test "a review keeps the yard that it was about" {
+  misplaced = each(
+    Review { ..mill_review(), yard_id: "ash" },
+    Review { ..mill_review(), yard_id: "nowhere" },
+    Review { ..mill_review(), yard_name: "Ash Farm" },
+    Review { ..mill_review(), yard_address: "2 Ash Road" },
+  )
+  id = each("1", "2")
+  expect not is_allowed("ann", current => current.reviews.put(id, Private("ann", misplaced)))
+}
+
+test "nobody reviews a visit that hasn't happened" {
+  var early = mill_review()
+  early.visit.day = time.Date { year: 2027, month: 2, day: 27 }
+  expect not is_allowed(
+    "ann",
+    current => current.reviews.put(each("1", "2"), Private("ann", early)),
+  )
+}
+
+test "a yard that has reviews isn't removed" {
+  expect not is_allowed("dee", :admin, current => current.yards.remove("mill"))
 }

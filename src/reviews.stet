@@ -1,0 +1,102 @@
+// Drivers' reviews.
+import calls { Edit, Seen }
+import server/backend { Tx, User }
+import server/private_rows { Private }
+import ../share/fit { Visit }
+import ./access
+import ./account
+import ./state { State }
+
+// What a driver decides on when they remove a review.
+pub data Report { key id: Text, visit: Visit }
+
+// `listed_as` is how the yard was listed when this was written, if that has changed since.
+pub data Review {
+  key id: Text,
+  visit: Visit,
+  yard_id: Text,
+  yard_name: Text,
+  listed_as: Text?,
+  driver: Text,
+  is_edited: Bool,
+  may_change: Bool,
+}
+
+pub fn shown(db: State, user: User, id: Str, stored: Private<state.Review>) -> Review {
+  saved = access.read_review(user, stored)
+  yard = access.yard(db, user, saved.yard_id, :look)
+  Review {
+    id,
+    visit: saved.visit,
+    yard_id: saved.yard_id,
+    yard_name: yard.name,
+    listed_as: earlier_listing(saved, yard),
+    driver: account.name_of(db, stored.owner),
+    is_edited: saved.is_edited,
+    may_change: access.may_change(user, stored),
+  }
+}
+
+// Filling in an address that was blank doesn't count as a change.
+fn earlier_listing(review: state.Review, yard: state.Yard) -> Text? {
+  if not review.yard_address.is_blank() and review.yard_address != yard.address {
+    "{review.yard_name}, {review.yard_address}"
+  } else if review.yard_name != yard.name {
+    "{review.yard_name}"
+  } else {
+    none
+  }
+}
+
+// `next` is what to pass as `before` for the following page, if there is one.
+pub data ReviewPage { reviews: List<Review>, next: Text? }
+
+const page_size = 20
+
+export query newest(user: User, db: State, only_own: Bool, before: Text?) -> ReviewPage {
+  page = access.newest_reviews(db, user, only_own, before else "", page_size)
+  ReviewPage {
+    reviews: page.items.map(((id, stored)) => shown(db, user, id, stored)),
+    next: page.next,
+  }
+}
+
+export mutation add(user: User, edit db: State, edit tx: Tx, yard_id: Text, visit: Visit) {
+  yard = access.yard(db, user, yard_id, :review)
+  check_has_happened(visit, tx.now)
+  review = state.Review { yard_id, yard_name: yard.name, yard_address: yard.address, visit }
+  db.reviews.insert(tx.new_id(), Private(user.id, review))
+}
+
+export mutation update(
+  user: User,
+  edit db: State,
+  edit tx: Tx,
+  id: Text,
+  change: Edit<Visit>,
+) -> Visit {
+  saved = access.review_to_change(db, user, id)
+  visit = change.over(saved.visit)
+  check_has_happened(visit, tx.now)
+  if visit != saved.visit {
+    db.reviews.put(id, Private(user.id, state.Review { ..saved, visit, is_edited: true }))
+  }
+
+  visit
+}
+
+export mutation remove(user: User, edit db: State, seen: Seen<Report>) {
+  id = seen.value.id
+  saved = access.review_to_change(db, user, id)
+  seen.check_unchanged(Report { id, visit: saved.visit })
+  db.reviews.remove(id)
+}
+
+fn check_has_happened(visit: Visit, now: Moment) {
+  if visit.day > state.latest_date(now) {
+    fail calls.invalid(
+      "Review a visit once you've made it. That date is still to come.",
+      field: "day",
+    )
+  }
+}

@@ -61,6 +61,10 @@ const only_for_admins = """
   /_calls/people/set_disabled /_calls/people/let_in
   """
 
+const only_for_the_office = """
+  /_calls/yards/* except /_calls/yards/list /_calls/yards/one /_calls/yards/add
+  """
+
 const only_for_drivers = "/_calls/reviews/* except /_calls/reviews/newest"
 
 const only_for_insiders = """
@@ -85,11 +89,12 @@ fn set_up_users(name: Str) -> Customer {
   }
 
   Customer {
-    people: [user],
+    people: [copy user],
     staff: [copy admin, copy clerk],
     staff_only: ["/_calls/people/*"],
     refused: [
       (signed_out, "/_calls/account/me"),
+      (copy user, only_for_the_office),
       (copy clerk, only_for_admins),
       (clerk, only_for_drivers),
       (copy admin, only_for_drivers),

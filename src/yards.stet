@@ -1,5 +1,5 @@
 // The delivery yards.
-import calls
+import calls { Edit, Seen }
 import server/backend { Tx, User }
 import ../share/fit { Note }
 import ./access
@@ -16,11 +16,33 @@ export query list(user: User, db: State) -> List<Yard> {
   access.yards(db, user).map(((id, saved)) => shown(id, saved))
 }
 
+export query one(user: User, db: State, id: Text) -> Yard {
+  shown(id, access.yard(db, user, id, :look))
+}
+
 export mutation add(user: User, edit db: State, edit tx: Tx, details: Details) -> Text {
   access.permit(user.role, :add_yard)
   id = tx.new_id()
   save(edit db, id, details)
   id
+}
+
+export mutation update(user: User, edit db: State, id: Text, change: Edit<Details>) -> Details {
+  saved = shown(id, access.yard(db, user, id, :manage_yards))
+  details = change.over(saved.details)
+  save(edit db, id, details)
+  details
+}
+
+export mutation remove(user: User, edit db: State, seen: Seen<Yard>) {
+  id = seen.value.id
+  saved = shown(id, access.yard(db, user, id, :manage_yards))
+  if db.reviews.count_by(it => it.yard, id) > 0 {
+    fail calls.invalid("A driver has reviewed this yard, so it can't be removed.")
+  }
+
+  seen.check_unchanged(saved)
+  db.yards.remove(id)
 }
 
 fn save(edit db: State, id: Str, details: Details) {

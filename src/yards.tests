@@ -1,7 +1,9 @@
 import test_tabs { css }
 import server/scenarios { TestClient }
+import ../share/fit { visit }
 import ./main { play }
 import ./people { dispatcher, driver }
+import ./reviews { reviews_seen_by, write_review }
 
 pub fn add_yard(member: TestClient, name: YardName, address: Address = "") -> Text {
   member.send(Server.yards.add(Details { name, address }))
@@ -29,4 +31,101 @@ test "a yard can't be listed twice, whatever its capitals and spaces" with scena
 
 test "a name can be as long as the form allows, in any alphabet" with scenarios {
   play(() => { _ = add_yard(driver("ann"), "𝔜".repeat(80)) })
+}
+
+pub fn relist(office: TestClient, id: Str, name: YardName, address: Address = "") {
+  was = office.send(Server.yards.one(id)).details
+  _ = office.send(Server.yards.update(id, Edit.of(was, Details { name, address })))
+}
+
+test "a driver can add a yard, but not edit or remove it" with scenarios, test_tabs {
+  play(() => {
+    ann = driver("ann")
+    tab = ann.open_tab("/")
+    tab.click("Add a yard")
+    tab.type("Name", "Mill Lane")
+    tab.click("Add yard")
+    expect tab.texts(css("h1")) == ["Mill Lane"] and not tab.is_visible("Edit yard")
+
+    yard = copy ann.send(Server.yards.list())[0]
+    expect relist(ann, yard.id, "Quay") fails e and e.kind is :forbidden
+    expect ann.send(Server.yards.remove(Seen.of(yard))) fails e and e.kind is :forbidden
+  })
+}
+
+test "someone who is adding a yard is shown those with similar names" with scenarios, test_tabs {
+  play(() => {
+    ann = driver("ann")
+    for name in ["Mill Lane Garage", "Quay Marine"] { _ = add_yard(ann, name) }
+    tab = ann.open_tab("/")
+    tab.click("Add a yard")
+    tab.type("Name", "garage mill")
+    expect tab.texts(css(".similar a")) == ["Mill Lane Garage"]
+  })
+}
+
+test "a dispatcher edits a yard, and then removes it" with scenarios, test_tabs {
+  play(() => {
+    dee = dispatcher("dee")
+    _ = add_yard(dee, "Quay Marine")
+    tab = dee.open_tab("/yards/{add_yard(dee, "Mill Lane")}")
+    tab.click("Edit yard")
+    tab.type("Name", "quay marine")
+    tab.click("Save")
+    expect tab.screen().contains("There's already a yard with that name.")
+    tab.type("Name", "Mill Lane")
+    tab.type("Notes for drivers", "Use the north gate.")
+    tab.click("Save")
+    expect tab.is_visible("Use the north gate.")
+
+    tab.click("Edit yard")
+    tab.click("Remove yard")
+    tab.click("Remove")
+    expect tab.address() == "/"
+    expect dee.send(Server.yards.list()).map(yard => yard.details.name) == ["Quay Marine"]
+  })
+}
+
+test "a yard isn't removed if it's reviewed while the dispatcher decides"
+    with scenarios, test_tabs {
+  play(() => {
+    (dee, ann) = (dispatcher("dee"), driver("ann"))
+    mill = add_yard(dee, "Mill Lane")
+    tab = dee.open_tab("/yards/{mill}")
+    tab.click("Edit yard")
+    tab.click("Remove yard")
+    _ = write_review(ann, mill, visit(:difficult, 12, :dark))
+    tab.click("Remove")
+    expect tab.is_visible("A driver has reviewed this yard, so it can't be removed.")
+    expect reviews_seen_by(dee).size == 1
+  })
+}
+
+test "one dispatcher's edit doesn't silently replace another's" with scenarios, test_tabs {
+  play(() => {
+    (dee, eve) = (dispatcher("dee"), dispatcher("eve"))
+    mill = add_yard(dee, "Mill Lane")
+    tab = dee.open_tab("/yards/{mill}")
+    tab.click("Edit yard")
+    tab.type("Name", "Mill Lane East")
+    relist(eve, mill, "Mill Lane West")
+    tab.click("Save")
+    expect tab.screen().contains("This changed to “Mill Lane West” while you were editing")
+    expect eve.send(Server.yards.one(mill)).details.name == "Mill Lane West"
+  })
+}
+
+test "a review says so if its yard has been given another name or address" with scenarios {
+  play(() => {
+    (dee, ann) = (dispatcher("dee"), driver("ann"))
+    mill = add_yard(dee, "Mill Lane")
+    _ = write_review(ann, mill, visit(:easy, 12, :dark))
+    relist(dee, mill, "Mill Lane", "4 Mill Lane")
+    _ = write_review(ann, mill, visit(:easy, 15, :dark))
+    expect reviews_seen_by(dee).all(review => review.listed_as is none)
+
+    relist(dee, mill, "Quay Marine", "1 The Quay")
+    expect reviews_seen_by(dee).map(review => review.listed_as else "")
+      == ["Mill Lane, 4 Mill Lane", "Mill Lane"]
+  })
 }

@@ -6,6 +6,7 @@ import ./account_screen
 import ./people_screen
 import ./reset_screens
 import ./sign_in { SignInForm }
+import ./yard_screen
 import ./yards_screen
 import ../../src/account
 

@@ -19,3 +19,14 @@ fieldset[name=code] { display: contents }
 .form-dialog footer > .aside { margin-inline-end: auto }
 .written { white-space: pre-line; overflow-wrap: anywhere }
 .back { display: inline-flex; align-items: center; gap: 0.25rem; text-decoration: none }
+.one-form { width: 100%; max-width: 34rem; margin-inline: auto }
+.pair { display: grid; grid-template-columns: 1fr 1fr; gap: 1rem; align-items: start }
+
+/* Whatever has one of these classes takes its colors from its verdict. */
+.is-easy { --ink: var(--success); --soft: var(--success-soft); --mark: var(--success-mark) }
+.is-disputed { --ink: var(--warning); --soft: var(--warning-soft); --mark: var(--warning-mark) }
+.is-difficult { --ink: var(--destructive); --soft: var(--destructive-soft); --mark: var(--destructive-fill) }
+.is-unknown { --ink: var(--muted-foreground); --soft: var(--secondary); --mark: var(--input) }
+.verdict { color: var(--ink); background: var(--soft) }
+.one-form [role=combobox] { width: 100% }
+.one-form form > .primary { width: 100%; min-height: 3rem; font-size: 1.05rem }

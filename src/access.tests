@@ -46,7 +46,7 @@ test "someone who hasn't been let in can't tell what's been reviewed" with scena
     (ann, mal) = (driver("ann"), joined("mal"))
     mill = add_yard(ann, "Mill Lane")
     review = write_review(ann, mill, visit(:easy, 12, :dark))
-    adding = Server.reviews.add(mill, visit(:difficult, 16.5, :dark, note: "Narrow gate"))
+    adding = Server.reviews.add(visit(:difficult, 16.5, :dark, note: "Narrow gate"), mill)
     _ = worlds.secretly(owner: ann, outsiders: [copy mal, anonymous()], () => ann.post_call(adding))
 
     // The test can't make these calls up by itself.

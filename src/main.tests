@@ -1,6 +1,9 @@
 // Scenes run the real main on a simulated network, disk and clock.
 import server/scenarios
-import ./account { joined }  // so that stet eval has it
+// These are here so that `stet eval src/main.stet` has them.
+import ./account { joined, signed_in }
+import ./people { dispatcher, driver }
+import ./yards { add_yard }
 
 // Starts the server and runs a scene. Put any settings that the server needs here, as in "LIMIT=5".
 pub fn play(scene: fn()) {

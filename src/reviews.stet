@@ -61,11 +61,13 @@ export query newest(user: User, db: State, only_own: Bool, before: Text?) -> Rev
   }
 }
 
-export mutation add(user: User, edit db: State, edit tx: Tx, yard_id: Text, visit: Visit) {
+// Returns the yard's id, for the page to go there.
+export mutation add(user: User, edit db: State, edit tx: Tx, visit: Visit, yard_id: Text) -> Text {
   yard = access.yard(db, user, yard_id, :review)
   check_has_happened(visit, tx.now)
   review = state.Review { yard_id, yard_name: yard.name, yard_address: yard.address, visit }
   db.reviews.insert(tx.new_id(), Private(user.id, review))
+  yard_id
 }
 
 export mutation update(

@@ -12,7 +12,7 @@ with scenarios
 
 // Returns the review as it's then listed.
 pub fn write_review(author: TestClient, yard_id: Str, visit: Visit) -> Review {
-  author.send(Server.reviews.add(yard_id, visit))
+  _ = author.send(Server.reviews.add(visit, yard_id))
   copy reviews_seen_by(author)[0]
 }
 
@@ -64,7 +64,7 @@ test "no dispatcher, admin or other driver can edit or remove a review" {
 
 test "only drivers write reviews" {
   play(() => {
-    adding = Server.reviews.add(add_yard(driver("ann"), "Mill Lane"), visit(:easy, 18, :dark))
+    adding = Server.reviews.add(visit(:easy, 18, :dark), add_yard(driver("ann"), "Mill Lane"))
     expect anonymous().send(adding) fails e and e.kind is :signed_out
     for other in [dispatcher("dee"), signed_in("admin"), joined("mal")] {
       expect other.send(adding) fails e
@@ -89,22 +89,22 @@ test "a visit can't be dated later than today is anywhere" {
     mill = add_yard(ann, "Mill Lane")
     review = write_review(ann, mill, visit(:easy, 12, :dark))
     tomorrow = Visit { ..review.visit, day: time.Date { year: 2027, month: 3, day: 2 } }
-    expect ann.send(Server.reviews.add(mill, tomorrow)) fails e and e.field == "day"
+    expect ann.send(Server.reviews.add(tomorrow, mill)) fails e and e.field == "day"
     expect ann.send(Server.reviews.update(review.id, Edit.of(review.visit, tomorrow))) fails e
       and e.field == "day"
     wait(1h)
-    ann.send(Server.reviews.add(mill, tomorrow))
+    _ = ann.send(Server.reviews.add(tomorrow, mill))
   })
 }
 
 test "a review is saved once, even if it's sent again after the server is killed" {
   play(() => {
     ann = driver("ann")
-    adding = Server.reviews.add(add_yard(ann, "Mill Lane"), visit(:easy, 12, :dark))
-    ann.with_header("idempotency-key", "k1").send(adding)
+    adding = Server.reviews.add(visit(:easy, 12, :dark), add_yard(ann, "Mill Lane"))
+    _ = ann.with_header("idempotency-key", "k1").send(adding)
     kill()
     start([])
-    ann.with_header("idempotency-key", "k1").send(adding)
+    _ = ann.with_header("idempotency-key", "k1").send(adding)
     expect reviews_seen_by(ann).size == 1
   })
 }

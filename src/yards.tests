@@ -60,7 +60,9 @@ test "someone who is adding a yard is shown those with similar names" with scena
     tab = ann.open_tab("/")
     tab.click("Add a yard")
     tab.type("Name", "garage mill")
-    expect tab.texts(css(".similar a")) == ["Mill Lane Garage"]
+    expect tab.texts(css(".similar button")) == ["Mill Lane Garage"]
+    tab.click(css(".similar button"))
+    expect tab.texts(css("h1")) == ["Mill Lane Garage"]
   })
 }
 

@@ -50,6 +50,11 @@ view Sections(me: Me) {
     <a href="/" aria-current={if @section == "yards" { "page" }}>
       <Icon name={icons.warehouse}/>"Yards"
     </a>
+    if me.may.has(:review) {
+      <a href="/review" aria-current={if @section == "review" { "page" }}>
+        <Icon name={icons.square_pen}/>"Write a review"
+      </a>
+    }
     if me.may.has(:manage_drivers) {
       <a href="/people" aria-current={if @section == "people" { "page" }}>
         <Icon name={icons.users}/>"People"

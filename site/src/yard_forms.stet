@@ -8,8 +8,8 @@ import widgets/toasts
 import ../../src/yards { Details, Yard }
 import ./layout { Field }
 
-// `on.added` is given the new yard's id.
-pub view NewYardDialog(on.close, on.added: Text) {
+// `on.chosen` is given the new yard's id, or that of one which turned out to be listed already.
+pub view NewYardDialog(on.close, on.chosen: Text) {
   var draft = Draft<Details>.blank()
 
   <dialog.Dialog class="form-dialog" aria-label="New yard" on.close={on.close()}>
@@ -19,11 +19,11 @@ pub view NewYardDialog(on.close, on.added: Text) {
       key={1}
       on.submit={
         id = await Server.yards.add(form)
-        await on.added(id)
+        await on.chosen(id)
       }
     >
       <YardFields details={edit @draft}/>
-      <SimilarYards name={@draft.name.text()}/>
+      <SimilarYards name={@draft.name.text()} on.chosen={on.chosen(value)}/>
       <footer>
         <button type="button" on.click={on.close()}>"Cancel"</button>
         <button class="primary">"Add yard"</button>
@@ -33,7 +33,7 @@ pub view NewYardDialog(on.close, on.added: Text) {
 }
 
 // A yard that's listed twice has its reviews split in two, so this tries to head that off.
-view SimilarYards(name: Str) {
+view SimilarYards(name: Str, on.chosen: Text) {
   live listed = Server.yards.list()
   live similar = (@listed else []).filter(yard => has_every_word(yard.details.name, name))
 
@@ -42,7 +42,12 @@ view SimilarYards(name: Str) {
       <div>
         <p>"Is it already listed? Keep each yard's reviews in one place."</p>
         for yard in @similar[..min(@similar.size, 4)] {
-          <p><a href="/yards/{yard.id}">{yard.details.name}</a>" {yard.details.address}"</p>
+          <p>
+            <button type="button" class="link" on.click={on.chosen(yard.id)}>
+              {yard.details.name}
+            </button>
+            " {yard.details.address}"
+          </p>
         }
       </div>
     </div>

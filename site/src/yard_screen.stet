@@ -20,6 +20,9 @@ view YardScreen(id: Text) at "/yards/{id}" in Shell {
     if @me.may.has(:manage_yards) {
       <button on.click={@is_editing = true}><Icon name={icons.pencil}/>"Edit yard"</button>
     }
+    if @me.may.has(:review) {
+      <a class="button primary" href="/review?yard={id}">"Review this yard"</a>
+    }
   </header>
   if not @yard.details.notes.is_blank() {
     <p class="written">{@yard.details.notes}</p>

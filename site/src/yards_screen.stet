@@ -15,7 +15,7 @@ view YardsScreen() at "/" in Shell {
     <button on.click={@is_adding = true}><Icon name={icons.plus}/>"Add a yard"</button>
   </header>
   if @is_adding {
-    <NewYardDialog on.close={@is_adding = false} on.added={router.push("/yards/{value}")}/>
+    <NewYardDialog on.close={@is_adding = false} on.chosen={router.push("/yards/{value}")}/>
   }
   if @listed.is_empty() {
     <p class="empty">"There are no yards yet."</p>

@@ -1,0 +1,86 @@
+// Where a driver writes a review, usually on a phone.
+import editing { Draft }
+import locale
+import router
+import widgets/combobox { Option }
+import widgets/toasts
+import ../../share/fit { Visit }
+import ../../src/account
+import ../../src/reviews
+import ../../src/yards { Yard }
+import ./layout { Shell }
+import ./visit_fields { VisitFields }
+import ./yard_forms { NewYardDialog, has_every_word }
+
+// `yard` is the id of the one to start with.
+view NewReviewScreen(edit yard: Text = "") at "/review" in Shell {
+  live me = await Server.account.me()
+  live listed = await Server.yards.list()
+  var is_adding_yard = false
+
+  <title>"Review a yard"</title>
+  <div class="stack one-form">
+    <h1>"Review a yard"</h1>
+    if @me.may.has(:review) {
+      <NewReviewForm listed={@listed} first_id={@yard} on.unlisted={@is_adding_yard = true}/>
+    } else {
+      <p class="empty">"Only drivers can write reviews."</p>
+    }
+  </div>
+  if @is_adding_yard {
+    <NewYardDialog
+      on.close={@is_adding_yard = false}
+      on.chosen={
+        @yard = value
+        @is_adding_yard = false
+      }
+    />
+  }
+}
+
+view NewReviewForm(listed: [Yard], first_id: Str, on.unlisted) {
+  var today = locale.local_date(Clock.now())
+  var draft = Draft<Visit>.blank().preset((edit new) => if @today is some(day) { new.day.set(day) })
+
+  <form
+    edits={edit @draft}
+    key={1}
+    on.submit={
+      yard_id = await Server.reviews.add(form)
+      router.replace("/yards/{yard_id}")
+      toasts.show("Thanks. Your review counts from now.", kind: :success)
+    }
+  >
+    <div>
+      <YardSelect listed={listed} first_id={first_id} key={first_id}/>
+      <button type="button" class="link small" on.click={on.unlisted()}>"It isn't listed"</button>
+    </div>
+    <VisitFields visit={edit @draft}/>
+    <button class="primary">"Post review"</button>
+  </form>
+}
+
+const most_options = 50
+
+view YardSelect(listed: [Yard], first_id: Str) {
+  var typed = ""
+  live options = listed.map(as_option).filter(option => has_every_word(option.label, @typed))
+
+  <label>
+    "Yard"
+    <combobox.SearchableSelect
+      name="yard_id"
+      options={@options[..min(@options.size, most_options)]}
+      initial={listed.first_where(yard => yard.id == first_id).map(as_option)}
+      not_an_option="Choose a yard from the list."
+      placeholder="Type its name or town"
+      required
+      on.search={@typed = value}
+    />
+  </label>
+}
+
+fn as_option(yard: Yard) -> Option {
+  yards.Details { name, address, .. } = yard.details
+  Option { value: yard.id, label: if address.is_blank() { name } else { "{name}, {address}" } }
+}

@@ -1,0 +1,113 @@
+// A driver writes a review on the page. A scene starts on 2027-03-01 at 09:00 UTC.
+import test_tabs { BrowserTab, css }
+import time
+import server/scenarios { wait }
+import ../share/fit { Visit }
+import ./main { play }
+import ./people { dispatcher, driver }
+import ./reviews { reviews_seen_by }
+import ./yards { add_yard }
+
+with scenarios, test_tabs
+
+fn fill_in(tab: BrowserTab, length: Str, light: Str, rating: Str) {
+  tab.type("Length in meters", length)
+  tab.click(light)
+  tab.click(rating)
+}
+
+test "a driver finds a yard by its town, and reviews it" {
+  play(() => {
+    ann = driver("ann")
+    _ = add_yard(ann, "Ash Farm", "Thornby")
+    mill = add_yard(ann, "Mill Lane", "Selby")
+    tab = ann.open_tab("/")
+    tab.click("Write a review")
+    tab.type("Yard", "selby")
+    tab.click("Mill Lane, Selby")
+    fill_in(tab, "18.75", "Dark", "Difficult")
+    tab.type("What should the next driver know?", "Reverse in.")
+    tab.click("Post review")
+
+    expect tab.address() == "/yards/{mill}"
+    day = time.Date { year: 2027, month: 3, day: 1 }
+    expect reviews_seen_by(ann).map(review => review.visit)
+      == [Visit { length: 18.75, light: :dark, rating: :difficult, day, note: "Reverse in." }]
+  })
+}
+
+test "the form says which trips a review will speak for" {
+  play(() => {
+    tab = driver("ann").open_tab("/review")
+    for (light, rating, reach) in [
+      ("Daylight", "Easy", "This vouches for tankers up to 12 m, in daylight only."),
+      ("Dark", "Easy", "This vouches for tankers up to 12 m, by day or night."),
+      ("Daylight", "Difficult", "This warns tankers of 12 m or longer, by day or night."),
+      ("Dark", "Difficult", "This warns tankers of 12 m or longer, in the dark only."),
+    ] {
+      fill_in(tab, "12", light, rating)
+      expect tab.texts(css(".reach")) == [reach]
+    }
+  })
+}
+
+test "a review isn't posted until it has a likely length, a light, a rating and a past date" {
+  play(() => {
+    ann = driver("ann")
+    tab = ann.open_tab("/yards/{add_yard(ann, "Mill Lane")}")
+    tab.click("Review this yard")
+    tab.type("Length in meters", "54")
+    expect tab.screen().contains("Check that it's in meters, and not feet.")
+    tab.click("Post review")
+    expect tab.count(css(".field-error")) == 2
+
+    fill_in(tab, "165", "Dark", "Easy")
+    tab.click("Post review")
+    expect tab.texts(css(".field-error")) == ["Enter a length from 4 to 60 meters."]
+
+    tab.type("Length in meters", "16.5")
+    tab.type("Date of visit", "2027-03-02")
+    tab.click("Post review")
+    expect tab.count(css(".field-error")) == 1 and reviews_seen_by(ann).is_empty()
+
+    tab.type("Date of visit", "2027-02-20")
+    tab.click("Post review")
+    expect reviews_seen_by(ann).size == 1
+  })
+}
+
+test "a driver adds a missing yard without losing what they've filled in" {
+  play(() => {
+    ann = driver("ann")
+    tab = ann.open_tab("/review")
+    tab.type("Yard", "Quay")
+    fill_in(tab, "9", "Daylight", "Easy")
+    tab.click("It isn't listed")
+    tab.type("Name", "Quay Marine")
+    tab.click("Add yard")
+    tab.click("Post review")
+    expect reviews_seen_by(ann).map(review => review.yard_name) == ["Quay Marine"]
+  })
+}
+
+test "a review is posted once, whatever the network does" {
+  play(() => {
+    ann = driver("ann")
+    tab = ann.open_tab("/review?yard={add_yard(ann, "Mill Lane")}")
+    fill_in(tab, "12", "Dark", "Easy")
+    tab.set_network(each(:lost_request(1), :lost_reply(1), :repeat(5s)))
+    tab.click("Post review")
+    wait(45s)
+    expect reviews_seen_by(ann).size == 1
+  })
+}
+
+test "a dispatcher isn't offered the form" {
+  play(() => {
+    dee = dispatcher("dee")
+    tab = dee.open_tab("/yards/{add_yard(dee, "Mill Lane")}")
+    expect not tab.is_visible("Review this yard") and not tab.is_visible("Write a review")
+    tab.visit("/review")
+    expect tab.is_visible("Only drivers can write reviews.") and not tab.is_visible("Post review")
+  })
+}

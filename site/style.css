@@ -30,3 +30,5 @@ fieldset[name=code] { display: contents }
 .verdict { color: var(--ink); background: var(--soft) }
 .one-form [role=combobox] { width: 100% }
 .one-form form > .primary { width: 100%; min-height: 3rem; font-size: 1.05rem }
+.feed { width: 100%; max-width: 44rem; margin-inline: auto }
+.reviews { display: grid; gap: 0.75rem; align-content: start; padding: 0; list-style: none }

@@ -1,9 +1,6 @@
 // Scenes run the real main on a simulated network, disk and clock.
 import server/scenarios
-// These are here so that `stet eval src/main.stet` has them.
-import ./account { joined, signed_in }
-import ./people { dispatcher, driver }
-import ./yards { add_yard }
+import ./people { dispatcher, driver }  // so that stet eval has them
 
 // Starts the server and runs a scene. Put any settings that the server needs here, as in "LIMIT=5".
 pub fn play(scene: fn()) {

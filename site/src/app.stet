@@ -6,6 +6,7 @@ import ./account_screen
 import ./new_review_screen
 import ./people_screen
 import ./reset_screens
+import ./reviews_screen
 import ./sign_in { SignInForm }
 import ./yard_screen
 import ./yards_screen

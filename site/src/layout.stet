@@ -50,6 +50,9 @@ view Sections(me: Me) {
     <a href="/" aria-current={if @section == "yards" { "page" }}>
       <Icon name={icons.warehouse}/>"Yards"
     </a>
+    <a href="/reviews" aria-current={if @section == "reviews" { "page" }}>
+      <Icon name={icons.message_square_text}/>"Reviews"
+    </a>
     if me.may.has(:review) {
       <a href="/review" aria-current={if @section == "review" { "page" }}>
         <Icon name={icons.square_pen}/>"Write a review"

@@ -32,3 +32,10 @@ fieldset[name=code] { display: contents }
 .one-form form > .primary { width: 100%; min-height: 3rem; font-size: 1.05rem }
 .feed { width: 100%; max-width: 44rem; margin-inline: auto }
 .reviews { display: grid; gap: 0.75rem; align-content: start; padding: 0; list-style: none }
+.yard-notes { display: flex; gap: 0.5rem; max-width: 50rem }
+.yard-notes svg { flex: none; margin-block-start: 0.2em; color: var(--muted-foreground) }
+.answers { --gap: 1.5rem }
+.answers section { display: grid; gap: 0.75rem }
+
+/* An answer to an earlier question fades, but not so soon that a quick reply flickers. */
+.out-of-date { opacity: 0.35; filter: grayscale(1); transition: opacity 0.15s 0.2s, filter 0.15s 0.2s }

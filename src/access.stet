@@ -60,6 +60,12 @@ pub fn read_review(user: User, stored: Private<Review>) -> Review {
   stored.read(private_rows.read_as(stored.owner)) else panic("its owner can read it")
 }
 
+// All of a yard's reviews with their ids, in the order they were written.
+pub fn reviews_of(db: State, user: User, yard_id: Str) -> List<(Text, Private<Review>)> {
+  _ = yard(db, user, yard_id, :look)
+  db.reviews.all_with_key(it => it.yard, yard_id).to_list()
+}
+
 // A page of everyone's reviews or of the user's own, with the newest first.
 pub fn newest_reviews(
   db: State,

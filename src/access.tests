@@ -16,6 +16,7 @@ test "each route keeps users apart" with scenarios {
     :shared("/_calls/account/join"),
     :shared("/_calls/reset/*"),
     :shared("/_calls/yards/*"),
+    :shared("/_calls/answers/*"),
     :shared("/_calls/reviews/add"),
     :shared("/_calls/reviews/newest"),
   ])

@@ -1,33 +1,85 @@
-// One yard.
+// One yard: the answer for a trip to it, and its reviews.
 import icons { Icon }
-import ../../src/account
-import ../../src/yards
+import router
+import ../../share/fit { Length, Light, Trip }
+import ../../src/account { Me }
+import ../../src/answers { YardReport }
+import ../../src/yards { Yard }
+import ./answer_views { AnswerBanner, ReviewList, ReviewsBehind }
 import ./layout { Shell }
+import ./trip_picker { TripPicker }
 import ./yard_forms { EditYardDialog }
 
-view YardScreen(id: Text) at "/yards/{id}" in Shell {
+// The trip is in the address, so a dispatcher can send a driver the very answer that they see.
+view YardScreen(
+  id: Text,
+  edit length: Length? = none,
+  edit light: Light = :daylight,
+) at "/yards/{id}" in Shell {
   live me = await Server.account.me()
   live yard = await Server.yards.one(id)
-  var is_editing = false
+  live report = await Server.answers.at_yard(id, @length, @light)
+  live is_behind =
+    @report.answer?.trip != @length.map(meters => Trip { length: meters, light: @light })
+  live has_reviews = not @report.others.is_empty() or (@report.answer?.behind.size else 0) > 0
 
   <title>{@yard.details.name}</title>
+  <YardHeader me={@me} yard={@yard} has_reviews={@has_reviews}/>
+  <TripPicker length={edit @length} light={edit @light}/>
+  <div class="stack answers" class.out-of-date={@is_behind}>
+    if @report.answer is some(answer) {
+      <AnswerBanner answer={answer}/>
+      <ReviewsBehind answer={answer}/>
+    } else {
+      <p class="alert">
+        "Give a tanker's length, from 4 to 60 meters, to see whether it will fit."
+      </p>
+    }
+    <OtherReviews report={@report}/>
+    if not @has_reviews { <p class="empty">"No driver has reviewed this yard yet."</p> }
+  </div>
+}
+
+view YardHeader(me: Me, yard: Yard, has_reviews: Bool) {
+  var is_editing = false
+
   <header>
-    <hgroup>
-      <a class="back" href="/"><Icon name={icons.chevron_left}/>"All yards"</a>
-      <h1>{@yard.details.name}</h1>
-      <p>{@yard.details.address}</p>
+    <hgroup class="written">
+      <a class="back" href={router.with_current_query("/")}>
+        <Icon name={icons.chevron_left}/>"All yards"
+      </a>
+      <h1>{yard.details.name}</h1>
+      <p>{yard.details.address}</p>
     </hgroup>
-    if @me.may.has(:manage_yards) {
+    if me.may.has(:manage_yards) {
       <button on.click={@is_editing = true}><Icon name={icons.pencil}/>"Edit yard"</button>
     }
-    if @me.may.has(:review) {
-      <a class="button primary" href="/review?yard={id}">"Review this yard"</a>
+    if me.may.has(:review) {
+      <a class="button primary" href="/review?yard={yard.id}">"Review this yard"</a>
     }
   </header>
-  if not @yard.details.notes.is_blank() {
-    <p class="written">{@yard.details.notes}</p>
+  if not yard.details.notes.is_blank() {
+    <p class="yard-notes">
+      <Icon name={icons.sticky_note}/><span class="written">{yard.details.notes}</span>
+    </p>
   }
   if @is_editing {
-    <EditYardDialog yard={@yard} key={@yard.id} may_remove={true} on.close={@is_editing = false}/>
+    <EditYardDialog
+      yard={yard}
+      key={yard.id}
+      may_remove={not has_reviews}
+      on.close={@is_editing = false}
+    />
+  }
+}
+
+view OtherReviews(report: YardReport) {
+  if not report.others.is_empty() {
+    <section class="others">
+      <h2>
+        if report.answer is none { "Reviews" } else { "Reviews that don't apply to this trip" }
+      </h2>
+      <ReviewList reviews={report.others} trip={report.answer?.trip}/>
+    </section>
   }
 }

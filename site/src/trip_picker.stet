@@ -1,0 +1,24 @@
+// Where someone says which tanker they're asking about, and in what light.
+import ../../share/fit { Length, Light }
+import ./badges { LightIcon, light_label }
+
+pub view TripPicker(edit length: Length?, edit light: Light) {
+  <div class="card picker">
+    <div>
+      <label for="trip-length">"Tanker length"</label>
+      <div class="input length">
+        <input id="trip-length" inputmode="decimal" autocomplete="off" value={edit @length}/>"m"
+      </div>
+    </div>
+    <div role="group" aria-labelledby="trip-light">
+      <span id="trip-light">"Time of day"</span>
+      <div class="segmented">
+        for choice in Light.all {
+          <button type="button" aria-pressed={choice == @light} on.click={@light = choice}>
+            <LightIcon light={choice}/>{light_label(choice)}
+          </button>
+        }
+      </div>
+    </div>
+  </div>
+}

@@ -4,7 +4,10 @@ import time
 pub type Meters = Decimal(2)
 
 // That's from a small rigid tanker to a road train. It also catches 165 typed for 16.5.
-pub type Length = Meters where 4 <= it <= 60, "Enter a length from 4 to 60 meters."
+pub const shortest: Meters = 4
+pub const longest: Meters = 60
+
+pub type Length = Meters where shortest <= it <= longest, "Enter a length from 4 to 60 meters."
 
 pub type Note = Text where it.char_count() <= 1_000, "Keep this to 1,000 characters."
 

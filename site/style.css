@@ -39,3 +39,7 @@ fieldset[name=code] { display: contents }
 
 /* An answer to an earlier question fades, but not so soon that a quick reply flickers. */
 .out-of-date { opacity: 0.35; filter: grayscale(1); transition: opacity 0.15s 0.2s, filter 0.15s 0.2s }
+.evidence { display: grid; grid-template-columns: repeat(auto-fit, minmax(min(24rem, 100%), 1fr)); gap: 1.5rem 2rem; align-items: start }
+.answers :is(h2, p), .review :is(h2, p) { margin-block: 0 }
+.set-aside .reviews .review { background: none }
+.set-aside .verdict { color: var(--muted-foreground); background: var(--secondary) }

@@ -1,6 +1,7 @@
 // Answers to "will my tanker fit?". share/fit.stet has the rule, and this gives it the reviews.
 import server/backend { User }
 import ../share/fit { Length, Light, Trip, Verdict }
+import ../share/limits { Outlook }
 import ./access
 import ./reviews { Review }
 import ./state { State }
@@ -9,17 +10,20 @@ import ./state { State }
 pub data Answer { trip: Trip, verdict: Verdict, behind: List<Review> }
 
 // There's no answer until a length is given. `others` has the reviews that aren't behind it.
-pub data YardReport { answer: Answer?, others: List<Review> }
+pub data YardReport { answer: Answer?, others: List<Review>, outlook: Outlook }
 
 export query at_yard(user: User, db: State, id: Text, length: Length?, light: Light) -> YardReport {
   stored = access.reviews_of(db, user, id).reversed()
   var all = stored.map(((review_id, row)) => reviews.shown(db, user, review_id, row))
   all.sort_by(review => -review.visit.day.day_number())
 
-  trip = Trip { length: length else return YardReport { answer: none, others: all }, light }
+  outlook = limits.outlook(all.map(review => review.visit))
+  meters = length else return YardReport { answer: none, others: all, outlook }
+  trip = Trip { length: meters, light }
   YardReport {
     answer: answer(all, trip),
     others: all.filter(review => not review.visit.speaks_for(trip)),
+    outlook,
   }
 }
 

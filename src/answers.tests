@@ -153,3 +153,34 @@ test "a length that no tanker has gets no answer, and says why" {
     )
   })
 }
+
+// Where each of these elements starts, as a percentage of the scale.
+fn starts(tab: BrowserTab, selectors: [Str]) -> List<Text> {
+  selectors.map(selector => {
+    style = tab.attribute(css(selector), "style") else ""
+    (style.cut_text("left:").1 else "").cut('%').0.trim()
+  })
+}
+
+test "the chart puts each verdict, visit and question at its length" {
+  play(() => {
+    ann = driver("ann")
+    tab = ann.open_tab("/yards/{reviewed_mill_lane(ann)}?length=8&light=dark")
+    expect tab.texts(css(".summary")) == [
+      "Easy up to 16.5 m, difficult from 18.75 m",
+      "Easy under 11 m, disputed up to 12 m, difficult beyond",
+    ]
+
+    // The scale is from 4 to 20 m, so a meter is 6.25%.
+    expect tab.texts(css(".axis span")) == ["4", "6", "8", "10", "12", "14", "16", "18", "20"]
+    day = ["easy", "unknown", "difficult"].map(name => ".lane-daylight .band.is-{name}")
+    night = ["easy", "disputed", "difficult"].map(name => ".lane-dark .band.is-{name}")
+    expect starts(tab, day) == ["0", "78.2", "92.2"]
+    expect starts(tab, night) == ["0", "43.8", "50.1"] and tab.count(css(".band")) == 6
+    pins = [".lane-daylight .pin.is-easy", ".lane-dark .pin.is-easy", ".lane-dark .needle"]
+    expect starts(tab, pins) == ["78.1", "50", "25"] and tab.count(css(".needle")) == 1
+
+    tab.type("Tanker length", "36")
+    expect tab.texts(css(".axis span")).last() == "35" and starts(tab, [".needle"]) == ["94.1"]
+  })
+}

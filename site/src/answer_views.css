@@ -12,4 +12,4 @@
 .answer h2 { display: flex; align-items: center; gap: 0.5rem; font-size: 2.25rem; line-height: 1.15; color: var(--ink) }
 .answer h2 :global(svg) { width: 1em; height: 1em }
 .question { font-size: 1.2rem; font-weight: 600 }
-.grounds { margin-block-start: 0.5rem }
+.grounds { padding-block-start: 0.6rem }

@@ -4,6 +4,7 @@ import ../../src/answers { Answer }
 import ../../src/reviews { Review }
 import ./badges { VerdictIcon, verdict_label }
 import ./review_row { ReviewRow }
+import ./tanker_picture { TankerPicture }
 
 pub view AnswerBanner(answer: Answer) {
   <div class="answer is-{answer.verdict.name}" role="status">
@@ -12,6 +13,7 @@ pub view AnswerBanner(answer: Answer) {
       <p class="question">"for {answer.trip.phrase()}"</p>
       <p class="grounds">{grounds(answer)}</p>
     </div>
+    <TankerPicture trip={answer.trip}/>
   </div>
 }
 

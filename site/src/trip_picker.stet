@@ -7,7 +7,8 @@ pub view TripPicker(edit length: Length?, edit light: Light) {
     <div>
       <label for="trip-length">"Tanker length"</label>
       <div class="input length">
-        <input id="trip-length" inputmode="decimal" autocomplete="off" value={edit @length}/>"m"
+        <input id="trip-length" inputmode="decimal" autocomplete="off" value={edit @length}/>
+        <span>"m"</span>
       </div>
     </div>
     <div role="group" aria-labelledby="trip-light">

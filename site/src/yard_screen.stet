@@ -7,6 +7,7 @@ import ../../src/answers { YardReport }
 import ../../src/yards { Yard }
 import ./answer_views { AnswerBanner, ReviewList, ReviewsBehind }
 import ./layout { Shell }
+import ./length_chart { LengthChart }
 import ./trip_picker { TripPicker }
 import ./yard_forms { EditYardDialog }
 
@@ -21,22 +22,37 @@ view YardScreen(
   live report = await Server.answers.at_yard(id, @length, @light)
   live is_behind =
     @report.answer?.trip != @length.map(meters => Trip { length: meters, light: @light })
-  live has_reviews = not @report.others.is_empty() or (@report.answer?.behind.size else 0) > 0
+  live visits = ((@report.answer?.behind else []) + @report.others).map(review => review.visit)
 
   <title>{@yard.details.name}</title>
-  <YardHeader me={@me} yard={@yard} has_reviews={@has_reviews}/>
+  <YardHeader me={@me} yard={@yard} has_reviews={not @visits.is_empty()}/>
   <TripPicker length={edit @length} light={edit @light}/>
   <div class="stack answers" class.out-of-date={@is_behind}>
     if @report.answer is some(answer) {
       <AnswerBanner answer={answer}/>
-      <ReviewsBehind answer={answer}/>
     } else {
       <p class="alert">
         "Give a tanker's length, from 4 to 60 meters, to see whether it will fit."
       </p>
     }
-    <OtherReviews report={@report}/>
-    if not @has_reviews { <p class="empty">"No driver has reviewed this yard yet."</p> }
+    if @visits.is_empty() {
+      <p class="empty">"No driver has reviewed this yard yet."</p>
+    } else {
+      <div class="evidence">
+        <div class="stack">
+          if @report.answer is some(answer) { <ReviewsBehind answer={answer}/> }
+          <OtherReviews report={@report}/>
+        </div>
+        <div class="stack">
+          <section>
+            <h2>"At every length"</h2>
+            <div class="card">
+              <LengthChart outlook={@report.outlook} visits={@visits} trip={@report.answer?.trip}/>
+            </div>
+          </section>
+        </div>
+      </div>
+    }
   </div>
 }
 
@@ -75,7 +91,7 @@ view YardHeader(me: Me, yard: Yard, has_reviews: Bool) {
 
 view OtherReviews(report: YardReport) {
   if not report.others.is_empty() {
-    <section class="others">
+    <section class="others" class.set-aside={report.answer is not none}>
       <h2>
         if report.answer is none { "Reviews" } else { "Reviews that don't apply to this trip" }
       </h2>

@@ -87,3 +87,5 @@ pub fn Limits.summary(self) -> Text {
       "Easy under {in_meters(hard)}, disputed up to {in_meters(easy)}, difficult beyond"
   }
 }
+
+pub fn Limits.lengths(self) -> List<Length> { [@easy_up_to, @difficult_from].filter_map(it => it) }

@@ -43,3 +43,4 @@ fieldset[name=code] { display: contents }
 .answers :is(h2, p), .review :is(h2, p) { margin-block: 0 }
 .set-aside .reviews .review { background: none }
 .set-aside .verdict { color: var(--muted-foreground); background: var(--secondary) }
+.bar-cell { width: 42% }

@@ -43,3 +43,20 @@ fn answer(all: [Review], trip: Trip) -> Answer {
     behind: all.filter(review => review.visit.speaks_for(trip)),
   }
 }
+
+// A yard's line in the list. The page reads the verdict for any trip from its outlook, which is
+// proved to agree with the reviews.
+pub data Summary { key id: Text, name: Text, address: Text, review_count: Int, outlook: Outlook }
+
+export query everywhere(user: User, db: State) -> List<Summary> {
+  access.yards(db, user).map(((id, yard)) => {
+    visits = access.reviews_of(db, user, id).map(((_, row)) => access.read_review(user, row).visit)
+    Summary {
+      id,
+      name: yard.name,
+      address: yard.address,
+      review_count: visits.size,
+      outlook: limits.outlook(visits),
+    }
+  })
+}

@@ -13,10 +13,10 @@ test "the yards are listed by name" with scenarios, test_tabs {
   play(() => {
     ann = driver("ann")
     tab = ann.open_tab("/")
-    expect tab.is_visible("There are no yards yet.")
+    expect tab.is_visible("There are no yards yet. Add the first one.")
     for name in ["Quay Marine", "ash Farm", "Mill Lane"] { _ = add_yard(ann, name) }
     tab.reload()
-    expect tab.texts(css("main li")) == ["ash Farm", "Mill Lane", "Quay Marine"]
+    expect tab.texts(css(".row-link")) == ["ash Farm", "Mill Lane", "Quay Marine"]
   })
 }
 

@@ -43,4 +43,6 @@ fieldset[name=code] { display: contents }
 .answers :is(h2, p), .review :is(h2, p) { margin-block: 0 }
 .set-aside .reviews .review { background: none }
 .set-aside .verdict { color: var(--muted-foreground); background: var(--secondary) }
-.bar-cell { width: 42% }
+.bar-cell { width: 42%; padding-block: 0.75rem 0.5rem }
+.with-aside { display: grid; grid-template-columns: minmax(0, 1fr); gap: 1.5rem 2rem; align-items: start }
+@media (min-width: 60rem) { .with-aside { grid-template-columns: minmax(0, 1fr) 20rem } }

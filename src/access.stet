@@ -4,9 +4,16 @@ import server/backend { User }
 import server/private_rows { Private }
 import server/store
 import ./roles { Role }
-import ./state { Review, State, Yard }
+import ./state { Review, State, Tanker, Yard }
 
-pub type Action = look | add_yard | review | manage_yards | manage_drivers | give_roles
+pub type Action =
+  | look
+  | add_yard
+  | review
+  | manage_yards
+  | manage_fleet
+  | manage_drivers
+  | give_roles
 
 // The first row that matches wins.
 table may(role: Role, action: Action) -> Bool {
@@ -22,10 +29,10 @@ claim every role: Role { may(role, :review) == (role is :driver) }
 claim every action: Action { not may(:waiting, action) }
 
 table why_not(action: Action) -> Str {
-  :look or :add_yard               => "A dispatcher has to let you in first."
-  :review                          => "Only drivers can write, edit or remove reviews."
-  :manage_yards or :manage_drivers => "Only dispatchers and admins can do that."
-  :give_roles                      => "Only an admin can give that role."
+  :look or :add_yard => "A dispatcher has to let you in first."
+  :review            => "Only drivers can write, edit or remove reviews."
+  :manage_yards or :manage_fleet or :manage_drivers => "Only dispatchers and admins can do that."
+  :give_roles        => "Only an admin can give that role."
 }
 
 // The page is sent this, so that it offers only what the server would allow.
@@ -37,7 +44,7 @@ pub fn permit(rank: Int, action: Action) {
   if not may(roles.with_rank(rank), action) { fail calls.forbidden(why_not(action)) }
 }
 
-// ## Yards
+// ## Yards and tankers
 
 // Every yard with its id, in the order of their names.
 pub fn yards(db: State, user: User) -> List<(Text, Yard)> {
@@ -48,6 +55,11 @@ pub fn yards(db: State, user: User) -> List<(Text, Yard)> {
 pub fn yard(db: State, user: User, id: Str, action: Action) -> Yard {
   permit(user.role, action)
   db.yards.get(id) else fail calls.not_found("That yard isn't on the list.")
+}
+
+pub fn tankers(db: State, user: User) -> List<(Text, Tanker)> {
+  permit(user.role, :look)
+  db.tankers.all().to_list()
 }
 
 // ## Reviews

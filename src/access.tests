@@ -7,6 +7,7 @@ import ./main { play }
 import ./people { dispatcher, driver, id_of, invited }
 import ./reviews { removal, rerating, write_review }
 import ./yards { add_yard }
+import ./fleet
 
 // This fails if a user can see or change what's another's, or use what's only for staff. It finds
 // each export by itself. What the whole firm is meant to share is listed here.
@@ -17,6 +18,7 @@ test "each route keeps users apart" with scenarios {
     :shared("/_calls/reset/*"),
     :shared("/_calls/yards/*"),
     :shared("/_calls/answers/*"),
+    :shared("/_calls/fleet/list"),
     :shared("/_calls/reviews/add"),
     :shared("/_calls/reviews/newest"),
   ])
@@ -38,6 +40,7 @@ test "only staff can tell what a member's email address is" with scenarios {
     review = write_review(bo, add_yard(bo, "Mill Lane"), visit(:easy, 12, :dark))
     _ = bo.send(rerating(review, :easy))
     bo.send(removal(review))
+    _ = bo.post_call(Server.fleet.add("Artic", 16.5))
   })
 }
 
@@ -52,7 +55,7 @@ test "someone who hasn't been let in can't tell what's been reviewed" with scena
 
     // The test can't make these calls up by itself.
     _ = (mal.post_call(adding), mal.post_call(rerating(review, :difficult)))
-    _ = mal.post_call(removal(review))
+    _ = (mal.post_call(removal(review)), mal.post_call(Server.fleet.add("Artic", 16.5)))
   })
 }
 
@@ -82,6 +85,7 @@ fn set_up_users(name: Str) -> Customer {
   expect signed_out.post("/_calls/sign_out", "").status() == 204
   (clerk, (leaver, leaver_id)) = (dispatcher("clerk-{name}"), invited("left-{name}", :dispatcher))
   admin.send(Server.people.set_disabled(leaver_id, true))
+  admin.send(Server.fleet.add("Tanker of {name}", 16.5))
   yard_id = add_yard(user, "Yard of {name}")
   report = visit(:difficult, 16.5, :dark, note: "Said by {name}")
   user.send(removal(write_review(user, yard_id, report)))
@@ -92,7 +96,7 @@ fn set_up_users(name: Str) -> Customer {
   Customer {
     people: [copy user],
     staff: [copy admin, copy clerk],
-    staff_only: ["/_calls/people/*"],
+    staff_only: ["/_calls/people/*", "/_calls/fleet/add", "/_calls/fleet/remove"],
     refused: [
       (signed_out, "/_calls/account/me"),
       (copy user, only_for_the_office),

@@ -4,6 +4,7 @@ import server/http
 import ./account
 import ./account_mail
 import ./answers
+import ./fleet
 import ./people
 import ./reset
 import ./reviews
@@ -20,6 +21,7 @@ pub fn config() -> http.Config {
 pub fn add(edit router: backend.Router) {
   account.add_routes(edit router)
   answers.add_routes(edit router)
+  fleet.add_routes(edit router)
   people.add_routes(edit router)
   reset.add_routes(edit router)
   reviews.add_routes(edit router)

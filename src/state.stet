@@ -6,7 +6,7 @@ import server/members
 import server/private_rows { Private }
 import server/saved_state
 import server/store
-import ../share/fit { Note, Visit }
+import ../share/fit { Length, Note, Visit }
 import ./roles { Role }
 
 // A form shows the message that follows each `where`.
@@ -49,6 +49,11 @@ pub ReviewIndexes is store.Indexes<Text, Private<Review>> {
   }
 }
 
+pub type TankerName = Text
+  where not it.is_blank() and it.char_count() <= 30, "Enter a name of up to 30 characters."
+
+pub data Tanker { name: TankerName, length: Length }
+
 // The server doesn't know a driver's time zone, so this is the date in the one that's furthest
 // ahead.
 pub fn latest_date(now: Moment) -> time.Date { time.date(now + 14h) }
@@ -57,6 +62,7 @@ pub type State {
   // By user id. Show these to others, and not email addresses.
   pub names: store.Table<Text, UserName> = store.Table(),
   pub yards: store.Table<Text, Yard, store.InMemory, YardIndexes> = store.Table(),  // by id
+  pub tankers: store.Table<Text, Tanker> = store.Table(),                           // by id
 
   // By id, which is the order they were written in. Each one's owner is its driver. They're private
   // because they say who took fuel where, and when.
@@ -86,7 +92,7 @@ pub State is saved_state.Stored {
   // nothing is saved.
   fn rules(before: State, after: State, edit tx: saved_state.Tx) {
     // A new table won't compile until it's listed here.
-    State { names, yards, reviews } = after
+    State { names, yards, tankers, reviews } = after
     is_staff = tx.role >= Role.dispatcher.rank()
 
     only_own_name = names.all_changes(before.names, (member_id, _, _) => member_id == tx.user_id)
@@ -94,6 +100,9 @@ pub State is saved_state.Stored {
 
     yards_are_only_added = yards.all_old_rows(before.yards, _ => false)
     tx.guard_rule("only staff can edit or remove a yard", yards_are_only_added or is_staff)
+
+    fleet_is_same = tankers.all_changes(before.tankers, (_, _, _) => false)
+    tx.guard_rule("only staff can change the fleet", fleet_is_same or is_staff)
 
     only_own_reviews = reviews.all_old_rows(before.reviews, stored => stored.owner == tx.user_id)
       and reviews.all_new_values(before.reviews, stored => stored.owner, id => id == tx.user_id)

@@ -36,6 +36,12 @@ test "only staff can edit or remove a yard" {
   expect is_allowed("ann", :dispatcher, current => current.yards.remove("ash"))
 }
 
+test "only staff can change the fleet" {
+  artic = Tanker { name: "Artic", length: 16.5 }
+  expect not is_allowed("ann", current => current.tankers.put("1", artic))
+  expect is_allowed("dee", :dispatcher, current => current.tankers.put("1", artic))
+}
+
 test "only its author can write, edit or remove a review" {
   edited = Review { ..mill_review(), is_edited: true }
   expect is_allowed("ann", current => current.reviews.put(each("1", "2"), Private("ann", edited)))

@@ -49,23 +49,32 @@ view Sections(me: Me) {
   live section = router.segments().first() else "yards"
 
   <nav>
-    <a href="/" aria-current={if @section == "yards" { "page" }}>
-      <Icon name={icons.warehouse}/>"Yards"
-    </a>
-    <a href="/reviews" aria-current={if @section == "reviews" { "page" }}>
+    <Section href="/" is_open={@section == "yards"}><Icon name={icons.warehouse}/>"Yards"</Section>
+    <Section href="/reviews" is_open={@section == "reviews"}>
       <Icon name={icons.message_square_text}/>"Reviews"
-    </a>
+    </Section>
     if me.may.has(:review) {
-      <a href="/review" aria-current={if @section == "review" { "page" }}>
+      <Section href="/review" is_open={@section == "review"}>
         <Icon name={icons.square_pen}/>"Write a review"
-      </a>
+      </Section>
+    }
+    if me.may.has(:manage_fleet) {
+      <Section href="/fleet" is_open={@section == "fleet"}>
+        <Icon name={icons.truck}/>"Fleet"
+      </Section>
     }
     if me.may.has(:manage_drivers) {
-      <a href="/people" aria-current={if @section == "people" { "page" }}>
+      <Section href="/people" is_open={@section == "people"}>
         <Icon name={icons.users}/>"People"
-      </a>
+      </Section>
     }
   </nav>
+}
+
+view Section(is_open: Bool, children: view(), ...a) {
+  <a aria-current={if is_open { "page" }} ...>
+    children()
+  </a>
 }
 
 // Goes around the screens that work without an account.

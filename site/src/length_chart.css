@@ -1,4 +1,4 @@
-.bar { position: relative; height: 0.6rem }
+.bar { position: relative; height: 0.6rem; isolation: isolate; pointer-events: none }
 .band {
   position: absolute;
   inset-block: 0;
@@ -26,7 +26,7 @@
 .pin { display: inline-block; width: 0.7rem; height: 0.7rem; background: var(--mark); box-shadow: 0 0 0 2px var(--card) }
 .pin.is-easy { top: -0.3rem; border-radius: 50% }
 .pin.is-difficult { bottom: -0.3rem; rotate: 45deg; scale: 0.9 }
-.bar .pin { position: absolute; z-index: 2; margin-left: -0.35rem }
+.bar .pin { position: absolute; z-index: 2; pointer-events: auto; margin-left: -0.35rem }
 
 .chart { display: grid; gap: 1rem; direction: ltr }
 .lane { display: grid; gap: 0.6rem }

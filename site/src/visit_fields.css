@@ -1,5 +1,7 @@
+fieldset { padding: 0; border: 0 }
+
 /* These are large enough to press with a glove on. */
-.tiles { display: grid; grid-template-columns: 1fr 1fr; gap: 0.5rem 1rem; padding: 0; border: 0 }
+.tiles { display: grid; grid-template-columns: 1fr 1fr; gap: 0.5rem 1rem }
 .tiles label {
   position: relative;
   display: flex;

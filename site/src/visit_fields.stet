@@ -2,7 +2,9 @@
 import editing { Draft }
 import locale
 import ../../share/fit { Light, Rating, Visit, in_meters }
+import ../../src/fleet
 import ./badges { LightIcon, VerdictIcon, as_verdict, light_label, verdict_label }
+import ./fleet_views { TankerChips }
 import ./layout { Field }
 
 // Few tankers are longer than this, but many are longer than this many feet.
@@ -11,7 +13,18 @@ const longest_usual_length: fit.Length = 26
 // Neither choice starts out made, since a default that nobody noticed would be a false review.
 pub view VisitFields(edit visit: Draft<Visit>) {
   var today = locale.local_date(Clock.now())
+  live tankers = Server.fleet.list()
 
+  if @tankers is some(fleet_tankers) and not fleet_tankers.is_empty() {
+    <fieldset>
+      <legend>"Which tanker were you in?"</legend>
+      <TankerChips
+        tankers={fleet_tankers}
+        chosen={@visit.length.value()}
+        on.pick={@visit.length.set(value)}
+      />
+    </fieldset>
+  }
   <div class="pair">
     <Field label="Length in meters" inputmode="decimal" value={edit @visit.length} required/>
     <Field label="Date of visit" type="date" value={edit @visit.day} max={@today} required/>

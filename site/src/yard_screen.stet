@@ -4,8 +4,10 @@ import router
 import ../../share/fit { Length, Light, Trip }
 import ../../src/account { Me }
 import ../../src/answers { YardReport }
+import ../../src/fleet
 import ../../src/yards { Yard }
 import ./answer_views { AnswerBanner, ReviewList, ReviewsBehind }
+import ./fleet_views { FleetAnswers }
 import ./layout { Shell }
 import ./length_chart { LengthChart }
 import ./trip_picker { TripPicker }
@@ -18,6 +20,7 @@ view YardScreen(
   edit light: Light = :daylight,
 ) at "/yards/{id}" in Shell {
   live me = await Server.account.me()
+  live tankers = await Server.fleet.list()
   live yard = await Server.yards.one(id)
   live report = await Server.answers.at_yard(id, @length, @light)
   live is_behind =
@@ -26,7 +29,7 @@ view YardScreen(
 
   <title>{@yard.details.name}</title>
   <YardHeader me={@me} yard={@yard} has_reviews={not @visits.is_empty()}/>
-  <TripPicker length={edit @length} light={edit @light}/>
+  <TripPicker tankers={@tankers} length={edit @length} light={edit @light}/>
   <div class="stack answers" class.out-of-date={@is_behind}>
     if @report.answer is some(answer) {
       <AnswerBanner answer={answer}/>
@@ -50,6 +53,17 @@ view YardScreen(
               <LengthChart outlook={@report.outlook} visits={@visits} trip={@report.answer?.trip}/>
             </div>
           </section>
+          if not @tankers.is_empty() {
+            <section>
+              <h2>"Which tanker could go?"</h2>
+              <FleetAnswers
+                tankers={@tankers}
+                outlook={@report.outlook}
+                asked={@report.answer?.trip}
+                on.pick={(@length, @light) = (value.length, value.light)}
+              />
+            </section>
+          }
         </div>
       </div>
     }

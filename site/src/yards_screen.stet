@@ -8,6 +8,7 @@ import ../../share/fit { Length, Light, Verdict }
 import ../../share/limits { Limits }
 import ../../src/account
 import ../../src/answers { Summary }
+import ../../src/fleet
 import ./badges { VerdictBadge, verdict_label }
 import ./layout { Shell }
 import ./length_chart { LimitsBar, Scale }
@@ -16,6 +17,7 @@ import ./yard_forms { NewYardDialog }
 
 view YardsScreen(edit length: Length? = none, edit light: Light = :daylight) at "/" in Shell {
   live me = await Server.account.me()
+  live tankers = await Server.fleet.list()
   live summaries = await Server.answers.everywhere()
   var is_adding = false
 
@@ -27,7 +29,7 @@ view YardsScreen(edit length: Length? = none, edit light: Light = :daylight) at 
     </hgroup>
     <button on.click={@is_adding = true}><Icon name={icons.plus}/>"Add a yard"</button>
   </header>
-  <TripPicker length={edit @length} light={edit @light}/>
+  <TripPicker tankers={@tankers} length={edit @length} light={edit @light}/>
   if @summaries.is_empty() {
     <p class="empty">"There are no yards yet. Add the first one."</p>
   } else {

@@ -1,0 +1,8 @@
+.chips { display: flex; flex-wrap: wrap; gap: 0.5rem }
+.chips button { border-radius: 2rem }
+.chips small { font-weight: 400; opacity: 0.8 }
+.chips [aria-pressed=true] { color: var(--primary-foreground); background: var(--primary) }
+
+small { white-space: nowrap }
+.cell { display: inline-flex; width: auto; padding: 2px; border-radius: var(--radius); background: none }
+.cell[aria-pressed=true], .cell:hover { box-shadow: 0 0 0 2px var(--foreground) }

@@ -1,0 +1,32 @@
+// The kinds of tanker that the firm runs. They only save typing a length. A review keeps the length
+// itself, so nothing that's done here can change one.
+import calls
+import server/backend { Tx, User }
+import ../share/fit { Length }
+import ./access
+import ./state { State, TankerName }
+
+pub data Tanker { key id: Text, name: Text, length: Length }
+
+// The shortest comes first.
+export query list(user: User, db: State) -> List<Tanker> {
+  saved = access.tankers(db, user)
+  saved
+    .map(((id, tanker)) => Tanker { id, name: tanker.name, length: tanker.length })
+    .sorted_by(tanker => tanker.length)
+}
+
+export mutation add(user: User, edit db: State, edit tx: Tx, name: TankerName, length: Length) {
+  access.permit(user.role, :manage_fleet)
+  if db.tankers.all().values().any(other => state.name_key(other.name) == state.name_key(name)) {
+    fail calls.invalid("There's already a tanker with that name.", field: "name")
+  }
+
+  db.tankers.insert(tx.new_id(), state.Tanker { name, length })
+}
+
+// A tanker is never edited, so its id says all that the dispatcher saw.
+export mutation remove(user: User, edit db: State, id: Text) {
+  access.permit(user.role, :manage_fleet)
+  db.tankers.remove(id)
+}

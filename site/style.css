@@ -13,7 +13,6 @@ fieldset[name=code] { display: contents }
 
 .account-link { display: flex; align-items: center; gap: 0.5rem; color: inherit; text-decoration: none }
 .short-form { max-width: 28rem }
-.refusal { margin-block-start: 15vh; align-items: center; text-align: center }
 .form-dialog { width: 36rem }
 .form-dialog h2 { margin-block-end: 1rem }
 .form-dialog footer > .aside { margin-inline-end: auto }

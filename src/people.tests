@@ -1,4 +1,4 @@
-import test_tabs { open_tab }
+import test_tabs { css, open_tab }
 import server/scenarios { TestClient, anonymous, becomes_true, checkpoint }
 import ./account { join_by_form, joined, mailed_code, signed_in }
 import ./main { play }
@@ -36,9 +36,11 @@ test "an admin invites someone as a dispatcher, demotes them, and disables them"
 
     ann = signed_in("ann")
     expect ann.send(Server.people.list()).size == 2
-    office.click("Make ann@example.com driver")
+    office.click("Change ann@example.com")
+    office.click("Make driver")
     expect ann.send(Server.people.list()) fails e and e.kind is :forbidden
-    office.click("Disable ann@example.com")
+    office.click("Change ann@example.com")
+    office.click("Disable")
     expect ann.send(Server.people.list()) fails e and e.kind is :signed_out
   })
 }
@@ -89,5 +91,24 @@ test "nobody lets themselves in, and a late welcome doesn't demote anyone" with 
     admin.send(Server.people.set_role(id_of(admin, "ann"), :dispatcher))
     admin.send(letting_in)
     expect ann.send(Server.account.me()).role is :dispatcher
+  })
+}
+
+test "a dispatcher is offered only drivers to change, and turns a stranger away"
+    with scenarios, test_tabs {
+  play(() => {
+    (mal, _) = (joined("mal"), driver("ann"))
+    tab = dispatcher("dee").open_tab("/people")
+    expect tab.texts(css("tbody td:nth-child(2)"))
+      == ["Admin", "Driver", "Dispatcher", "Not let in"]
+    expect not tab.is_visible("Change admin@example.com")
+      and tab.texts(css("form option")) == ["Driver"]
+    tab.click("Change ann@example.com")
+    expect tab.texts(css("[role=menuitem]")) == ["Disable"]
+    tab.press("escape")
+
+    tab.click("Turn away mal@example.com")
+    expect tab.count(css(".newcomer")) == 0
+    expect mal.send(Server.account.me()) fails e and e.kind is :signed_out
   })
 }

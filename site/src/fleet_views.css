@@ -1,6 +1,6 @@
 .chips { display: flex; flex-wrap: wrap; gap: 0.5rem }
 .chips button { border-radius: 2rem }
-.chips small { font-weight: 400; opacity: 0.8 }
+.chips small { margin: 0; color: inherit; font-size: inherit; font-weight: 400; opacity: 0.8 }
 .chips [aria-pressed=true] { color: var(--primary-foreground); background: var(--primary) }
 
 small { white-space: nowrap }

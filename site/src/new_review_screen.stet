@@ -22,7 +22,11 @@ view NewReviewScreen(edit yard: Text = "") at "/review" in Shell {
   <div class="stack one-form">
     <h1>"Review a yard"</h1>
     if @me.may.has(:review) {
-      <NewReviewForm listed={@listed} first_id={@yard} on.unlisted={@is_adding_yard = true}/>
+      <NewReviewForm
+        listed={@listed}
+        first_id={@yard}
+        on.unlisted={(@yard, @is_adding_yard) = ("", true)}
+      />
     } else {
       <p class="empty">"Only drivers can write reviews."</p>
     }

@@ -7,6 +7,7 @@
   background: var(--card);
   overflow-wrap: anywhere;
 }
+.review > h2, .review > p { margin-block: 0 }
 .review > h2 { font-size: 1.05rem }
 .review > h2 a { color: inherit; text-decoration: none }
 .review > h2 a:hover { text-decoration: underline }

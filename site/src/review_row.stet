@@ -13,7 +13,7 @@ import ./visit_fields { VisitFields }
 pub view ReviewRow(review: Review, names_yard: Bool = false, remark: Str = "") {
   live visit = review.visit
 
-  <li class="review is-{@visit.rating.name}" tabindex="-1">
+  <li class="review" tabindex="-1">
     if names_yard {
       <h2><a href="/yards/{review.yard_id}">{review.yard_name}</a></h2>
     }

@@ -1,4 +1,5 @@
 fieldset { padding: 0; border: 0 }
+.pair { display: grid; grid-template-columns: 1fr 1fr; gap: 1rem; align-items: start }
 
 /* These are large enough to press with a glove on. */
 .tiles { display: grid; grid-template-columns: 1fr 1fr; gap: 0.5rem 1rem }

@@ -1,10 +1,10 @@
 // One yard: the answer for a trip to it, and its reviews.
 import icons { Icon }
 import router
-import ../../share/fit { Length, Light, Trip }
+import ../../share/fit { Length, Light, Trip, Visit }
 import ../../src/account { Me }
 import ../../src/answers { YardReport }
-import ../../src/fleet
+import ../../src/fleet { Tanker }
 import ../../src/yards { Yard }
 import ./answer_views { AnswerBanner, ReviewList, ReviewsBehind }
 import ./fleet_views { FleetAnswers }
@@ -23,14 +23,14 @@ view YardScreen(
   live tankers = await Server.fleet.list()
   live yard = await Server.yards.one(id)
   live report = await Server.answers.at_yard(id, @length, @light)
-  live is_behind =
+  live is_out_of_date =
     @report.answer?.trip != @length.map(meters => Trip { length: meters, light: @light })
-  live visits = ((@report.answer?.behind else []) + @report.others).map(review => review.visit)
+  live has_reviews = not all_visits(@report).is_empty()
 
   <title>{@yard.details.name}</title>
-  <YardHeader me={@me} yard={@yard} has_reviews={not @visits.is_empty()}/>
+  <YardHeader me={@me} yard={@yard} has_reviews={@has_reviews}/>
   <TripPicker tankers={@tankers} length={edit @length} light={edit @light}/>
-  <div class="stack answers" class.out-of-date={@is_behind}>
+  <div class="stack answers" class.out-of-date={@is_out_of_date}>
     if @report.answer is some(answer) {
       <AnswerBanner answer={answer}/>
     } else {
@@ -38,35 +38,49 @@ view YardScreen(
         "Give a tanker's length, from 4 to 60 meters, to see whether it will fit."
       </p>
     }
-    if @visits.is_empty() {
+    if not @has_reviews {
       <p class="empty">"No driver has reviewed this yard yet."</p>
     } else {
-      <div class="evidence">
-        <div class="stack">
-          if @report.answer is some(answer) { <ReviewsBehind answer={answer}/> }
-          <OtherReviews report={@report}/>
-        </div>
-        <div class="stack">
-          <section>
-            <h2>"At every length"</h2>
-            <div class="card">
-              <LengthChart outlook={@report.outlook} visits={@visits} trip={@report.answer?.trip}/>
-            </div>
-          </section>
-          if not @tankers.is_empty() {
-            <section>
-              <h2>"Which tanker could go?"</h2>
-              <FleetAnswers
-                tankers={@tankers}
-                outlook={@report.outlook}
-                asked={@report.answer?.trip}
-                on.pick={(@length, @light) = (value.length, value.light)}
-              />
-            </section>
-          }
-        </div>
-      </div>
+      <Evidence
+        report={@report}
+        tankers={@tankers}
+        on.pick={(@length, @light) = (value.length, value.light)}
+      />
     }
+  </div>
+}
+
+fn all_visits(report: YardReport) -> List<Visit> {
+  ((report.answer?.behind else []) + report.others).map(review => review.visit)
+}
+
+view Evidence(report: YardReport, tankers: [Tanker], on.pick: Trip) {
+  live trip = report.answer?.trip
+
+  <div class="evidence">
+    <div class="stack">
+      if report.answer is some(answer) { <ReviewsBehind answer={answer}/> }
+      <OtherReviews report={report}/>
+    </div>
+    <div class="stack">
+      <section>
+        <h2>"At every length"</h2>
+        <div class="card">
+          <LengthChart outlook={report.outlook} visits={all_visits(report)} trip={@trip}/>
+        </div>
+      </section>
+      if not tankers.is_empty() {
+        <section>
+          <h2>"Which tanker could go?"</h2>
+          <FleetAnswers
+            tankers={tankers}
+            outlook={report.outlook}
+            asked={@trip}
+            on.pick={on.pick(value)}
+          />
+        </section>
+      }
+    </div>
   </div>
 }
 

@@ -28,9 +28,7 @@ pub fn in_light(visits: [Visit], light: Light) -> Limits {
 pub data Outlook { daylight: Limits, dark: Limits }
 
 pub fn outlook(visits: [Visit]) -> Outlook {
-  claim every trip: Trip {
-    result.at(trip.light).verdict(trip.length) == fit.verdict(visits, trip)
-  }
+  claim every trip: Trip { result.verdict(trip) == fit.verdict(visits, trip) }
 
   Outlook { daylight: in_light(visits, :daylight), dark: in_light(visits, :dark) }
 }
@@ -38,6 +36,8 @@ pub fn outlook(visits: [Visit]) -> Outlook {
 pub fn Outlook.at(self, light: Light) -> Limits {
   if light is :dark { @dark } else { @daylight }
 }
+
+pub fn Outlook.verdict(self, trip: Trip) -> Verdict { @at(trip.light).verdict(trip.length) }
 
 // The lengths that share a verdict, including both ends.
 pub data Band { verdict: Verdict, from: Meters, to: Meters }

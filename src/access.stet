@@ -64,9 +64,15 @@ pub fn tankers(db: State, user: User) -> List<(Text, Tanker)> {
 
 // ## Reviews
 
+// What's in a private row, for claims to talk about.
+pub spec fn contents(stored: Private<Review>) -> Review? {
+  stored.read(private_rows.read_as(stored.owner))
+}
+
 // Everyone who has been let in can read every review.
 pub fn read_review(user: User, stored: Private<Review>) -> Review {
   claim succeeds == (roles.with_rank(user.role) != :waiting)
+  claim if succeeds { contents(stored) == result }
 
   permit(user.role, :look)
   stored.read(private_rows.read_as(stored.owner)) else panic("its owner can read it")
@@ -74,6 +80,20 @@ pub fn read_review(user: User, stored: Private<Review>) -> Review {
 
 // All of a yard's reviews with their ids, in the order they were written.
 pub fn reviews_of(db: State, user: User, yard_id: Str) -> List<(Text, Private<Review>)> {
+  claim if succeeds {
+    every id: Text {
+      if db.reviews.row(id) is some(stored) and contents(stored)?.yard_id == yard_id {
+        result.has((id, stored))
+      }
+    }
+  }
+
+  claim if succeeds {
+    every (id, stored) in result {
+      db.reviews.row(id) == stored and contents(stored)?.yard_id == yard_id
+    }
+  }
+
   _ = yard(db, user, yard_id, :look)
   db.reviews.all_with_key(it => it.yard, yard_id).to_list()
 }

@@ -3,6 +3,7 @@ import server/backend { User }
 import ../share/fit { Length, Light, Trip, Verdict }
 import ../share/limits { Outlook }
 import ./access
+import ./answer_spec { are_all_saved, saved_verdict, saved_visit }
 import ./reviews { Review }
 import ./state { State }
 
@@ -13,10 +14,22 @@ pub data Answer { trip: Trip, verdict: Verdict, behind: List<Review> }
 pub data YardReport { answer: Answer?, others: List<Review>, outlook: Outlook }
 
 export query at_yard(user: User, db: State, id: Text, length: Length?, light: Light) -> YardReport {
-  stored = access.reviews_of(db, user, id).reversed()
-  var all = stored.map(((review_id, row)) => reviews.shown(db, user, review_id, row))
-  all.sort_by(review => -review.visit.day.day_number())
+  claim if succeeds and length is some(meters) {
+    asked = Trip { length: meters, light }
+    result.answer is some(given)
+      and given.verdict == saved_verdict(db, id, asked)
+      and (every review_id: Text {
+        (saved_visit(db, id, review_id) is some(visit) and visit.speaks_for(asked))
+          == (any review in given.behind { review.id == review_id })
+      })
+  }
 
+  claim if succeeds {
+    every trip: Trip { result.outlook.verdict(trip) == saved_verdict(db, id, trip) }
+  }
+
+  all = latest_visits_first(db, user, id)
+  proof answer_spec.verdicts_are_saved(db, id, all)
   outlook = limits.outlook(all.map(review => review.visit))
   meters = length else return YardReport { answer: none, others: all, outlook }
   trip = Trip { length: meters, light }
@@ -27,8 +40,16 @@ export query at_yard(user: User, db: State, id: Text, length: Length?, light: Li
   }
 }
 
+fn latest_visits_first(db: State, user: User, yard_id: Str) -> List<Review> {
+  claim if succeeds { are_all_saved(db, yard_id, result) }
+
+  stored = access.reviews_of(db, user, yard_id).reversed()
+  all = stored.map(((id, row)) => reviews.shown(db, user, id, row))
+  all.sorted_by(review => -review.visit.day.day_number())
+}
+
 fn answer(all: [Review], trip: Trip) -> Answer {
-  claim result.trip == trip
+  claim result.trip == trip and result.verdict == fit.verdict(all.map(review => review.visit), trip)
   claim result.behind == all.filter(review => review.visit.speaks_for(trip))
 
   // The reviews that are shown always explain the verdict.
@@ -49,14 +70,29 @@ fn answer(all: [Review], trip: Trip) -> Answer {
 pub data Summary { key id: Text, name: Text, address: Text, review_count: Int, outlook: Outlook }
 
 export query everywhere(user: User, db: State) -> List<Summary> {
-  access.yards(db, user).map(((id, yard)) => {
-    visits = access.reviews_of(db, user, id).map(((_, row)) => access.read_review(user, row).visit)
-    Summary {
-      id,
-      name: yard.name,
-      address: yard.address,
-      review_count: visits.size,
-      outlook: limits.outlook(visits),
+  claim if succeeds {
+    every line in result {
+      every trip: Trip {
+        line.outlook.verdict(trip) == saved_verdict(db, line.id, trip)
+      }
     }
-  })
+  }
+
+  access.yards(db, user).map(((id, yard)) => summary(db, user, id, yard))
+}
+
+fn summary(db: State, user: User, id: Str, yard: state.Yard) -> Summary {
+  claim if succeeds { result.id == id }
+  claim if succeeds {
+    every trip: Trip { result.outlook.verdict(trip) == saved_verdict(db, id, trip) }
+  }
+
+  visits = access.reviews_of(db, user, id).map(((_, row)) => access.read_review(user, row).visit)
+  Summary {
+    id,
+    name: yard.name,
+    address: yard.address,
+    review_count: visits.size,
+    outlook: limits.outlook(visits),
+  }
 }

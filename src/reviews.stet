@@ -23,6 +23,10 @@ pub data Review {
 }
 
 pub fn shown(db: State, user: User, id: Str, stored: Private<state.Review>) -> Review {
+  claim if succeeds {
+    result.id == id and access.contents(stored)?.visit == result.visit
+  }
+
   saved = access.read_review(user, stored)
   yard = access.yard(db, user, saved.yard_id, :look)
   Review {

@@ -38,7 +38,7 @@ pub view FleetAnswers(tankers: [Tanker], outlook: Outlook, asked: Trip?, on.pick
     view cell(row, field) {
       if Light.from_name(field) is some(light) {
         trip = Trip { length: row.length, light }
-        verdict = outlook.at(light).verdict(row.length)
+        verdict = outlook.verdict(trip)
         <button
           class="plain cell"
           aria-label="{row.name} {light.phrase()}: {verdict_label(verdict)}"

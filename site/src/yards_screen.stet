@@ -6,7 +6,6 @@ import extra/data_table
 import extra/data_table { FilterOption }
 import ../../share/fit { Length, Light, Verdict }
 import ../../share/limits { Limits }
-import ../../src/account
 import ../../src/answers { Summary }
 import ../../src/fleet
 import ./badges { VerdictBadge, verdict_label }
@@ -16,7 +15,6 @@ import ./trip_picker { TripPicker }
 import ./yard_forms { NewYardDialog }
 
 view YardsScreen(edit length: Length? = none, edit light: Light = :daylight) at "/" in Shell {
-  live me = await Server.account.me()
   live tankers = await Server.fleet.list()
   live summaries = await Server.answers.everywhere()
   var is_adding = false

@@ -1,5 +1,6 @@
 import server/access_test { Customer }
-import server/scenarios { anonymous }
+import server/request_search
+import server/scenarios { TestClient, anonymous }
 import server/two_worlds
 import ../share/fit { visit }
 import ./account { joined, signed_in }
@@ -59,6 +60,14 @@ test "someone who hasn't been let in can't tell what's been reviewed" with scena
   })
 }
 
+test "no request breaks a rule or panics" (seed: request_search.Seed) with scenarios {
+  set_time_limit(5m)
+
+  // These need a password or a mailed code. account.tests and reset.tests cover them.
+  needs_secret: [Str] = ["POST /_calls/account/sign_in", "POST /_calls/reset/set_password"]
+  request_search.run(play, seed, set_up_users, except: needs_secret, requests: 300)
+}
+
 // What a role may use comes after `except`, so that a route that's added later is refused too.
 const only_for_admins = """
   /_calls/people/* except /_calls/people/list /_calls/people/invite /_calls/people/withdraw
@@ -85,14 +94,7 @@ fn set_up_users(name: Str) -> Customer {
   expect signed_out.post("/_calls/sign_out", "").status() == 204
   (clerk, (leaver, leaver_id)) = (dispatcher("clerk-{name}"), invited("left-{name}", :dispatcher))
   admin.send(Server.people.set_disabled(leaver_id, true))
-  admin.send(Server.fleet.add("Tanker of {name}", 16.5))
-  yard_id = add_yard(user, "Yard of {name}")
-  report = visit(:difficult, 16.5, :dark, note: "Said by {name}")
-  user.send(removal(write_review(user, yard_id, report)))
-  for rating in fit.Rating.all {
-    _ = user.send(rerating(write_review(user, yard_id, report), rating))
-  }
-
+  use_each_feature(user, admin, name)
   Customer {
     people: [copy user],
     staff: [copy admin, copy clerk],
@@ -106,5 +108,21 @@ fn set_up_users(name: Str) -> Customer {
       (joined("new-{name}"), only_for_insiders),
       (leaver, only_for_insiders),
     ],
+  }
+}
+
+// The tests copy these calls, which they couldn't make up.
+fn use_each_feature(user: TestClient, admin: TestClient, name: Str) {
+  admin.send(Server.people.invite("Guest", "guest-{name}@example.com", :driver))
+  admin.send(Server.people.withdraw(id_of(admin, "guest-{name}")))
+  admin.send(Server.fleet.add("Tanker of {name}", 16.5))
+  spare = admin.send(Server.yards.one(add_yard(user, "Spare yard of {name}")))
+  admin.send(Server.yards.remove(calls.Seen.of(spare)))
+
+  yard_id = add_yard(user, "Yard of {name}")
+  report = visit(:difficult, 16.5, :dark, note: "Said by {name}")
+  user.send(removal(write_review(user, yard_id, report)))
+  for rating in fit.Rating.all {
+    _ = user.send(rerating(write_review(user, yard_id, report), rating))
   }
 }

@@ -1,0 +1,112 @@
+#!/usr/bin/env python3
+"""Fills the built server with a large firm's yards and reviews, restarts it, and checks its answers
+against a plain model."""
+import http.client
+import json
+import os
+import random
+import re
+import subprocess
+import time
+from concurrent.futures import ThreadPoolExecutor
+
+YARDS, REVIEWS, REVIEWS_OF_BUSIEST = 1000, 8000, 1000
+PASSWORD = "a-password"
+
+
+def start():
+    settings = {"SMTP": "log", "ADMIN_EMAIL": "admin@example.com", "ADMIN_PASSWORD": PASSWORD}
+    with open("server.log", "w") as log:
+        server = subprocess.Popen([os.environ["PROGRAM"]], env=os.environ | settings, stdout=log, stderr=log)
+    try:
+        wait_for_log(r"listening on")
+    except BaseException:
+        server.kill()
+        raise
+    return server
+
+
+def wait_for_log(pattern):
+    for _ in range(600):
+        with open("server.log") as log:
+            if found := re.search(pattern, log.read()):
+                return found
+        time.sleep(0.1)
+    raise SystemExit(f"the server never logged {pattern}")
+
+
+def post(cookie, name, arguments):
+    connection = http.client.HTTPConnection("127.0.0.1", int(os.environ["PORT"]), timeout=60)
+    headers = {"content-type": "application/json", "cookie": cookie}
+    connection.request("POST", f"/_calls/{name}", json.dumps(arguments), headers)
+    reply = connection.getresponse()
+    body = reply.read()
+    connection.close()
+    assert reply.status == 200, (name, reply.status, body)
+    return reply, json.loads(body)
+
+
+def call(cookie, name, /, **arguments):
+    return post(cookie, name, arguments)[1]
+
+
+def sign_in(email):
+    reply, _ = post("", "account/sign_in", {"email": email, "password": PASSWORD})
+    return "; ".join(cookie.split(";")[0] for cookie in reply.headers.get_all("set-cookie"))
+
+
+def new_driver():
+    call(sign_in("admin@example.com"), "people/invite", name="Ann", email="ann@example.com", role="driver")
+    call("", "reset/set_password", code=wait_for_log(r"/reset#([\w.-]+)")[1], password=PASSWORD)
+    return sign_in("ann@example.com")
+
+
+def random_visit():
+    length = random.randint(32, 76) / 4
+    rating = "easy" if length + random.uniform(-2, 2) < 14 else "difficult"
+    light = random.choice(["daylight", "dark"])
+    return {"length": length, "light": light, "rating": rating, "day": "2024-01-01", "note": "é" * 1000}
+
+
+def expected(visits, length, light):
+    vouching = [v for v in visits if v["rating"] == "easy" and v["length"] >= length and v["light"] in (light, "dark")]
+    warning = [v for v in visits if v["rating"] == "difficult" and v["length"] <= length and v["light"] in (light, "daylight")]
+    verdict = ("disputed" if warning else "easy") if vouching else ("difficult" if warning else "unknown")
+    return verdict, len(vouching) + len(warning)
+
+
+def fill(driver):
+    with ThreadPoolExecutor(8) as pool:
+        ids = list(pool.map(lambda n: call(driver, "yards/add", details={"name": f"Yard {n}"}), range(YARDS)))
+        reviews = [(ids[0] if n < REVIEWS_OF_BUSIEST else random.choice(ids), random_visit()) for n in range(REVIEWS)]
+        list(pool.map(lambda review: call(driver, "reviews/add", yard_id=review[0], visit=review[1]), reviews))
+    visits = {yard_id: [] for yard_id in ids}
+    for yard_id, visit in reviews:
+        visits[yard_id].append(visit)
+    return visits
+
+
+def check(driver, visits):
+    began = time.monotonic()
+    listed = call(driver, "answers/everywhere")
+    print(f"{YARDS} yards with {REVIEWS} reviews were listed in {time.monotonic() - began:.3f} s")
+    assert {line["id"]: line["review_count"] for line in listed} == {k: len(v) for k, v in visits.items()}
+    for yard_id in list(visits)[:50]:
+        for length in (9, 13.5, 14, 18.75):
+            for light in ("daylight", "dark"):
+                answer = call(driver, "answers/at_yard", id=yard_id, length=length, light=light)["answer"]
+                assert (answer["verdict"], len(answer["behind"])) == expected(visits[yard_id], length, light)
+
+
+random.seed(1)
+server = start()
+try:
+    driver = new_driver()
+    visits = fill(driver)
+    server.kill()
+    server.wait()
+    server = start()
+    check(driver, visits)
+finally:
+    server.kill()
+    server.wait()

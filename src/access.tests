@@ -63,9 +63,15 @@ test "someone who hasn't been let in can't tell what's been reviewed" with scena
 test "no request breaks a rule or panics" (seed: request_search.Seed) with scenarios {
   set_time_limit(5m)
 
-  // These need a password or a mailed code. account.tests and reset.tests cover them.
-  needs_secret: [Str] = ["POST /_calls/account/sign_in", "POST /_calls/reset/set_password"]
-  request_search.run(play, seed, set_up_users, except: needs_secret, requests: 300)
+  // The search can't find a password, a mailed code or an open invitation to send to these, so it
+  // only sees them refuse. They each have a scene in which they work.
+  never_saves: [Str] = [
+    "POST /_calls/account/sign_in",
+    "POST /_calls/reset/set_password",
+    "POST /_calls/people/withdraw",
+  ]
+
+  request_search.run(play, seed, set_up_users, except: never_saves, requests: 300)
 }
 
 // What a role may use comes after `except`, so that a route that's added later is refused too.
@@ -94,6 +100,7 @@ fn set_up_users(name: Str) -> Customer {
   expect signed_out.post("/_calls/sign_out", "").status() == 204
   (clerk, (leaver, leaver_id)) = (dispatcher("clerk-{name}"), invited("left-{name}", :dispatcher))
   admin.send(Server.people.set_disabled(leaver_id, true))
+  waiting = joined("new-{name}")
   use_each_feature(user, admin, name)
   Customer {
     people: [copy user],
@@ -105,7 +112,7 @@ fn set_up_users(name: Str) -> Customer {
       (copy clerk, only_for_admins),
       (clerk, only_for_drivers),
       (copy admin, only_for_drivers),
-      (joined("new-{name}"), only_for_insiders),
+      (waiting, only_for_insiders),
       (leaver, only_for_insiders),
     ],
   }

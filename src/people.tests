@@ -112,3 +112,15 @@ test "a dispatcher is offered only drivers to change, and turns a stranger away"
     expect mal.send(Server.account.me()) fails e and e.kind is :signed_out
   })
 }
+
+test "an invitation that's withdrawn can't be accepted" with scenarios, test_tabs {
+  play(() => {
+    (dee, since) = (dispatcher("dee"), checkpoint())
+    dee.send(Server.people.invite("ann", "ann@example.com", :driver))
+    accepting = Server.reset.set_password(mailed_code("ann", since), "a-password")
+    tab = dee.open_tab("/people")
+    tab.click("Change ann@example.com")
+    tab.click("Withdraw invitation")
+    expect not tab.is_visible("ann@example.com") and anonymous().send(accepting) fails _
+  })
+}

@@ -28,7 +28,14 @@ pub YardIndexes is store.Indexes<Text, Yard> {
 }
 
 // Names that differ only in capitals or spacing have the same key.
-pub fn name_key(name: Str) -> Text { unicode.name_key(name).replace(" ", "") }
+pub fn name_key(name: Str) -> Text {
+  var letters = ""
+  for letter in unicode.name_key(name).chars {
+    if not letter.is_space() { letters.push_char(letter) }
+  }
+
+  letters
+}
 
 // `yard_name` and `yard_address` are as they were when it was written. Dispatchers can change a
 // yard's, and that mustn't quietly turn this into a review of somewhere else.
@@ -99,10 +106,17 @@ pub State is saved_state.Stored {
     tx.guard_rule("only staff can set someone else's name", only_own_name or is_staff)
 
     yards_are_only_added = yards.all_old_rows(before.yards, _ => false)
-    tx.guard_rule("only staff can edit or remove a yard", yards_are_only_added or is_staff)
+    kept_yards =
+      tx.keeps_rule("only staff can edit or remove a yard", yards_are_only_added or is_staff)
+    proved require kept_yards
+
+    added_by_insider = yards.all_changes(before.yards, (_, _, _) => tx.role >= Role.driver.rank())
+    kept_insiders = tx.keeps_rule("nobody adds a yard until they're let in", added_by_insider)
+    proved require kept_insiders
 
     fleet_is_same = tankers.all_changes(before.tankers, (_, _, _) => false)
-    tx.guard_rule("only staff can change the fleet", fleet_is_same or is_staff)
+    kept_fleet = tx.keeps_rule("only staff can change the fleet", fleet_is_same or is_staff)
+    proved require kept_fleet
 
     only_own_reviews = reviews.all_old_rows(before.reviews, stored => stored.owner == tx.user_id)
       and reviews.all_new_values(before.reviews, stored => stored.owner, id => id == tx.user_id)

@@ -36,6 +36,10 @@ test "only staff can edit or remove a yard" {
   expect is_allowed("ann", :dispatcher, current => current.yards.remove("ash"))
 }
 
+test "nobody adds a yard until they're let in" {
+  expect not is_allowed("mal", :waiting, current => current.yards.put("quay", yard_named("Quay")))
+}
+
 test "only staff can change the fleet" {
   artic = Tanker { name: "Artic", length: 16.5 }
   expect not is_allowed("ann", current => current.tankers.put("1", artic))

@@ -23,14 +23,14 @@ export query one(user: User, db: State, id: Text) -> Yard {
 export mutation add(user: User, edit db: State, edit tx: Tx, details: Details) -> Text {
   access.permit(user.role, :add_yard)
   id = tx.new_id()
-  save(edit db, id, details)
+  db.yards.insert(id, to_save(db, id, details))
   id
 }
 
 export mutation update(user: User, edit db: State, id: Text, change: Edit<Details>) -> Details {
   saved = shown(id, access.yard(db, user, id, :manage_yards))
   details = change.over(saved.details)
-  save(edit db, id, details)
+  db.yards.put(id, to_save(db, id, details))
   details
 }
 
@@ -45,7 +45,8 @@ export mutation remove(user: User, edit db: State, seen: Seen<Yard>) {
   db.yards.remove(id)
 }
 
-fn save(edit db: State, id: Str, details: Details) {
+// Fails if another yard has the name.
+fn to_save(db: State, id: Str, details: Details) -> state.Yard {
   Details { name, address, notes } = details
   if db.yards.find(it => it.name, state.name_key(name)) is some((other_id, _)) and other_id != id {
     fail calls.invalid(
@@ -54,5 +55,5 @@ fn save(edit db: State, id: Str, details: Details) {
     )
   }
 
-  db.yards.put(id, state.Yard { name, address, notes })
+  state.Yard { name, address, notes }
 }

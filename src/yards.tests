@@ -24,7 +24,7 @@ test "a yard can't be listed twice, whatever its capitals and spaces" with scena
   play(() => {
     ann = driver("ann")
     _ = add_yard(ann, "Mill Lane")
-    expect add_yard(ann, each("Mill Lane", " mill  LANE ")) fails e
+    expect add_yard(ann, each("Mill Lane", " mill  LANE ", "Mill\u{a0}Lane")) fails e
       and e.message.starts_with("There's already a yard with that name.")
   })
 }

@@ -154,11 +154,12 @@ test "a length that no tanker has gets no answer, and says why" {
   })
 }
 
-// Where each of these elements starts, as a percentage of the scale.
-fn starts(tab: BrowserTab, selectors: [Str]) -> List<Text> {
+// How far each of these elements is from one side of its scale, as a percentage.
+pub fn offsets(tab: BrowserTab, side: Str, selectors: [Str]) -> List<F64> {
   selectors.map(selector => {
     style = tab.attribute(css(selector), "style") else ""
-    (style.cut_text("left:").1 else "").cut('%').0.trim()
+    percent = (style.cut_text("{side}:").1 else "").cut('%').0.trim()
+    (percent.to_float() else panic("there's no such offset")).round_to(1)
   })
 }
 
@@ -175,12 +176,26 @@ test "the chart puts each verdict, visit and question at its length" {
     expect tab.texts(css(".axis span")) == ["4", "6", "8", "10", "12", "14", "16", "18", "20"]
     day = ["easy", "unknown", "difficult"].map(name => ".lane-daylight .band.is-{name}")
     night = ["easy", "disputed", "difficult"].map(name => ".lane-dark .band.is-{name}")
-    expect starts(tab, day) == ["0", "78.2", "92.2"]
-    expect starts(tab, night) == ["0", "43.8", "50.1"] and tab.count(css(".band")) == 6
+    expect offsets(tab, "left", day) == [0.0, 78.2, 92.2]
+    expect offsets(tab, "left", night) == [0.0, 43.8, 50.1] and tab.count(css(".band")) == 6
+    expect offsets(tab, "right", night) == [56.3, 50.0, 0.0]
     pins = [".lane-daylight .pin.is-easy", ".lane-dark .pin.is-easy", ".lane-dark .needle"]
-    expect starts(tab, pins) == ["78.1", "50", "25"] and tab.count(css(".needle")) == 1
+    expect offsets(tab, "left", pins) == [78.1, 50.0, 25.0] and tab.count(css(".needle")) == 1
 
     tab.type("Tanker length", "36")
-    expect tab.texts(css(".axis span")).last() == "35" and starts(tab, [".needle"]) == ["94.1"]
+    expect tab.texts(css(".axis span")).last() == "35"
+      and offsets(tab, "left", [".needle"]) == [94.1]
+  })
+}
+
+test "the tanker is drawn to scale, in the light that was asked about" {
+  play(() => {
+    ann = driver("ann")
+    tab = ann.open_tab("/yards/{add_yard(ann, "Mill Lane")}?length=12&light=dark")
+
+    // Ten units are a meter, and the cab and its gap take 2.6 m.
+    expect tab.attribute(css(".dark-sky .tank"), "width") == "94"
+    ask(tab, "18.5", "Daylight")
+    expect tab.attribute(css(".daylight-sky .tank"), "width") == "159"
   })
 }

@@ -54,6 +54,7 @@ test "a yard shows every tanker's answers, and opens the reviews behind one" {
     expect tab.texts(css(".answer h2, .question")) == ["Disputed", "for 11.5 m in the dark"]
     tab.click("Artic 16.5 m")
     expect tab.texts(css(".answer h2, .question")) == ["Difficult", "for 16.5 m in the dark"]
+    expect tab.texts(css(".chips [aria-pressed=true]")) == ["Artic 16.5 m"]
   })
 }
 

@@ -2,7 +2,7 @@
 import test_tabs { BrowserTab, css }
 import server/scenarios { becomes_true }
 import ../share/fit { visit }
-import ./answers { ask, reviewed_mill_lane }
+import ./answers { ask, offsets, reviewed_mill_lane }
 import ./main { play }
 import ./people { dispatcher, driver }
 import ./reviews { write_review }
@@ -81,5 +81,17 @@ test "a new warning reaches a list that's already open" {
     expect verdicts(tab) == ["Easy"]
     _ = write_review(ann, mill, visit(:difficult, 15, :daylight))
     expect becomes_true(15s, () => verdicts(tab) == ["Disputed"])
+  })
+}
+
+test "the bars share a scale, and mark the length that was asked about" {
+  play(() => {
+    tab = open_four_yards()
+    ask(tab, "8", "Dark")
+
+    // The scale is from 4 to 20 m. Ash Farm is difficult from 12 m, and Bus Depot easy up to 18 m.
+    ash = ["tr:nth-of-type(1) .band.is-difficult", "tr:nth-of-type(1) .needle"]
+    expect offsets(tab, "left", ash) == [50.0, 25.0]
+    expect offsets(tab, "right", ["tr:nth-of-type(2) .band.is-easy"]) == [12.5]
   })
 }

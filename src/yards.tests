@@ -1,5 +1,5 @@
 import test_tabs { css }
-import server/scenarios { TestClient }
+import server/scenarios { TestClient, becomes_true }
 import ../share/fit { visit }
 import ./main { play }
 import ./people { dispatcher, driver }
@@ -100,6 +100,7 @@ test "a yard isn't removed if it's reviewed while the dispatcher decides"
     tab.click("Remove")
     expect tab.is_visible("A driver has reviewed this yard, so it can't be removed.")
     expect reviews_seen_by(dee).size == 1
+    expect becomes_true(15s, () => not tab.is_visible("Remove yard")) and tab.is_visible("Save")
   })
 }
 

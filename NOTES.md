@@ -5,6 +5,7 @@
 - **Should an old difficult review ever stop counting?** The brief says that any difficult review that applies keeps the answer from being easy, so none expires, even if the yard is rebuilt or its driver has left. Each review shows its date, and a dispatcher can describe the rebuild in the yard's notes.
 - **What is "time of day"?** Here it's a choice between daylight and darkness, and not a clock time, since the hour that it gets dark depends on the place and the season.
 - **Can a driver who becomes a dispatcher still correct their old reviews?** Here they can't, since the brief says that dispatchers can't edit or remove a driver's review.
+- **Should dispatchers be able to let drivers in?** Here they can, so that a new driver needn't wait for an admin. A dishonest dispatcher could use that to make a driver's account of their own, and write easy reviews. Those could turn unknown into easy, but could never outweigh or remove a difficult review.
 
 ## Rules that must always hold
 
@@ -39,3 +40,15 @@ A visitor sees only the forms for signing in and joining. Whoever joins by thems
 - The answer is **easy** if only easy reviews apply, **difficult** if only difficult ones do, **disputed** if both do, and **unknown** if none does.
 - So one difficult review that applies keeps the answer from being easy, however many easy ones there are.
 - An answer comes with every review that applies to it.
+
+## Other rules
+
+- A length is in meters, to the centimeter, from 4 to 60. Above 26 m, the review form asks whether it's in feet.
+- There's no answer until a length is given. The time of day starts as daylight, and every answer says which trip it's for.
+- A driver can review a yard any number of times, and each review counts. One that has been corrected is marked as edited. To move one to another yard, they remove it and write it again.
+- A driver's reviews still count after their account is disabled, or given another role.
+- Behind an answer, difficult reviews come first, and then the latest visits.
+- The page refuses a visit that's dated after the driver's own today. The server doesn't know their time zone, so it allows any date that has begun somewhere.
+- Names of yards, and of tankers, count as the same if they differ only in capitals or spaces.
+- A review says how its yard was listed if the name or the address has changed since. Filling in a blank address isn't a change.
+- The fleet only saves typing a length, so changing it never changes a review.

@@ -17,7 +17,7 @@ Open http://127.0.0.1:8081, sign in as that admin, and invite a driver and a dis
 ## What's proved
 
 About answers, whatever reviews are saved:
-- An easy visit speaks for just the trips that are no longer and no darker. A difficult one speaks for just those that are no shorter and no lighter.
+- An easy visit speaks for just the trips with no longer a tanker and no worse light. A difficult one speaks for just those with no shorter a tanker and no better light.
 - The answer is easy only if a driver found the yard easy with a tanker at least as long, in light at least as poor, and no difficult review applies. The other three answers are as NOTES.md defines them.
 - When the server answers for a yard, it has taken in every saved review of that yard and of no other, and it sends just the reviews that apply as the ones behind the answer.
 - The limits that the server sends for the list, the chart and the fleet's table give that same answer at every length, and so do the bands that the chart is drawn from.

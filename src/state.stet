@@ -63,7 +63,12 @@ pub data Tanker { name: TankerName, length: Length }
 
 // The server doesn't know a driver's time zone, so this is the date in the one that's furthest
 // ahead.
-pub fn latest_date(now: Moment) -> time.Date { time.date(now + 14h) }
+pub fn latest_date(now: Moment) -> time.Date {
+  // The rule and the mutations both call this, so only this claim would notice a mistake in it.
+  claim if Moment.epoch() <= now { result.start_of_day() <= now + 14h }
+
+  time.date(now + 14h)
+}
 
 pub type State {
   // By user id. Show these to others, and not email addresses.

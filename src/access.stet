@@ -3,6 +3,7 @@ import calls
 import server/backend { User }
 import server/private_rows { Private }
 import server/store
+import ./answer_spec
 import ./roles { Role }
 import ./state { Review, State, Tanker, Yard }
 
@@ -46,10 +47,22 @@ pub fn permit(rank: Int, action: Action) {
 
 // ## Yards and tankers
 
-// Every yard with its id, in the order of their names.
+// Every yard with its id, in the order of their names. This sorts them itself, since a proof can't
+// tell that a walk of the index of names gives no yard twice.
 pub fn yards(db: State, user: User) -> List<(Text, Yard)> {
+  claim if succeeds { result.all_distinct(((id, _)) => id) }
+  claim if succeeds {
+    every (id, saved) in result { db.yards.row(id) == saved }
+  }
+
+  claim if succeeds {
+    every id: Text {
+      if db.yards.row(id) is some(saved) { result.has((id, saved)) }
+    }
+  }
+
   permit(user.role, :look)
-  db.yards.all_by(it => it.name).to_list()
+  db.yards.all().to_list().sorted_by(((_, saved)) => state.name_key(saved.name))
 }
 
 pub fn yard(db: State, user: User, id: Str, action: Action) -> Yard {
@@ -93,6 +106,9 @@ pub fn reviews_of(db: State, user: User, yard_id: Str) -> List<(Text, Private<Re
       db.reviews.row(id) == stored and contents(stored)?.yard_id == yard_id
     }
   }
+
+  claim if succeeds { result.all_distinct(((id, _)) => id) }
+  claim if succeeds { result.size == answer_spec.saved_count(db, yard_id) }
 
   _ = yard(db, user, yard_id, :look)
   db.reviews.all_with_key(it => it.yard, yard_id).to_list()

@@ -11,6 +11,11 @@ pub spec fn saved_visit(db: State, yard_id: Str, id: Text) -> Visit? {
   if review.yard_id == yard_id { review.visit } else { none }
 }
 
+// How many reviews of this yard are saved.
+pub spec fn saved_count(db: State, yard_id: Str) -> Int {
+  db.reviews.contents().filter((_, row) => access.contents(row)?.yard_id == yard_id).size()
+}
+
 spec fn is_reported(db: State, yard_id: Str, trip: Trip, rating: Rating) -> Bool {
   any id: Text {
     saved_visit(db, yard_id, id) is some(visit)

@@ -3,7 +3,7 @@ import server/backend { User }
 import ../share/fit { Length, Light, Trip, Verdict }
 import ../share/limits { Outlook }
 import ./access
-import ./answer_spec { are_all_saved, saved_verdict, saved_visit }
+import ./answer_spec { are_all_saved, saved_count, saved_verdict, saved_visit }
 import ./reviews { Review }
 import ./state { State }
 
@@ -70,6 +70,25 @@ fn answer(all: [Review], trip: Trip) -> Answer {
 pub data Summary { key id: Text, name: Text, address: Text, review_count: Int, outlook: Outlook }
 
 export query everywhere(user: User, db: State) -> List<Summary> {
+  // Each yard has one line, which has its own name, address and count of reviews.
+  claim if succeeds { result.all_distinct(line => line.id) }
+  claim if succeeds {
+    every id: Text {
+      if db.yards.row(id) is not none {
+        any line in result { line.id == id }
+      }
+    }
+  }
+
+  claim if succeeds {
+    every line in result {
+      db.yards.row(line.id) is some(yard)
+        and line.name == yard.name
+        and line.address == yard.address
+        and line.review_count == saved_count(db, line.id)
+    }
+  }
+
   claim if succeeds {
     every line in result {
       every trip: Trip {
@@ -82,7 +101,11 @@ export query everywhere(user: User, db: State) -> List<Summary> {
 }
 
 fn summary(db: State, user: User, id: Str, yard: state.Yard) -> Summary {
-  claim if succeeds { result.id == id }
+  claim if succeeds {
+    result.id == id and result.review_count == saved_count(db, id)
+  }
+
+  claim if succeeds { result.name == yard.name and result.address == yard.address }
   claim if succeeds {
     every trip: Trip { result.outlook.verdict(trip) == saved_verdict(db, id, trip) }
   }

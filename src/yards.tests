@@ -16,7 +16,11 @@ test "the yards are listed by name" with scenarios, test_tabs {
     expect tab.is_visible("There are no yards yet. Add the first one.")
     for name in ["Quay Marine", "ash Farm", "Mill Lane"] { _ = add_yard(ann, name) }
     tab.reload()
-    expect tab.texts(css(".row-link")) == ["ash Farm", "Mill Lane", "Quay Marine"]
+    in_order: List<Text> = ["ash Farm", "Mill Lane", "Quay Marine"]
+    expect tab.texts(css(".row-link")) == in_order
+
+    // That table sorts itself, but the review form offers them as they come.
+    expect ann.send(Server.yards.list()).map(yard => Text(yard.details.name)) == in_order
   })
 }
 

@@ -1,8 +1,10 @@
 // What an answer has to be, in terms of the rows that are saved. answers.stet is proved against
 // this, so no review can go missing between the store and the reply. None of it runs.
+import server/backend { User }
 import ../share/fit { Rating, Trip, Verdict, Visit }
 import ./access
 import ./reviews { Review }
+import ./roles { Role }
 import ./state { State }
 
 // The visit that's saved under this id, if it was to this yard.
@@ -28,6 +30,31 @@ pub spec fn saved_verdict(db: State, yard_id: Str, trip: Trip) -> Verdict {
   fit.weigh(is_reported(db, yard_id, trip, :easy), is_reported(db, yard_id, trip, :difficult))
 }
 
+// Whether all that this user is shown of a review is true to the saved rows.
+pub spec fn is_as_saved(db: State, user: User, shown: Review) -> Bool {
+  row = db.reviews.row(shown.id) else return false
+  saved = access.contents(row) else return false
+  yard = db.yards.row(saved.yard_id) else return false
+  shown.visit == saved.visit
+    and shown.is_edited == saved.is_edited
+    and shown.driver == (db.names.row(row.owner) else "")
+    and shown.may_change == (user.role == Role.driver.rank() and user.id == row.owner)
+    and shown.yard_id == saved.yard_id
+    and shown.yard_name == yard.name
+    and tells_of_relisting(shown.listed_as, saved, yard)
+}
+
+// Whether a review gives the name or the address that its yard had, just if that has changed.
+pub spec fn tells_of_relisting(listed_as: Text?, saved: state.Review, yard: state.Yard) -> Bool {
+  has_moved = saved.yard_address != yard.address and not saved.yard_address.is_blank()
+  words = listed_as else return not has_moved and saved.yard_name == yard.name
+  if has_moved {
+    words == "{saved.yard_name}, {saved.yard_address}"
+  } else {
+    words == saved.yard_name and saved.yard_name != yard.name
+  }
+}
+
 // Whether these are all of the yard's saved reviews, and no others.
 pub spec fn are_all_saved(db: State, yard_id: Str, listed: [Review]) -> Bool {
   (every review in listed { saved_visit(db, yard_id, review.id) == review.visit })
@@ -43,4 +70,26 @@ pub proof fn verdicts_are_saved(db: State, yard_id: Str, listed: [Review]) {
   claim every trip: Trip {
     fit.verdict(listed.map(review => review.visit), trip) == saved_verdict(db, yard_id, trip)
   }
+}
+
+// Whether the list has this yard's saved reviews that `belongs` picks, each once and as it's saved,
+// with the latest visits first.
+pub spec fn lists_just(
+  db: State,
+  user: User,
+  yard_id: Str,
+  listed: [Review],
+  belongs: fn(Visit) -> Bool,
+) -> Bool {
+  (every review in listed { review.yard_id == yard_id and is_as_saved(db, user, review) })
+    and (every id: Text {
+      (saved_visit(db, yard_id, id) is some(visit) and belongs(visit))
+        == (any review in listed { review.id == id })
+    })
+    and listed.all_distinct(review => review.id)
+    and (every j in 0..listed.size {
+      every i in 0..j {
+        listed[i].visit.day.day_number() >= listed[j].visit.day.day_number()
+      }
+    })
 }

@@ -3,7 +3,7 @@ import server/backend { User }
 import ../share/fit { Length, Light, Trip, Verdict }
 import ../share/limits { Outlook }
 import ./access
-import ./answer_spec { are_all_saved, saved_count, saved_verdict, saved_visit }
+import ./answer_spec { are_all_saved, lists_just, saved_count, saved_verdict }
 import ./reviews { Review }
 import ./state { State }
 
@@ -17,11 +17,20 @@ export query at_yard(user: User, db: State, id: Text, length: Length?, light: Li
   claim if succeeds and length is some(meters) {
     asked = Trip { length: meters, light }
     result.answer is some(given)
+      and given.trip == asked
       and given.verdict == saved_verdict(db, id, asked)
-      and (every review_id: Text {
-        (saved_visit(db, id, review_id) is some(visit) and visit.speaks_for(asked))
-          == (any review in given.behind { review.id == review_id })
-      })
+  }
+
+  // Each of the yard's reviews is shown once, either behind the answer or among the others.
+  claim if succeeds and length is some(meters) {
+    asked = Trip { length: meters, light }
+    result.answer is some(given)
+      and lists_just(db, user, id, given.behind, visit => visit.speaks_for(asked))
+      and lists_just(db, user, id, result.others, visit => not visit.speaks_for(asked))
+  }
+
+  claim if succeeds and length is none {
+    result.answer is none and lists_just(db, user, id, result.others, _ => true)
   }
 
   claim if succeeds {
@@ -42,6 +51,7 @@ export query at_yard(user: User, db: State, id: Text, length: Length?, light: Li
 
 fn latest_visits_first(db: State, user: User, yard_id: Str) -> List<Review> {
   claim if succeeds { are_all_saved(db, yard_id, result) }
+  claim if succeeds { lists_just(db, user, yard_id, result, _ => true) }
 
   stored = access.reviews_of(db, user, yard_id).reversed()
   all = stored.map(((id, row)) => reviews.shown(db, user, id, row))

@@ -5,6 +5,7 @@ import server/private_rows { Private }
 import ../share/fit { Visit }
 import ./access
 import ./account
+import ./answer_spec { is_as_saved }
 import ./state { State }
 
 // What a driver decides on when they remove a review.
@@ -26,6 +27,8 @@ pub fn shown(db: State, user: User, id: Str, stored: Private<state.Review>) -> R
   claim if succeeds {
     result.id == id and access.contents(stored)?.visit == result.visit
   }
+
+  claim if succeeds and db.reviews.row(id) == stored { is_as_saved(db, user, result) }
 
   saved = access.read_review(user, stored)
   yard = access.yard(db, user, saved.yard_id, :look)
@@ -58,6 +61,14 @@ pub data ReviewPage { reviews: List<Review>, next: Text? }
 const page_size = 20
 
 export query newest(user: User, db: State, only_own: Bool, before: Text?) -> ReviewPage {
+  claim if succeeds {
+    every review in result.reviews { is_as_saved(db, user, review) }
+  }
+
+  claim if succeeds and only_own {
+    every review in result.reviews { db.reviews.row(review.id)?.owner == user.id }
+  }
+
   page = access.newest_reviews(db, user, only_own, before else "", page_size)
   ReviewPage {
     reviews: page.items.map(((id, stored)) => shown(db, user, id, stored)),

@@ -5,7 +5,7 @@ import server/private_rows { Private }
 import server/store
 import ./answer_spec
 import ./roles { Role }
-import ./state { Review, State, Tanker, Yard }
+import ./state { Review, State, Tanker, Yard, contents }
 
 pub type Action =
   | look
@@ -29,6 +29,15 @@ table may(role: Role, action: Action) -> Bool {
 claim every role: Role { may(role, :review) == (role is :driver) }
 claim every action: Action { not may(:waiting, action) }
 
+// These say who is who for claims, without `may` or `with_rank`, which they check.
+pub spec fn is_driver(user: User) -> Bool { user.role == Role.driver.rank() }
+
+pub spec fn is_office(user: User) -> Bool {
+  user.role == Role.dispatcher.rank() or user.role == Role.admin.rank()
+}
+
+pub spec fn is_let_in(user: User) -> Bool { is_driver(user) or is_office(user) }
+
 table why_not(action: Action) -> Str {
   :look or :add_yard => "A dispatcher has to let you in first."
   :review            => "Only drivers can write, edit or remove reviews."
@@ -50,6 +59,7 @@ pub fn permit(rank: Int, action: Action) {
 // Every yard with its id, in the order of their names. This sorts them itself, since a proof can't
 // tell that a walk of the index of names gives no yard twice.
 pub fn yards(db: State, user: User) -> List<(Text, Yard)> {
+  claim succeeds == is_let_in(user)
   claim if succeeds { result.all_distinct(((id, _)) => id) }
   claim if succeeds {
     every (id, saved) in result { db.yards.row(id) == saved }
@@ -77,14 +87,9 @@ pub fn tankers(db: State, user: User) -> List<(Text, Tanker)> {
 
 // ## Reviews
 
-// What's in a private row, for claims to talk about.
-pub spec fn contents(stored: Private<Review>) -> Review? {
-  stored.read(private_rows.read_as(stored.owner))
-}
-
 // Everyone who has been let in can read every review.
 pub fn read_review(user: User, stored: Private<Review>) -> Review {
-  claim succeeds == (roles.with_rank(user.role) != :waiting)
+  claim succeeds == is_let_in(user)
   claim if succeeds { contents(stored) == result }
 
   permit(user.role, :look)
@@ -93,6 +98,7 @@ pub fn read_review(user: User, stored: Private<Review>) -> Review {
 
 // All of a yard's reviews with their ids, in the order they were written.
 pub fn reviews_of(db: State, user: User, yard_id: Str) -> List<(Text, Private<Review>)> {
+  claim succeeds == (is_let_in(user) and db.yards.row(yard_id) is not none)
   claim if succeeds {
     every id: Text {
       if db.reviews.row(id) is some(stored) and contents(stored)?.yard_id == yard_id {

@@ -2,20 +2,19 @@
 // this, so no review can go missing between the store and the reply. None of it runs.
 import server/backend { User }
 import ../share/fit { Rating, Trip, Verdict, Visit }
-import ./access
 import ./reviews { Review }
 import ./roles { Role }
-import ./state { State }
+import ./state { State, contents }
 
 // The visit that's saved under this id, if it was to this yard.
 pub spec fn saved_visit(db: State, yard_id: Str, id: Text) -> Visit? {
-  review = try access.contents(try db.reviews.row(id))
+  review = try contents(try db.reviews.row(id))
   if review.yard_id == yard_id { review.visit } else { none }
 }
 
 // How many reviews of this yard are saved.
 pub spec fn saved_count(db: State, yard_id: Str) -> Int {
-  db.reviews.contents().filter((_, row) => access.contents(row)?.yard_id == yard_id).size()
+  db.reviews.contents().filter((_, row) => contents(row)?.yard_id == yard_id).size()
 }
 
 spec fn is_reported(db: State, yard_id: Str, trip: Trip, rating: Rating) -> Bool {
@@ -33,7 +32,7 @@ pub spec fn saved_verdict(db: State, yard_id: Str, trip: Trip) -> Verdict {
 // Whether all that this user is shown of a review is true to the saved rows.
 pub spec fn is_as_saved(db: State, user: User, shown: Review) -> Bool {
   row = db.reviews.row(shown.id) else return false
-  saved = access.contents(row) else return false
+  saved = contents(row) else return false
   yard = db.yards.row(saved.yard_id) else return false
   shown.visit == saved.visit
     and shown.is_edited == saved.is_edited

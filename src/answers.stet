@@ -2,7 +2,7 @@
 import server/backend { User }
 import ../share/fit { Length, Light, Trip, Verdict }
 import ../share/limits { Outlook }
-import ./access
+import ./access { is_let_in }
 import ./answer_spec { are_all_saved, lists_just, saved_count, saved_verdict }
 import ./reviews { Review }
 import ./state { State }
@@ -14,6 +14,7 @@ pub data Answer { trip: Trip, verdict: Verdict, behind: List<Review> }
 pub data YardReport { answer: Answer?, others: List<Review>, outlook: Outlook }
 
 export query at_yard(user: User, db: State, id: Text, length: Length?, light: Light) -> YardReport {
+  claim succeeds == (is_let_in(user) and db.yards.row(id) is not none)
   claim if succeeds and length is some(meters) {
     asked = Trip { length: meters, light }
     result.answer is some(given)
@@ -50,6 +51,7 @@ export query at_yard(user: User, db: State, id: Text, length: Length?, light: Li
 }
 
 fn latest_visits_first(db: State, user: User, yard_id: Str) -> List<Review> {
+  claim succeeds == (is_let_in(user) and db.yards.row(yard_id) is not none)
   claim if succeeds { are_all_saved(db, yard_id, result) }
   claim if succeeds { lists_just(db, user, yard_id, result, _ => true) }
 
@@ -80,6 +82,8 @@ fn answer(all: [Review], trip: Trip) -> Answer {
 pub data Summary { key id: Text, name: Text, address: Text, review_count: Int, outlook: Outlook }
 
 export query everywhere(user: User, db: State) -> List<Summary> {
+  claim succeeds == is_let_in(user)
+
   // Each yard has one line, which has its own name, address and count of reviews.
   claim if succeeds { result.all_distinct(line => line.id) }
   claim if succeeds {
@@ -111,6 +115,7 @@ export query everywhere(user: User, db: State) -> List<Summary> {
 }
 
 fn summary(db: State, user: User, id: Str, yard: state.Yard) -> Summary {
+  claim succeeds == (is_let_in(user) and db.yards.row(id) is not none)
   claim if succeeds {
     result.id == id and result.review_count == saved_count(db, id)
   }

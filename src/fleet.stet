@@ -3,13 +3,32 @@
 import calls
 import server/backend { Tx, User }
 import ../share/fit { Length }
-import ./access
+import ./access { is_let_in }
 import ./state { State, TankerName }
 
 pub data Tanker { key id: Text, name: Text, length: Length }
 
 // The shortest comes first.
 export query list(user: User, db: State) -> List<Tanker> {
+  claim succeeds == is_let_in(user)
+
+  // A tanker that was shown as shorter than it is would get a better answer than it should.
+  claim if succeeds {
+    every tanker in result {
+      db.tankers.row(tanker.id) is some(row)
+        and row.name == tanker.name
+        and row.length == tanker.length
+    }
+  }
+
+  claim if succeeds {
+    every id: Text {
+      if db.tankers.row(id) is not none {
+        any tanker in result { tanker.id == id }
+      }
+    }
+  }
+
   saved = access.tankers(db, user)
   saved
     .map(((id, tanker)) => Tanker { id, name: tanker.name, length: tanker.length })

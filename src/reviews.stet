@@ -3,10 +3,10 @@ import calls { Edit, Seen }
 import server/backend { Tx, User }
 import server/private_rows { Private }
 import ../share/fit { Visit }
-import ./access
+import ./access { is_let_in }
 import ./account
 import ./answer_spec { is_as_saved }
-import ./state { State }
+import ./state { State, contents }
 
 // What a driver decides on when they remove a review.
 pub data Report { key id: Text, visit: Visit }
@@ -24,9 +24,7 @@ pub data Review {
 }
 
 pub fn shown(db: State, user: User, id: Str, stored: Private<state.Review>) -> Review {
-  claim if succeeds {
-    result.id == id and access.contents(stored)?.visit == result.visit
-  }
+  claim if succeeds { result.id == id and contents(stored)?.visit == result.visit }
 
   claim if succeeds and db.reviews.row(id) == stored { is_as_saved(db, user, result) }
 
@@ -61,6 +59,7 @@ pub data ReviewPage { reviews: List<Review>, next: Text? }
 const page_size = 20
 
 export query newest(user: User, db: State, only_own: Bool, before: Text?) -> ReviewPage {
+  claim if db.has_every_reviewed_yard() { succeeds == is_let_in(user) }
   claim if succeeds {
     every review in result.reviews { is_as_saved(db, user, review) }
   }

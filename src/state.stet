@@ -47,6 +47,11 @@ pub data Review {
   is_edited: Bool = false,
 }
 
+// What's in a private row, for claims to talk about.
+pub spec fn contents(stored: Private<Review>) -> Review? {
+  stored.read(private_rows.read_as(stored.owner))
+}
+
 pub data ReviewIndexes { yard: store.Index<Text>, driver: store.Index<Text> }
 
 pub ReviewIndexes is store.Indexes<Text, Private<Review>> {
@@ -82,6 +87,16 @@ pub type State {
 }
 
 pub State is store.Tables
+
+pub spec fn State.has_every_reviewed_yard(self) -> Bool {
+  every id: Text {
+    if @reviews.row(id) is some(stored) {
+      contents(stored) is some(review) and @yards.row(review.yard_id) is not none
+    }
+  }
+}
+
+pub proof fn starts_with_every_reviewed_yard() { claim State {}.has_every_reviewed_yard() }
 
 pub const database = saved_state.Database<State>.new()
 
@@ -159,6 +174,11 @@ pub State is saved_state.Stored {
 
     kept_past = tx.keeps_rule("nobody reviews a visit that hasn't happened", has_happened)
     proved require kept_past
+
+    // The list of the newest reviews would be refused if one's yard were missing.
+    if not tx.skips_proof {
+      proved require if before.has_every_reviewed_yard() { after.has_every_reviewed_yard() }
+    }
   }
 
   // Removing a yard would be a way to remove its reviews.

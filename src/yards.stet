@@ -2,21 +2,44 @@
 import calls { Edit, Seen }
 import server/backend { Tx, User }
 import ../share/fit { Note }
-import ./access
+import ./access { is_let_in }
 import ./state { Address, State, YardName }
 
 pub data Details { name: YardName, address: Address = "", notes: Note = "" }
 pub data Yard { key id: Text, details: Details }
+
+spec fn is_as_saved(db: State, id: Str, details: Details) -> Bool {
+  db.yards.row(id) is some(saved)
+    and saved.name == details.name
+    and saved.address == details.address
+    and saved.notes == details.notes
+}
 
 fn shown(id: Str, saved: state.Yard) -> Yard {
   Yard { id, details: Details { name: saved.name, address: saved.address, notes: saved.notes } }
 }
 
 export query list(user: User, db: State) -> List<Yard> {
+  claim succeeds == is_let_in(user)
+  claim if succeeds {
+    every yard in result { is_as_saved(db, yard.id, yard.details) }
+  }
+
+  claim if succeeds {
+    result.all_distinct(yard => yard.id) and every id: Text {
+      if db.yards.row(id) is not none {
+        any yard in result { yard.id == id }
+      }
+    }
+  }
+
   access.yards(db, user).map(((id, saved)) => shown(id, saved))
 }
 
 export query one(user: User, db: State, id: Text) -> Yard {
+  claim succeeds == (is_let_in(user) and db.yards.row(id) is not none)
+  claim if succeeds { result.id == id and is_as_saved(db, id, result.details) }
+
   shown(id, access.yard(db, user, id, :look))
 }
 

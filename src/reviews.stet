@@ -3,7 +3,7 @@ import calls { Edit, Seen }
 import server/backend { Tx, User }
 import server/private_rows { Private }
 import ../share/fit { Visit }
-import ./access { is_let_in }
+import ./access { is_driver, is_let_in }
 import ./account
 import ./answer_spec { is_as_saved }
 import ./state { State, contents }
@@ -75,8 +75,40 @@ export query newest(user: User, db: State, only_own: Bool, before: Text?) -> Rev
   }
 }
 
+// The review that's saved under this id, if this user wrote it.
+spec fn own_review(db: State, user: User, id: Text) -> state.Review? {
+  row = try db.reviews.row(id)
+  if row.owner == user.id { contents(row) } else { none }
+}
+
+// Whether all that's saved is as it was, apart from the review with this id.
+spec fn is_only_change(db: State, was: State, id: Text) -> Bool {
+  identical(db, State { ..was, reviews: db.reviews }) and every other: Text {
+    other == id or db.reviews.row(other) == was.reviews.row(other)
+  }
+}
+
 // Returns the yard's id, for the page to go there.
 export mutation add(user: User, edit db: State, edit tx: Tx, visit: Visit, yard_id: Text) -> Text {
+  spec listed = old db.yards.row(yard_id)
+  claim succeeds
+    == (is_driver(user) and listed is not none and visit.day <= state.latest_date(old tx.now))
+  claim if succeeds and listed is some(place) {
+    written = state.Review {
+      yard_id,
+      yard_name: place.name,
+      yard_address: place.address,
+      visit,
+      is_edited: false,
+    }
+
+    result == yard_id and any id: Text {
+      old db.reviews.row(id) is none
+        and own_review(db, user, id) == written
+        and is_only_change(db, old db, id)
+    }
+  }
+
   yard = access.yard(db, user, yard_id, :review)
   check_has_happened(visit, tx.now)
   review = state.Review { yard_id, yard_name: yard.name, yard_address: yard.address, visit }
@@ -91,6 +123,19 @@ export mutation update(
   id: Text,
   change: Edit<Visit>,
 ) -> Visit {
+  spec before = own_review(old db, user, id)
+  claim succeeds
+    == (is_driver(user)
+      and before is some(was)
+      and change.over(was.visit) returns typed
+      and typed.day <= state.latest_date(old tx.now))
+  claim if succeeds and before is some(was) {
+    result == change.over(was.visit)
+      and own_review(db, user, id)
+        == state.Review { ..was, visit: result, is_edited: was.is_edited or result != was.visit }
+      and is_only_change(db, old db, id)
+  }
+
   saved = access.review_to_change(db, user, id)
   visit = change.over(saved.visit)
   check_has_happened(visit, tx.now)
@@ -102,6 +147,12 @@ export mutation update(
 }
 
 export mutation remove(user: User, edit db: State, seen: Seen<Report>) {
+  claim succeeds
+    == (is_driver(user) and own_review(old db, user, seen.value.id)?.visit == seen.value.visit)
+  claim if succeeds {
+    db.reviews.row(seen.value.id) is none and is_only_change(db, old db, seen.value.id)
+  }
+
   id = seen.value.id
   saved = access.review_to_change(db, user, id)
   seen.check_unchanged(Report { id, visit: saved.visit })

@@ -69,8 +69,13 @@ pub data Tanker { name: TankerName, length: Length }
 // The server doesn't know a driver's time zone, so this is the date in the one that's furthest
 // ahead.
 pub fn latest_date(now: Moment) -> time.Date {
-  // The rule and the mutations both call this, so only this claim would notice a mistake in it.
+  // The rule and the mutations both call this, so only these claims would notice a mistake in it.
   claim if Moment.epoch() <= now { result.start_of_day() <= now + 14h }
+  claim if Moment.epoch() <= now {
+    every day: time.Date {
+      if day.start_of_day() <= now + 14h { day <= result }
+    }
+  }
 
   time.date(now + 14h)
 }
@@ -175,8 +180,25 @@ pub State is saved_state.Stored {
     kept_past = tx.keeps_rule("nobody reviews a visit that hasn't happened", has_happened)
     proved require kept_past
 
-    // The list of the newest reviews would be refused if one's yard were missing.
+    shows_edits = reviews.all_changes(before.reviews, (_, old_row, new_row) => {
+      (some(_), some(row)) = (old_row, new_row) else return true
+      row.read(private_rows.read_as(row.owner)) is some(review) and review.is_edited
+    })
+
+    kept_marks = tx.keeps_rule("a review that has been changed is marked as edited", shows_edits)
+    proved require kept_marks
+
     if not tx.skips_proof {
+      // A driver acts on one review at a time, and mustn't lose another by it.
+      proved require every one: Text {
+        every other: Text {
+          one == other
+            or reviews.row(one) == before.reviews.row(one)
+            or reviews.row(other) == before.reviews.row(other)
+        }
+      }
+
+      // The list of the newest reviews would be refused if one's yard were missing.
       proved require if before.has_every_reviewed_yard() { after.has_every_reviewed_yard() }
     }
   }

@@ -76,6 +76,14 @@ test "a review keeps the yard that it was about" {
   expect not is_allowed("ann", current => current.reviews.put(id, Private("ann", misplaced)))
 }
 
+test "a review that has been changed is marked as edited" {
+  var corrected = mill_review()
+  corrected.visit.rating = :easy
+  expect not is_allowed("ann", current => current.reviews.put("1", Private("ann", corrected)))
+  corrected.is_edited = true
+  expect is_allowed("ann", current => current.reviews.put("1", Private("ann", corrected)))
+}
+
 test "nobody reviews a visit that hasn't happened" {
   var early = mill_review()
   early.visit.day = time.Date { year: 2027, month: 2, day: 27 }

@@ -27,7 +27,9 @@ A visitor sees only the forms for signing in and joining. Whoever joins by thems
 ### Reviews
 
 - Only drivers write reviews, and only in their own name.
+- The name that a review is shown with never changes. Staff can only set the name of someone who hasn't yet accepted their invitation.
 - Nobody but the driver who wrote a review can edit or remove it. Dispatchers and admins never can.
+- A review that has been corrected is marked as edited. Writing, correcting or removing one leaves all the others alone.
 - A review stays with its yard, and a yard that has reviews can't be removed.
 - A review keeps the name that its yard had when it was written, so renaming a yard can't quietly make it about somewhere else.
 - Nobody reviews a visit that hasn't happened yet.
@@ -45,7 +47,7 @@ A visitor sees only the forms for signing in and joining. Whoever joins by thems
 
 - A length is in meters, to the centimeter, from 4 to 60. Above 26 m, the review form asks whether it's in feet.
 - There's no answer until a length is given. The time of day starts as daylight, and every answer says which trip it's for.
-- A driver can review a yard any number of times, and each review counts. One that has been corrected is marked as edited. To move one to another yard, they remove it and write it again.
+- A driver can review a yard any number of times, and each review counts. To move one to another yard, they remove it and write it again.
 - A driver's reviews still count after their account is disabled, or given another role.
 - Behind an answer, difficult reviews come first, and then the latest visits.
 - The page refuses a visit that's dated after the driver's own today. The server doesn't know their time zone, so it allows any date that has begun somewhere.

@@ -11,6 +11,13 @@ pub type UserName = state.UserName
 
 pub fn name_of(db: State, user_id: Str) -> Text { db.names.get(user_id) else "" }
 
+// Sets or removes the name of an account that hasn't been used yet. A proof can't see that from the
+// accounts, so this tests the part that `State.rules` needs.
+pub fn name_newcomer(edit db: State, user_id: Str, name: UserName?) {
+  if db.reviews.count_by(it => it.driver, user_id) > 0 { panic("a newcomer has no reviews") }
+  if name is some(given) { db.names.put(user_id, given) } else { db.names.remove(user_id) }
+}
+
 pub data Me { name: Text, role: Role, may: List<access.Action> }
 
 // This is all that someone can see while they wait to be let in.
@@ -34,7 +41,7 @@ export mutation join(
   if not anyone_may_join { fail calls.forbidden("You need an invitation to join.") }
   account_mail.check_can_send()
   backend.sign_up_with_code(edit session, email, password, code, database, (draft, user) => {
-    draft.state.names.insert(user.id, name)
+    name_newcomer(edit draft.state, user.id, name)
   })
 }
 

@@ -24,7 +24,7 @@ pub fn add_first_admin() {
     "ADMIN_PASSWORD",
     database,
     Role.admin.rank(),
-    (draft, admin) => { draft.state.names.insert(admin.id, "Admin") },
+    (draft, admin) => { account.name_newcomer(edit draft.state, admin.id, "Admin") },
   )
 }
 
@@ -66,14 +66,14 @@ Invitation is backend.Change {
     if @role is not :driver { access.permit(staff.role, :give_roles) }
     member = password_reset.invite(edit tx, @email, members.as_staff(staff), database)
     members.set_role(edit tx, member.id, @role.rank(), members.as_staff(staff), database)
-    db.names.put(member.id, @name)
+    account.name_newcomer(edit db, member.id, @name)
   }
 }
 
 // Removes someone who hasn't accepted, which ends their link and frees their address.
 export mutation withdraw(staff: Staff, edit db: State, edit tx: Tx, id: Text) {
   members.withdraw_invitation(edit tx, id, members.as_staff(staff), database)
-  db.names.remove(id)
+  account.name_newcomer(edit db, id, none)
 }
 
 // Makes a driver of someone who has joined by themselves. Two dispatchers may both do so, but a

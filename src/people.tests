@@ -1,9 +1,11 @@
 import test_tabs { css, open_tab }
 import server/scenarios { TestClient, anonymous, becomes_true, checkpoint }
+import ../share/fit { visit }
 import ./account { join_by_form, joined, mailed_code, signed_in }
 import ./main { play }
 import ./people
 import ./reset
+import ./reviews { write_review }
 import ./roles { Role }
 import ./yards { add_yard }
 
@@ -122,5 +124,30 @@ test "an invitation that's withdrawn can't be accepted" with scenarios, test_tab
     tab.click("Change ann@example.com")
     tab.click("Withdraw invitation")
     expect not tab.is_visible("ann@example.com") and anonymous().send(accepting) fails _
+  })
+}
+
+test "an invitation can't rename or remove a driver who has accepted theirs" with scenarios {
+  play(() => {
+    ((ann, ann_id), dee) = (invited("ann"), dispatcher("dee"))
+    if each(false, true) {
+      _ = write_review(ann, add_yard(ann, "Mill Lane"), visit(:easy, 12, :dark))
+    }
+
+    expect dee.send(Server.people.invite("Bo", "ann@example.com", :driver)) fails e
+      and e.code == "taken"
+    expect dee.send(Server.people.withdraw(ann_id)) fails e and e.code == "in_use"
+    expect ann.send(Server.account.me()).name == "ann"
+  })
+}
+
+test "inviting someone again corrects their name" with scenarios {
+  play(() => {
+    dee = dispatcher("dee")
+    for name in ["Anne", "Ann"] {
+      dee.send(Server.people.invite(name, "ann@example.com", :driver))
+    }
+
+    expect dee.send(Server.people.list()).filter(it => it.is_invited).map(it => it.name) == ["Ann"]
   })
 }

@@ -128,7 +128,23 @@ pub State is saved_state.Stored {
     is_staff = tx.role >= Role.dispatcher.rank()
 
     only_own_name = names.all_changes(before.names, (member_id, _, _) => member_id == tx.user_id)
-    tx.guard_rule("only staff can set someone else's name", only_own_name or is_staff)
+    kept_names = tx.keeps_rule("only staff can set someone else's name", only_own_name or is_staff)
+    proved require kept_names
+
+    // Otherwise a dispatcher could choose whose name a driver's next review appears in.
+    only_invitees = names.all_changes(before.names, (member_id, _, _) => {
+      member_id == tx.user_id or tx.members.get(member_id)?.invited != false
+    })
+
+    tx.guard_rule("staff only name someone who hasn't yet accepted an invitation", only_invitees)
+
+    // A review is shown with its driver's name from this table.
+    has_no_reviews = names.all_changes(before.names, (member_id, _, _) => {
+      reviews.count_by(it => it.driver, member_id) == 0
+    })
+
+    kept_bylines = tx.keeps_rule("the name on a review never changes", has_no_reviews)
+    proved require kept_bylines
 
     yards_are_only_added = yards.all_old_rows(before.yards, _ => false)
     kept_yards =

@@ -1,5 +1,6 @@
 // These tests break each rule in `State.rules` on purpose. The mutations never do, so nothing else
 // would notice if a rule were weakened or removed.
+import system
 
 const visited_on = time.Date { year: 2027, month: 2, day: 26 }
 
@@ -7,6 +8,7 @@ const visited_on = time.Date { year: 2027, month: 2, day: 26 }
 // reviewed Mill Lane, and nobody has reviewed Ash Farm.
 fn is_allowed(user_id: Str, role: Role = :driver, make_edit: fn(edit State)) -> Bool {
   var before = State {}
+  before.names.insert("ann", "Ann")
   before.yards.insert("mill", yard_named("Mill Lane"))
   before.yards.insert("ash", yard_named("Ash Farm"))
   before.reviews.insert("1", Private("ann", mill_review()))
@@ -24,9 +26,34 @@ fn mill_review() -> Review {
 fn yard_named(name: YardName) -> Yard { Yard { name, address: "", notes: "" } }
 
 test "only staff can set someone else's name" {
-  expect is_allowed("ann", current => current.names.put("ann", "Ann"))
-  expect not is_allowed("bo", current => current.names.put("ann", "Ann"))
-  expect is_allowed("bo", :dispatcher, current => current.names.put("ann", "Ann"))
+  expect is_allowed("cy", current => current.names.put("cy", "Cy"))
+  expect not is_allowed("bo", current => current.names.put("cy", "Cy"))
+  expect is_allowed("bo", :dispatcher, current => current.names.put("cy", "Cy"))
+}
+
+test "staff only name someone who hasn't yet accepted an invitation"
+    with Fs, Disk, FileInfo, FileControl = system.FakeDisk.new() {
+  with saved_state.Store = database.open_in("data", store_options) {
+    is_invited = each(true, false)
+    var after = State {}
+    var tx = saved_state.fake_tx("dee", visited_on.start_of_day(), Role.admin.rank())
+    password = if is_invited {
+      members.no_password()
+    } else {
+      members.hash_password("a-password", database)
+    }
+
+    member = members.add_account(edit tx, "cy@example.com", password, database)
+    after.names.put(member.id, "Bo")
+    saved_state.run_rules(State {}, after, edit tx)
+    expect (tx.broken_rule is none) == is_invited
+  }
+}
+
+test "the name on a review never changes" {
+  (user_id, role) = each(("ann", Role.driver), ("dee", Role.dispatcher), ("dee", Role.admin))
+  expect not is_allowed(user_id, role, current => current.names.put("ann", "Bo"))
+  expect not is_allowed(user_id, role, current => current.names.remove("ann"))
 }
 
 test "only staff can edit or remove a yard" {

@@ -146,6 +146,11 @@ pub State is saved_state.Stored {
     kept_bylines = tx.keeps_rule("the name on a review never changes", has_no_reviews)
     proved require kept_bylines
 
+    // A dispatcher who could make an admin could do all that an admin can.
+    may_give_roles = tx.role >= Role.admin.rank()
+      or tx.members.new_roles().all(given => is_staff and given.role == Role.driver.rank())
+    tx.guard_rule("a dispatcher can make a driver, and other roles take an admin", may_give_roles)
+
     yards_are_only_added = yards.all_old_rows(before.yards, _ => false)
     kept_yards =
       tx.keeps_rule("only staff can edit or remove a yard", yards_are_only_added or is_staff)

@@ -1,6 +1,9 @@
 // These tests break each rule in `State.rules` on purpose. The mutations never do, so nothing else
 // would notice if a rule were weakened or removed.
+import error
 import system
+
+with Fs, Disk, FileInfo, FileControl = system.FakeDisk.new()
 
 const visited_on = time.Date { year: 2027, month: 2, day: 26 }
 
@@ -18,6 +21,27 @@ fn is_allowed(user_id: Str, role: Role = :driver, make_edit: fn(edit State)) -> 
   tx.broken_rule is none
 }
 
+// The same for an edit that's about someone else's account, and is given its id.
+fn is_allowed_on_account(
+  role: Role,
+  is_invited: Bool,
+  make_edit: fn(edit State, edit saved_state.Tx, Str) fails error.Error,
+) -> Bool {
+  with saved_state.Store = database.open_in("data", store_options) {
+    var after = State {}, tx = saved_state.fake_tx("dee", visited_on.start_of_day(), role.rank())
+    password = if is_invited {
+      members.no_password()
+    } else {
+      members.hash_password("a-password", database)
+    }
+
+    member = members.add_account(edit tx, "cy@example.com", password, database)
+    make_edit(edit after, edit tx, member.id)
+    saved_state.run_rules(State {}, after, edit tx)
+    tx.broken_rule is none
+  }
+}
+
 fn mill_review() -> Review {
   visit = Visit { length: 15, light: :dark, rating: :difficult, day: visited_on }
   Review { yard_id: "mill", yard_name: "Mill Lane", yard_address: "", visit }
@@ -31,23 +55,22 @@ test "only staff can set someone else's name" {
   expect is_allowed("bo", :dispatcher, current => current.names.put("cy", "Cy"))
 }
 
-test "staff only name someone who hasn't yet accepted an invitation"
-    with Fs, Disk, FileInfo, FileControl = system.FakeDisk.new() {
-  with saved_state.Store = database.open_in("data", store_options) {
-    is_invited = each(true, false)
-    var after = State {}
-    var tx = saved_state.fake_tx("dee", visited_on.start_of_day(), Role.admin.rank())
-    password = if is_invited {
-      members.no_password()
-    } else {
-      members.hash_password("a-password", database)
-    }
+test "staff only name someone who hasn't yet accepted an invitation" {
+  is_invited = each(true, false)
+  expect is_allowed_on_account(
+    :admin,
+    is_invited,
+    (edit current, _, id) => current.names.put(id, "Bo"),
+  ) == is_invited
+}
 
-    member = members.add_account(edit tx, "cy@example.com", password, database)
-    after.names.put(member.id, "Bo")
-    saved_state.run_rules(State {}, after, edit tx)
-    expect (tx.broken_rule is none) == is_invited
-  }
+test "a dispatcher can make a driver, and other roles take an admin" {
+  (giver, given) = (each(Role.all), each(Role.all))
+  is_given = is_allowed_on_account(giver, false, (_, edit tx, id) => {
+    members.set_role(edit tx, id, given.rank(), members.allowed_by_app(), database)
+  })
+
+  expect is_given == (giver is :admin or (giver is :dispatcher and given is :driver))
 }
 
 test "the name on a review never changes" {

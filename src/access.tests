@@ -60,6 +60,28 @@ test "someone who hasn't been let in can't tell what's been reviewed" with scena
   })
 }
 
+// privacy.stet proves this of the exports that it lists, and this finds any others by itself.
+test "someone who hasn't been let in can't tell that there's a yard or a tanker" with scenarios {
+  set_time_limit(5m)
+  is_yard = each(true, false)
+  two_worlds.run(play, worlds => {
+    (dee, ann, mal) = (dispatcher("dee"), driver("ann"), joined("mal"))
+    review = write_review(ann, add_yard(ann, "Ash Farm"), visit(:easy, 12, :dark))
+    adding_yard = Server.yards.add(yards.Details { name: "Mill Lane" })
+    adding_tanker = Server.fleet.add("Artic", 16.5)
+    _ = worlds.secretly(owner: dee, outsiders: [copy mal, anonymous()], () => if is_yard {
+      dee.post_call(adding_yard)
+    } else {
+      dee.post_call(adding_tanker)
+    })
+
+    // Being told that a name is taken would give it away.
+    _ = (mal.post_call(adding_yard), mal.post_call(adding_tanker))
+    _ = mal.post_call(Server.reviews.add(review.visit, review.yard_id))
+    _ = (mal.post_call(rerating(review, :difficult)), mal.post_call(removal(review)))
+  })
+}
+
 test "no request breaks a rule or panics" (seed: request_search.Seed) with scenarios {
   set_time_limit(5m)
 

@@ -1,0 +1,81 @@
+// Proves that someone who is waiting to be let in learns nothing about the yards, the fleet or the
+// reviews, not even from how they're refused. None of this runs.
+import calls { CallError, Edit, Seen }
+import server/backend { Tx, User }
+import ../share/fit { Length, Light, Visit }
+import ./access
+import ./account
+import ./answers
+import ./fleet
+import ./reviews
+import ./state { State, TankerName }
+import ./yards
+
+// Every export of answers, fleet, reviews and yards, with its arguments. Add a case for a new one.
+pub type Call =
+  | at_yard(id: Text, length: Length?, light: Light)
+  | everywhere
+  | list_tankers
+  | add_tanker(name: TankerName, length: Length)
+  | remove_tanker(id: Text)
+  | newest_reviews(only_own: Bool, before: Text?)
+  | add_review(visit: Visit, yard_id: Text)
+  | update_review(id: Text, change: Edit<Visit>)
+  | remove_review(seen: Seen<reviews.Report>)
+  | list_yards
+  | one_yard(id: Text)
+  | add_yard(details: yards.Details)
+  | update_yard(id: Text, change: Edit<yards.Details>)
+  | remove_yard(seen: Seen<yards.Yard>)
+
+fn make_call(user: User, edit db: State, edit tx: Tx, call: Call) {
+  match call {
+    :at_yard(id, length, light) => _ = answers.at_yard(user, db, id, length, light)
+    :everywhere => _ = answers.everywhere(user, db)
+    :list_tankers => _ = fleet.list(user, db)
+    :add_tanker(name, length) => fleet.add(user, edit db, edit tx, name, length)
+    :remove_tanker(id) => fleet.remove(user, edit db, id)
+    :newest_reviews(only_own, before) => _ = reviews.newest(user, db, only_own, before)
+    :add_review(visit, yard_id) => _ = reviews.add(user, edit db, edit tx, visit, yard_id)
+    :update_review(id, change) => _ = reviews.update(user, edit db, edit tx, id, change)
+    :remove_review(seen) => reviews.remove(user, edit db, seen)
+    :list_yards => _ = yards.list(user, db)
+    :one_yard(id) => _ = yards.one(user, db, id)
+    :add_yard(details) => _ = yards.add(user, edit db, edit tx, details)
+    :update_yard(id, change) => _ = yards.update(user, edit db, id, change)
+    :remove_yard(seen) => yards.remove(user, edit db, seen)
+  }
+}
+
+// Returns none if the call is answered, or fails in some other way.
+fn refusal(user: User, edit db: State, edit tx: Tx, call: Call) -> CallError? {
+  make_call(user, edit db, edit tx, call) catch failure {
+    return match failure {
+      CallError(refused) => refused
+      else => none
+    }
+  }
+
+  none
+}
+
+// `one` and `other` are any two firms' data. The call is refused on both, and in the same way.
+pub fn is_refused_alike(
+  user: User,
+  edit one: State,
+  edit other: State,
+  edit tx: Tx,
+  call: Call,
+) -> ProofOnly<Bool> fails nothing {
+  claim result
+
+  first = refusal(user, edit one, edit tx, call)
+  second = refusal(user, edit other, edit tx, call)
+  proof_only(access.is_let_in(user) or (first is not none and identical(first, second)))
+}
+
+// The one query that does answer them depends on nothing that's saved, apart from their own name.
+pub proof fn own_account_tells_nothing(user: User, one: State, other: State) {
+  require one.names.row(user.id) == other.names.row(user.id)
+  claim account.me(user, one) == account.me(user, other)
+}

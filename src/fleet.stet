@@ -3,7 +3,7 @@
 import calls
 import server/backend { Tx, User }
 import ../share/fit { Length }
-import ./access { is_let_in }
+import ./access { is_let_in, is_office }
 import ./state { State, TankerName }
 
 pub data Tanker { key id: Text, name: Text, length: Length }
@@ -35,7 +35,27 @@ export query list(user: User, db: State) -> List<Tanker> {
     .sorted_by(tanker => tanker.length)
 }
 
+// Whether all that's saved is as it was, apart from the tanker with this id.
+spec fn is_only_change(db: State, was: State, id: Text) -> Bool {
+  identical(db, State { ..was, tankers: db.tankers }) and every other: Text {
+    other == id or db.tankers.row(other) == was.tankers.row(other)
+  }
+}
+
 export mutation add(user: User, edit db: State, edit tx: Tx, name: TankerName, length: Length) {
+  spec is_taken = any id: Text {
+    old db.tankers.row(id) is some(other) and state.name_key(other.name) == state.name_key(name)
+  }
+
+  claim succeeds == (is_office(user) and not is_taken)
+  claim if succeeds {
+    any id: Text {
+      old db.tankers.row(id) is none
+        and db.tankers.row(id) == state.Tanker { name, length }
+        and is_only_change(db, old db, id)
+    }
+  }
+
   access.permit(user.role, :manage_fleet)
   if db.tankers.all().values().any(other => state.name_key(other.name) == state.name_key(name)) {
     fail calls.invalid("There's already a tanker with that name.", field: "name")
@@ -46,6 +66,11 @@ export mutation add(user: User, edit db: State, edit tx: Tx, name: TankerName, l
 
 // A tanker is never edited, so its id says all that the dispatcher saw.
 export mutation remove(user: User, edit db: State, id: Text) {
+  claim succeeds == is_office(user)
+  claim if succeeds {
+    db.tankers.row(id) is none and is_only_change(db, old db, id)
+  }
+
   access.permit(user.role, :manage_fleet)
   db.tankers.remove(id)
 }

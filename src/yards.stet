@@ -2,17 +2,31 @@
 import calls { Edit, Seen }
 import server/backend { Tx, User }
 import ../share/fit { Note }
-import ./access { is_let_in }
+import ./access { is_let_in, is_office }
+import ./answer_spec { saved_visit }
 import ./state { Address, State, YardName }
 
 pub data Details { name: YardName, address: Address = "", notes: Note = "" }
 pub data Yard { key id: Text, details: Details }
 
-spec fn is_as_saved(db: State, id: Str, details: Details) -> Bool {
-  db.yards.row(id) is some(saved)
-    and saved.name == details.name
-    and saved.address == details.address
-    and saved.notes == details.notes
+spec fn saved_details(db: State, id: Str) -> Details? {
+  state.Yard { name, address, notes } = try db.yards.row(id)
+  Details { name, address, notes }
+}
+
+// Whether a yard has this name, leaving out the one that's being edited.
+spec fn is_taken(db: State, name: Str, edited_id: Text?) -> Bool {
+  any id: Text {
+    db.yards.row(id) is some(yard)
+      and id != edited_id
+      and state.name_key(yard.name) == state.name_key(name)
+  }
+}
+
+// Whether all that's saved is as it was, apart from the yard with this id.
+spec fn is_only_change(db: State, was: State, id: Text) -> Bool {
+  identical(db, State { ..was, yards: db.yards })
+    and every other: Text { other == id or db.yards.row(other) == was.yards.row(other) }
 }
 
 fn shown(id: Str, saved: state.Yard) -> Yard {
@@ -22,7 +36,7 @@ fn shown(id: Str, saved: state.Yard) -> Yard {
 export query list(user: User, db: State) -> List<Yard> {
   claim succeeds == is_let_in(user)
   claim if succeeds {
-    every yard in result { is_as_saved(db, yard.id, yard.details) }
+    every yard in result { saved_details(db, yard.id) == yard.details }
   }
 
   claim if succeeds {
@@ -38,12 +52,19 @@ export query list(user: User, db: State) -> List<Yard> {
 
 export query one(user: User, db: State, id: Text) -> Yard {
   claim succeeds == (is_let_in(user) and db.yards.row(id) is not none)
-  claim if succeeds { result.id == id and is_as_saved(db, id, result.details) }
+  claim if succeeds { result.id == id and saved_details(db, id) == result.details }
 
   shown(id, access.yard(db, user, id, :look))
 }
 
 export mutation add(user: User, edit db: State, edit tx: Tx, details: Details) -> Text {
+  claim succeeds == (is_let_in(user) and not is_taken(old db, details.name, none))
+  claim if succeeds {
+    old db.yards.row(result) is none
+      and saved_details(db, result) == details
+      and is_only_change(db, old db, result)
+  }
+
   access.permit(user.role, :add_yard)
   id = tx.new_id()
   db.yards.insert(id, to_save(db, id, details))
@@ -51,6 +72,18 @@ export mutation add(user: User, edit db: State, edit tx: Tx, details: Details) -
 }
 
 export mutation update(user: User, edit db: State, id: Text, change: Edit<Details>) -> Details {
+  spec before = saved_details(old db, id)
+  claim succeeds
+    == (is_office(user)
+      and before is some(was)
+      and change.over(was) returns typed
+      and not is_taken(old db, typed.name, id))
+  claim if succeeds and before is some(was) {
+    result == change.over(was)
+      and saved_details(db, id) == result
+      and is_only_change(db, old db, id)
+  }
+
   saved = shown(id, access.yard(db, user, id, :manage_yards))
   details = change.over(saved.details)
   db.yards.put(id, to_save(db, id, details))
@@ -58,9 +91,18 @@ export mutation update(user: User, edit db: State, id: Text, change: Edit<Detail
 }
 
 export mutation remove(user: User, edit db: State, seen: Seen<Yard>) {
+  claim succeeds
+    == (is_office(user)
+      and saved_details(old db, seen.value.id) == seen.value.details
+      and (every review_id: Text { saved_visit(old db, seen.value.id, review_id) is none }))
+  claim if succeeds {
+    db.yards.row(seen.value.id) is none and is_only_change(db, old db, seen.value.id)
+  }
+
   id = seen.value.id
   saved = shown(id, access.yard(db, user, id, :manage_yards))
   if db.reviews.count_by(it => it.yard, id) > 0 {
+    prove saved_visit(db, id, db.reviews.rows_with(it => it.yard, id).keys()[0]) is not none
     fail calls.invalid("A driver has reviewed this yard, so it can't be removed.")
   }
 

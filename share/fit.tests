@@ -44,3 +44,11 @@ test "one difficult visit isn't outvoted, wherever it comes in the list" {
 
 expect [in_meters(10), in_meters(16.5), in_meters(18.75), in_meters(9.05)]
   == ["10 m", "16.5 m", "18.75 m", "9.05 m"]
+
+// The proof of a summary's words takes this for granted.
+test "every length is written as the number that it is" {
+  for centimeters in 400..=6_000 {
+    length = Meters.units(centimeters)
+    expect Meters.read(in_meters(length).strip_suffix(" m") else "") == length
+  }
+}

@@ -1,5 +1,6 @@
 // A yard's verdicts for every length at once, which is what its chart shows.
 import ./fit { Length, Light, Meters, Trip, Verdict, Visit, in_meters }
+import ./summary_spec
 
 // In one light, a yard's reviews come down to the longest tanker that's vouched for, and the
 // shortest that's warned.
@@ -75,12 +76,22 @@ pub fn Limits.bands(self) -> List<Band> {
 
 // The same bands in words, leaving out what's unknown.
 pub fn Limits.summary(self) -> Text {
+  claim summary_spec.is_true_of(result, self)
+
+  // Someone who is skimming the list may read no further than the first word.
+  claim result.starts_with("Easy") == (any length: Length { @verdict(length) is :easy })
+
+  // If any length is easy, the shortest is.
+  prove (@verdict(fit.shortest) is :easy)
+    == (@easy_up_to is not none and @difficult_from != fit.shortest)
   match (@easy_up_to, @difficult_from) {
     (none, none) => "Unknown at every length"
     (some(easy), none) => "Easy up to {in_meters(easy)}"
     (none, some(hard)) => "Difficult from {in_meters(hard)}"
     (some(easy), some(hard)) if easy < hard =>
       "Easy up to {in_meters(easy)}, difficult from {in_meters(hard)}"
+    (some(easy), some(hard)) if hard == fit.shortest =>
+      "Disputed up to {in_meters(easy)}, difficult beyond"
     (some(easy), some(hard)) if easy == hard =>
       "Easy under {in_meters(hard)}, disputed at {in_meters(hard)}, difficult beyond"
     (some(easy), some(hard)) =>

@@ -7,6 +7,13 @@ expect Limits { easy_up_to: none, difficult_from: 9.5 }.summary() == "Difficult 
 expect Limits { easy_up_to: 12, difficult_from: 12 }.summary()
   == "Easy under 12 m, disputed at 12 m, difficult beyond"
 
+// No tanker is under 4 m, so none would find this yard easy.
+expect Limits { easy_up_to: 4, difficult_from: 4 }.summary()
+  == "Disputed up to 4 m, difficult beyond"
+
+expect Limits { easy_up_to: 12, difficult_from: 4 }.summary()
+  == "Disputed up to 12 m, difficult beyond"
+
 test "each light has its own limits" {
   found =
     outlook([visit(:easy, 16.5, :daylight), visit(:easy, 12, :dark), visit(:difficult, 11, :dark)])

@@ -4,7 +4,7 @@ import icons { Icon }
 import router
 import extra/data_table
 import extra/data_table { FilterOption }
-import ../../share/fit { Length, Light, Verdict }
+import ../../share/fit { Length, Light, Trip, Verdict }
 import ../../share/limits { Limits }
 import ../../src/answers { Summary }
 import ../../src/fleet
@@ -43,6 +43,16 @@ data Row { id: Text, name: Text, address: Text, reviews: Int, limits: Limits, ve
 Row is fields.Fields
 
 fn Row.new(summary: Summary, length: Length?, light: Light) -> Row {
+  claim result.id == summary.id
+    and result.name == summary.name
+    and result.reviews == summary.review_count
+  claim every meters: Length {
+    result.limits.verdict(meters) == summary.outlook.verdict(Trip { length: meters, light })
+  }
+
+  claim result.verdict
+    == length.map(meters => summary.outlook.verdict(Trip { length: meters, light }))
+
   Summary { id, name, address, review_count, outlook } = summary
   limits = outlook.at(light)
   Row {

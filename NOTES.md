@@ -6,6 +6,7 @@
 - **What is "time of day"?** Here it's a choice between daylight and darkness, and not a clock time, since the hour that it gets dark depends on the place and the season.
 - **Can a driver who becomes a dispatcher still correct their old reviews?** Here they can't, since the brief says that dispatchers can't edit or remove a driver's review.
 - **Should dispatchers be able to let drivers in?** Here they can, so that a new driver needn't wait for an admin. A dishonest dispatcher could use that to make a driver's account of their own, and write easy reviews. Those could turn unknown into easy, but could never outweigh or remove a difficult review.
+- **Should two people be able to have the same name?** Here they can, and a review shows only the name, so one driver's could be taken for the other's. Dispatchers see the email address of whoever they let in. Nobody can correct a name once its account is in use.
 
 ## Rules that must always hold
 
@@ -22,7 +23,7 @@
 | See email addresses, and invite, let in or disable a driver | | | yes | yes |
 | Give any role | | | | yes |
 
-A visitor sees only the forms for signing in and joining. Whoever joins by themselves waits to be let in.
+A visitor sees only the forms for signing in and joining. Whoever joins by themselves waits to be let in, and until then can't tell what yards, tankers or reviews there are, even from a refusal.
 
 ### Reviews
 
@@ -47,6 +48,7 @@ A visitor sees only the forms for signing in and joining. Whoever joins by thems
 
 - A length is in meters, to the centimeter, from 4 to 60. Above 26 m, the review form asks whether it's in feet.
 - There's no answer until a length is given. The time of day starts as daylight, and every answer says which trip it's for.
+- A yard's line in the list says in words which lengths have each answer, and leaves out those that are unknown. It begins with "Easy" only if some length is easy.
 - A driver can review a yard any number of times, and each review counts. To move one to another yard, they remove it and write it again.
 - A driver's reviews still count after their account is disabled, or given another role.
 - Behind an answer, difficult reviews come first, and then the latest visits.

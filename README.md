@@ -19,29 +19,52 @@ Open http://127.0.0.1:8081, sign in as that admin, and invite a driver and a dis
 About answers, whatever reviews are saved:
 - An easy visit speaks for just the trips with no longer a tanker and no worse light. A difficult one speaks for just those with no shorter a tanker and no better light.
 - The answer is easy only if a driver found the yard easy with a tanker at least as long, in light at least as poor, and no difficult review applies. The other three answers are as NOTES.md defines them.
-- When the server answers for a yard, it has taken in every saved review of that yard and of no other, and it sends just the reviews that apply as the ones behind the answer.
-- The limits that the server sends for the list, the chart and the fleet's table give that same answer at every length, and so do the bands that the chart is drawn from.
+- When the server answers for a yard, it answers the trip that was asked about, from every saved review of that yard and of no other. It sends each of them once, latest visit first: those that apply as the ones behind the answer, and the rest as the others.
+- A review is sent as it was saved, with its own driver's name, its "edited" mark, and its yard's earlier name or address if that has changed.
+- The list of yards has every yard once, with its own name, address and count of reviews. The fleet's list has every tanker, with its saved length.
+- The limits that the server sends for the list, the chart and the fleet's table give that same answer at every length. So do the bands that the chart is drawn from, the rows of the first screen's table, and the words, such as "Easy up to 16.5 m". Those begin with "Easy" only if some length is easy.
 
-About changes, for every mutation:
-- Only a driver can write, edit or remove a review, and only their own.
+About who is answered:
+- No driver, dispatcher or admin is refused the yards, the fleet, the reviews, or an answer for a yard that's listed.
+- Someone who is waiting is refused every call about yards, tankers, reviews and answers, in the same words whatever is saved. What they're told of their own account depends on none of those. This covers the calls that are listed in src/privacy.stet, which are all that there are today.
+
+About today's changes to reviews, yards and the fleet:
+- Each is accepted just when NOTES.md allows it, unless what the person saw has changed since.
+- Each saves just what was sent, and leaves every other review, yard, tanker and name alone.
+
+About every mutation, including any that's added later:
+- Only a driver can write, edit or remove a review, and only their own. No change touches more than one review, and one that's changed is marked as edited.
+- The name of a driver who has reviews doesn't change. Only dispatchers and admins can set someone else's name.
 - A review keeps its yard, and the name and address that the yard had. A yard that has reviews isn't removed.
 - No review is saved with a date that hasn't yet begun anywhere in the world.
 - Only dispatchers and admins can edit or remove a yard, or change the fleet. Nobody who is waiting can add a yard.
 
-The proofs take Stet's store and sign-in on trust.
+Where the proofs stop:
+- They take Stet's store, its sign-in, and the sending of calls and replies on trust. They say nothing of a call that panics, or of how long one takes.
+- The rules for every mutation are about this build's changes, and not about rows that something else saved. The proof that the newest reviews aren't refused rests on them, since it needs each review's yard to exist.
+- A name stays on its reviews because `account.name_newcomer` panics if the account has any. That joining and inviting never reach that panic is only tested.
+
+## What's checked on every save
+
+These aren't proved, but a change that breaks one saves nothing.
+- No two yards share a name. It's also proved that today's mutations refuse such a name first.
+- A dispatcher gives no role but driver, and only an admin gives the others.
+- Staff only set the name of someone who hasn't yet accepted an invitation.
 
 ## What's only tested
 
-- That the server does accept what people are allowed to do, saves a review as it was written, and saves it once through lost replies, races and crashes.
-- All that the page does with an answer: its words, counts, chart, picture and buttons.
-- That visitors and people who are waiting see nothing. Reviews are private rows, and the one function that opens them for a query is proved to refuse anyone who is waiting. Yards, the fleet and counts of reviews rest on tests.
-- Accounts, invitations and giving roles. That no two yards share a name is checked on every save.
-- Size: test/large_firm.py runs the built server with 1,000 yards and 8,000 reviews. The list of yards reads every review each time, which took about 20 ms at that size.
+- That a review is saved once through lost replies, races and crashes. src/model.tests compares the running server with a plain list, through corrections, removals, changes of role and restarts.
+- Which reviews are on each page of the newest, and the order of the yards and of the fleet.
+- Which names count as the same, and how a length is written. The test of that tries every length.
+- The rest of what the page does with an answer: its banner, counts, chart, picture and buttons, and putting the warnings first.
+- That visitors see nothing, and that only dispatchers and admins see email addresses.
+- Accounts and invitations, and who may disable whom.
+- Size: test/large_firm.py runs the built server with 1,000 yards and 8,000 reviews. The list of yards reads every review each time, which took 10 to 20 ms at that size.
 
 ## Finding your way
 
 - share/fit.stet is the rule that carries a review over to other trips, so start there. share/limits.stet applies it to every length at once.
-- src/ is the server. state.stet has the saved data and its rules, access.stet says who may do what, and answers.stet answers.
+- src/ is the server. state.stet has the saved data and its rules, access.stet says who may do what, and answers.stet answers. answer_spec.stet and privacy.stet are only for the proofs.
 - site/src/ is the page, which starts in app.stet. It uses Stet's look, data tables, combobox, dialogs, menus, tabs, toasts and tooltips. It leaves out relative_time, since a visit has a date and no time. The chart is drawn by hand, as Stet has no part for one.
 
 Admins can demote or disable each other.

@@ -33,6 +33,15 @@ test "a yard can't be listed twice, whatever its capitals and spaces" with scena
   })
 }
 
+test "a pasted name or a phone's apostrophe doesn't list a yard twice" with scenarios {
+  play(() => {
+    ann = driver("ann")
+    _ = add_yard(ann, "O'Brien Fuels")
+    expect add_yard(ann, each("\u{202a}O'Brien Fuels\u{202c}", "O’Brien Fuels")) fails e
+      and e.message.starts_with("There's already a yard with that name.")
+  })
+}
+
 test "a name can be as long as the form allows, in any alphabet" with scenarios {
   play(() => { _ = add_yard(driver("ann"), "𝔜".repeat(80)) })
 }

@@ -34,7 +34,7 @@ A visitor sees only the forms for signing in and joining. Whoever joins by thems
 - A review stays with its yard, and a yard that has reviews can't be removed.
 - A review keeps the name that its yard had when it was written, so renaming a yard can't quietly make it about somewhere else.
 - Nobody reviews a visit that hasn't happened yet.
-- No two yards have the same name.
+- A yard is never given a name that another has.
 
 ### Answers
 
@@ -53,6 +53,6 @@ A visitor sees only the forms for signing in and joining. Whoever joins by thems
 - A driver's reviews still count after their account is disabled, or given another role.
 - Behind an answer, difficult reviews come first, and then the latest visits.
 - The page refuses a visit that's dated after the driver's own today. The server doesn't know their time zone, so it allows any date that has begun somewhere.
-- Names of yards, and of tankers, count as the same if they differ only in capitals or spaces.
+- Names of yards, and of tankers, count as the same if they differ only in capitals, spaces, invisible characters, or the form of a character, such as a curly apostrophe, a long dash or a full-width letter. Two yards that were saved with such names both stay, and can still be edited.
 - A review says how its yard was listed if the name or the address has changed since. Filling in a blank address isn't a change.
 - The fleet only saves typing a length, so changing it never changes a review.

@@ -36,6 +36,7 @@ About every mutation, including any that's added later:
 - Only a driver can write, edit or remove a review, and only their own. No change touches more than one review, and one that's changed is marked as edited.
 - The name of a driver who has reviews doesn't change. Only dispatchers and admins can set someone else's name.
 - A review keeps its yard, and the name and address that the yard had. A yard that has reviews isn't removed.
+- A yard isn't given a name that another has. Which names count as the same is only tested.
 - No review is saved with a date that hasn't yet begun anywhere in the world.
 - Only dispatchers and admins can edit or remove a yard, or change the fleet. Nobody who is waiting can add a yard.
 
@@ -47,7 +48,6 @@ Where the proofs stop:
 ## What's checked on every save
 
 These aren't proved, but a change that breaks one saves nothing.
-- No two yards share a name. It's also proved that today's mutations refuse such a name first.
 - A dispatcher gives no role but driver, and only an admin gives the others.
 - Staff only set the name of someone who hasn't yet accepted an invitation.
 

@@ -22,19 +22,35 @@ pub data Yard { name: YardName, address: Address, notes: Note }
 
 pub data YardIndexes { name: store.Index<Text> }
 
-// If a yard were listed twice, an answer about one entry would miss the other's reviews.
+// `State.rules` keeps the names apart. With a unique index, a release whose `name_key` took two
+// saved names for the same wouldn't start.
 pub YardIndexes is store.Indexes<Text, Yard> {
-  fn add_keys(edit self, _id: Text, yard: Yard) { @name.add_unique(name_key(yard.name)) }
+  fn add_keys(edit self, _id: Text, yard: Yard) { @name.add(name_key(yard.name)) }
 }
 
-// Names that differ only in capitals or spacing have the same key.
+// Names that read the same have the same key, whichever keyboard they came from.
 pub fn name_key(name: Str) -> Text {
   var letters = ""
-  for letter in unicode.name_key(name).chars {
-    if not letter.is_space() { letters.push_char(letter) }
+  for letter in unicode.nfkc(name).chars {
+    if leaves_a_mark(letter) { letters.push_char(plain_form(letter)) }
   }
 
-  letters
+  unicode.name_key(letters)
+}
+
+fn leaves_a_mark(letter: Char) -> Bool {
+  not (letter.is_space()
+    or unicode.is_default_ignorable(letter)
+    or unicode.category(letter) is :control)
+}
+
+// A phone curls quotes and lengthens dashes as they're typed.
+fn plain_form(letter: Char) -> Char {
+  match letter {
+    '‘' | '’' | 'ʼ' => '\''
+    '“' | '”' => '"'
+    else => if unicode.category(letter) is :dash_punctuation { '-' } else { letter }
+  }
 }
 
 // `yard_name` and `yard_address` are as they were when it was written. Dispatchers can change a
@@ -159,6 +175,16 @@ pub State is saved_state.Stored {
     added_by_insider = yards.all_changes(before.yards, (_, _, _) => tx.role >= Role.driver.rank())
     kept_insiders = tx.keeps_rule("nobody adds a yard until they're let in", added_by_insider)
     proved require kept_insiders
+
+    // If a yard were listed twice, an answer about one entry would miss the other's reviews.
+    is_listed_once = yards.all_changes(before.yards, (id, old_yard, new_yard) => {
+      yard = new_yard else return true
+      old_yard?.name == yard.name
+        or yards.all_with_key(it => it.name, name_key(yard.name)).keys().all(holder => holder == id)
+    })
+
+    kept_once = tx.keeps_rule("a yard isn't given another's name", is_listed_once)
+    proved require kept_once
 
     fleet_is_same = tankers.all_changes(before.tankers, (_, _, _) => false)
     kept_fleet = tx.keeps_rule("only staff can change the fleet", fleet_is_same or is_staff)

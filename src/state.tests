@@ -133,6 +133,12 @@ test "nobody adds a yard until they're let in" {
   expect not is_allowed("mal", :waiting, current => current.yards.put("quay", yard_named("Quay")))
 }
 
+test "a yard isn't given another's name" {
+  twin = yard_named("mill  LANE")
+  expect is_allowed("dee", :admin, current => current.yards.put("mill", twin))
+  expect not is_allowed("dee", :admin, current => current.yards.put(each("ash", "new"), twin))
+}
+
 test "only staff can change the fleet" {
   artic = Tanker { name: "Artic", length: 16.5 }
   expect not is_allowed("ann", current => current.tankers.put("1", artic))

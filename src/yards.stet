@@ -77,7 +77,7 @@ export mutation update(user: User, edit db: State, id: Text, change: Edit<Detail
     == (is_office(user)
       and before is some(was)
       and change.over(was) returns typed
-      and not is_taken(old db, typed.name, id))
+      and (typed.name == was.name or not is_taken(old db, typed.name, id)))
   claim if succeeds and before is some(was) {
     result == change.over(was)
       and saved_details(db, id) == result
@@ -110,15 +110,19 @@ export mutation remove(user: User, edit db: State, seen: Seen<Yard>) {
   db.yards.remove(id)
 }
 
-// Fails if another yard has the name.
+// Fails if the name is new to this yard, and is another's.
 fn to_save(db: State, id: Str, details: Details) -> state.Yard {
   Details { name, address, notes } = details
-  if db.yards.find(it => it.name, state.name_key(name)) is some((other_id, _)) and other_id != id {
+  if db.yards.get(id)?.name != name { check_is_free(db, id, name) }
+  state.Yard { name, address, notes }
+}
+
+fn check_is_free(db: State, id: Str, name: Str) {
+  key = state.name_key(name)
+  if db.yards.all_with_key(it => it.name, key).keys().any(other_id => other_id != id) {
     fail calls.invalid(
       "There's already a yard with that name. If this is another, add its town or street.",
       field: "name",
     )
   }
-
-  state.Yard { name, address, notes }
 }

@@ -145,3 +145,18 @@ test "a review says so if its yard has been given another name or address" with 
       == ["Mill Lane, 4 Mill Lane", "Mill Lane"]
   })
 }
+
+test "a dispatcher can't shed a warning by giving its yard's name to another" with scenarios {
+  play(() => {
+    (dee, ann) = (dispatcher("dee"), driver("ann"))
+    (mill, quay) = (add_yard(dee, "Mill Lane"), add_yard(dee, "Quay Marine"))
+    _ = write_review(ann, mill, visit(:difficult, 12, :daylight))
+    _ = write_review(ann, quay, visit(:easy, 18, :dark))
+    relist(dee, mill, "Closed")
+
+    refusal = "Drivers reviewed another yard under that name."
+    expect relist(dee, quay, "Mill Lane") fails e and e.message.starts_with(refusal)
+    expect add_yard(dee, "mill lane") fails e and e.message.starts_with(refusal)
+    expect relist(dee, mill, "Mill Lane") succeeds
+  })
+}

@@ -68,11 +68,16 @@ pub spec fn contents(stored: Private<Review>) -> Review? {
   stored.read(private_rows.read_as(stored.owner))
 }
 
-pub data ReviewIndexes { yard: store.Index<Text>, driver: store.Index<Text> }
+pub data ReviewIndexes {
+  yard: store.Index<Text>,
+  yard_name: store.Index<Text>,
+  driver: store.Index<Text>,
+}
 
 pub ReviewIndexes is store.Indexes<Text, Private<Review>> {
   fn add_keys(edit self, _id: Text, stored: Private<Review>) {
     @yard.add(stored.read_for_index(@yard).yard_id)
+    @yard_name.add(name_key(stored.read_for_index(@yard_name).yard_name))
     @driver.add(stored.owner)
   }
 }
@@ -185,6 +190,20 @@ pub State is saved_state.Stored {
 
     kept_once = tx.keeps_rule("a yard isn't given another's name", is_listed_once)
     proved require kept_once
+
+    // People know a yard by its name, so handing that on would take the yard's warnings off it.
+    has_its_reviews = yards.all_changes(before.yards, (id, old_yard, new_yard) => {
+      yard = new_yard else return true
+      old_yard?.name == yard.name
+        or reviews
+          .all_with_key(it => it.yard_name, name_key(yard.name))
+          .values()
+          .all(row => row.read(private_rows.read_as(row.owner))?.yard_id == id)
+    })
+
+    kept_reviews =
+      tx.keeps_rule("a name stays with the yard that was reviewed under it", has_its_reviews)
+    proved require kept_reviews
 
     fleet_is_same = tankers.all_changes(before.tankers, (_, _, _) => false)
     kept_fleet = tx.keeps_rule("only staff can change the fleet", fleet_is_same or is_staff)

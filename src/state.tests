@@ -139,6 +139,19 @@ test "a yard isn't given another's name" {
   expect not is_allowed("dee", :admin, current => current.yards.put(each("ash", "new"), twin))
 }
 
+test "a name stays with the yard that was reviewed under it" {
+  expect is_allowed("dee", :admin, current => current.yards.put("mill", yard_named("Closed")))
+  expect not is_allowed("dee", :admin, current => {
+    current.yards.put("mill", yard_named("Closed"))
+    current.yards.put(each("ash", "new"), yard_named("mill lane"))
+  })
+
+  expect is_allowed("dee", :admin, current => {
+    current.yards.put("ash", yard_named("Closed"))
+    current.yards.put("new", yard_named("Ash Farm"))
+  })
+}
+
 test "only staff can change the fleet" {
   artic = Tanker { name: "Artic", length: 16.5 }
   expect not is_allowed("ann", current => current.tankers.put("1", artic))

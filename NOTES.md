@@ -34,7 +34,7 @@ A visitor sees only the forms for signing in and joining. Whoever joins by thems
 - A review stays with its yard, and a yard that has reviews can't be removed.
 - A review keeps the name that its yard had when it was written, so renaming a yard can't quietly make it about somewhere else.
 - Nobody reviews a visit that hasn't happened yet.
-- A yard is never given a name that another has.
+- A yard is never given a name that another has, or that another's reviews were written under. So a dispatcher can't shed a warning by renaming its yard and listing that afresh.
 
 ### Answers
 

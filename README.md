@@ -36,7 +36,7 @@ About every mutation, including any that's added later:
 - Only a driver can write, edit or remove a review, and only their own. No change touches more than one review, and one that's changed is marked as edited.
 - The name of a driver who has reviews doesn't change. Only dispatchers and admins can set someone else's name.
 - A review keeps its yard, and the name and address that the yard had. A yard that has reviews isn't removed.
-- A yard isn't given a name that another has. Which names count as the same is only tested.
+- A yard isn't given a name that another has, or that another's reviews were written under. Which names count as the same is only tested.
 - No review is saved with a date that hasn't yet begun anywhere in the world.
 - Only dispatchers and admins can edit or remove a yard, or change the fleet. Nobody who is waiting can add a yard.
 

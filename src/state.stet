@@ -114,6 +114,25 @@ pub type State {
 
 pub State is store.Tables
 
+// The reviews that were written while their yard had this name, with their ids.
+pub fn State.reviews_under(self, name: Str) -> List<(Text, Private<Review>)> {
+  claim every (id, stored) in result {
+    @reviews.row(id) == stored and is_written_under(stored, name)
+  }
+
+  claim every id: Text {
+    if @reviews.row(id) is some(stored) and is_written_under(stored, name) {
+      result.has((id, stored))
+    }
+  }
+
+  @reviews.all_with_key(it => it.yard_name, name_key(name)).to_list()
+}
+
+pub spec fn is_written_under(stored: Private<Review>, name: Str) -> Bool {
+  contents(stored) is some(review) and name_key(review.yard_name) == name_key(name)
+}
+
 pub spec fn State.has_every_reviewed_yard(self) -> Bool {
   every id: Text {
     if @reviews.row(id) is some(stored) {
@@ -195,10 +214,8 @@ pub State is saved_state.Stored {
     has_its_reviews = yards.all_changes(before.yards, (id, old_yard, new_yard) => {
       yard = new_yard else return true
       old_yard?.name == yard.name
-        or reviews
-          .all_with_key(it => it.yard_name, name_key(yard.name))
-          .values()
-          .all(row => row.read(private_rows.read_as(row.owner))?.yard_id == id)
+        or after.reviews_under(yard.name)
+          .all(((_, row)) => row.read(private_rows.read_as(row.owner))?.yard_id == id)
     })
 
     kept_reviews =

@@ -4,7 +4,7 @@ import server/backend { Tx, User }
 import ../share/fit { Note }
 import ./access { is_let_in, is_office }
 import ./answer_spec { saved_visit }
-import ./state { Address, State, YardName }
+import ./state { Address, State, YardName, contents }
 
 pub data Details { name: YardName, address: Address = "", notes: Note = "" }
 pub data Yard { key id: Text, details: Details }
@@ -14,13 +14,18 @@ spec fn saved_details(db: State, id: Str) -> Details? {
   Details { name, address, notes }
 }
 
-// Whether a yard has this name, leaving out the one that's being edited.
+// Whether a yard has this name or was reviewed under it, leaving out the one that's being edited.
 spec fn is_taken(db: State, name: Str, edited_id: Text?) -> Bool {
-  any id: Text {
+  (any id: Text {
     db.yards.row(id) is some(yard)
       and id != edited_id
       and state.name_key(yard.name) == state.name_key(name)
-  }
+  })
+    or (any id: Text {
+      db.reviews.row(id) is some(row)
+        and state.is_written_under(row, name)
+        and contents(row)?.yard_id != edited_id
+    })
 }
 
 // Whether all that's saved is as it was, apart from the yard with this id.
@@ -66,8 +71,9 @@ export mutation add(user: User, edit db: State, edit tx: Tx, details: Details) -
   }
 
   access.permit(user.role, :add_yard)
+  check_is_free(db, user, details.name, none)
   id = tx.new_id()
-  db.yards.insert(id, to_save(db, id, details))
+  db.yards.insert(id, to_save(details))
   id
 }
 
@@ -86,7 +92,8 @@ export mutation update(user: User, edit db: State, id: Text, change: Edit<Detail
 
   saved = shown(id, access.yard(db, user, id, :manage_yards))
   details = change.over(saved.details)
-  db.yards.put(id, to_save(db, id, details))
+  if details.name != saved.details.name { check_is_free(db, user, details.name, id) }
+  db.yards.put(id, to_save(details))
   details
 }
 
@@ -110,18 +117,25 @@ export mutation remove(user: User, edit db: State, seen: Seen<Yard>) {
   db.yards.remove(id)
 }
 
-// Fails if the name is new to this yard, and is another's.
-fn to_save(db: State, id: Str, details: Details) -> state.Yard {
+fn to_save(details: Details) -> state.Yard {
   Details { name, address, notes } = details
-  if db.yards.get(id)?.name != name { check_is_free(db, id, name) }
   state.Yard { name, address, notes }
 }
 
-fn check_is_free(db: State, id: Str, name: Str) {
-  key = state.name_key(name)
-  if db.yards.all_with_key(it => it.name, key).keys().any(other_id => other_id != id) {
+fn check_is_free(db: State, user: User, name: Str, edited_id: Text?) {
+  claim if is_let_in(user) { fails == is_taken(db, name, edited_id) }
+
+  holders = db.yards.all_with_key(it => it.name, state.name_key(name)).keys()
+  if holders.any(holder => holder != edited_id) {
     fail calls.invalid(
       "There's already a yard with that name. If this is another, add its town or street.",
+      field: "name",
+    )
+  }
+
+  if db.reviews_under(name).any(((_, row)) => access.read_review(user, row).yard_id != edited_id) {
+    fail calls.invalid(
+      "Drivers reviewed another yard under that name. If this is a new one, add its town or street.",
       field: "name",
     )
   }

@@ -6,7 +6,7 @@ import ./answers { ask, offsets, reviewed_mill_lane }
 import ./main { play }
 import ./people { dispatcher, driver }
 import ./reviews { write_review }
-import ./yards { add_yard }
+import ./yards { add_yard, relist }
 
 with scenarios, test_tabs
 
@@ -93,5 +93,26 @@ test "the bars share a scale, and mark the length that was asked about" {
     ash = ["tr:nth-of-type(1) .band.is-difficult", "tr:nth-of-type(1) .needle"]
     expect offsets(tab, "left", ash) == [50.0, 25.0]
     expect offsets(tab, "right", ["tr:nth-of-type(2) .band.is-easy"]) == [12.5]
+  })
+}
+
+test "the list says what a renamed yard was reviewed as, and finds it by that" {
+  play(() => {
+    (ann, dee) = (driver("ann"), dispatcher("dee"))
+    (mill, quay) = (add_yard(ann, "Mill Lane", "Selby"), add_yard(ann, "Quay Marine", "Hull"))
+    _ = write_review(ann, add_yard(ann, "Ash Farm"), visit(:easy, 18, :dark))
+    _ = write_review(ann, quay, visit(:easy, 18, :dark))
+    for _ in 0..2 {
+      _ = write_review(ann, mill, visit(:difficult, 12, :daylight))
+    }
+
+    relist(dee, mill, "Closed")
+    relist(dee, quay, "Mill Lane Garage", "Selby")
+
+    tab = dee.open_tab("/?length=16.5")
+    expect tab.texts(css("tbody .warning"))
+      == ["Reviewed as Mill Lane, Selby", "Reviewed as Quay Marine, Hull"]
+    tab.type("Find a yard", "mill lane")
+    expect names(tab) == ["Closed", "Mill Lane Garage"] and verdicts(tab) == ["Difficult", "Easy"]
   })
 }

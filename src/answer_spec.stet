@@ -6,10 +6,14 @@ import ./reviews { Review }
 import ./roles { Role }
 import ./state { State, contents }
 
-// The visit that's saved under this id, if it was to this yard.
-pub spec fn saved_visit(db: State, yard_id: Str, id: Text) -> Visit? {
+// The review that's saved under this id, if it's of this yard.
+spec fn saved_review(db: State, yard_id: Str, id: Text) -> state.Review? {
   review = try contents(try db.reviews.row(id))
-  if review.yard_id == yard_id { review.visit } else { none }
+  if review.yard_id == yard_id { review } else { none }
+}
+
+pub spec fn saved_visit(db: State, yard_id: Str, id: Text) -> Visit? {
+  saved_review(db, yard_id, id)?.visit
 }
 
 // How many reviews of this yard are saved.
@@ -52,6 +56,26 @@ pub spec fn tells_of_relisting(listed_as: Text?, saved: state.Review, yard: stat
   } else {
     words == saved.yard_name and saved.yard_name != yard.name
   }
+}
+
+// Whether these are all the earlier names and addresses that the yard's reviews give, and no
+// others.
+pub spec fn are_earlier_listings(
+  db: State,
+  yard_id: Str,
+  yard: state.Yard,
+  listings: [Text],
+) -> Bool {
+  (every id: Text {
+    if saved_review(db, yard_id, id) is some(saved) and not tells_of_relisting(none, saved, yard) {
+      any words in listings { tells_of_relisting(words, saved, yard) }
+    }
+  })
+    and (every words in listings {
+      any id: Text {
+        saved_review(db, yard_id, id) is some(saved) and tells_of_relisting(words, saved, yard)
+      }
+    })
 }
 
 // Whether these are all of the yard's saved reviews, and no others.

@@ -3,7 +3,7 @@ import server/backend { User }
 import ../share/fit { Length, Light, Trip, Verdict }
 import ../share/limits { Outlook }
 import ./access { is_let_in }
-import ./answer_spec { are_all_saved, lists_just, saved_count, saved_verdict }
+import ./answer_spec { are_all_saved, are_earlier_listings, lists_just, saved_count, saved_verdict }
 import ./reviews { Review }
 import ./state { State }
 
@@ -78,8 +78,16 @@ fn answer(all: [Review], trip: Trip) -> Answer {
 }
 
 // A yard's line in the list. The page reads the verdict for any trip from its outlook, which is
-// proved to agree with the reviews.
-pub data Summary { key id: Text, name: Text, address: Text, review_count: Int, outlook: Outlook }
+// proved to agree with the reviews. `reviewed_as` has the other ways that the yard was listed when
+// those were written.
+pub data Summary {
+  key id: Text,
+  name: Text,
+  address: Text,
+  reviewed_as: List<Text>,
+  review_count: Int,
+  outlook: Outlook,
+}
 
 export query everywhere(user: User, db: State) -> List<Summary> {
   claim succeeds == is_let_in(user)
@@ -111,6 +119,14 @@ export query everywhere(user: User, db: State) -> List<Summary> {
     }
   }
 
+  // No answer rests on a review of another name or address without saying so.
+  claim if succeeds {
+    every line in result {
+      db.yards.row(line.id) is some(yard)
+        and are_earlier_listings(db, line.id, yard, line.reviewed_as)
+    }
+  }
+
   access.yards(db, user).map(((id, yard)) => summary(db, user, id, yard))
 }
 
@@ -121,6 +137,7 @@ fn summary(db: State, user: User, id: Str, yard: state.Yard) -> Summary {
   }
 
   claim if succeeds { result.name == yard.name and result.address == yard.address }
+  claim if succeeds { are_earlier_listings(db, id, yard, result.reviewed_as) }
   claim if succeeds {
     every trip: Trip { result.outlook.verdict(trip) == saved_verdict(db, id, trip) }
   }
@@ -130,6 +147,7 @@ fn summary(db: State, user: User, id: Str, yard: state.Yard) -> Summary {
     id,
     name: yard.name,
     address: yard.address,
+    reviewed_as: [],
     review_count: visits.size,
     outlook: limits.outlook(visits),
   }

@@ -53,7 +53,7 @@ fn Row.new(summary: Summary, length: Length?, light: Light) -> Row {
   claim result.verdict
     == length.map(meters => summary.outlook.verdict(Trip { length: meters, light }))
 
-  Summary { id, name, address, review_count, outlook } = summary
+  Summary { id, name, address, review_count, outlook, .. } = summary
   limits = outlook.at(light)
   Row {
     id,

@@ -21,7 +21,7 @@ About answers, whatever reviews are saved:
 - The answer is easy only if a driver found the yard easy with a tanker at least as long, in light at least as poor, and no difficult review applies. The other three answers are as NOTES.md defines them.
 - When the server answers for a yard, it answers the trip that was asked about, from every saved review of that yard and of no other. It sends each of them once, latest visit first: those that apply as the ones behind the answer, and the rest as the others.
 - A review is sent as it was saved, with its own driver's name, its "edited" mark, and its yard's earlier name or address if that has changed.
-- The list of yards has every yard once, with its own name, address and count of reviews. The fleet's list has every tanker, with its saved length.
+- The list of yards has every yard once, with its own name, address and count of reviews, and each earlier name or address that it was reviewed under. The fleet's list has every tanker, with its saved length.
 - The limits that the server sends for the list, the chart and the fleet's table give that same answer at every length. So do the bands that the chart is drawn from, the rows of the first screen's table, and the words, such as "Easy up to 16.5 m". Those begin with "Easy" only if some length is easy.
 
 About who is answered:

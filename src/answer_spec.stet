@@ -7,7 +7,7 @@ import ./roles { Role }
 import ./state { State, contents }
 
 // The review that's saved under this id, if it's of this yard.
-spec fn saved_review(db: State, yard_id: Str, id: Text) -> state.Review? {
+pub spec fn saved_review(db: State, yard_id: Str, id: Text) -> state.Review? {
   review = try contents(try db.reviews.row(id))
   if review.yard_id == yard_id { review } else { none }
 }

@@ -43,7 +43,9 @@ pub fn shown(db: State, user: User, id: Str, stored: Private<state.Review>) -> R
 }
 
 // Filling in an address that was blank doesn't count as a change.
-fn earlier_listing(review: state.Review, yard: state.Yard) -> Text? {
+pub fn earlier_listing(review: state.Review, yard: state.Yard) -> Text? {
+  claim answer_spec.tells_of_relisting(result, review, yard)
+
   if not review.yard_address.is_blank() and review.yard_address != yard.address {
     "{review.yard_name}, {review.yard_address}"
   } else if review.yard_name != yard.name {

@@ -38,7 +38,15 @@ view YardsScreen(edit length: Length? = none, edit light: Light = :daylight) at 
   }
 }
 
-data Row { id: Text, name: Text, address: Text, reviews: Int, limits: Limits, verdict: Verdict? }
+data Row {
+  id: Text,
+  name: Text,
+  address: Text,
+  reviewed_as: Text,
+  reviews: Int,
+  limits: Limits,
+  verdict: Verdict?,
+}
 
 Row is fields.Fields
 
@@ -53,12 +61,13 @@ fn Row.new(summary: Summary, length: Length?, light: Light) -> Row {
   claim result.verdict
     == length.map(meters => summary.outlook.verdict(Trip { length: meters, light }))
 
-  Summary { id, name, address, review_count, outlook, .. } = summary
+  Summary { id, name, address, reviewed_as, review_count, outlook } = summary
   limits = outlook.at(light)
   Row {
     id,
     name,
     address,
+    reviewed_as: reviewed_as.join("; "),
     reviews: review_count,
     limits,
     verdict: length.map(it => limits.verdict(it)),
@@ -67,7 +76,9 @@ fn Row.new(summary: Summary, length: Length?, light: Light) -> Row {
 
 fn columns(has_length: Bool, light: Light) -> List<data_table.Column> {
   var all = List<data_table.Column>()
-  all.push(data_table.column("name", "Yard", cell_class: "wrap", also_shows: ["address"]))
+  all.push(data_table.column("name", "Yard", cell_class: "wrap", also_shows: [
+    "address", "reviewed_as",
+  ]))
   if has_length {
     options = Verdict.all.map(it => FilterOption { value: it.name, label: verdict_label(it) })
     all.push(
@@ -111,6 +122,9 @@ view YardTable(summaries: [Summary], length: Length?, light: Light) {
         "name" => {
           <a class="row-link" href={router.with_current_query("/yards/{row.id}")}>{row.name}</a>
           <small class="muted">{row.address}</small>
+          if not row.reviewed_as.is_empty() {
+            <small class="warning">"Reviewed as {row.reviewed_as}"</small>
+          }
         }
         "verdict" => if row.verdict is some(verdict) { <VerdictBadge verdict={verdict}/> }
         "bar" => {

@@ -6,7 +6,7 @@ import ../share/fit { Visit }
 import ./main { play }
 import ./people { dispatcher, driver }
 import ./reviews { reviews_seen_by }
-import ./yards { add_yard }
+import ./yards { add_yard, relist }
 
 with scenarios, test_tabs
 
@@ -87,6 +87,31 @@ test "a driver adds a missing yard without losing what they've filled in" {
     tab.click("Add yard")
     tab.click("Post review")
     expect reviews_seen_by(ann).map(review => review.yard_name) == ["Quay Marine"]
+  })
+}
+
+test "a review isn't filed under a name that its driver didn't choose" {
+  play(() => {
+    (ann, dee) = (driver("ann"), dispatcher("dee"))
+    mill = add_yard(ann, "Mill Lane", "Selby")
+    tab = ann.open_tab("/review?yard={each(mill, "")}")
+    if tab.value("Yard").is_empty() {
+      tab.type("Yard", "mill")
+      tab.click("Mill Lane, Selby")
+    }
+
+    fill_in(tab, "18", "Dark", "Easy")
+    relist(dee, mill, "Quay Marine", "Hull")
+    wait(20s)
+    tab.click("Post review")
+    expect reviews_seen_by(ann).is_empty()
+    expect tab.texts(css(".field-error"))
+      == ["That yard is now listed as Quay Marine, Hull. If it's where you went, choose it again."]
+
+    tab.type("Yard", "quay")
+    tab.click("Quay Marine, Hull")
+    tab.click("Post review")
+    expect reviews_seen_by(ann).map(it => it.visit.trip().phrase()) == ["18 m in the dark"]
   })
 }
 

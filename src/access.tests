@@ -6,7 +6,7 @@ import ../share/fit { visit }
 import ./account { joined, signed_in }
 import ./main { play }
 import ./people { dispatcher, driver, id_of, invited }
-import ./reviews { removal, rerating, write_review }
+import ./reviews { posting, removal, rerating, write_review }
 import ./yards { add_yard }
 import ./fleet
 
@@ -51,7 +51,7 @@ test "someone who hasn't been let in can't tell what's been reviewed" with scena
     (ann, mal) = (driver("ann"), joined("mal"))
     mill = add_yard(ann, "Mill Lane")
     review = write_review(ann, mill, visit(:easy, 12, :dark))
-    adding = Server.reviews.add(visit(:difficult, 16.5, :dark, note: "Narrow gate"), mill)
+    adding = posting(ann, mill, visit(:difficult, 16.5, :dark, note: "Narrow gate"))
     _ = worlds.secretly(owner: ann, outsiders: [copy mal, anonymous()], () => ann.post_call(adding))
 
     // The test can't make these calls up by itself.
@@ -77,7 +77,7 @@ test "someone who hasn't been let in can't tell that there's a yard or a tanker"
 
     // Being told that a name is taken would give it away.
     _ = (mal.post_call(adding_yard), mal.post_call(adding_tanker))
-    _ = mal.post_call(Server.reviews.add(review.visit, review.yard_id))
+    _ = mal.post_call(posting(ann, review.yard_id, review.visit))
     _ = (mal.post_call(rerating(review, :difficult)), mal.post_call(removal(review)))
   })
 }

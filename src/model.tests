@@ -7,7 +7,7 @@ import ../share/fit { Length, Light, Rating, Trip, Verdict, Visit, visit }
 import ./account { signed_in }
 import ./main { play }
 import ./people { invited }
-import ./reviews { Review, reviews_seen_by }
+import ./reviews { Review, posting, reviews_seen_by }
 import ./yards { add_yard }
 import ./answers
 import ./roles
@@ -94,7 +94,7 @@ test "the server agrees with a plain list of reviews" (first: [(Place, Made); 2]
     for step in opening + steps {
       match step {
         :write(person, place, made) => {
-          adding = Server.reviews.add(made.to_visit(), yard_ids[Int(place)])
+          adding = posting(admin, yard_ids[Int(place)], made.to_visit())
           expect_outcome(accounts[Int(person)].0.post_call(adding), is_driver[Int(person)])
           if is_driver[Int(person)] {
             entries.push(Entry {

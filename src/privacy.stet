@@ -3,6 +3,7 @@
 import calls { CallError, Edit, Seen }
 import server/backend { Tx, User }
 import ../share/fit { Length, Light, Visit }
+import ../share/listing { Listing }
 import ./access
 import ./account
 import ./answers
@@ -19,7 +20,7 @@ pub type Call =
   | add_tanker(name: TankerName, length: Length)
   | remove_tanker(id: Text)
   | newest_reviews(only_own: Bool, before: Text?)
-  | add_review(visit: Visit, yard_id: Text)
+  | add_review(visit: Visit, chosen: Listing)
   | update_review(id: Text, change: Edit<Visit>)
   | remove_review(seen: Seen<reviews.Report>)
   | list_yards
@@ -36,7 +37,7 @@ fn make_call(user: User, edit db: State, edit tx: Tx, call: Call) {
     :add_tanker(name, length) => fleet.add(user, edit db, edit tx, name, length)
     :remove_tanker(id) => fleet.remove(user, edit db, id)
     :newest_reviews(only_own, before) => _ = reviews.newest(user, db, only_own, before)
-    :add_review(visit, yard_id) => _ = reviews.add(user, edit db, edit tx, visit, yard_id)
+    :add_review(visit, chosen) => _ = reviews.add(user, edit db, edit tx, visit, chosen)
     :update_review(id, change) => _ = reviews.update(user, edit db, edit tx, id, change)
     :remove_review(seen) => reviews.remove(user, edit db, seen)
     :list_yards => _ = yards.list(user, db)

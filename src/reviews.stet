@@ -3,6 +3,7 @@ import calls { Edit, Seen }
 import server/backend { Tx, User }
 import server/private_rows { Private }
 import ../share/fit { Visit }
+import ../share/listing { Listing }
 import ./access { is_driver, is_let_in }
 import ./account
 import ./answer_spec { is_as_saved }
@@ -91,31 +92,44 @@ spec fn is_only_change(db: State, was: State, id: Text) -> Bool {
 }
 
 // Returns the yard's id, for the page to go there.
-export mutation add(user: User, edit db: State, edit tx: Tx, visit: Visit, yard_id: Text) -> Text {
-  spec listed = old db.yards.row(yard_id)
+export mutation add(
+  user: User,
+  edit db: State,
+  edit tx: Tx,
+  visit: Visit,
+  chosen: Listing,
+) -> Text {
+  spec is_as_chosen = old db.yards.row(chosen.id) is some(place)
+    and place.name == chosen.name
+    and place.address == chosen.address
   claim succeeds
-    == (is_driver(user) and listed is not none and visit.day <= state.latest_date(old tx.now))
-  claim if succeeds and listed is some(place) {
-    written = state.Review {
-      yard_id,
-      yard_name: place.name,
-      yard_address: place.address,
-      visit,
-      is_edited: false,
-    }
+    == (is_driver(user) and is_as_chosen and visit.day <= state.latest_date(old tx.now))
 
-    result == yard_id and any id: Text {
+  // A review is never saved as being about anywhere but the place that its driver chose.
+  claim if succeeds {
+    result == chosen.id and any id: Text {
       old db.reviews.row(id) is none
-        and own_review(db, user, id) == written
+        and own_review(db, user, id) is some(written)
+        and written.yard_id == chosen.id
+        and written.yard_name == chosen.name
+        and written.yard_address == chosen.address
+        and written.visit == visit
+        and not written.is_edited
         and is_only_change(db, old db, id)
     }
   }
 
-  yard = access.yard(db, user, yard_id, :review)
+  yard = access.yard(db, user, chosen.id, :review)
   check_has_happened(visit, tx.now)
-  review = state.Review { yard_id, yard_name: yard.name, yard_address: yard.address, visit }
+  review = state.Review {
+    yard_id: chosen.id,
+    yard_name: yard.name,
+    yard_address: yard.address,
+    visit,
+  }
+
   db.reviews.insert(tx.new_id(), Private(user.id, review))
-  yard_id
+  chosen.id
 }
 
 export mutation update(

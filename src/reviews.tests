@@ -10,9 +10,15 @@ import ./yards { add_yard }
 
 with scenarios
 
+// The call that reviews a yard, as this member sees it listed now.
+pub fn posting(member: TestClient, yard_id: Str, visit: Visit) -> ExportCall<Text> {
+  yard = member.send(Server.yards.one(yard_id)).details
+  Server.reviews.add(visit, Listing { id: yard_id, name: yard.name, address: yard.address })
+}
+
 // Returns the review as it's then listed.
 pub fn write_review(author: TestClient, yard_id: Str, visit: Visit) -> Review {
-  _ = author.send(Server.reviews.add(visit, yard_id))
+  _ = author.send(posting(author, yard_id, visit))
   copy reviews_seen_by(author)[0]
 }
 
@@ -64,7 +70,8 @@ test "no dispatcher, admin or other driver can edit or remove a review" {
 
 test "only drivers write reviews" {
   play(() => {
-    adding = Server.reviews.add(visit(:easy, 18, :dark), add_yard(driver("ann"), "Mill Lane"))
+    ann = driver("ann")
+    adding = posting(ann, add_yard(ann, "Mill Lane"), visit(:easy, 18, :dark))
     expect anonymous().send(adding) fails e and e.kind is :signed_out
     for other in [dispatcher("dee"), signed_in("admin"), joined("mal")] {
       expect other.send(adding) fails e
@@ -89,18 +96,18 @@ test "a visit can't be dated later than today is anywhere" {
     mill = add_yard(ann, "Mill Lane")
     review = write_review(ann, mill, visit(:easy, 12, :dark))
     tomorrow = Visit { ..review.visit, day: time.Date { year: 2027, month: 3, day: 2 } }
-    expect ann.send(Server.reviews.add(tomorrow, mill)) fails e and e.field == "day"
+    expect ann.send(posting(ann, mill, tomorrow)) fails e and e.field == "day"
     expect ann.send(Server.reviews.update(review.id, Edit.of(review.visit, tomorrow))) fails e
       and e.field == "day"
     wait(1h)
-    _ = ann.send(Server.reviews.add(tomorrow, mill))
+    _ = ann.send(posting(ann, mill, tomorrow))
   })
 }
 
 test "a review is saved once, even if it's sent again after the server is killed" {
   play(() => {
     ann = driver("ann")
-    adding = Server.reviews.add(visit(:easy, 12, :dark), add_yard(ann, "Mill Lane"))
+    adding = posting(ann, add_yard(ann, "Mill Lane"), visit(:easy, 12, :dark))
     _ = ann.with_header("idempotency-key", "k1").send(adding)
     kill()
     start([])

@@ -5,7 +5,7 @@ import server/scenarios { Reply }
 import ../share/fit { visit }
 import ./main { play }
 import ./people { dispatcher, driver }
-import ./reviews { rerating, reviews_seen_by, write_review }
+import ./reviews { posting, rerating, reviews_seen_by, write_review }
 import ./yards { add_yard }
 import ./answers
 
@@ -17,10 +17,11 @@ test "four drivers review a yard at once, and the one warning among them counts"
   play(() => {
     drivers = ["ann", "bo", "cy", "di"].map(name => driver(name))
     mill = add_yard(drivers[0], "Mill Lane")
+    praising = posting(drivers[0], mill, visit(:easy, 15, :dark))
+    warning = posting(drivers[0], mill, visit(:difficult, 15, :dark))
     simulate(only: [], () => {
       replies = tasks.map_index(drivers.size, i => {
-        made = visit(if i == 2 { :difficult } else { :easy }, 15, :dark)
-        drivers[i].post_call(Server.reviews.add(made, mill))
+        if i == 2 { drivers[i].post_call(warning) } else { drivers[i].post_call(praising) }
       })
 
       expect saved_count(replies) == 4
@@ -44,9 +45,10 @@ test "if a yard is reviewed and removed at once, only one of them happens" {
   play(() => {
     (ann, dee) = (driver("ann"), dispatcher("dee"))
     mill = dee.send(Server.yards.one(add_yard(dee, "Mill Lane")))
+    adding = posting(ann, mill.id, visit(:difficult, 15, :dark))
     replies = simulate(only: [], () => tasks.map_index(2, i => {
       if i == 0 {
-        ann.post_call(Server.reviews.add(visit(:difficult, 15, :dark), mill.id))
+        ann.post_call(adding)
       } else {
         dee.post_call(Server.yards.remove(calls.Seen.of(mill)))
       }
@@ -73,7 +75,7 @@ test "a late correction from one device doesn't undo a newer one from another" {
 test "a warning is saved once, even if the server crashes or its disk fails" {
   play(() => {
     ann = driver("ann")
-    adding = Server.reviews.add(visit(:difficult, 15, :dark), add_yard(ann, "Mill Lane"))
+    adding = posting(ann, add_yard(ann, "Mill Lane"), visit(:difficult, 15, :dark))
     same_call = ann.with_header("idempotency-key", "k1")
     _ = simulate(() => same_call.post_call(adding))
     _ = same_call.send(adding)

@@ -78,8 +78,9 @@ def expected(visits, length, light):
 def fill(driver):
     with ThreadPoolExecutor(8) as pool:
         ids = list(pool.map(lambda n: call(driver, "yards/add", details={"name": f"Yard {n}"}), range(YARDS)))
+        listings = {yard_id: {"id": yard_id, "name": f"Yard {n}", "address": ""} for n, yard_id in enumerate(ids)}
         reviews = [(ids[0] if n < REVIEWS_OF_BUSIEST else random.choice(ids), random_visit()) for n in range(REVIEWS)]
-        list(pool.map(lambda review: call(driver, "reviews/add", yard_id=review[0], visit=review[1]), reviews))
+        list(pool.map(lambda review: call(driver, "reviews/add", chosen=listings[review[0]], visit=review[1]), reviews))
     visits = {yard_id: [] for yard_id in ids}
     for yard_id, visit in reviews:
         visits[yard_id].append(visit)

@@ -1,10 +1,12 @@
 // Where a driver writes a review, usually on a phone.
 import editing { Draft }
+import json
 import locale
 import router
 import widgets/combobox { Option }
 import widgets/toasts
 import ../../share/fit { Visit }
+import ../../share/listing { Listing }
 import ../../src/account
 import ../../src/reviews
 import ../../src/yards { Yard }
@@ -46,15 +48,14 @@ view NewReviewForm(listed: [Yard], first_id: Str, on.unlisted) {
   var today = locale.local_date(Clock.now())
   var draft = Draft<Visit>.blank().preset((edit new) => if @today is some(day) { new.day.set(day) })
 
-  <form
-    edits={edit @draft}
-    key={1}
-    on.submit={
-      yard_id = await Server.reviews.add(form)
-      router.replace("/yards/{yard_id}")
-      toasts.show("Thanks. Your review counts from now.", kind: :success)
-    }
-  >
+  fn post(visit: Visit, yard: Text) {
+    chosen = json.try_decode<Listing>(yard) else panic("every option's value is a Listing")
+    yard_id = await Server.reviews.add(visit, chosen)
+    router.replace("/yards/{yard_id}")
+    toasts.show("Thanks. Your review counts from now.", kind: :success)
+  }
+
+  <form edits={edit @draft} key={1} on.submit={await post(form)}>
     <div>
       <YardSelect listed={listed} first_id={first_id} key={first_id}/>
       <button type="button" class="link small" on.click={on.unlisted()}>"It isn't listed"</button>
@@ -73,7 +74,7 @@ view YardSelect(listed: [Yard], first_id: Str) {
   <label>
     "Yard"
     <combobox.SearchableSelect
-      name="yard_id"
+      name="yard"
       options={@options[..min(@options.size, most_options)]}
       initial={listed.first_where(yard => yard.id == first_id).map(as_option)}
       not_an_option="Choose a yard from the list."
@@ -84,7 +85,8 @@ view YardSelect(listed: [Yard], first_id: Str) {
   </label>
 }
 
+// The value has all that the label shows, so the form sends what the driver saw as they chose.
 fn as_option(yard: Yard) -> Option {
-  yards.Details { name, address, .. } = yard.details
-  Option { value: yard.id, label: if address.is_blank() { name } else { "{name}, {address}" } }
+  shown = Listing { id: yard.id, name: yard.details.name, address: yard.details.address }
+  Option { value: json.encode(shown), label: shown.label() }
 }

@@ -32,7 +32,7 @@ A visitor sees only the forms for signing in and joining. Whoever joins by thems
 - Nobody but the driver who wrote a review can edit or remove it. Dispatchers and admins never can.
 - A review that has been corrected is marked as edited. Writing, correcting or removing one leaves all the others alone.
 - A review stays with its yard, and a yard that has reviews can't be removed.
-- A review keeps the name that its yard had when it was written, so renaming a yard can't quietly make it about somewhere else.
+- A review keeps the name and the address that its driver chose, so renaming a yard can't quietly make it about somewhere else. If either changes while the form is open, they're asked to choose again.
 - Nobody reviews a visit that hasn't happened yet.
 - A yard is never given a name that another has, or that another's reviews were written under. So a dispatcher can't shed a warning by renaming its yard and listing that afresh.
 

@@ -30,7 +30,7 @@ About who is answered:
 
 About today's changes to reviews, yards and the fleet:
 - Each is accepted just when NOTES.md allows it, unless what the person saw has changed since.
-- Each saves just what was sent, and leaves every other review, yard, tanker and name alone.
+- Each saves just what was sent, and leaves every other review, yard, tanker and name alone. For a new review, that includes the yard's name and address.
 
 About every mutation, including any that's added later:
 - Only a driver can write, edit or remove a review, and only their own. No change touches more than one review, and one that's changed is marked as edited.

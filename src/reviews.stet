@@ -120,6 +120,7 @@ export mutation add(
   }
 
   yard = access.yard(db, user, chosen.id, :review)
+  check_is_as_chosen(yard, chosen)
   check_has_happened(visit, tx.now)
   review = state.Review {
     yard_id: chosen.id,
@@ -173,6 +174,17 @@ export mutation remove(user: User, edit db: State, seen: Seen<Report>) {
   saved = access.review_to_change(db, user, id)
   seen.check_unchanged(Report { id, visit: saved.visit })
   db.reviews.remove(id)
+}
+
+// A dispatcher may have edited the yard while the driver filled in the form.
+fn check_is_as_chosen(yard: state.Yard, chosen: Listing) {
+  current = Listing { id: chosen.id, name: yard.name, address: yard.address }
+  if current != chosen {
+    fail calls.invalid(
+      "That yard is now listed as {current.label()}. If it's where you went, choose it again.",
+      field: "yard",
+    )
+  }
 }
 
 fn check_has_happened(visit: Visit, now: Moment) {

@@ -115,6 +115,21 @@ test "a review isn't filed under a name that its driver didn't choose" {
   })
 }
 
+test "a driver who starts to add a yard can choose the listed one instead" {
+  play(() => {
+    ann = driver("ann")
+    tab = ann.open_tab("/review?yard={add_yard(ann, "Ash Farm")}")
+    fill_in(tab, "9", "Daylight", "Easy")
+    tab.click("It isn't listed")
+    _ = add_yard(driver("bo"), "Quay Marine")
+    tab.type("Name", "Quay")
+    wait(5s)
+    tab.click(css(".similar button"))
+    tab.click("Post review")
+    expect reviews_seen_by(ann).map(review => review.yard_name) == ["Quay Marine"]
+  })
+}
+
 test "a review is posted once, whatever the network does" {
   play(() => {
     ann = driver("ann")

@@ -68,6 +68,8 @@ view NewReviewForm(listed: [Yard], first_id: Str, on.unlisted) {
 const most_options = 50
 
 view YardSelect(listed: [Yard], first_id: Str) {
+  // This is a var so that a rename can't change the driver's choice unnoticed.
+  var first = listed.first_where(yard => yard.id == first_id).map(as_option)
   var typed = ""
   live options = listed.map(as_option).filter(option => has_every_word(option.label, @typed))
 
@@ -76,7 +78,7 @@ view YardSelect(listed: [Yard], first_id: Str) {
     <combobox.SearchableSelect
       name="yard"
       options={@options[..min(@options.size, most_options)]}
-      initial={listed.first_where(yard => yard.id == first_id).map(as_option)}
+      initial={@first}
       not_an_option="Choose a yard from the list."
       placeholder="Type its name or town"
       required

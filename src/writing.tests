@@ -76,6 +76,18 @@ test "a review isn't posted until it has a likely length, a light, a rating and 
   })
 }
 
+test "a form that was opened before midnight takes a visit made after it" {
+  play(() => {
+    ann = driver("ann")
+    tab = ann.open_tab("/review?yard={add_yard(ann, "Mill Lane")}")
+    wait(16h)
+    fill_in(tab, "12", "Dark", "Difficult")
+    tab.type("Date of visit", "2027-03-02")
+    tab.click("Post review")
+    expect reviews_seen_by(ann).map(review => "{review.visit.day}") == ["2027-03-02"]
+  })
+}
+
 test "a driver adds a missing yard without losing what they've filled in" {
   play(() => {
     ann = driver("ann")

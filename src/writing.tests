@@ -1,11 +1,12 @@
 // A driver writes a review on the page. A scene starts on 2027-03-01 at 09:00 UTC.
-import test_tabs { BrowserTab, css }
+import test_tabs { BrowserTab, css, open_blank_tab }
 import time
 import server/scenarios { wait }
-import ../share/fit { Visit }
+import ../share/fit { Visit, visit }
+import ./account { sign_in_by_form }
 import ./main { play }
 import ./people { dispatcher, driver }
-import ./reviews { reviews_seen_by }
+import ./reviews { reviews_seen_by, write_review }
 import ./yards { add_yard, relist }
 
 with scenarios, test_tabs
@@ -85,6 +86,25 @@ test "a form that was opened before midnight takes a visit made after it" {
     tab.type("Date of visit", "2027-03-02")
     tab.click("Post review")
     expect reviews_seen_by(ann).map(review => "{review.visit.day}") == ["2027-03-02"]
+  })
+}
+
+// Honolulu's midnight is an hour after a scene starts, and so is Kiritimati's, a day ahead.
+test "the latest date on offer is the driver's own today, however long the form has been open" {
+  (zone, offset) = each(("Pacific/Honolulu", -10h), ("UTC", 0h), ("Pacific/Kiritimati", 14h))
+  is_correcting = each(false, true)
+  play(() => {
+    ann = driver("ann")
+    _ = write_review(ann, add_yard(ann, "Mill Lane"), visit(:easy, 12, :dark))
+    tab = open_blank_tab()
+    tab.set_time_zone(zone)
+    tab.visit(if is_correcting { "/reviews" } else { "/review" })
+    sign_in_by_form(tab, "ann", "a-password")
+    if is_correcting { tab.click("Edit Mill Lane, 12 m in the dark") }
+    for pause in [0m, 55m, 10m, 14h] {
+      wait(pause)
+      expect tab.attribute("Date of visit", "max") == "{time.date(Clock.now() + offset)}"
+    }
   })
 }
 

@@ -78,6 +78,7 @@ test "a review isn't posted until it has a likely length, a light, a rating and 
 }
 
 test "a form that was opened before midnight takes a visit made after it" {
+  set_time_limit(2m)
   play(() => {
     ann = driver("ann")
     tab = ann.open_tab("/review?yard={add_yard(ann, "Mill Lane")}")
@@ -91,6 +92,7 @@ test "a form that was opened before midnight takes a visit made after it" {
 
 // Honolulu's midnight is an hour after a scene starts, and so is Kiritimati's, a day ahead.
 test "the latest date on offer is the driver's own today, however long the form has been open" {
+  set_time_limit(2m)
   (zone, offset) = each(("Pacific/Honolulu", -10h), ("UTC", 0h), ("Pacific/Kiritimati", 14h))
   is_correcting = each(false, true)
   play(() => {

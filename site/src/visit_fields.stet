@@ -1,6 +1,7 @@
 // What a driver fills in, to write a review or to correct one.
 import editing { Draft }
 import locale
+import tab
 import ../../share/fit { Light, Rating, Visit, in_meters }
 import ../../src/fleet
 import ./badges { LightIcon, VerdictIcon, as_verdict, light_label, verdict_label }
@@ -14,6 +15,16 @@ const longest_usual_length: fit.Length = 26
 pub view VisitFields(edit visit: Draft<Visit>) {
   var today = locale.local_date(Clock.now())
   live tankers = Server.fleet.list()
+
+  // A form may stay open through a night shift, on a phone that sleeps.
+  task keep_today {
+    run while tab.visible
+
+    loop {
+      @today = locale.local_date(Clock.now())
+      await sleep(1m)
+    }
+  }
 
   if @tankers is some(fleet_tankers) and not fleet_tankers.is_empty() {
     <fieldset>

@@ -164,6 +164,18 @@ test "a driver who starts to add a yard can choose the listed one instead" {
   })
 }
 
+test "a half-written review survives a reload" {
+  play(() => {
+    ann = driver("ann")
+    tab = ann.open_tab("/review?yard={add_yard(ann, "Mill Lane")}")
+    fill_in(tab, "12", "Dark", "Difficult")
+    tab.type("What should the next driver know?", "Reverse in.")
+    tab.reload()
+    tab.click("Post review")
+    expect reviews_seen_by(ann).map(review => review.visit.note) == ["Reverse in."]
+  })
+}
+
 test "a review is posted once, whatever the network does" {
   play(() => {
     ann = driver("ann")

@@ -3,11 +3,12 @@ import test_tabs { BrowserTab, css, open_blank_tab }
 import time
 import server/scenarios { wait }
 import ../share/fit { Visit, visit }
-import ./account { sign_in_by_form }
+import ./account { sign_in_by_form, signed_in }
 import ./main { play }
 import ./people { dispatcher, driver }
 import ./reviews { reviews_seen_by, write_review }
 import ./yards { add_yard, relist }
+import ./fleet
 
 with scenarios, test_tabs
 
@@ -173,6 +174,54 @@ test "a half-written review survives a reload" {
     tab.reload()
     tab.click("Post review")
     expect reviews_seen_by(ann).map(review => review.visit.note) == ["Reverse in."]
+  })
+}
+
+type WayToChoose = by_link | from_list | by_adding
+type Interruption = reload | look_away | close_tab
+
+test "what's posted after an interruption is what the driver had entered" {
+  set_time_limit(2m)
+  (way, interruption) = (each(WayToChoose.all), each(Interruption.all))
+  play(() => {
+    ann = driver("ann")
+    signed_in("admin").send(Server.fleet.add("Artic", 16.5))
+    link = "/review?yard={add_yard(ann, if way is :by_link { "Quay" } else { "Ash Farm" })}"
+    if way is :from_list { _ = add_yard(ann, "Quay") }
+    var tab = ann.open_tab(link)
+    match way {
+      :by_link => {}
+      :from_list => {
+        tab.type("Yard", "qu")
+        tab.click("Quay")
+      }
+      :by_adding => {
+        tab.click("It isn't listed")
+        tab.type("Name", "Quay")
+        tab.click("Add yard")
+      }
+    }
+
+    for choice in ["Artic 16.5 m", "Dark", "Difficult"] { tab.click(choice) }
+    tab.type("Date of visit", "2027-02-26")
+    tab.type("What should the next driver know?", "Reverse in.")
+    match interruption {
+      :reload => tab.reload()
+      :look_away => {
+        tab.click("Reviews")
+        tab.back()
+      }
+      :close_tab => {
+        tab.close()
+        tab = ann.open_tab(link)
+      }
+    }
+
+    tab.click("Post review")
+    expect reviews_seen_by(ann).map(review => (review.yard_name, review.visit))
+      == [("Quay", visit(:difficult, 16.5, :dark, note: "Reverse in."))]
+    tab.visit(link)
+    expect tab.value("Length in meters") == "" and not tab.screen().contains("Reverse in.")
   })
 }
 

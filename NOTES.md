@@ -53,6 +53,7 @@ A visitor sees only the forms for signing in and joining. Whoever joins by thems
 - A driver's reviews still count after their account is disabled, or given another role.
 - Behind an answer, difficult reviews come first, and then the latest visits.
 - The page refuses a visit that's dated after the driver's own today, which it checks each minute. The date that a form opened with stays until they change it. The server doesn't know their time zone, so it allows any date that has begun somewhere.
+- A new review that's half written stays on the device, for that account, until it's posted or discarded. It comes back by itself in the same form on the same day, and is otherwise offered. A reload closes a dialog, such as the one for a correction, and only quotes the text that was typed in it.
 - Names of yards, and of tankers, count as the same if they differ only in capitals, spaces, invisible characters, or the form of a character, such as a curly apostrophe, a long dash or a full-width letter. Two yards that were saved with such names both stay, and can still be edited.
 - A review says how its yard was listed if the name or the address has changed since. So does the yard's line in the list, which a search for the old name still finds. Filling in a blank address isn't a change.
 - The fleet only saves typing a length, so changing it never changes a review.

@@ -35,6 +35,8 @@ fieldset[name=code] { display: contents }
 .one-form { width: 100%; max-width: 34rem; margin-inline: auto }
 .one-form [role=combobox] { width: 100% }
 .one-form form > .primary { width: 100%; min-height: 3rem; font-size: 1.05rem }
+.unsent { display: contents }
+.unsent button + button { margin-inline-start: 0.5rem }
 .form-dialog { width: 36rem }
 .form-dialog > h2 { padding-block-end: 1rem; margin-block: 0 }
 .form-dialog footer > .aside { margin-inline-end: auto }

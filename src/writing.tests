@@ -225,6 +225,36 @@ test "what's posted after an interruption is what the driver had entered" {
   })
 }
 
+test "a half-written review of one yard doesn't turn up in another's form" {
+  play(() => {
+    ann = driver("ann")
+    (mill, quay) = (add_yard(ann, "Mill Lane"), add_yard(ann, "Quay"))
+    tab = ann.open_tab("/review?yard={mill}")
+    fill_in(tab, "18", "Dark", "Easy")
+    tab.visit("/review?yard={quay}")
+    expect tab.value("Yard") == "Quay" and tab.value("Length in meters") == ""
+
+    tab.click("Continue here")
+    expect tab.value("Yard") == "Mill Lane" and tab.value("Length in meters") == "18"
+  })
+}
+
+test "a review isn't posted while the yard's field has anything but a yard" {
+  play(() => {
+    ann = driver("ann")
+    tab = ann.open_tab("/review?yard={add_yard(ann, "Mill Lane")}")
+    if each(false, true) {
+      for button in ["It isn't listed", "Cancel"] { tab.click(button) }
+    } else {
+      tab.type("Yard", each("Quay", ""))
+    }
+
+    fill_in(tab, "18", "Dark", "Easy")
+    tab.click("Post review")
+    expect tab.count(css(".field-error")) == 1 and reviews_seen_by(ann).is_empty()
+  })
+}
+
 test "a review is posted once, whatever the network does" {
   play(() => {
     ann = driver("ann")

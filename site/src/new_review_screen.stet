@@ -1,4 +1,5 @@
 // Where a driver writes a review, usually on a phone.
+import drafts
 import editing { Draft }
 import json
 import locale
@@ -12,73 +13,96 @@ import ../../src/reviews
 import ../../src/yards { Yard }
 import ./layout { Shell }
 import ./visit_fields { VisitFields }
-import ./yard_forms { NewYardDialog, has_every_word }
+import ./yard_forms { NewYardDialog, as_listing, has_every_word }
 
 // `yard` is the id of the one to start with.
-view NewReviewScreen(edit yard: Text = "") at "/review" in Shell {
+view NewReviewScreen(yard: Text = "") at "/review" in Shell {
   live me = await Server.account.me()
   live listed = await Server.yards.list()
-  var is_adding_yard = false
 
   <title>"Review a yard"</title>
   <div class="stack one-form">
     <h1>"Review a yard"</h1>
     if @me.may.has(:review) {
-      <NewReviewForm
-        listed={@listed}
-        first_id={@yard}
-        on.unlisted={(@yard, @is_adding_yard) = ("", true)}
-      />
+      <NewReviewForm listed={@listed} first_id={yard} key={yard}/>
     } else {
       <p class="empty">"Only drivers can write reviews."</p>
     }
   </div>
+}
+
+// `yard` is a Listing as JSON, so that the form keeps and sends what the driver saw as they chose.
+data Entry { yard: Text?, visit: Visit }
+
+view NewReviewForm(listed: [Yard], first_id: Str) {
+  var today = locale.local_date(Clock.now())
+
+  // This is a var so that a rename can't change the driver's choice unnoticed.
+  var first_yard = listed.first_where(yard => yard.id == first_id).map(as_listing)
+  var draft = Draft<Entry>.blank().preset((edit new) => {
+    if @first_yard is some(first) { new.yard.set(json.encode(first)) }
+    if @today is some(day) { new.visit.day.set(day) }
+  })
+
+  var is_adding_yard = false
+
+  // Returns the yard's id.
+  fn post(entry: Entry) -> Text {
+    chosen = entry.yard else panic("the field is required")
+    await Server.reviews.add(entry.visit, read_choice(chosen))
+  }
+
+  <form
+    edits={edit @draft}
+    key={1}
+    on.submit={
+      yard_id = await post(form)
+      form.reset()
+      router.replace("/yards/{yard_id}")
+      toasts.show("Thanks. Your review counts from now.", kind: :success)
+    }
+  >
+    <div class="unsent"><drafts.Autosave name="review"/></div>
+    <div>
+      // The key clears any words that were typed in looking for a yard that isn't listed.
+      <YardSelect listed={listed} choice={edit @draft.yard} key={@is_adding_yard}/>
+      <button
+        type="button"
+        class="link small"
+        on.click={
+          @draft.yard.set(none)
+          @is_adding_yard = true
+        }
+      >
+        "It isn't listed"
+      </button>
+    </div>
+    <VisitFields visit={edit @draft.visit}/>
+    <button class="primary">"Post review"</button>
+  </form>
   if @is_adding_yard {
     <NewYardDialog
       on.close={@is_adding_yard = false}
       on.chosen={
-        @yard = value
+        @draft.yard.set(json.encode(value))
         @is_adding_yard = false
       }
     />
   }
 }
 
-view NewReviewForm(listed: [Yard], first_id: Str, on.unlisted) {
-  var today = locale.local_date(Clock.now())
-  var draft = Draft<Visit>.blank().preset((edit new) => if @today is some(day) { new.day.set(day) })
-
-  fn post(visit: Visit, yard: Text) {
-    chosen = json.try_decode<Listing>(yard) else panic("every option's value is a Listing")
-    yard_id = await Server.reviews.add(visit, chosen)
-    router.replace("/yards/{yard_id}")
-    toasts.show("Thanks. Your review counts from now.", kind: :success)
-  }
-
-  <form edits={edit @draft} key={1} on.submit={await post(form)}>
-    <div>
-      <YardSelect listed={listed} first_id={first_id} key={first_id}/>
-      <button type="button" class="link small" on.click={on.unlisted()}>"It isn't listed"</button>
-    </div>
-    <VisitFields visit={edit @draft}/>
-    <button class="primary">"Post review"</button>
-  </form>
-}
-
 const most_options = 50
 
-view YardSelect(listed: [Yard], first_id: Str) {
-  // This is a var so that a rename can't change the driver's choice unnoticed.
-  var first = listed.first_where(yard => yard.id == first_id).map(as_option)
+view YardSelect(listed: [Yard], edit choice: Draft<Text?>) {
   var typed = ""
-  live options = listed.map(as_option).filter(option => has_every_word(option.label, @typed))
+  live matches = listed.map(as_listing).filter(it => has_every_word(it.label(), @typed))
 
   <label>
     "Yard"
-    <combobox.SearchableSelect
-      name="yard"
-      options={@options[..min(@options.size, most_options)]}
-      initial={@first}
+    <combobox.SelectField
+      value={edit @choice}
+      options={@matches[..min(@matches.size, most_options)].map(as_option)}
+      saved={@choice.value().map(chosen => as_option(read_choice(chosen)))}
       not_an_option="Choose a yard from the list."
       placeholder="Type its name or town"
       required
@@ -87,8 +111,8 @@ view YardSelect(listed: [Yard], first_id: Str) {
   </label>
 }
 
-// The value has all that the label shows, so the form sends what the driver saw as they chose.
-fn as_option(yard: Yard) -> Option {
-  shown = Listing { id: yard.id, name: yard.details.name, address: yard.details.address }
-  Option { value: json.encode(shown), label: shown.label() }
+fn as_option(shown: Listing) -> Option { Option { value: json.encode(shown), label: shown.label() } }
+
+fn read_choice(choice: Str) -> Listing {
+  json.try_decode<Listing>(choice) else panic("every option's value is a Listing")
 }

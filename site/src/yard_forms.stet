@@ -5,11 +5,12 @@ import router
 import text_search
 import widgets/dialog
 import widgets/toasts
+import ../../share/listing { Listing }
 import ../../src/yards { Details, Yard }
 import ./layout { Field }
 
-// `on.chosen` is given the new yard's id, or that of one which turned out to be listed already.
-pub view NewYardDialog(on.close, on.chosen: Text) {
+// `on.chosen` is given the new yard, or one that turned out to be listed already.
+pub view NewYardDialog(on.close, on.chosen: Listing) {
   var draft = Draft<Details>.blank()
 
   <dialog.Dialog class="form-dialog" aria-label="New yard" on.close={on.close()}>
@@ -18,8 +19,9 @@ pub view NewYardDialog(on.close, on.chosen: Text) {
       edits={edit @draft}
       key={1}
       on.submit={
+        (name, address) = (Text(@draft.name.text()), Text(@draft.address.text()))
         id = await Server.yards.add(form)
-        await on.chosen(id)
+        await on.chosen(Listing { id, name, address })
       }
     >
       <YardFields details={edit @draft}/>
@@ -33,7 +35,7 @@ pub view NewYardDialog(on.close, on.chosen: Text) {
 }
 
 // A yard that's listed twice has its reviews split in two, so this tries to head that off.
-view SimilarYards(name: Str, on.chosen: Text) {
+view SimilarYards(name: Str, on.chosen: Listing) {
   live listed = Server.yards.list()
   live similar = (@listed else []).filter(yard => has_every_word(yard.details.name, name))
 
@@ -43,7 +45,7 @@ view SimilarYards(name: Str, on.chosen: Text) {
         <p>"Is it already listed? Keep each yard's reviews in one place."</p>
         for yard in @similar[..min(@similar.size, 4)] {
           <p>
-            <button type="button" class="link" on.click={on.chosen(yard.id)}>
+            <button type="button" class="link" on.click={on.chosen(as_listing(yard))}>
               {yard.details.name}
             </button>
             " {yard.details.address}"
@@ -52,6 +54,10 @@ view SimilarYards(name: Str, on.chosen: Text) {
       </div>
     </div>
   }
+}
+
+pub fn as_listing(yard: Yard) -> Listing {
+  Listing { id: yard.id, name: yard.details.name, address: yard.details.address }
 }
 
 pub fn has_every_word(text: Str, typed: Str) -> Bool {

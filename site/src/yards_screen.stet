@@ -34,7 +34,7 @@ view YardsScreen(edit length: Length? = none, edit light: Light = :daylight) at 
     <YardTable summaries={@summaries} length={@length} light={@light}/>
   }
   if @is_adding {
-    <NewYardDialog on.close={@is_adding = false} on.chosen={router.push("/yards/{value}")}/>
+    <NewYardDialog on.close={@is_adding = false} on.chosen={router.push("/yards/{value.id}")}/>
   }
 }
 

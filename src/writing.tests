@@ -125,6 +125,20 @@ test "a driver adds a missing yard without losing what they've filled in" {
   })
 }
 
+test "a yard that's added with stray spaces can be reviewed straight away" {
+  play(() => {
+    ann = driver("ann")
+    tab = ann.open_tab("/review")
+    tab.click("It isn't listed")
+    tab.type("Name", " Quay  Marine ")
+    tab.type("Address", each(" ", "Hull "))
+    tab.click("Add yard")
+    fill_in(tab, "9", "Daylight", "Easy")
+    tab.click("Post review")
+    expect reviews_seen_by(ann).size == 1
+  })
+}
+
 test "a review isn't filed under a name that its driver didn't choose" {
   play(() => {
     (ann, dee) = (driver("ann"), dispatcher("dee"))

@@ -43,7 +43,13 @@ test "a pasted name or a phone's apostrophe doesn't list a yard twice" with scen
 }
 
 test "a name can be as long as the form allows, in any alphabet" with scenarios {
-  play(() => { _ = add_yard(driver("ann"), "𝔜".repeat(80)) })
+  play(() => {
+    ann = driver("ann")
+
+    // The second of these has 15 letters in its key.
+    longest = add_yard(ann, each("𝔜", "\u{fdfa}").repeat(80))
+    expect write_review(ann, longest, visit(:easy, 12, :dark)) succeeds
+  })
 }
 
 pub fn relist(office: TestClient, id: Str, name: YardName, address: Address = "") {

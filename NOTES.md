@@ -2,11 +2,14 @@
 
 ## Open questions
 
+- **Should there be a limit on what one account can add?** Here there's none. One driver's script can write 40,000 long reviews of a yard in half a minute. That yard's page then fails for everyone, and so does the first screen, and only that driver can remove them. As many yards break the review form. A daily limit would slow that down, but could refuse a real warning. Settle this before the app goes online.
+- **Should anyone be able to set aside a review that's plainly wrong?** Here nobody can but its driver. If 54 feet is entered as 54 m, despite the form's warning, an easy review vouches for every tanker, and does so for good once its driver has left. An admin could be allowed to stop an easy review from counting, which could never make an answer easier.
 - **Should an old difficult review ever stop counting?** The brief says that any difficult review that applies keeps the answer from being easy, so none expires, even if the yard is rebuilt or its driver has left. Each review shows its date, and a dispatcher can describe the rebuild in the yard's notes.
 - **What is "time of day"?** Here it's a choice between daylight and darkness, and not a clock time, since the hour that it gets dark depends on the place and the season.
 - **Can a driver who becomes a dispatcher still correct their old reviews?** Here they can't, since the brief says that dispatchers can't edit or remove a driver's review.
-- **Should dispatchers be able to let drivers in?** Here they can, so that a new driver needn't wait for an admin. A dishonest dispatcher could use that to make a driver's account of their own, and write easy reviews. Those could turn unknown into easy, but could never outweigh or remove a difficult review.
-- **Should two people be able to have the same name?** Here they can, and a review shows only the name, so one driver's could be taken for the other's. Dispatchers see the email address of whoever they let in. Nobody can correct a name once its account is in use.
+- **Should dispatchers be able to let drivers in?** Here they can, so that a new driver needn't wait for an admin. A dishonest dispatcher could use that to make a driver's account of their own, and write easy reviews. Those could turn unknown into easy, or difficult into disputed, but could never remove a difficult review. That account, or its invitation, still works after the dispatcher is disabled. A dispatcher can also enable a driver whom an admin disabled. The alternative is that only admins invite, let in and enable.
+- **Should two people be able to have the same name?** Here they can, and a review shows only the name, so one driver's could be taken for the other's, and a dispatcher's extra account can carry a real driver's name. Dispatchers see the email address of whoever they let in. Nobody can correct a name once its account is in use. The alternative is to refuse a name that's taken, as for yards.
+- **Should two entries for one yard be merged?** Here they can't be, since a review stays with its yard. Anyone can list a yard again under another spelling, or with a look-alike letter from another alphabet, and one entry can then be easy while the other has the warning. A name is only reserved if reviews were written under it. The form points out similar names, and the list says what each yard was reviewed as.
 
 ## Rules that must always hold
 

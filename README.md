@@ -41,7 +41,7 @@ About every mutation, including any that's added later:
 - Only dispatchers and admins can edit or remove a yard, or change the fleet. Nobody who is waiting can add a yard.
 
 Where the proofs stop:
-- They take Stet's store, its sign-in, and the sending of calls and replies on trust. They say nothing of a call that panics, or of how long one takes.
+- They take Stet's store, its sign-in, and the sending of calls and replies on trust. They say nothing of a call that panics or runs out of memory, or of how long one takes. A yard's answer does run out, at between 20,000 and 30,000 of the longest reviews, and the list of yards fails by 40,000 at one yard. NOTES.md asks whether to limit those.
 - The rules for every mutation are about this build's changes, and not about rows that something else saved. The proof that the newest reviews aren't refused rests on them, since it needs each review's yard to exist.
 - A name stays on its reviews because `account.name_newcomer` panics if the account has any. That joining and inviting never reach that panic is only tested.
 
@@ -56,16 +56,17 @@ These aren't proved, but a change that breaks one saves nothing.
 - That a review is saved once through lost replies, races and crashes. src/model.tests compares the running server with a plain list, through corrections, removals, changes of role and restarts.
 - Which reviews are on each page of the newest, and the order of the yards and of the fleet.
 - Which names count as the same, and how a length is written. The test of that tries every length.
-- The rest of what the page does with an answer: its banner, counts, chart, picture and buttons, and putting the warnings first.
+- The rest of what the page does with an answer: its banner, counts, chart, picture and buttons, showing a yard's earlier names, and putting the warnings first.
+- That the review form sends the yard as the driver saw it, keeps what they've entered through a reload, and knows what day it is.
 - That visitors see nothing, and that only dispatchers and admins see email addresses.
 - Accounts and invitations, and who may disable whom.
-- Size: test/large_firm.py runs the built server with 1,000 yards and 8,000 reviews. The list of yards reads every review each time, which took 10 to 20 ms at that size.
+- Size: test/large_firm.py runs the built server with 1,000 yards and 8,000 reviews. The list of yards reads every review each time, which took 20 to 40 ms at that size.
 
 ## Finding your way
 
 - share/fit.stet is the rule that carries a review over to other trips, so start there. share/limits.stet applies it to every length at once.
 - src/ is the server. state.stet has the saved data and its rules, access.stet says who may do what, and answers.stet answers. answer_spec.stet and privacy.stet are only for the proofs.
-- site/src/ is the page, which starts in app.stet. It uses Stet's look, data tables, combobox, dialogs, menus, tabs, toasts and tooltips. It leaves out relative_time, since a visit has a date and no time. The chart is drawn by hand, as Stet has no part for one.
+- site/src/ is the page, which starts in app.stet. It uses Stet's look, data tables, combobox, dialogs, drafts, menus, tabs, toasts and tooltips. It leaves out relative_time, since a visit has a date and no time. The chart is drawn by hand, as Stet has no part for one.
 
 Admins can demote or disable each other.
 

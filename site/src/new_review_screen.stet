@@ -111,7 +111,9 @@ view YardSelect(listed: [Yard], edit choice: Draft<Text?>) {
   </label>
 }
 
-fn as_option(shown: Listing) -> Option { Option { value: json.encode(shown), label: shown.label() } }
+fn as_option(shown: Listing) -> Option {
+  Option { value: json.encode(shown), label: shown.label() }
+}
 
 fn read_choice(choice: Str) -> Listing {
   json.try_decode<Listing>(choice) else panic("every option's value is a Listing")

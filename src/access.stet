@@ -15,6 +15,7 @@ pub type Action =
   | manage_fleet
   | manage_drivers
   | give_roles
+  | set_aside
 
 // The first row that matches wins.
 table may(role: Role, action: Action) -> Bool {
@@ -22,7 +23,7 @@ table may(role: Role, action: Action) -> Bool {
   :driver     | :look or :add_yard or :review => true
   :driver     | _                             => false
   _           | :review                       => false
-  :dispatcher | :give_roles                   => false
+  :dispatcher | :give_roles or :set_aside     => false
   _           | _                             => true
 }
 
@@ -32,9 +33,8 @@ claim every action: Action { not may(:waiting, action) }
 // These say who is who for claims, without `may` or `with_rank`, which they check.
 pub spec fn is_driver(user: User) -> Bool { user.role == Role.driver.rank() }
 
-pub spec fn is_office(user: User) -> Bool {
-  user.role == Role.dispatcher.rank() or user.role == Role.admin.rank()
-}
+pub spec fn is_admin(user: User) -> Bool { user.role == Role.admin.rank() }
+pub spec fn is_office(user: User) -> Bool { user.role == Role.dispatcher.rank() or is_admin(user) }
 
 pub spec fn is_let_in(user: User) -> Bool { is_driver(user) or is_office(user) }
 
@@ -43,6 +43,7 @@ table why_not(action: Action) -> Str {
   :review            => "Only drivers can write, edit or remove reviews."
   :manage_yards or :manage_fleet or :manage_drivers => "Only dispatchers and admins can do that."
   :give_roles        => "Only an admin can give that role."
+  :set_aside         => "Only an admin can set a review aside, or restore it."
 }
 
 // The page is sent this, so that it offers only what the server would allow.
@@ -141,9 +142,13 @@ pub fn may_change(user: User, stored: Private<Review>) -> Bool {
   may(roles.with_rank(user.role), :review) and stored.owner == user.id
 }
 
+pub fn review(db: State, user: User, id: Str, action: Action) -> Private<Review> {
+  permit(user.role, action)
+  db.reviews.get(id) else fail calls.not_found("That review has been removed.")
+}
+
 pub fn review_to_change(db: State, user: User, id: Str) -> Review {
-  permit(user.role, :review)
-  stored = db.reviews.get(id) else fail calls.not_found("That review has been removed.")
+  stored = review(db, user, id, :review)
   if not may_change(user, stored) {
     fail calls.forbidden("Only the driver who wrote a review can change it.")
   }

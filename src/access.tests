@@ -5,8 +5,9 @@ import server/two_worlds
 import ../share/fit { visit }
 import ./account { joined, signed_in }
 import ./main { play }
+import ./moderation { restoring, setting_aside }
 import ./people { dispatcher, driver, id_of, invited }
-import ./reviews { posting, removal, rerating, write_review }
+import ./reviews { posting, removal, rerating, reviews_seen_by, write_review }
 import ./yards { add_yard }
 import ./fleet
 
@@ -98,8 +99,8 @@ test "no request breaks a rule or panics" (seed: request_search.Seed) with scena
 
 // What a role may use comes after `except`, so that a route that's added later is refused too.
 const only_for_admins = """
-  /_calls/people/* except /_calls/people/list /_calls/people/invite /_calls/people/withdraw
-  /_calls/people/set_disabled /_calls/people/let_in
+  /_calls/moderation/* /_calls/people/* except /_calls/people/list /_calls/people/invite
+  /_calls/people/withdraw /_calls/people/set_disabled /_calls/people/let_in
   """
 
 const only_for_the_office = """
@@ -127,7 +128,9 @@ fn set_up_users(name: Str) -> Customer {
   Customer {
     people: [copy user],
     staff: [copy admin, copy clerk],
-    staff_only: ["/_calls/people/*", "/_calls/fleet/add", "/_calls/fleet/remove"],
+    staff_only: [
+      "/_calls/people/*", "/_calls/moderation/*", "/_calls/fleet/add", "/_calls/fleet/remove",
+    ],
     refused: [
       (signed_out, "/_calls/account/me"),
       (copy user, only_for_the_office),
@@ -154,4 +157,8 @@ fn use_each_feature(user: TestClient, admin: TestClient, name: Str) {
   for rating in fit.Rating.all {
     _ = user.send(rerating(write_review(user, yard_id, report), rating))
   }
+
+  mistaken = write_review(user, yard_id, visit(:easy, 54, :dark, note: "Said by {name}"))
+  admin.send(setting_aside(mistaken, "Feet, says {name}"))
+  admin.send(restoring(reviews_seen_by(admin)[0]))
 }

@@ -40,6 +40,7 @@ pub spec fn is_as_saved(db: State, user: User, shown: Review) -> Bool {
   yard = db.yards.row(saved.yard_id) else return false
   shown.visit == saved.visit
     and shown.is_edited == saved.is_edited
+    and shown.set_aside == saved.set_aside
     and shown.driver == (db.names.row(row.owner) else "")
     and shown.may_change == (user.role == Role.driver.rank() and user.id == row.owner)
     and shown.yard_id == saved.yard_id

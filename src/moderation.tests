@@ -1,17 +1,28 @@
 // An admin sets a mistaken easy review aside. Each expected answer was worked out by hand.
+import calls { ExportCall }
 import test_tabs { BrowserTab, css }
 import server/scenarios { TestClient, kill, start }
 import ../share/fit { Length, Light, Verdict, visit }
 import ./account { signed_in }
 import ./main { play }
 import ./people { dispatcher, driver }
-import ./reviews { write_review }
+import ./reviews { Review, rerating, reviews_seen_by, write_review }
 import ./yards { add_yard }
 import ./answers
 
 with scenarios, test_tabs
 
 const feet = "Feet, not meters"
+
+fn as_seen(review: Review) -> Seen<Standing> {
+  Seen.of(Standing { id: review.id, visit: review.visit, set_aside: review.set_aside })
+}
+
+pub fn setting_aside(review: Review, reason: Reason) -> ExportCall<()> {
+  Server.moderation.set_aside(as_seen(review), reason)
+}
+
+pub fn restoring(review: Review) -> ExportCall<()> { Server.moderation.restore(as_seen(review)) }
 
 fn verdict_at(member: TestClient, yard_id: Str, length: Length, light: Light) -> Verdict? {
   member.send(Server.answers.at_yard(yard_id, length, light)).answer?.verdict
@@ -57,3 +68,19 @@ test "an easy review that's set aside vouches for nothing, until it's restored" 
     expect verdict_at(dee, mill, 16.5, :dark) == :easy and office.count(css(".set-aside")) == 0
   })
 }
+
+test "an admin who missed another's decision doesn't undo it" {
+  play(() => {
+    (ann, admin) = (driver("Ann"), signed_in("admin"))
+    review = write_review(ann, add_yard(ann, "Mill Lane"), visit(:easy, 54, :dark))
+    admin.send(setting_aside(review, feet))
+    for late in [setting_aside(review, "Too long"), restoring(review)] {
+      expect admin.send(late) fails e and e.code == "changed_elsewhere"
+    }
+
+    expect reviews_seen_by(ann) == [Review { ..review, set_aside: feet }]
+  })
+}
+
+expect Reason.of("🚛".repeat(200)) is not none and Reason.of("x") is not none
+expect Reason.of(each("", " \u{a0}\n", "x".repeat(201))) is none

@@ -8,17 +8,21 @@ import ./access
 import ./account
 import ./answers
 import ./fleet
+import ./moderation { Standing }
 import ./reviews
-import ./state { State, TankerName }
+import ./state { Reason, State, TankerName }
 import ./yards
 
-// Every export of answers, fleet, reviews and yards, with its arguments. Add a case for a new one.
+// Every export of answers, fleet, moderation, reviews and yards, with its arguments. Add a case for
+// a new one.
 pub type Call =
   | at_yard(id: Text, length: Length?, light: Light)
   | everywhere
   | list_tankers
   | add_tanker(name: TankerName, length: Length)
   | remove_tanker(id: Text)
+  | set_aside(seen: Seen<Standing>, reason: Reason)
+  | restore(seen: Seen<Standing>)
   | newest_reviews(only_own: Bool, before: Text?)
   | add_review(visit: Visit, chosen: Listing)
   | update_review(id: Text, change: Edit<Visit>)
@@ -36,6 +40,8 @@ fn make_call(user: User, edit db: State, edit tx: Tx, call: Call) {
     :list_tankers => _ = fleet.list(user, db)
     :add_tanker(name, length) => fleet.add(user, edit db, edit tx, name, length)
     :remove_tanker(id) => fleet.remove(user, edit db, id)
+    :set_aside(seen, reason) => moderation.set_aside(user, edit db, seen, reason)
+    :restore(seen) => moderation.restore(user, edit db, seen)
     :newest_reviews(only_own, before) => _ = reviews.newest(user, db, only_own, before)
     :add_review(visit, chosen) => _ = reviews.add(user, edit db, edit tx, visit, chosen)
     :update_review(id, change) => _ = reviews.update(user, edit db, edit tx, id, change)

@@ -13,6 +13,7 @@ import ./state { State, contents }
 pub data Report { key id: Text, visit: Visit }
 
 // `listed_as` is how the yard was listed when this was written, if that has changed since.
+// `set_aside` is an admin's reason for not counting it.
 pub data Review {
   key id: Text,
   visit: Visit,
@@ -21,6 +22,7 @@ pub data Review {
   listed_as: Text?,
   driver: Text,
   is_edited: Bool,
+  set_aside: Text?,
   may_change: Bool,
 }
 
@@ -39,6 +41,7 @@ pub fn shown(db: State, user: User, id: Str, stored: Private<state.Review>) -> R
     listed_as: earlier_listing(saved, yard),
     driver: account.name_of(db, stored.owner),
     is_edited: saved.is_edited,
+    set_aside: saved.set_aside,
     may_change: access.may_change(user, stored),
   }
 }
@@ -85,7 +88,7 @@ spec fn own_review(db: State, user: User, id: Text) -> state.Review? {
 }
 
 // Whether all that's saved is as it was, apart from the review with this id.
-spec fn is_only_change(db: State, was: State, id: Text) -> Bool {
+pub spec fn is_only_change(db: State, was: State, id: Text) -> Bool {
   identical(db, State { ..was, reviews: db.reviews }) and every other: Text {
     other == id or db.reviews.row(other) == was.reviews.row(other)
   }
@@ -115,6 +118,7 @@ export mutation add(
         and written.yard_address == chosen.address
         and written.visit == visit
         and not written.is_edited
+        and written.set_aside is none
         and is_only_change(db, old db, id)
     }
   }
@@ -147,9 +151,11 @@ export mutation update(
       and change.over(was.visit) returns typed
       and typed.day <= state.latest_date(old tx.now))
   claim if succeeds and before is some(was) {
+    is_edited = was.is_edited or result != was.visit
+    is_only_reworded = result == Visit { ..was.visit, day: result.day, note: result.note }
+    set_aside = if is_only_reworded { was.set_aside } else { none }
     result == change.over(was.visit)
-      and own_review(db, user, id)
-        == state.Review { ..was, visit: result, is_edited: was.is_edited or result != was.visit }
+      and own_review(db, user, id) == state.Review { ..was, visit: result, is_edited, set_aside }
       and is_only_change(db, old db, id)
   }
 
@@ -157,7 +163,14 @@ export mutation update(
   visit = change.over(saved.visit)
   check_has_happened(visit, tx.now)
   if visit != saved.visit {
-    db.reviews.put(id, Private(user.id, state.Review { ..saved, visit, is_edited: true }))
+    is_same_finding = visit.trip() == saved.visit.trip() and visit.rating == saved.visit.rating
+    set_aside = if is_same_finding { saved.set_aside } else { none }
+    db.reviews.put(id, Private(user.id, state.Review {
+      ..saved,
+      visit,
+      is_edited: true,
+      set_aside,
+    }))
   }
 
   visit

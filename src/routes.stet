@@ -5,6 +5,7 @@ import ./account
 import ./account_mail
 import ./answers
 import ./fleet
+import ./moderation
 import ./people
 import ./reset
 import ./reviews
@@ -22,6 +23,7 @@ pub fn add(edit router: backend.Router) {
   account.add_routes(edit router)
   answers.add_routes(edit router)
   fleet.add_routes(edit router)
+  moderation.add_routes(edit router)
   people.add_routes(edit router)
   reset.add_routes(edit router)
   reviews.add_routes(edit router)

@@ -53,15 +53,22 @@ fn plain_form(letter: Char) -> Char {
   }
 }
 
+pub type Reason = Text
+  where not it.is_blank() and it.char_count() <= 200, "Give a reason of up to 200 characters."
+
 // `yard_name` and `yard_address` are as they were when it was written. Dispatchers can change a
-// yard's, and that mustn't quietly turn this into a review of somewhere else.
+// yard's, and that mustn't quietly turn this into a review of somewhere else. `set_aside` is an
+// admin's reason for not counting it, which a warning can never have.
 pub data Review {
   yard_id: Text,
   yard_name: YardName,
   yard_address: Address,
   visit: Visit,
   is_edited: Bool = false,
-}
+  set_aside: Reason? = none,
+} where set_aside is none or visit.rating is :easy
+
+pub fn Review.as_written(self) -> Review { Review { ..self, set_aside: none } }
 
 // What's in a private row, for claims to talk about.
 pub spec fn contents(stored: Private<Review>) -> Review? {
@@ -155,6 +162,14 @@ pub const store_options: saved_state.Options = saved_state.Options {
   },
 }
 
+// Whether a change does no more to a review than set it aside or restore it.
+fn says_the_same(old_row: Private<Review>?, new_row: Private<Review>?) -> Bool {
+  (some(was), some(row)) = (old_row, new_row) else return false
+  reader = private_rows.read_as(was.owner)
+  (some(earlier), some(review)) = (was.read(reader), row.read(reader)) else return false
+  earlier.as_written() == review.as_written()
+}
+
 pub State is saved_state.Stored {
   keeps_members = true
   keeps_jobs = true
@@ -226,15 +241,45 @@ pub State is saved_state.Stored {
     kept_fleet = tx.keeps_rule("only staff can change the fleet", fleet_is_same or is_staff)
     proved require kept_fleet
 
-    only_own_reviews = reviews.all_old_rows(before.reviews, stored => stored.owner == tx.user_id)
-      and reviews.all_new_values(before.reviews, stored => stored.owner, id => id == tx.user_id)
+    only_own_reviews = reviews.all_changes(before.reviews, (_, old_row, new_row) => {
+      says_the_same(old_row, new_row)
+        or ((old_row is none or old_row?.owner == tx.user_id)
+          and (new_row is none or new_row?.owner == tx.user_id))
+    })
+
     kept_own_reviews =
       tx.keeps_rule("only its author can write, edit or remove a review", only_own_reviews)
     proved require kept_own_reviews
 
-    only_drivers = reviews.all_changes(before.reviews, (_, _, _) => tx.role == Role.driver.rank())
+    only_drivers = reviews.all_changes(before.reviews, (_, old_row, new_row) => {
+      says_the_same(old_row, new_row) or tx.role == Role.driver.rank()
+    })
+
     kept_drivers = tx.keeps_rule("only drivers can write, edit or remove reviews", only_drivers)
     proved require kept_drivers
+
+    only_admins = reviews.all_changes(before.reviews, (_, old_row, new_row) => {
+      not says_the_same(old_row, new_row) or tx.role == Role.admin.rank()
+    })
+
+    kept_admins = tx.keeps_rule("only an admin sets a review aside or restores it", only_admins)
+    proved require kept_admins
+
+    // Otherwise a driver could restore their own review by rewording its note.
+    stays_aside = reviews.all_changes(before.reviews, (_, old_row, new_row) => {
+      row = new_row else return true
+      review = row.read(private_rows.read_as(row.owner)) else return false
+      earlier = old_row else return review.set_aside is none
+      was = earlier.read(private_rows.read_as(earlier.owner)) else return false
+      if was.visit.trip() == review.visit.trip() and was.visit.rating == review.visit.rating {
+        says_the_same(old_row, new_row) or review.set_aside == was.set_aside
+      } else {
+        review.set_aside is none
+      }
+    })
+
+    kept_aside = tx.keeps_rule("only a new length, light or rating counts afresh", stays_aside)
+    proved require kept_aside
 
     names_its_yard = reviews.all_changes(before.reviews, (_, old_row, new_row) => {
       row = new_row else return true
@@ -254,10 +299,10 @@ pub State is saved_state.Stored {
     kept_its_yard = tx.keeps_rule("a review keeps the yard that it was about", names_its_yard)
     proved require kept_its_yard
 
-    has_happened = reviews.all_changes(before.reviews, (_, _, new_row) => {
+    has_happened = reviews.all_changes(before.reviews, (_, old_row, new_row) => {
       row = new_row else return true
-      row.read(private_rows.read_as(row.owner)) is some(review)
-        and review.visit.day <= latest_date(tx.now)
+      review = row.read(private_rows.read_as(row.owner)) else return false
+      says_the_same(old_row, new_row) or review.visit.day <= latest_date(tx.now)
     })
 
     kept_past = tx.keeps_rule("nobody reviews a visit that hasn't happened", has_happened)
@@ -265,14 +310,15 @@ pub State is saved_state.Stored {
 
     shows_edits = reviews.all_changes(before.reviews, (_, old_row, new_row) => {
       (some(_), some(row)) = (old_row, new_row) else return true
-      row.read(private_rows.read_as(row.owner)) is some(review) and review.is_edited
+      review = row.read(private_rows.read_as(row.owner)) else return false
+      says_the_same(old_row, new_row) or review.is_edited
     })
 
     kept_marks = tx.keeps_rule("a review that has been changed is marked as edited", shows_edits)
     proved require kept_marks
 
     if not tx.skips_proof {
-      // A driver acts on one review at a time, and mustn't lose another by it.
+      // People act on one review at a time, and mustn't lose another by it.
       proved require every one: Text {
         every other: Text {
           one == other

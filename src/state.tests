@@ -8,13 +8,16 @@ with Fs, Disk, FileInfo, FileControl = system.FakeDisk.new()
 const visited_on = time.Date { year: 2027, month: 2, day: 26 }
 
 // Returns whether the rules let `user_id` make this edit, starting from a State in which Ann has
-// reviewed Mill Lane, and nobody has reviewed Ash Farm.
+// reviewed Mill Lane, and nobody has reviewed Ash Farm. Her review "1" is difficult, and
+// "easy" and "aside" are easy. The last has been set aside.
 fn is_allowed(user_id: Str, role: Role = :driver, make_edit: fn(edit State)) -> Bool {
   var before = State {}
   before.names.insert("ann", "Ann")
   before.yards.insert("mill", yard_named("Mill Lane"))
   before.yards.insert("ash", yard_named("Ash Farm"))
   before.reviews.insert("1", Private("ann", mill_review()))
+  before.reviews.insert("easy", Private("ann", easy_review(none)))
+  before.reviews.insert("aside", Private("ann", easy_review("Feet")))
   var after = copy before, tx = saved_state.fake_tx(user_id, visited_on.start_of_day(), role.rank())
   make_edit(edit after)
   saved_state.run_rules(before, after, edit tx)
@@ -45,6 +48,10 @@ fn is_allowed_on_account(
 fn mill_review() -> Review {
   visit = Visit { length: 15, light: :dark, rating: :difficult, day: visited_on }
   Review { yard_id: "mill", yard_name: "Mill Lane", yard_address: "", visit }
+}
+
+fn easy_review(set_aside: Reason?) -> Review {
+  Review { ..mill_review(), visit: Visit { ..mill_review().visit, rating: :easy }, set_aside }
 }
 
 fn yard_named(name: YardName) -> Yard { Yard { name, address: "", notes: "" } }
@@ -175,6 +182,37 @@ test "only drivers can write, edit or remove reviews" {
   edited = Private("ann", Review { ..mill_review(), is_edited: true })
   expect not is_allowed("ann", role, current => current.reviews.put(each("1", "2"), edited))
   expect not is_allowed("ann", role, current => current.reviews.remove("1"))
+}
+
+test "only an admin sets a review aside or restores it" {
+  (user_id, role) = (each("ann", "bo"), each(Role.all))
+  (id, review) = each(("easy", easy_review("Feet")), ("aside", easy_review(none)))
+  expect is_allowed(user_id, role, current => current.reviews.put(id, Private("ann", review)))
+    == (role is :admin)
+}
+
+test "an admin changes nothing else as they set a review aside" {
+  aside = easy_review("Feet")
+  changed = each(
+    Private("bo", aside),
+    Private("ann", Review { ..aside, is_edited: true }),
+    Private("ann", Review { ..aside, visit: Visit { ..aside.visit, note: "Wrong" } }),
+  )
+  expect not is_allowed("dee", :admin, current => current.reviews.put("easy", changed))
+  expect not is_allowed("dee", :admin, current => current.reviews.put("1", Private("ann", aside)))
+}
+
+test "only a new length, light or rating counts afresh" {
+  set_aside: Reason? = each(none, "Feet", "Another reason")
+  var corrected = Review { ..easy_review(set_aside), is_edited: true }
+  corrected.visit.note = "Roomy"
+  expect is_allowed("ann", current => current.reviews.put("aside", Private("ann", corrected)))
+    == (set_aside == "Feet")
+
+  corrected.visit.length = 14
+  id = each("aside", "easy", "new")
+  expect is_allowed("ann", current => current.reviews.put(id, Private("ann", corrected)))
+    == (set_aside is none)
 }
 
 test "a review keeps the yard that it was about" {

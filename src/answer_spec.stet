@@ -21,11 +21,16 @@ pub spec fn saved_count(db: State, yard_id: Str) -> Int {
   db.reviews.contents().filter((_, row) => contents(row)?.yard_id == yard_id).size()
 }
 
+// Only an easy review can be left out, whatever else is saved with a difficult one.
+pub spec fn applies(review: state.Review, trip: Trip) -> Bool {
+  review.visit.speaks_for(trip) and (review.visit.rating is :difficult or review.set_aside is none)
+}
+
 spec fn is_reported(db: State, yard_id: Str, trip: Trip, rating: Rating) -> Bool {
   any id: Text {
-    saved_visit(db, yard_id, id) is some(visit)
-      and visit.rating == rating
-      and visit.speaks_for(trip)
+    saved_review(db, yard_id, id) is some(review)
+      and review.visit.rating == rating
+      and applies(review, trip)
   }
 }
 
@@ -103,11 +108,11 @@ pub spec fn lists_just(
   user: User,
   yard_id: Str,
   listed: [Review],
-  belongs: fn(Visit) -> Bool,
+  belongs: fn(state.Review) -> Bool,
 ) -> Bool {
   (every review in listed { review.yard_id == yard_id and is_as_saved(db, user, review) })
     and (every id: Text {
-      (saved_visit(db, yard_id, id) is some(visit) and belongs(visit))
+      (saved_review(db, yard_id, id) is some(saved) and belongs(saved))
         == (any review in listed { review.id == id })
     })
     and listed.all_distinct(review => review.id)

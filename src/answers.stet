@@ -4,8 +4,8 @@ import ../share/fit { Length, Light, Trip, Verdict }
 import ../share/limits { Outlook }
 import ./access { is_let_in }
 import ./answer_spec {
-  are_all_saved, are_earlier_listings, lists_just, saved_count, saved_review, saved_verdict,
-  tells_of_relisting,
+  applies, are_all_saved, are_earlier_listings, lists_just, saved_count, saved_review,
+  saved_verdict, tells_of_relisting,
 }
 import ./reviews { Review }
 import ./state { State }
@@ -29,8 +29,8 @@ export query at_yard(user: User, db: State, id: Text, length: Length?, light: Li
   claim if succeeds and length is some(meters) {
     asked = Trip { length: meters, light }
     result.answer is some(given)
-      and lists_just(db, user, id, given.behind, visit => visit.speaks_for(asked))
-      and lists_just(db, user, id, result.others, visit => not visit.speaks_for(asked))
+      and lists_just(db, user, id, given.behind, saved => applies(saved, asked))
+      and lists_just(db, user, id, result.others, saved => not applies(saved, asked))
   }
 
   claim if succeeds and length is none {

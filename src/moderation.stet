@@ -2,8 +2,9 @@
 import calls { Seen }
 import server/backend { User }
 import server/private_rows { Private }
-import ../share/fit { Visit }
+import ../share/fit { Trip, Visit }
 import ./access { is_admin }
+import ./answer_spec { saved_verdict }
 import ./reviews
 import ./state { Reason, State, contents }
 
@@ -29,6 +30,17 @@ export mutation set_aside(user: User, edit db: State, seen: Seen<Standing>, reas
   claim succeeds
     == (is_admin(user) and is_as_seen(old db, seen.value) and seen.value.visit.rating is :easy)
   claim if succeeds { is_only_marked(db, old db, seen.value.id, reason) }
+
+  // The harm would be to make some trip look safer than it did, or to lose a warning.
+  claim if succeeds {
+    every yard_id: Text {
+      every trip: Trip {
+        (was, now) = (saved_verdict(old db, yard_id, trip), saved_verdict(db, yard_id, trip))
+        (now is not :easy or was is :easy)
+          and (now is :difficult | :disputed) == (was is :difficult | :disputed)
+      }
+    }
+  }
 
   (driver_id, saved) = review_as_seen(db, user, seen)
   if saved.visit.rating is :difficult {

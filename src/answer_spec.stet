@@ -86,7 +86,11 @@ pub spec fn are_earlier_listings(
 
 // Whether these are all of the yard's saved reviews, and no others.
 pub spec fn are_all_saved(db: State, yard_id: Str, listed: [Review]) -> Bool {
-  (every review in listed { saved_visit(db, yard_id, review.id) == review.visit })
+  (every review in listed {
+    saved_review(db, yard_id, review.id) is some(saved)
+      and saved.visit == review.visit
+      and saved.set_aside == review.set_aside
+  })
     and (every id: Text {
       if saved_visit(db, yard_id, id) is not none {
         any review in listed { review.id == id }
@@ -97,7 +101,7 @@ pub spec fn are_all_saved(db: State, yard_id: Str, listed: [Review]) -> Bool {
 pub proof fn verdicts_are_saved(db: State, yard_id: Str, listed: [Review]) {
   require are_all_saved(db, yard_id, listed)
   claim every trip: Trip {
-    fit.verdict(listed.map(review => review.visit), trip) == saved_verdict(db, yard_id, trip)
+    fit.verdict(reviews.counted(listed), trip) == saved_verdict(db, yard_id, trip)
   }
 }
 

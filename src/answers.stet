@@ -43,12 +43,12 @@ export query at_yard(user: User, db: State, id: Text, length: Length?, light: Li
 
   all = latest_visits_first(db, user, id)
   proof answer_spec.verdicts_are_saved(db, id, all)
-  outlook = limits.outlook(all.map(review => review.visit))
+  outlook = limits.outlook(reviews.counted(all))
   meters = length else return YardReport { answer: none, others: all, outlook }
   trip = Trip { length: meters, light }
   YardReport {
     answer: answer(all, trip),
-    others: all.filter(review => not review.visit.speaks_for(trip)),
+    others: all.filter(review => not review.speaks_for(trip)),
     outlook,
   }
 }
@@ -64,8 +64,8 @@ fn latest_visits_first(db: State, user: User, yard_id: Str) -> List<Review> {
 }
 
 fn answer(all: [Review], trip: Trip) -> Answer {
-  claim result.trip == trip and result.verdict == fit.verdict(all.map(review => review.visit), trip)
-  claim result.behind == all.filter(review => review.visit.speaks_for(trip))
+  claim result.trip == trip and result.verdict == fit.verdict(reviews.counted(all), trip)
+  claim result.behind == all.filter(review => review.speaks_for(trip))
 
   // The reviews that are shown always explain the verdict.
   claim (result.verdict is :easy | :disputed)
@@ -75,8 +75,8 @@ fn answer(all: [Review], trip: Trip) -> Answer {
 
   Answer {
     trip,
-    verdict: fit.verdict(all.map(review => review.visit), trip),
-    behind: all.filter(review => review.visit.speaks_for(trip)),
+    verdict: fit.verdict(reviews.counted(all), trip),
+    behind: all.filter(review => review.speaks_for(trip)),
   }
 }
 
@@ -146,13 +146,14 @@ fn summary(db: State, user: User, id: Str, yard: state.Yard) -> Summary {
   }
 
   saved = saved_reviews(db, user, id)
+  counted = saved.filter(review => review.set_aside is none).map(review => review.visit)
   Summary {
     id,
     name: yard.name,
     address: yard.address,
     reviewed_as: earlier_listings(saved, yard),
     review_count: saved.size,
-    outlook: limits.outlook(saved.map(review => review.visit)),
+    outlook: limits.outlook(counted),
   }
 }
 

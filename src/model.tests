@@ -6,6 +6,7 @@ import server/scenarios { TestClient, kill, start }
 import ../share/fit { Length, Light, Rating, Trip, Verdict, Visit, visit }
 import ./account { signed_in }
 import ./main { play }
+import ./moderation { Standing }
 import ./people { invited }
 import ./reviews { Review, posting, reviews_seen_by }
 import ./yards { add_yard }
@@ -22,23 +23,40 @@ table Rig | length: Length {
   long    | 18
 }
 
-data Made { rating: Rating, rig: Rig, light: Light }
+data Made { rating: Rating, rig: Rig, light: Light, has_note: Bool }
 
 // A correction or a removal is of any review, and so often of someone else's.
 type Step =
   | write(Person, Place, Made)
   | correct(Person, pick: u8, Made)
   | remove(Person, pick: u8)
+  | set_aside(pick: u8)
+  | restore(pick: u8)
   | switch_role(Person)
   | crash
 
 type Steps = List<Step> where it.size <= 12
 
-data Entry { id: Text, person: Person, place: Place, visit: Visit, is_edited: Bool = false }
+data Entry {
+  id: Text,
+  person: Person,
+  place: Place,
+  visit: Visit,
+  is_edited: Bool = false,
+  set_aside: Text? = none,
+}
 
-fn Made.to_visit(self) -> Visit { visit(@rating, @rig.length, @light) }
+fn Entry.seen(self) -> calls.Seen<Standing> {
+  calls.Seen.of(Standing { id: @id, visit: @visit, set_aside: @set_aside })
+}
 
-fn applies(made: Visit, trip: Trip) -> Bool {
+fn Made.to_visit(self) -> Visit {
+  visit(@rating, @rig.length, @light, note: if @has_note { "Tight" } else { "" })
+}
+
+fn applies(entry: Entry, trip: Trip) -> Bool {
+  made = entry.visit
+  if entry.set_aside is not none { return false }
   if made.rating is :easy {
     trip.length <= made.length and (made.light is :dark or trip.light is :daylight)
   } else {
@@ -54,8 +72,9 @@ fn verdict_of(behind: [Entry]) -> Verdict {
 
 // Every visit is on the same day, so the server lists the last one that was written first.
 fn expect_same(shown: [Review], entries: [Entry]) {
-  expect shown.map(it => (it.id, it.driver, it.visit, it.is_edited))
-    == entries.reversed().map(it => (it.id, Text(it.person.name), it.visit, it.is_edited))
+  expect shown.map(it => (it.id, it.driver, it.visit, it.is_edited, it.set_aside))
+    == entries.reversed()
+      .map(it => (it.id, Text(it.person.name), it.visit, it.is_edited, it.set_aside))
 }
 
 fn expect_answers(office: TestClient, yard_id: Str, entries: [Entry]) {
@@ -64,12 +83,12 @@ fn expect_answers(office: TestClient, yard_id: Str, entries: [Entry]) {
   for rig in Rig.all {
     for light in Light.all {
       trip = Trip { length: rig.length, light }
-      behind = entries.filter(entry => applies(entry.visit, trip))
+      behind = entries.filter(entry => applies(entry, trip))
       report = office.send(Server.answers.at_yard(yard_id, rig.length, light))
       expect report.answer?.trip == trip and report.answer?.verdict == verdict_of(behind)
       expect line[0].outlook.verdict(trip) == verdict_of(behind)
       expect_same(report.answer?.behind else [], behind)
-      expect_same(report.others, entries.filter(entry => not applies(entry.visit, trip)))
+      expect_same(report.others, entries.filter(entry => not applies(entry, trip)))
     }
   }
 }
@@ -111,6 +130,8 @@ test "the server agrees with a plain list of reviews" (first: [(Place, Made); 2]
           correcting = Server.reviews.update(entry.id, Edit.of(entry.visit, made.to_visit()))
           expect_outcome(accounts[Int(person)].0.post_call(correcting), is_allowed)
           if is_allowed and entry.visit != made.to_visit() {
+            was = (entry.visit.length, entry.visit.light, entry.visit.rating)
+            if was != (made.rig.length, made.light, made.rating) { entry.set_aside = none }
             entry.visit = made.to_visit()
             entry.is_edited = true
           }
@@ -121,6 +142,17 @@ test "the server agrees with a plain list of reviews" (first: [(Place, Made); 2]
           seen = calls.Seen.of(reviews.Report { id: entries[at].id, visit: entries[at].visit })
           expect_outcome(accounts[Int(person)].0.post_call(Server.reviews.remove(seen)), is_allowed)
           if is_allowed { entries.remove(at) }
+        }
+        :set_aside(pick) => if not entries.is_empty() {
+          edit entry = entries[pick % entries.size]
+          reply = admin.post_call(Server.moderation.set_aside(entry.seen(), "Feet"))
+          expect reply.status() == if entry.visit.rating is :easy { 200 } else { 400 }
+          if entry.visit.rating is :easy { entry.set_aside = "Feet" }
+        }
+        :restore(pick) => if not entries.is_empty() {
+          edit entry = entries[pick % entries.size]
+          admin.send(Server.moderation.restore(entry.seen()))
+          entry.set_aside = none
         }
         :switch_role(person) => {
           is_driver[Int(person)] = not is_driver[Int(person)]

@@ -1,12 +1,13 @@
 // An admin sets a mistaken easy review aside. Each expected answer was worked out by hand.
-import calls { ExportCall }
+import calls { Edit, ExportCall }
 import test_tabs { BrowserTab, css }
+import time
 import server/scenarios { TestClient, kill, start }
 import ../share/fit { Length, Light, Verdict, visit }
 import ./account { signed_in }
 import ./main { play }
 import ./people { dispatcher, driver }
-import ./reviews { Review, rerating, reviews_seen_by, write_review }
+import ./reviews { Review, removal, reviews_seen_by, write_review }
 import ./yards { add_yard }
 import ./answers
 
@@ -66,6 +67,74 @@ test "an easy review that's set aside vouches for nothing, until it's restored" 
     office.click("Restore Ann's review of Mill Lane, 54 m in the dark")
     office.click("Restore")
     expect verdict_at(dee, mill, 16.5, :dark) == :easy and office.count(css(".set-aside")) == 0
+  })
+}
+
+test "only an admin sets aside or restores, and only an easy review, for a reason" {
+  play(() => {
+    (ann, bo, cy, dee) = (driver("Ann"), driver("Bo"), driver("Cy"), dispatcher("Dee"))
+    (admin, mill) = (signed_in("admin"), add_yard(ann, "Mill Lane"))
+    praise = write_review(ann, mill, visit(:easy, 54, :dark))
+    warning = write_review(cy, mill, visit(:difficult, 15, :daylight))
+    for other in [copy dee, bo] {
+      expect other.send(setting_aside(praise, feet)) fails e and e.kind is :forbidden
+    }
+
+    expect admin.send(setting_aside(warning, feet)) fails e
+      and e.message == "A difficult review can't be set aside."
+    call = admin.new_call(setting_aside(praise, feet))
+    expect admin.post("/_calls/moderation/set_aside", call.body.replace(feet, " ")).status() == 400
+    expect verdict_at(dee, mill, 16.5, :daylight) == :disputed
+
+    admin.send(setting_aside(praise, feet))
+    for other in [copy dee, ann] {
+      expect other.send(restoring(Review { ..praise, set_aside: feet })) fails e
+        and e.kind is :forbidden
+    }
+
+    expect verdict_at(dee, mill, 16.5, :daylight) == :difficult
+    expect verdict_at(dee, mill, 12, :daylight) == :unknown
+  })
+}
+
+// Returns the review as it's then listed.
+fn correct(author: TestClient, review: Review, visit: Visit) -> Review {
+  _ = author.send(Server.reviews.update(review.id, Edit.of(review.visit, visit)))
+  copy reviews_seen_by(author)[0]
+}
+
+test "a new note or date leaves a review set aside, and a new length, light or rating doesn't" {
+  play(() => {
+    (ann, admin) = (driver("Ann"), signed_in("admin"))
+    mill = add_yard(ann, "Mill Lane")
+    var review = write_review(ann, mill, visit(:easy, 54, :dark))
+    admin.send(setting_aside(review, feet))
+    expect admin.send(Server.yards.remove(Seen.of(admin.send(Server.yards.one(mill))))) fails e
+      and e.message == "A driver has reviewed this yard, so it can't be removed."
+
+    day = time.Date { year: 2027, month: 1, day: 5 }
+    review = correct(ann, review, Visit { ..review.visit, note: "Roomy" })
+    review = correct(ann, review, Visit { ..review.visit, day })
+    expect review.set_aside == feet and verdict_at(ann, mill, 16.46, :dark) == :unknown
+
+    (corrected, verdict) = each(
+      (Visit { ..review.visit, length: 16.46 }, Verdict.easy),
+      (Visit { ..review.visit, light: :daylight }, Verdict.easy),
+      (Visit { ..review.visit, rating: :difficult }, Verdict.difficult),
+    )
+    expect correct(ann, review, corrected).set_aside is none
+    expect verdict_at(ann, mill, corrected.length, corrected.light) == verdict
+    if verdict is :easy { expect verdict_at(ann, mill, 16.5, :dark) == :unknown }
+  })
+}
+
+test "a driver can remove a review that's set aside" {
+  play(() => {
+    ann = driver("Ann")
+    review = write_review(ann, add_yard(ann, "Mill Lane"), visit(:easy, 54, :dark))
+    signed_in("admin").send(setting_aside(review, feet))
+    ann.send(removal(review))
+    expect reviews_seen_by(ann).is_empty()
   })
 }
 

@@ -2,7 +2,7 @@
 import calls { Edit, Seen }
 import server/backend { Tx, User }
 import server/private_rows { Private }
-import ../share/fit { Visit }
+import ../share/fit { Trip, Visit }
 import ../share/listing { Listing }
 import ./access { is_driver, is_let_in }
 import ./account
@@ -24,6 +24,13 @@ pub data Review {
   is_edited: Bool,
   set_aside: Text?,
   may_change: Bool,
+}
+
+pub fn Review.speaks_for(self, trip: Trip) -> Bool { @set_aside is none and @visit.speaks_for(trip) }
+
+// The visits that answers are made from.
+pub fn counted(all: [Review]) -> List<Visit> {
+  all.filter(review => review.set_aside is none).map(review => review.visit)
 }
 
 pub fn shown(db: State, user: User, id: Str, stored: Private<state.Review>) -> Review {

@@ -3,7 +3,9 @@ import calls
 import tasks
 import server/scenarios { Reply }
 import ../share/fit { visit }
+import ./account { signed_in }
 import ./main { play }
+import ./moderation { setting_aside }
 import ./people { dispatcher, driver }
 import ./reviews { posting, rerating, reviews_seen_by, write_review }
 import ./yards { add_yard }
@@ -57,6 +59,23 @@ test "if a yard is reviewed and removed at once, only one of them happens" {
     left = if replies[0].status() == 200 { 1 } else { 0 }
     expect saved_count(replies) == 1
     expect reviews_seen_by(dee).size == left and dee.send(Server.yards.list()).size == left
+  })
+}
+
+test "a review that's turned into a warning as it's set aside ends up counting" {
+  play(() => {
+    (ann, admin) = (driver("ann"), signed_in("admin"))
+    review = write_review(ann, add_yard(ann, "Mill Lane"), visit(:easy, 15, :dark))
+    replies = simulate(only: [], () => tasks.map_index(2, i => {
+      if i == 0 {
+        ann.post_call(rerating(review, :difficult))
+      } else {
+        admin.post_call(setting_aside(review, "Feet"))
+      }
+    }))
+
+    expect replies[0].status() == 200 and reviews_seen_by(ann)[0].set_aside is none
+    expect ann.send(Server.answers.at_yard(review.yard_id, 15, :dark)).answer?.verdict == :difficult
   })
 }
 

@@ -3,7 +3,6 @@
 ## Open questions
 
 - **Should there be a limit on what one account can add?** Here there's none. One driver's script can write 40,000 long reviews of a yard in half a minute. That yard's page then fails for everyone, and so does the first screen, and only that driver can remove them. As many yards break the review form. A daily limit would slow that down, but could refuse a real warning. Settle this before the app goes online.
-- **Should anyone be able to set aside a review that's plainly wrong?** Here nobody can but its driver. If 54 feet is entered as 54 m, despite the form's warning, an easy review vouches for every tanker, and does so for good once its driver has left. An admin could be allowed to stop an easy review from counting, which could never make an answer easier.
 - **Should an old difficult review ever stop counting?** The brief says that any difficult review that applies keeps the answer from being easy, so none expires, even if the yard is rebuilt or its driver has left. Each review shows its date, and a dispatcher can describe the rebuild in the yard's notes.
 - **What is "time of day"?** Here it's a choice between daylight and darkness, and not a clock time, since the hour that it gets dark depends on the place and the season.
 - **Can a driver who becomes a dispatcher still correct their old reviews?** Here they can't, since the brief says that dispatchers can't edit or remove a driver's review.
@@ -21,6 +20,7 @@
 | Add a yard | | yes | yes | yes |
 | Write a review, and edit or remove their own | | yes | | |
 | Edit or remove someone else's review | | | | |
+| Set an easy review aside, or restore it | | | | yes |
 | Edit a yard, or remove one that has no reviews | | | yes | yes |
 | Change the list of the fleet's tankers | | | yes | yes |
 | See email addresses, and invite, let in or disable a driver | | | yes | yes |
@@ -32,12 +32,19 @@ A visitor sees only the forms for signing in and joining. Whoever joins by thems
 
 - Only drivers write reviews, and only in their own name.
 - The name that a review is shown with never changes. Staff can only set the name of someone who hasn't yet accepted their invitation.
-- Nobody but the driver who wrote a review can edit or remove it. Dispatchers and admins never can.
+- Nobody but the driver who wrote a review can change what it says, or remove it. Dispatchers and admins never can.
 - A review that has been corrected is marked as edited. Writing, correcting or removing one leaves all the others alone.
 - A review stays with its yard, and a yard that has reviews can't be removed.
 - A review keeps the name and the address that its driver chose, so renaming a yard can't quietly make it about somewhere else. If either changes while the form is open, they're asked to choose again.
 - Nobody reviews a visit that hasn't happened yet.
 - A yard is never given a name that another has, or that another's reviews were written under. So a dispatcher can't shed a warning by renaming its yard and listing that afresh.
+
+### Setting aside
+
+- An admin can set an easy review aside, with a reason of 1 to 200 characters, and can restore it. A difficult review is never set aside.
+- A review that's set aside speaks for no trip. So setting one aside never makes an answer easy, and a difficult review that applies always counts.
+- It stays as written, and isn't marked as edited. Wherever it's shown, it says "Set aside", with the reason.
+- It counts again if its driver changes its length, light or rating, but not if they change only its note or date.
 
 ### Answers
 
@@ -52,8 +59,10 @@ A visitor sees only the forms for signing in and joining. Whoever joins by thems
 - A length is in meters, to the centimeter, from 4 to 60. Above 26 m, the review form asks whether it's in feet.
 - There's no answer until a length is given. The time of day starts as daylight, and every answer says which trip it's for.
 - A yard's line in the list says in words which lengths have each answer, and leaves out those that are unknown. It begins with "Easy" only if some length is easy.
-- A driver can review a yard any number of times, and each review counts. To move one to another yard, they remove it and write it again.
+- A driver can review a yard any number of times, and each review counts unless it's set aside. To move one to another yard, they remove it and write it again.
 - A driver's reviews still count after their account is disabled, or given another role.
+- A review that's set aside is left out of the list's words, the chart and the fleet's table. It's still in its yard's count, and still keeps the yard and its name from being removed or reused. Its driver can correct or remove it.
+- Setting aside and restoring are refused if the review has changed since the admin saw it. That includes its note, and another admin's setting it aside. A reason can't be only spaces.
 - Behind an answer, difficult reviews come first, and then the latest visits.
 - The page refuses a visit that's dated after the driver's own today, which it checks each minute. The date that a form opened with stays until they change it. The server doesn't know their time zone, so it allows any date that has begun somewhere.
 - A new review that's half written stays on the device, for that account, until it's posted or discarded. It comes back by itself in the same form on the same day, and is otherwise offered. A reload closes a dialog, such as the one for a correction, and only quotes the text that was typed in it.

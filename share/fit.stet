@@ -23,6 +23,11 @@ pub data Visit { length: Length, light: Light, rating: Rating, day: time.Date, n
 
 pub fn Visit.trip(self) -> Trip { Trip { length: @length, light: @light } }
 
+// Whether two visits differ in no more than their date and note.
+pub fn Visit.finds_the_same(self, other: Visit) -> Bool {
+  @trip() == other.trip() and @rating == other.rating
+}
+
 pub fn Light.is_as_bad_as(self, other: Light) -> Bool { self is :dark or other is :daylight }
 
 // A long tanker by day and a short one by night can't be compared, so neither is as hard as the

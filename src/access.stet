@@ -142,6 +142,11 @@ pub fn may_change(user: User, stored: Private<Review>) -> Bool {
   may(roles.with_rank(user.role), :review) and stored.owner == user.id
 }
 
+// That includes restoring it.
+pub fn may_set_aside(user: User, saved: Review) -> Bool {
+  may(roles.with_rank(user.role), :set_aside) and saved.visit.rating is :easy
+}
+
 pub fn review(db: State, user: User, id: Str, action: Action) -> Private<Review> {
   permit(user.role, action)
   db.reviews.get(id) else fail calls.not_found("That review has been removed.")

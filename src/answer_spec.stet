@@ -48,6 +48,7 @@ pub spec fn is_as_saved(db: State, user: User, shown: Review) -> Bool {
     and shown.set_aside == saved.set_aside
     and shown.driver == (db.names.row(row.owner) else "")
     and shown.may_change == (user.role == Role.driver.rank() and user.id == row.owner)
+    and shown.may_set_aside == (user.role == Role.admin.rank() and saved.visit.rating is :easy)
     and shown.yard_id == saved.yard_id
     and shown.yard_name == yard.name
     and tells_of_relisting(shown.listed_as, saved, yard)

@@ -65,7 +65,7 @@ fn review_as_seen(db: State, user: User, seen: Seen<Standing>) -> (Text, state.R
   saved = access.read_review(user, stored)
   seen.check_unchanged(
     Standing { id, visit: saved.visit, set_aside: saved.set_aside },
-    message: "This review has changed since you saw it. Go back and read it again.",
+    message: "This review has changed since you saw it. Close this, and read it again.",
   )
   (stored.owner, saved)
 }

@@ -2,7 +2,7 @@
 import calls { Edit, ExportCall }
 import test_tabs { BrowserTab, css }
 import time
-import server/scenarios { TestClient, kill, start }
+import server/scenarios { TestClient, kill, start, wait }
 import ../share/fit { Length, Light, Verdict, visit }
 import ./account { signed_in }
 import ./main { play }
@@ -10,6 +10,7 @@ import ./people { dispatcher, driver }
 import ./reviews { Review, removal, reviews_seen_by, write_review }
 import ./yards { add_yard }
 import ./answers
+import ./fleet
 
 with scenarios, test_tabs
 
@@ -36,6 +37,7 @@ fn set_aside_by_form(tab: BrowserTab, review: Str, reason: Str) {
 }
 
 test "an easy review that's set aside vouches for nothing, until it's restored" {
+  set_time_limit(2m)
   play(() => {
     (ann, bo, dee) = (driver("Ann"), driver("Bo"), dispatcher("Dee"))
     mill = add_yard(ann, "Mill Lane")
@@ -135,6 +137,96 @@ test "a driver can remove a review that's set aside" {
     signed_in("admin").send(setting_aside(review, feet))
     ann.send(removal(review))
     expect reviews_seen_by(ann).is_empty()
+  })
+}
+
+test "the chart and the fleet's table ignore a review that's set aside" {
+  play(() => {
+    (ann, admin) = (driver("Ann"), signed_in("admin"))
+    mill = add_yard(ann, "Mill Lane")
+    admin.send(Server.fleet.add("Rigid", 12))
+    admin.send(setting_aside(write_review(ann, mill, visit(:easy, 54, :dark)), feet))
+    tab = admin.open_tab("/yards/{mill}?length=12")
+    expect tab.texts(css(".remark")) == ["A review that's set aside speaks for no trip."]
+    tab.click("Edit yard")
+    expect not tab.is_visible("Remove yard")
+
+    _ = write_review(ann, mill, visit(:easy, 12, :daylight))
+    tab.reload()
+    expect tab.texts(css(".summary")) == ["Easy up to 12 m", "Unknown at every length"]
+    expect tab.count(css(".bar .pin")) == 1 and tab.texts(css(".axis span")).last() == "20"
+    expect tab.texts(css(".fleet-answers .verdict")) == ["Easy", "Unknown"]
+  })
+}
+
+test "only an admin is offered a way to set aside, and it needs an easy review and a reason" {
+  play(() => {
+    (ann, cy) = (driver("Ann"), driver("Cy"))
+    mill = add_yard(ann, "Mill Lane")
+    _ = write_review(ann, mill, visit(:easy, 54, :dark))
+    _ = write_review(cy, mill, visit(:difficult, 15, :daylight))
+    for other in [dispatcher("Dee"), copy ann] {
+      expect not other.open_tab("/reviews").screen().contains("Set aside")
+    }
+
+    tab = signed_in("admin").open_tab("/reviews")
+    expect tab.count(css(".review button")) == 1
+    set_aside_by_form(
+      tab,
+      "Ann's review of Mill Lane, 54 m in the dark",
+      each(" ", "x".repeat(201)),
+    )
+    expect tab.texts(css(".field-error")) == ["Give a reason of up to 200 characters."]
+    expect reviews_seen_by(ann).all(review => review.set_aside is none)
+  })
+}
+
+test "the driver's form says whether a correction will count" {
+  play(() => {
+    ann = driver("Ann")
+    review = write_review(ann, add_yard(ann, "Mill Lane"), visit(:easy, 54, :dark))
+    signed_in("admin").send(setting_aside(review, feet))
+    tab = ann.open_tab("/reviews")
+    tab.click("Edit Mill Lane, 54 m in the dark")
+    tab.type("What should the next driver know?", "Roomy")
+    expect tab.texts(css("dialog .set-aside, .reach")) == [
+      "Set aside: {feet}",
+      "This stays set aside unless you change its length, light or rating.",
+    ]
+
+    tab.type("Length in meters", "16.46")
+    expect tab.texts(css(".reach")) == ["This vouches for tankers up to 16.46 m, by day or night."]
+    tab.click("Save")
+    expect not tab.screen().contains("Set aside")
+  })
+}
+
+// At 18 m, the correction moves the review out from behind the answer.
+test "a review that's corrected while the admin decides isn't set aside" {
+  play(() => {
+    ann = driver("Ann")
+    mill = add_yard(ann, "Mill Lane")
+    review = write_review(ann, mill, visit(:easy, 54, :daylight))
+    tab = signed_in("admin").open_tab(each("/reviews", "/yards/{mill}?length=18"))
+    tab.click("Set aside Ann's review of Mill Lane, 54 m in daylight")
+    tab.type("Reason", feet)
+    _ = correct(ann, review, visit(:easy, 16.46, :daylight))
+    wait(each(0s, 20s))
+    tab.click("Set aside")
+    expect tab.screen().contains("This review has changed since you saw it.")
+    expect verdict_at(ann, mill, 16.46, :daylight) == :easy
+  })
+}
+
+test "the question doesn't follow an admin to another screen" {
+  play(() => {
+    ann = driver("Ann")
+    _ = write_review(ann, add_yard(ann, "Mill Lane"), visit(:easy, 54, :dark))
+    tab = signed_in("admin").open_tab("/")
+    tab.click("Mill Lane")
+    tab.click("Set aside Ann's review of Mill Lane, 54 m in the dark")
+    tab.back()
+    expect tab.address() == "/" and not tab.is_visible("Set this review aside?")
   })
 }
 

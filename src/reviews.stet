@@ -24,9 +24,12 @@ pub data Review {
   is_edited: Bool,
   set_aside: Text?,
   may_change: Bool,
+  may_set_aside: Bool,
 }
 
-pub fn Review.speaks_for(self, trip: Trip) -> Bool { @set_aside is none and @visit.speaks_for(trip) }
+pub fn Review.speaks_for(self, trip: Trip) -> Bool {
+  @set_aside is none and @visit.speaks_for(trip)
+}
 
 // The visits that answers are made from.
 pub fn counted(all: [Review]) -> List<Visit> {
@@ -50,6 +53,7 @@ pub fn shown(db: State, user: User, id: Str, stored: Private<state.Review>) -> R
     is_edited: saved.is_edited,
     set_aside: saved.set_aside,
     may_change: access.may_change(user, stored),
+    may_set_aside: access.may_set_aside(user, saved),
   }
 }
 
@@ -170,8 +174,7 @@ export mutation update(
   visit = change.over(saved.visit)
   check_has_happened(visit, tx.now)
   if visit != saved.visit {
-    is_same_finding = visit.trip() == saved.visit.trip() and visit.rating == saved.visit.rating
-    set_aside = if is_same_finding { saved.set_aside } else { none }
+    set_aside = if visit.finds_the_same(saved.visit) { saved.set_aside } else { none }
     db.reviews.put(id, Private(user.id, state.Review {
       ..saved,
       visit,

@@ -47,7 +47,7 @@ pub view ReviewList(reviews: [Review], trip: Trip?) {
 
   <ul class="reviews" tabindex="-1">
     for review in reviews[..min(reviews.size, @limit)] {
-      <ReviewRow review={review} remark={trip.map(asked => remark(review.visit, asked)) else ""}/>
+      <ReviewRow review={review} remark={trip.map(asked => remark(review, asked)) else ""}/>
     }
   </ul>
   if reviews.size > @limit {
@@ -55,8 +55,10 @@ pub view ReviewList(reviews: [Review], trip: Trip?) {
   }
 }
 
-// Says why a visit does or doesn't speak for a trip.
-fn remark(visit: Visit, trip: Trip) -> Text {
+// Says why a review does or doesn't speak for a trip.
+fn remark(review: Review, trip: Trip) -> Text {
+  if review.set_aside is not none { return "A review that's set aside speaks for no trip." }
+  visit = review.visit
   if not visit.speaks_for(trip) { return why_not(visit, trip) }
   tanker = if visit.length > trip.length {
     "a longer tanker"

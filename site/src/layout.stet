@@ -7,6 +7,7 @@ import widgets/dialog
 import widgets/toasts
 import widgets/tooltips
 import ../../src/account { Me }
+import ./set_aside_views { SetAsideDialog }
 import ./sign_in { SignInAgain }
 
 // Goes around every screen, including those that a visitor sees.
@@ -42,6 +43,7 @@ pub view Shell(children: view()) in Layout {
     <main class="flow">children() <drafts.UnsavedDrafts/></main>
   </div>
   <dialog.ConfirmDialog/>
+  <SetAsideDialog/>
   <toasts.ToastList/>
   <tooltips.Tooltips/>
 }

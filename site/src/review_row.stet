@@ -1,4 +1,4 @@
-// One review in a list, with buttons for the driver who wrote it.
+// One review in a list, with buttons for the driver who wrote it and for an admin.
 import calls
 import editing { Draft }
 import locale
@@ -7,13 +7,14 @@ import widgets/toasts
 import ../../share/fit
 import ../../src/reviews { Report, Review }
 import ./badges { LightIcon, VerdictBadge, as_verdict }
+import ./set_aside_views { SetAsideButton, SetAsideNote }
 import ./visit_fields { VisitFields }
 
 // `remark` goes at the end, and says how the review bears on an answer.
 pub view ReviewRow(review: Review, names_yard: Bool = false, remark: Str = "") {
   live visit = review.visit
 
-  <li class="review" tabindex="-1">
+  <li class="review" class.uncounted={review.set_aside is not none} tabindex="-1">
     if names_yard {
       <h2><a href="/yards/{review.yard_id}">{review.yard_name}</a></h2>
     }
@@ -21,6 +22,7 @@ pub view ReviewRow(review: Review, names_yard: Bool = false, remark: Str = "") {
       <VerdictBadge verdict={as_verdict(@visit.rating)}/>
       <strong><LightIcon light={@visit.light}/>{@visit.trip().phrase()}</strong>
     </div>
+    if review.set_aside is some(reason) { <SetAsideNote reason={reason}/> }
     if not @visit.note.is_blank() {
       <p class="written">{@visit.note}</p>
     }
@@ -30,6 +32,7 @@ pub view ReviewRow(review: Review, names_yard: Bool = false, remark: Str = "") {
         if review.is_edited { " (edited)" }
       </small>
       if review.may_change { <ChangeButtons review={review}/> }
+      if review.may_set_aside { <SetAsideButton review={review}/> }
     </div>
     if review.listed_as is some(listing) {
       <small class="warning">"Written when this yard was listed as {listing}."</small>
@@ -53,7 +56,12 @@ view ChangeButtons(review: Review) {
       class="ghost small"
       aria-label="Remove {@name}"
       on.click={
-        detail = "It will stop counting in this yard's answers."
+        detail = if review.set_aside is none {
+          "It will stop counting in this yard's answers."
+        } else {
+          "It's set aside, so this yard's answers won't change."
+        }
+
         if await dialog.confirm(
           "Remove your review?",
           detail: detail,
@@ -86,7 +94,8 @@ view ReviewEditor(review: Review, on.close) {
         on.close()
       }
     >
-      <VisitFields visit={edit @draft}/>
+      if review.set_aside is some(reason) { <SetAsideNote reason={reason}/> }
+      <VisitFields visit={edit @draft} set_aside={review.set_aside.map(_ => review.visit)}/>
       <footer>
         <button type="button" on.click={on.close()}>"Cancel"</button>
         <button class="primary">"Save"</button>

@@ -12,7 +12,8 @@ import ./layout { Field }
 const longest_usual_length: fit.Length = 26
 
 // Neither choice starts out made, since a default that nobody noticed would be a false review.
-pub view VisitFields(edit visit: Draft<Visit>) {
+// `set_aside` is the visit that's being corrected, if an admin has set that aside.
+pub view VisitFields(edit visit: Draft<Visit>, set_aside: Visit? = none) {
   var today = locale.local_date(Clock.now())
   live tankers = Server.fleet.list()
 
@@ -69,7 +70,13 @@ pub view VisitFields(edit visit: Draft<Visit>) {
   </label>
   <div role="status">
     if @visit.value() is some(whole) {
-      <p class="reach is-{whole.rating.name}">{reach(whole)}</p>
+      if set_aside is some(saved) and whole.finds_the_same(saved) {
+        <p class="reach is-unknown">
+          "This stays set aside unless you change its length, light or rating."
+        </p>
+      } else {
+        <p class="reach is-{whole.rating.name}">{reach(whole)}</p>
+      }
     }
   </div>
 }

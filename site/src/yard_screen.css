@@ -14,8 +14,8 @@
 }
 
 /* Reviews that don't apply lose their color, so that it can't be read as part of the answer. */
-.set-aside :global(.reviews .review) { background: none }
-.set-aside :global(.verdict) { color: var(--muted-foreground); background: var(--secondary) }
+.not-applying :global(.reviews .review) { background: none }
+.not-applying :global(.verdict) { color: var(--muted-foreground); background: var(--secondary) }
 
 /* An answer to an earlier question fades, but not so soon that a quick reply flickers. */
 .out-of-date { opacity: 0.35; filter: grayscale(1); transition: opacity 0.15s 0.2s, filter 0.15s 0.2s }

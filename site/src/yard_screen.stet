@@ -1,10 +1,11 @@
 // One yard: the answer for a trip to it, and its reviews.
 import icons { Icon }
 import router
-import ../../share/fit { Length, Light, Trip, Visit }
+import ../../share/fit { Length, Light, Trip }
 import ../../src/account { Me }
 import ../../src/answers { YardReport }
 import ../../src/fleet { Tanker }
+import ../../src/reviews { Review }
 import ../../src/yards { Yard }
 import ./answer_views { AnswerBanner, ReviewList, ReviewsBehind }
 import ./fleet_views { FleetAnswers }
@@ -25,7 +26,7 @@ view YardScreen(
   live report = await Server.answers.at_yard(id, @length, @light)
   live is_out_of_date =
     @report.answer?.trip != @length.map(meters => Trip { length: meters, light: @light })
-  live has_reviews = not all_visits(@report).is_empty()
+  live has_reviews = not all_reviews(@report).is_empty()
 
   <title>{@yard.details.name}</title>
   <YardHeader me={@me} yard={@yard} has_reviews={@has_reviews}/>
@@ -50,12 +51,13 @@ view YardScreen(
   </div>
 }
 
-fn all_visits(report: YardReport) -> List<Visit> {
-  ((report.answer?.behind else []) + report.others).map(review => review.visit)
+fn all_reviews(report: YardReport) -> List<Review> {
+  (report.answer?.behind else []) + report.others
 }
 
 view Evidence(report: YardReport, tankers: [Tanker], on.pick: Trip) {
   live trip = report.answer?.trip
+  live counted = all_reviews(report).filter(it => it.set_aside is none).map(it => it.visit)
 
   <div class="evidence">
     <div class="stack">
@@ -66,7 +68,7 @@ view Evidence(report: YardReport, tankers: [Tanker], on.pick: Trip) {
       <section>
         <h2>"At every length"</h2>
         <div class="card">
-          <LengthChart outlook={report.outlook} visits={all_visits(report)} trip={@trip}/>
+          <LengthChart outlook={report.outlook} visits={@counted} trip={@trip}/>
         </div>
       </section>
       if not tankers.is_empty() {
@@ -119,7 +121,7 @@ view YardHeader(me: Me, yard: Yard, has_reviews: Bool) {
 
 view OtherReviews(report: YardReport) {
   if not report.others.is_empty() {
-    <section class="others" class.set-aside={report.answer is not none}>
+    <section class="others" class.not-applying={report.answer is not none}>
       <h2>
         if report.answer is none { "Reviews" } else { "Reviews that don't apply to this trip" }
       </h2>

@@ -7,6 +7,7 @@ import ../share/listing { Listing }
 import ./access { is_driver, is_let_in }
 import ./account
 import ./answer_spec { is_as_saved }
+import ./daily_limits
 import ./state { State, contents }
 
 // What a driver decides on when they remove a review.
@@ -116,8 +117,9 @@ export mutation add(
   spec is_as_chosen = old db.yards.row(chosen.id) is some(place)
     and place.name == chosen.name
     and place.address == chosen.address
+  spec has_room = daily_limits.so_far(old db.reviews_added, user.id, old tx.now) < 100
   claim succeeds
-    == (is_driver(user) and is_as_chosen and visit.day <= state.latest_date(old tx.now))
+    == (is_driver(user) and is_as_chosen and visit.day <= state.latest_date(old tx.now) and has_room)
 
   // A review is never saved as being about anywhere but the place that its driver chose.
   claim if succeeds {
@@ -130,13 +132,14 @@ export mutation add(
         and written.visit == visit
         and not written.is_edited
         and written.set_aside is none
-        and is_only_change(db, old db, id)
+        and is_only_change(db, State { ..old db, reviews_added: db.reviews_added }, id)
     }
   }
 
   yard = access.yard(db, user, chosen.id, :review)
   check_is_as_chosen(yard, chosen)
   check_has_happened(visit, tx.now)
+  daily_limits.count_one(edit db.reviews_added, user.id, tx.now)
   review = state.Review {
     yard_id: chosen.id,
     yard_name: yard.name,

@@ -108,6 +108,10 @@ pub fn latest_date(now: Moment) -> time.Date {
   time.date(now + 14h)
 }
 
+// How many of something each account has added, by its id and the date in UTC. Earlier days are
+// kept, so that a clock that's set back gives nothing back.
+pub type DailyCounts = store.Table<(Text, time.Date), Int>
+
 pub type State {
   // By user id. Show these to others, and not email addresses.
   pub names: store.Table<Text, UserName> = store.Table(),
@@ -117,6 +121,8 @@ pub type State {
   // By id, which is the order they were written in. Each one's owner is its driver. They're private
   // because they say who took fuel where, and when.
   pub reviews: store.Table<Text, Private<Review>, store.InMemory, ReviewIndexes> = store.Table(),
+  pub reviews_added: DailyCounts = store.Table(),
+  pub yards_added: DailyCounts = store.Table(),
 }
 
 pub State is store.Tables
@@ -170,6 +176,17 @@ fn says_the_same(old_row: Private<Review>?, new_row: Private<Review>?) -> Bool {
   earlier.as_written() == review.as_written()
 }
 
+// Whether today's count has gone up by one just if something was added, and no other has moved.
+fn is_counted(
+  before: DailyCounts,
+  after: DailyCounts,
+  today: (Text, time.Date),
+  is_added: Bool,
+) -> Bool {
+  after.all_changes(before, (key, _, _) => is_added and key == today)
+    and i128(after.get(today) else 0) == i128(before.get(today) else 0) + i128(Int(is_added))
+}
+
 pub State is saved_state.Stored {
   keeps_members = true
   keeps_jobs = true
@@ -179,7 +196,7 @@ pub State is saved_state.Stored {
   // nothing is saved.
   fn rules(before: State, after: State, edit tx: saved_state.Tx) {
     // A new table won't compile until it's listed here.
-    State { names, yards, tankers, reviews } = after
+    State { names, yards, tankers, reviews, reviews_added, yards_added } = after
     is_staff = tx.role >= Role.dispatcher.rank()
 
     only_own_name = names.all_changes(before.names, (member_id, _, _) => member_id == tx.user_id)
@@ -317,7 +334,29 @@ pub State is saved_state.Stored {
     kept_marks = tx.keeps_rule("a review that has been changed is marked as edited", shows_edits)
     proved require kept_marks
 
+    today = (copy tx.user_id, time.date(tx.now))
+    adds_review = not reviews.all_changes(before.reviews, (_, old_row, _) => old_row is not none)
+    adds_yard = not yards.all_changes(before.yards, (_, old_yard, _) => old_yard is not none)
+    counts_once = is_counted(before.reviews_added, reviews_added, today, adds_review)
+      and is_counted(before.yards_added, yards_added, today, adds_yard)
+    kept_counts = tx.keeps_rule("what's added counts once, and is never given back", counts_once)
+    proved require kept_counts
+
+    is_within_limits = reviews_added.all_new_values(before.reviews_added, it => it, it => it <= 100)
+      and yards_added.all_new_values(before.yards_added, it => it, it => it <= 500)
+    kept_limits = tx.keeps_rule("no account adds more than its day's limit", is_within_limits)
+    proved require kept_limits
+
     if not tx.skips_proof {
+      // Two yards that were added together would count as one.
+      proved require every one: Text {
+        every other: Text {
+          one == other
+            or not (yards.row(one) is not none and before.yards.row(one) is none)
+            or not (yards.row(other) is not none and before.yards.row(other) is none)
+        }
+      }
+
       // People act on one review at a time, and mustn't lose another by it.
       proved require every one: Text {
         every other: Text {

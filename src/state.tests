@@ -9,7 +9,7 @@ const visited_on = time.Date { year: 2027, month: 2, day: 26 }
 
 // Returns whether the rules let `user_id` make this edit, starting from a State in which Ann has
 // reviewed Mill Lane, and nobody has reviewed Ash Farm. Her review "1" is difficult, and
-// "easy" and "aside" are easy. The last has been set aside.
+// "easy" and "aside" are easy. The last has been set aside. Whatever the edit adds is counted.
 fn is_allowed(user_id: Str, role: Role = :driver, make_edit: fn(edit State)) -> Bool {
   var before = State {}
   before.names.insert("ann", "Ann")
@@ -18,8 +18,16 @@ fn is_allowed(user_id: Str, role: Role = :driver, make_edit: fn(edit State)) -> 
   before.reviews.insert("1", Private("ann", mill_review()))
   before.reviews.insert("easy", Private("ann", easy_review(none)))
   before.reviews.insert("aside", Private("ann", easy_review("Feet")))
-  var after = copy before, tx = saved_state.fake_tx(user_id, visited_on.start_of_day(), role.rank())
+  var after = copy before
   make_edit(edit after)
+  today = (Text(user_id), visited_on)
+  if after.reviews.size() > before.reviews.size() { after.reviews_added.put(today, 1) }
+  if after.yards.size() > before.yards.size() { after.yards_added.put(today, 1) }
+  passes_rules(before, after, user_id, role)
+}
+
+fn passes_rules(before: State, after: State, user_id: Str, role: Role) -> Bool {
+  var tx = saved_state.fake_tx(user_id, visited_on.start_of_day(), role.rank())
   saved_state.run_rules(before, after, edit tx)
   tx.broken_rule is none
 }
@@ -241,6 +249,36 @@ test "nobody reviews a visit that hasn't happened" {
     "ann",
     current => current.reviews.put(each("1", "2"), Private("ann", early)),
   )
+}
+
+// Returns whether Ann's change may take her count for today from `was` to `now`.
+fn may_count(is_yard: Bool, is_added: Bool, was: Int, now: Int) -> Bool {
+  var before = State {}
+  before.yards.insert("mill", yard_named("Mill Lane"))
+  before.yards_added.insert(("ann", visited_on), was)
+  before.reviews_added.insert(("ann", visited_on), was)
+  var after = copy before
+  if is_yard {
+    if is_added { after.yards.insert("ash", yard_named("Ash Farm")) }
+    after.yards_added.put(("ann", visited_on), now)
+  } else {
+    if is_added { after.reviews.insert("1", Private("ann", mill_review())) }
+    after.reviews_added.put(("ann", visited_on), now)
+  }
+
+  passes_rules(before, after, "ann", :driver)
+}
+
+test "what's added counts once, and is never given back" {
+  (is_yard, is_added, now) = (each(false, true), each(false, true), each(6..=9))
+  expect may_count(is_yard, is_added, 7, now) == (now == if is_added { 8 } else { 7 })
+  expect not is_allowed("ann", current => current.reviews_added.put(("bo", visited_on), 1))
+}
+
+test "no account adds more than its day's limit" {
+  (is_yard, limit) = each((false, 100), (true, 500))
+  expect may_count(is_yard, true, limit - 1, limit)
+    and not may_count(is_yard, true, limit, limit + 1)
 }
 
 test "a yard that has reviews isn't removed" {

@@ -4,6 +4,7 @@ import server/backend { Tx, User }
 import ../share/fit { Note }
 import ./access { is_let_in, is_office }
 import ./answer_spec { saved_visit }
+import ./daily_limits
 import ./state { Address, State, YardName, contents }
 
 pub data Details { name: YardName, address: Address = "", notes: Note = "" }
@@ -63,15 +64,17 @@ export query one(user: User, db: State, id: Text) -> Yard {
 }
 
 export mutation add(user: User, edit db: State, edit tx: Tx, details: Details) -> Text {
-  claim succeeds == (is_let_in(user) and not is_taken(old db, details.name, none))
+  spec has_room = daily_limits.so_far(old db.yards_added, user.id, old tx.now) < 500
+  claim succeeds == (is_let_in(user) and not is_taken(old db, details.name, none) and has_room)
   claim if succeeds {
     old db.yards.row(result) is none
       and saved_details(db, result) == details
-      and is_only_change(db, old db, result)
+      and is_only_change(db, State { ..old db, yards_added: db.yards_added }, result)
   }
 
   access.permit(user.role, :add_yard)
   check_is_free(db, user, details.name, none)
+  daily_limits.count_one(edit db.yards_added, user.id, tx.now)
   id = tx.new_id()
   db.yards.insert(id, to_save(details))
   id

@@ -2,7 +2,6 @@
 
 ## Open questions
 
-- **Should there be a limit on what one account can add?** Here there's none. One driver's script can write 40,000 long reviews of a yard in half a minute. That yard's page then fails for everyone, and so does the first screen, and only that driver can remove them. As many yards break the review form. A daily limit would slow that down, but could refuse a real warning. Settle this before the app goes online.
 - **Should an old difficult review ever stop counting?** The brief says that any difficult review that applies keeps the answer from being easy, so none expires, even if the yard is rebuilt or its driver has left. Each review shows its date, and a dispatcher can describe the rebuild in the yard's notes.
 - **What is "time of day"?** Here it's a choice between daylight and darkness, and not a clock time, since the hour that it gets dark depends on the place and the season.
 - **Can a driver who becomes a dispatcher still correct their old reviews?** Here they can't, since the brief says that dispatchers can't edit or remove a driver's review.
@@ -46,6 +45,12 @@ A visitor sees only the forms for signing in and joining. Whoever joins by thems
 - It stays as written, and isn't marked as edited. Wherever it's shown, it says "Set aside", with the reason.
 - It counts again if its driver changes its length, light or rating, but not if they change only its note or date.
 
+### Daily limits
+
+- No account adds more than 100 reviews or 500 yards in a day, from midnight to midnight UTC, even by calls made at once.
+- Only what's saved counts, once each. Removing something gives nothing back, and nor does a restart. What was saved before there were limits doesn't count.
+- Corrections and removals are never limited.
+
 ### Answers
 
 - An easy visit speaks for tankers of the same length or shorter, in the same light or better. It never vouches for a longer tanker, and a daylight success never vouches for darkness.
@@ -59,7 +64,8 @@ A visitor sees only the forms for signing in and joining. Whoever joins by thems
 - A length is in meters, to the centimeter, from 4 to 60. Above 26 m, the review form asks whether it's in feet.
 - There's no answer until a length is given. The time of day starts as daylight, and every answer says which trip it's for.
 - A yard's line in the list says in words which lengths have each answer, and leaves out those that are unknown. It begins with "Easy" only if some length is easy.
-- A driver can review a yard any number of times, and each review counts unless it's set aside. To move one to another yard, they remove it and write it again.
+- A refusal for a daily limit gives the limit and when it ends, and the form keeps what was entered. A review counts toward the day that it's saved, and not the day of its visit.
+- Within their daily limit, a driver can review a yard any number of times, and each review counts unless it's set aside. To move one to another yard, they remove it and write it again.
 - A driver's reviews still count after their account is disabled, or given another role.
 - A review that's set aside is left out of the list's words, the chart and the fleet's table. It's still in its yard's count, and still keeps the yard and its name from being removed or reused. Its driver can correct or remove it.
 - Setting aside and restoring are refused if the review has changed since the admin saw it. That includes its note, and another admin's setting it aside. A reason can't be only spaces.

@@ -119,7 +119,10 @@ export mutation add(
     and place.address == chosen.address
   spec has_room = daily_limits.so_far(old db.reviews_added, user.id, old tx.now) < 100
   claim succeeds
-    == (is_driver(user) and is_as_chosen and visit.day <= state.latest_date(old tx.now) and has_room)
+    == (is_driver(user)
+      and is_as_chosen
+      and visit.day <= state.latest_date(old tx.now)
+      and has_room)
 
   // A review is never saved as being about anywhere but the place that its driver chose.
   claim if succeeds {
@@ -139,7 +142,7 @@ export mutation add(
   yard = access.yard(db, user, chosen.id, :review)
   check_is_as_chosen(yard, chosen)
   check_has_happened(visit, tx.now)
-  daily_limits.count_one(edit db.reviews_added, user.id, tx.now)
+  daily_limits.count_one(edit db.reviews_added, :reviews, user.id, tx.now)
   review = state.Review {
     yard_id: chosen.id,
     yard_name: yard.name,

@@ -11,6 +11,7 @@ import time
 from concurrent.futures import ThreadPoolExecutor
 
 YARDS, REVIEWS, REVIEWS_OF_BUSIEST = 1000, 8000, 1000
+YARDS_A_DAY, REVIEWS_A_DAY = 500, 100  # for each account
 PASSWORD = "a-password"
 
 
@@ -55,10 +56,15 @@ def sign_in(email):
     return "; ".join(cookie.split(";")[0] for cookie in reply.headers.get_all("set-cookie"))
 
 
-def new_driver():
-    call(sign_in("admin@example.com"), "people/invite", name="Ann", email="ann@example.com", role="driver")
-    call("", "reset/set_password", code=wait_for_log(r"/reset#([\w.-]+)")[1], password=PASSWORD)
-    return sign_in("ann@example.com")
+def new_drivers(count):
+    admin = sign_in("admin@example.com")
+    emails = [f"driver{n}@example.com" for n in range(count)]
+    for email in emails:
+        call(admin, "people/invite", name="Ann", email=email, role="driver")
+    for email in emails:
+        code = wait_for_log(rf"(?s){email}.*?/reset#([\w.-]+)")[1]
+        call("", "reset/set_password", code=code, password=PASSWORD)
+    return [sign_in(email) for email in emails]
 
 
 def random_visit():
@@ -75,12 +81,19 @@ def expected(visits, length, light):
     return verdict, len(vouching) + len(warning)
 
 
-def fill(driver):
+def fill(drivers):
+    def add_yard(n):
+        return call(drivers[n // YARDS_A_DAY], "yards/add", details={"name": f"Yard {n}"})
+
+    def add_review(n):
+        yard_id, visit = reviews[n]
+        call(drivers[n // REVIEWS_A_DAY], "reviews/add", chosen=listings[yard_id], visit=visit)
+
     with ThreadPoolExecutor(8) as pool:
-        ids = list(pool.map(lambda n: call(driver, "yards/add", details={"name": f"Yard {n}"}), range(YARDS)))
+        ids = list(pool.map(add_yard, range(YARDS)))
         listings = {yard_id: {"id": yard_id, "name": f"Yard {n}", "address": ""} for n, yard_id in enumerate(ids)}
         reviews = [(ids[0] if n < REVIEWS_OF_BUSIEST else random.choice(ids), random_visit()) for n in range(REVIEWS)]
-        list(pool.map(lambda review: call(driver, "reviews/add", chosen=listings[review[0]], visit=review[1]), reviews))
+        list(pool.map(add_review, range(REVIEWS)))
     visits = {yard_id: [] for yard_id in ids}
     for yard_id, visit in reviews:
         visits[yard_id].append(visit)
@@ -102,12 +115,12 @@ def check(driver, visits):
 random.seed(1)
 server = start()
 try:
-    driver = new_driver()
-    visits = fill(driver)
+    drivers = new_drivers(REVIEWS // REVIEWS_A_DAY)
+    visits = fill(drivers)
     server.kill()
     server.wait()
     server = start()
-    check(driver, visits)
+    check(drivers[0], visits)
 finally:
     server.kill()
     server.wait()

@@ -151,3 +151,38 @@ test "inviting someone again corrects their name" with scenarios {
     expect dee.send(Server.people.list()).filter(it => it.is_invited).map(it => it.name) == ["Ann"]
   })
 }
+
+test "only an admin enables an account, whoever disabled it" with scenarios, test_tabs {
+  play(() => {
+    ((_, ann_id), (_, cy_id)) = (invited("ann"), invited("cy"))
+    (admin, dee) = (signed_in("admin"), dispatcher("dee"))
+    admin.send(Server.people.set_disabled(ann_id, true))
+    tab = dee.open_tab("/people")
+    tab.click("Change cy@example.com")
+    tab.click("Disable")
+    for id in [ann_id, cy_id] {
+      expect dee.send(Server.people.set_disabled(id, false)) fails e and e.kind is :forbidden
+    }
+
+    office = admin.open_tab("/people")
+    for name in ["ann", "cy"] {
+      expect not tab.is_visible("Change {name}@example.com")
+      office.click("Change {name}@example.com")
+      office.click("Enable")
+      expect signed_in(name).send(Server.account.me()).role is :driver
+    }
+  })
+}
+
+// A new invitation to the same address would undo the admin's decision.
+test "only an admin withdraws an invitation that's disabled" with scenarios, test_tabs {
+  play(() => {
+    (admin, dee) = (signed_in("admin"), dispatcher("dee"))
+    dee.send(Server.people.invite("Bo", "bo2@example.com", :driver))
+    id = id_of(admin, "bo2")
+    admin.send(Server.people.set_disabled(id, true))
+    expect dee.send(Server.people.withdraw(id)) fails e and e.kind is :forbidden
+    expect not dee.open_tab("/people").is_visible("Change bo2@example.com")
+    expect admin.send(Server.people.withdraw(id)) succeeds
+  })
+}

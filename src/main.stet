@@ -10,6 +10,7 @@ import server/compression
 import server/config
 import server/earlier_pages
 import server/http
+import server/members
 import server/private_rows
 import server/saved_state
 import ./access
@@ -20,6 +21,9 @@ import ./state { database }
 
 // Nothing else can look inside a saved review. This doesn't cover a copy of one.
 claim never uses private_rows.read_as except [access.read_review, state.State.rules]
+
+// Nothing else can enable an account, and that claims to do so only for an admin.
+claim never uses members.enable except [people.set_disabled]
 
 fn main() {
   system.private_file_modes()  // so that this machine's other users can't read what it saves

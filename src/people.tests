@@ -186,3 +186,36 @@ test "only an admin withdraws an invitation that's disabled" with scenarios, tes
     expect admin.send(Server.people.withdraw(id)) succeeds
   })
 }
+
+type Standpoint = has_joined | is_invited | drives
+type Move = enable | disable | let_in | make_driver | invite | withdraw
+
+test "no two moves by a dispatcher bring back an address that an admin disabled" with scenarios {
+  set_time_limit(2m)
+  (standpoint, first) = (each(Standpoint.all), each(Move.all))
+  play(() => {
+    (admin, dee) = (signed_in("admin"), dispatcher("dee"))
+    inviting = Server.people.invite("Bo", "bo@example.com", :driver)
+    match standpoint {
+      :has_joined => _ = joined("bo")
+      :is_invited => dee.send(inviting)
+      :drives => _ = driver("bo")
+    }
+
+    id = id_of(admin, "bo")
+    admin.send(Server.people.set_disabled(id, true))
+    for move in Move.all.flat_map(second => [first, second]) {
+      _ = match move {
+        :enable => dee.post_call(Server.people.set_disabled(id, false))
+        :disable => dee.post_call(Server.people.set_disabled(id, true))
+        :let_in => dee.post_call(Server.people.let_in(id))
+        :make_driver => dee.post_call(Server.people.set_role(id, :driver))
+        :invite => dee.post_call(inviting)
+        :withdraw => dee.post_call(Server.people.withdraw(id))
+      }
+
+      holders = admin.send(Server.people.list()).filter(it => it.email == "bo@example.com")
+      expect holders.map(it => it.is_disabled) == [true]
+    }
+  })
+}

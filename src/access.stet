@@ -15,16 +15,18 @@ pub type Action =
   | manage_fleet
   | manage_drivers
   | give_roles
+  | enable_accounts
   | set_aside
 
 // The first row that matches wins.
 table may(role: Role, action: Action) -> Bool {
-  :waiting    | _                             => false
-  :driver     | :look or :add_yard or :review => true
-  :driver     | _                             => false
-  _           | :review                       => false
-  :dispatcher | :give_roles or :set_aside     => false
-  _           | _                             => true
+  :waiting    | _                               => false
+  :driver     | :look or :add_yard or :review   => true
+  :driver     | _                               => false
+  _           | :review                         => false
+  :dispatcher | :give_roles or :enable_accounts => false
+  :dispatcher | :set_aside                      => false
+  _           | _                               => true
 }
 
 claim every role: Role { may(role, :review) == (role is :driver) }
@@ -43,16 +45,19 @@ table why_not(action: Action) -> Str {
   :review            => "Only drivers can write, edit or remove reviews."
   :manage_yards or :manage_fleet or :manage_drivers => "Only dispatchers and admins can do that."
   :give_roles        => "Only an admin can give that role."
+  :enable_accounts   => "Only an admin can do that to an account that's disabled."
   :set_aside         => "Only an admin can set a review aside, or restore it."
 }
 
 // The page is sent this, so that it offers only what the server would allow.
 pub fn allowed(user: User) -> List<Action> {
-  Action.all.filter(action => may(roles.with_rank(user.role), action))
+  Action.all.filter(action => is_permitted(user.role, action))
 }
 
+pub fn is_permitted(rank: Int, action: Action) -> Bool { may(roles.with_rank(rank), action) }
+
 pub fn permit(rank: Int, action: Action) {
-  if not may(roles.with_rank(rank), action) { fail calls.forbidden(why_not(action)) }
+  if not is_permitted(rank, action) { fail calls.forbidden(why_not(action)) }
 }
 
 // ## Yards and tankers
@@ -139,12 +144,12 @@ pub fn newest_reviews(
 }
 
 pub fn may_change(user: User, stored: Private<Review>) -> Bool {
-  may(roles.with_rank(user.role), :review) and stored.owner == user.id
+  is_permitted(user.role, :review) and stored.owner == user.id
 }
 
 // That includes restoring it.
 pub fn may_set_aside(user: User, saved: Review) -> Bool {
-  may(roles.with_rank(user.role), :set_aside) and saved.visit.rating is :easy
+  is_permitted(user.role, :set_aside) and saved.visit.rating is :easy
 }
 
 pub fn review(db: State, user: User, id: Str, action: Action) -> Private<Review> {

@@ -1,6 +1,6 @@
 // What dispatchers and admins do to other people's accounts. Each can change those of a lower rank,
 // and admins can also demote or disable each other. Nobody can change their own, so an admin is
-// always left.
+// always left. Only an admin can enable one.
 //
 // Nothing here sets a password or an address, since whoever can do that can sign in as anyone, and
 // read what's private to them. People choose their own passwords, by a link that's mailed to them.
@@ -39,6 +39,7 @@ pub data Person {
 }
 
 export query list(staff: Staff) -> List<Person> {
+  may_enable = access.is_permitted(staff.role, :enable_accounts)
   database.members().list().items.map(member => Person {
     id: member.id,
     name: account.name_of(database.state(), member.id),
@@ -46,9 +47,13 @@ export query list(staff: Staff) -> List<Person> {
     role: roles.with_rank(member.role),
     is_invited: member.invited,
     is_disabled: member.disabled,
-    may_change: member.role < staff.role
-      or (member.role == staff.role and staff.role >= Role.admin.rank() and member.id != staff.id),
+    may_change: has_charge_of(staff, member) and (may_enable or not member.disabled),
   })
+}
+
+fn has_charge_of(staff: Staff, member: members.Member) -> Bool {
+  member.role < staff.role
+    or (member.role == staff.role and staff.role >= Role.admin.rank() and member.id != staff.id)
 }
 
 // Adds a member, and mails them a link. Until they've used it, inviting them again sends a new one.
@@ -72,6 +77,8 @@ Invitation is backend.Change {
 
 // Removes someone who hasn't accepted, which ends their link and frees their address.
 export mutation withdraw(staff: Staff, edit db: State, edit tx: Tx, id: Text) {
+  // Inviting the address afresh would be as good as enabling it.
+  if tx.members.get(id)?.disabled == true { access.permit(staff.role, :enable_accounts) }
   members.withdraw_invitation(edit tx, id, members.as_staff(staff), database)
   account.name_newcomer(edit db, id, none)
 }
@@ -103,6 +110,7 @@ export mutation set_disabled(
   if is_disabled {
     members.disable(edit tx, id, members.as_staff(staff), database)
   } else {
+    access.permit(staff.role, :enable_accounts)
     members.enable(edit tx, id, members.as_staff(staff), database)
   }
 }

@@ -2,8 +2,9 @@
 import test_tabs { css }
 import server/scenarios { becomes_true }
 import ../share/fit { visit }
+import ./account { signed_in }
 import ./main { play }
-import ./people { dispatcher, driver }
+import ./people { dispatcher, driver, invited }
 import ./reviews { rerating, reviews_seen_by, write_review }
 import ./yards { add_yard, relist }
 
@@ -82,5 +83,22 @@ test "a review isn't removed from a screen that missed a correction" {
     _ = ann.send(rerating(review, :difficult))
     tab.click("Remove")
     expect tab.screen().contains("changed since") and reviews_seen_by(ann).size == 1
+  })
+}
+
+test "an admin can tell two drivers of one name apart, and nobody else is sent their addresses" {
+  set_time_limit(2m)
+  play(() => {
+    (bo, other_bo) = (driver("Bo"), invited("bo2", shown_as: "Bo").0)
+    mill = add_yard(bo, "Mill Lane")
+    _ = write_review(bo, mill, visit(:easy, 12, :daylight))
+    _ = write_review(other_bo, mill, visit(:easy, 18, :dark))
+    screen = each("/reviews", "/yards/{mill}", "/yards/{mill}?length=15")
+    expect signed_in("admin").open_tab(screen).texts(css(".review strong, .review .email"))
+      == ["18 m in the dark", "bo2@example.com", "12 m in daylight", "bo@example.com"]
+    for other in [dispatcher("Dee"), driver("Ann"), copy bo] {
+      tab = other.open_tab(screen)
+      expect tab.count(css(".review")) == 2 and not tab.received_text().contains("@example.com")
+    }
   })
 }

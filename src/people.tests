@@ -9,10 +9,11 @@ import ./reviews { write_review }
 import ./roles { Role }
 import ./yards { add_yard }
 
-// Returns someone whom the admin has invited, and their account's id.
-pub fn invited(name: Str, role: Role = :driver) -> (TestClient, Text) {
+// Returns someone whom the admin has invited, and their account's id. Their address is made from
+// `name`, which is also how they're shown unless `shown_as` is given.
+pub fn invited(name: Str, role: Role = :driver, shown_as: Str? = none) -> (TestClient, Text) {
   (admin, since) = (signed_in("admin"), checkpoint())
-  admin.send(Server.people.invite(name, "{name.lower_ascii()}@example.com", role))
+  admin.send(Server.people.invite(shown_as else name, "{name.lower_ascii()}@example.com", role))
   anonymous().send(Server.reset.set_password(mailed_code(name, since), "a-password"))
   (signed_in(name), id_of(admin, name.lower_ascii()))
 }

@@ -1,6 +1,7 @@
 // What an answer has to be, in terms of the rows that are saved. answers.stet is proved against
 // this, so no review can go missing between the store and the reply. None of it runs.
 import server/backend { User }
+import server/members { Members }
 import ../share/fit { Rating, Trip, Verdict, Visit }
 import ./reviews { Review }
 import ./roles { Role }
@@ -39,16 +40,18 @@ pub spec fn saved_verdict(db: State, yard_id: Str, trip: Trip) -> Verdict {
 }
 
 // Whether all that this user is shown of a review is true to the saved rows.
-pub spec fn is_as_saved(db: State, user: User, shown: Review) -> Bool {
+pub spec fn is_as_saved(db: State, accounts: Members, user: User, shown: Review) -> Bool {
   row = db.reviews.row(shown.id) else return false
   saved = contents(row) else return false
   yard = db.yards.row(saved.yard_id) else return false
+  is_admin = user.role == Role.admin.rank()
   shown.visit == saved.visit
     and shown.is_edited == saved.is_edited
     and shown.set_aside == saved.set_aside
     and shown.driver == (db.names.row(row.owner) else "")
+    and shown.driver_email == (if is_admin { accounts.get(row.owner)?.name } else { none })
     and shown.may_change == (user.role == Role.driver.rank() and user.id == row.owner)
-    and shown.may_set_aside == (user.role == Role.admin.rank() and saved.visit.rating is :easy)
+    and shown.may_set_aside == (is_admin and saved.visit.rating is :easy)
     and shown.yard_id == saved.yard_id
     and shown.yard_name == yard.name
     and tells_of_relisting(shown.listed_as, saved, yard)
@@ -110,12 +113,15 @@ pub proof fn verdicts_are_saved(db: State, yard_id: Str, listed: [Review]) {
 // with the latest visits first.
 pub spec fn lists_just(
   db: State,
+  accounts: Members,
   user: User,
   yard_id: Str,
   listed: [Review],
   belongs: fn(state.Review) -> Bool,
 ) -> Bool {
-  (every review in listed { review.yard_id == yard_id and is_as_saved(db, user, review) })
+  (every review in listed {
+    review.yard_id == yard_id and is_as_saved(db, accounts, user, review)
+  })
     and (every id: Text {
       (saved_review(db, yard_id, id) is some(saved) and belongs(saved))
         == (any review in listed { review.id == id })

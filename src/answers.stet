@@ -1,5 +1,6 @@
 // Answers to "will my tanker fit?". share/fit.stet has the rule, and this gives it the reviews.
-import server/backend { User }
+import server/backend { Request, User }
+import server/members { Members }
 import ../share/fit { Length, Light, Trip, Verdict }
 import ../share/limits { Outlook }
 import ./access { is_let_in }
@@ -8,7 +9,7 @@ import ./answer_spec {
   saved_verdict, tells_of_relisting,
 }
 import ./reviews { Review }
-import ./state { State }
+import ./state { State, database }
 
 // `trip` is the question, so that a slow reply can't be taken for the answer to a later one.
 pub data Answer { trip: Trip, verdict: Verdict, behind: List<Review> }
@@ -16,7 +17,26 @@ pub data Answer { trip: Trip, verdict: Verdict, behind: List<Review> }
 // There's no answer until a length is given. `others` has the reviews that aren't behind it.
 pub data YardReport { answer: Answer?, others: List<Review>, outlook: Outlook }
 
-export query at_yard(user: User, db: State, id: Text, length: Length?, light: Light) -> YardReport {
+// A query that takes the State can't read the accounts, which have the drivers' addresses.
+export query at_yard(
+  request: Request,
+  user: User,
+  id: Text,
+  length: Length?,
+  light: Light,
+) -> YardReport {
+  accounts = database.members()
+  database.read(request, db => yard_report(user, db, accounts, id, length, light))
+}
+
+pub fn yard_report(
+  user: User,
+  db: State,
+  accounts: Members,
+  id: Text,
+  length: Length?,
+  light: Light,
+) -> YardReport {
   claim succeeds == (is_let_in(user) and db.yards.row(id) is not none)
   claim if succeeds and length is some(meters) {
     asked = Trip { length: meters, light }
@@ -29,19 +49,19 @@ export query at_yard(user: User, db: State, id: Text, length: Length?, light: Li
   claim if succeeds and length is some(meters) {
     asked = Trip { length: meters, light }
     result.answer is some(given)
-      and lists_just(db, user, id, given.behind, saved => applies(saved, asked))
-      and lists_just(db, user, id, result.others, saved => not applies(saved, asked))
+      and lists_just(db, accounts, user, id, given.behind, saved => applies(saved, asked))
+      and lists_just(db, accounts, user, id, result.others, saved => not applies(saved, asked))
   }
 
   claim if succeeds and length is none {
-    result.answer is none and lists_just(db, user, id, result.others, _ => true)
+    result.answer is none and lists_just(db, accounts, user, id, result.others, _ => true)
   }
 
   claim if succeeds {
     every trip: Trip { result.outlook.verdict(trip) == saved_verdict(db, id, trip) }
   }
 
-  all = latest_visits_first(db, user, id)
+  all = latest_visits_first(db, accounts, user, id)
   proof answer_spec.verdicts_are_saved(db, id, all)
   outlook = limits.outlook(reviews.counted(all))
   meters = length else return YardReport { answer: none, others: all, outlook }
@@ -53,13 +73,13 @@ export query at_yard(user: User, db: State, id: Text, length: Length?, light: Li
   }
 }
 
-fn latest_visits_first(db: State, user: User, yard_id: Str) -> List<Review> {
+fn latest_visits_first(db: State, accounts: Members, user: User, yard_id: Str) -> List<Review> {
   claim succeeds == (is_let_in(user) and db.yards.row(yard_id) is not none)
   claim if succeeds { are_all_saved(db, yard_id, result) }
-  claim if succeeds { lists_just(db, user, yard_id, result, _ => true) }
+  claim if succeeds { lists_just(db, accounts, user, yard_id, result, _ => true) }
 
   stored = access.reviews_of(db, user, yard_id).reversed()
-  all = stored.map(((id, row)) => reviews.shown(db, user, id, row))
+  all = stored.map(((id, row)) => reviews.shown(db, accounts, user, id, row))
   all.sorted_by(review => -review.visit.day.day_number())
 }
 

@@ -35,14 +35,15 @@ pub type Call =
 
 fn make_call(user: User, edit db: State, edit tx: Tx, call: Call) {
   match call {
-    :at_yard(id, length, light) => _ = answers.at_yard(user, db, id, length, light)
+    :at_yard(id, length, light) => _ = answers.yard_report(user, db, tx.members, id, length, light)
     :everywhere => _ = answers.everywhere(user, db)
     :list_tankers => _ = fleet.list(user, db)
     :add_tanker(name, length) => fleet.add(user, edit db, edit tx, name, length)
     :remove_tanker(id) => fleet.remove(user, edit db, id)
     :set_aside(seen, reason) => moderation.set_aside(user, edit db, seen, reason)
     :restore(seen) => moderation.restore(user, edit db, seen)
-    :newest_reviews(only_own, before) => _ = reviews.newest(user, db, only_own, before)
+    :newest_reviews(only_own, before) =>
+      _ = reviews.newest_page(user, db, tx.members, only_own, before)
     :add_review(visit, chosen) => _ = reviews.add(user, edit db, edit tx, visit, chosen)
     :update_review(id, change) => _ = reviews.update(user, edit db, edit tx, id, change)
     :remove_review(seen) => reviews.remove(user, edit db, seen)

@@ -1,6 +1,7 @@
 // Drivers' reviews.
 import calls { Edit, Seen }
-import server/backend { Tx, User }
+import server/backend { Request, Tx, User }
+import server/members { Members }
 import server/private_rows { Private }
 import ../share/fit { Trip, Visit }
 import ../share/listing { Listing }
@@ -8,13 +9,13 @@ import ./access { is_driver, is_let_in }
 import ./account
 import ./answer_spec { is_as_saved }
 import ./daily_limits
-import ./state { State, contents }
+import ./state { State, contents, database }
 
 // What a driver decides on when they remove a review.
 pub data Report { key id: Text, visit: Visit }
 
 // `listed_as` is how the yard was listed when this was written, if that has changed since.
-// `set_aside` is an admin's reason for not counting it.
+// `set_aside` is an admin's reason for not counting it. Only admins get `driver_email`.
 pub data Review {
   key id: Text,
   visit: Visit,
@@ -22,6 +23,7 @@ pub data Review {
   yard_name: Text,
   listed_as: Text?,
   driver: Text,
+  driver_email: Text?,
   is_edited: Bool,
   set_aside: Text?,
   may_change: Bool,
@@ -37,10 +39,16 @@ pub fn counted(all: [Review]) -> List<Visit> {
   all.filter(review => review.set_aside is none).map(review => review.visit)
 }
 
-pub fn shown(db: State, user: User, id: Str, stored: Private<state.Review>) -> Review {
+pub fn shown(
+  db: State,
+  accounts: Members,
+  user: User,
+  id: Str,
+  stored: Private<state.Review>,
+) -> Review {
   claim if succeeds { result.id == id and contents(stored)?.visit == result.visit }
 
-  claim if succeeds and db.reviews.row(id) == stored { is_as_saved(db, user, result) }
+  claim if succeeds and db.reviews.row(id) == stored { is_as_saved(db, accounts, user, result) }
 
   saved = access.read_review(user, stored)
   yard = access.yard(db, user, saved.yard_id, :look)
@@ -51,6 +59,7 @@ pub fn shown(db: State, user: User, id: Str, stored: Private<state.Review>) -> R
     yard_name: yard.name,
     listed_as: earlier_listing(saved, yard),
     driver: account.name_of(db, stored.owner),
+    driver_email: none,
     is_edited: saved.is_edited,
     set_aside: saved.set_aside,
     may_change: access.may_change(user, stored),
@@ -76,10 +85,22 @@ pub data ReviewPage { reviews: List<Review>, next: Text? }
 
 const page_size = 20
 
-export query newest(user: User, db: State, only_own: Bool, before: Text?) -> ReviewPage {
+// A query that takes the State can't read the accounts, which have the drivers' addresses.
+export query newest(request: Request, user: User, only_own: Bool, before: Text?) -> ReviewPage {
+  accounts = database.members()
+  database.read(request, db => newest_page(user, db, accounts, only_own, before))
+}
+
+pub fn newest_page(
+  user: User,
+  db: State,
+  accounts: Members,
+  only_own: Bool,
+  before: Text?,
+) -> ReviewPage {
   claim if db.has_every_reviewed_yard() { succeeds == is_let_in(user) }
   claim if succeeds {
-    every review in result.reviews { is_as_saved(db, user, review) }
+    every review in result.reviews { is_as_saved(db, accounts, user, review) }
   }
 
   claim if succeeds and only_own {
@@ -88,7 +109,7 @@ export query newest(user: User, db: State, only_own: Bool, before: Text?) -> Rev
 
   page = access.newest_reviews(db, user, only_own, before else "", page_size)
   ReviewPage {
-    reviews: page.items.map(((id, stored)) => shown(db, user, id, stored)),
+    reviews: page.items.map(((id, stored)) => shown(db, accounts, user, id, stored)),
     next: page.next,
   }
 }

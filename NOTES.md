@@ -6,7 +6,6 @@
 - **Should an old difficult review ever stop counting?** The brief says that any difficult review that applies keeps the answer from being easy, so none expires, even if the yard is rebuilt or its driver has left. Each review shows its date, and a dispatcher can describe the rebuild in the yard's notes.
 - **What is "time of day"?** Here it's a choice between daylight and darkness, and not a clock time, since the hour that it gets dark depends on the place and the season.
 - **Can a driver who becomes a dispatcher still correct their old reviews?** Here they can't, since the brief says that dispatchers can't edit or remove a driver's review.
-- **Should two people be able to have the same name?** Here they can, and a review shows only the name, so one driver's could be taken for the other's, and a dispatcher's extra account can carry a real driver's name. Dispatchers see the email address of whoever they let in. Nobody can correct a name once its account is in use. The alternative is to refuse a name that's taken, as for yards.
 - **Should two entries for one yard be merged?** Here they can't be, since a review stays with its yard. Anyone can list a yard again under another spelling, or with a look-alike letter from another alphabet, and one entry can then be easy while the other has the warning. A name is only reserved if reviews were written under it. The form points out similar names, and the list says what each yard was reviewed as.
 
 ## Rules that must always hold
@@ -22,8 +21,9 @@
 | Set an easy review aside, or restore it | | | | yes |
 | Edit a yard, or remove one that has no reviews | | | yes | yes |
 | Change the list of the fleet's tankers | | | yes | yes |
-| See email addresses, and invite, let in or disable a driver | | | yes | yes |
+| See email addresses under People, and invite, let in or disable a driver | | | yes | yes |
 | Enable an account, or withdraw an invitation that's disabled | | | | yes |
+| See the driver's email address with each review | | | | yes |
 | Give any role | | | | yes |
 
 A visitor sees only the forms for signing in and joining. Whoever joins by themselves waits to be let in, and until then can't tell what yards, tankers or reviews there are, even from a refusal.
@@ -62,6 +62,7 @@ A visitor sees only the forms for signing in and joining. Whoever joins by thems
 
 ## Other rules
 
+- Two people may have the same name. Nobody can correct a name once its account is in use.
 - An invitation outlasts its sender's account, and can be withdrawn.
 - A length is in meters, to the centimeter, from 4 to 60. Above 26 m, the review form asks whether it's in feet.
 - There's no answer until a length is given. The time of day starts as daylight, and every answer says which trip it's for.

@@ -1,6 +1,7 @@
 // Who may do what. Queries and mutations ask these functions, and don't test the user themselves.
 import calls
 import server/backend { User }
+import server/members { Members }
 import server/private_rows { Private }
 import server/store
 import ./answer_spec
@@ -17,6 +18,7 @@ pub type Action =
   | give_roles
   | enable_accounts
   | set_aside
+  | identify_authors
 
 // The first row that matches wins.
 table may(role: Role, action: Action) -> Bool {
@@ -25,7 +27,7 @@ table may(role: Role, action: Action) -> Bool {
   :driver     | _                               => false
   _           | :review                         => false
   :dispatcher | :give_roles or :enable_accounts => false
-  :dispatcher | :set_aside                      => false
+  :dispatcher | :set_aside or :identify_authors => false
   _           | _                               => true
 }
 
@@ -47,6 +49,7 @@ table why_not(action: Action) -> Str {
   :give_roles        => "Only an admin can give that role."
   :enable_accounts   => "Only an admin can do that to an account that's disabled."
   :set_aside         => "Only an admin can set a review aside, or restore it."
+  :identify_authors  => "Only an admin can see which account wrote a review."
 }
 
 // The page is sent this, so that it offers only what the server would allow.
@@ -145,6 +148,11 @@ pub fn newest_reviews(
 
 pub fn may_change(user: User, stored: Private<Review>) -> Bool {
   is_permitted(user.role, :review) and stored.owner == user.id
+}
+
+// Two drivers may have the same name, and an admin has to tell whose review to set aside.
+pub fn driver_email(accounts: Members, user: User, stored: Private<Review>) -> Text? {
+  if is_permitted(user.role, :identify_authors) { accounts.get(stored.owner)?.name } else { none }
 }
 
 // That includes restoring it.

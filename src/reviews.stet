@@ -59,7 +59,7 @@ pub fn shown(
     yard_name: yard.name,
     listed_as: earlier_listing(saved, yard),
     driver: account.name_of(db, stored.owner),
-    driver_email: none,
+    driver_email: access.driver_email(accounts, user, stored),
     is_edited: saved.is_edited,
     set_aside: saved.set_aside,
     may_change: access.may_change(user, stored),

@@ -31,6 +31,7 @@ pub view ReviewRow(review: Review, names_yard: Bool = false, remark: Str = "") {
         "{review.driver}, {locale.date(@visit.day)}"
         if review.is_edited { " (edited)" }
       </small>
+      if review.driver_email is some(email) { <small class="muted email">{email}</small> }
       if review.may_change { <ChangeButtons review={review}/> }
       if review.may_set_aside { <SetAsideButton review={review}/> }
     </div>

@@ -41,6 +41,7 @@ test "only staff can tell what a member's email address is" with scenarios {
 
     review = write_review(bo, add_yard(bo, "Mill Lane"), visit(:easy, 12, :dark))
     _ = bo.send(rerating(review, :easy))
+    try_moderating(bo, review)
     bo.send(removal(review))
     _ = bo.post_call(Server.fleet.add("Artic", 16.5))
   })
@@ -58,6 +59,7 @@ test "someone who hasn't been let in can't tell what's been reviewed" with scena
     // The test can't make these calls up by itself.
     _ = (mal.post_call(adding), mal.post_call(rerating(review, :difficult)))
     _ = (mal.post_call(removal(review)), mal.post_call(Server.fleet.add("Artic", 16.5)))
+    try_moderating(mal, review)
   })
 }
 
@@ -80,7 +82,12 @@ test "someone who hasn't been let in can't tell that there's a yard or a tanker"
     _ = (mal.post_call(adding_yard), mal.post_call(adding_tanker))
     _ = mal.post_call(posting(ann, review.yard_id, review.visit))
     _ = (mal.post_call(rerating(review, :difficult)), mal.post_call(removal(review)))
+    try_moderating(mal, review)
   })
+}
+
+fn try_moderating(outsider: TestClient, review: reviews.Review) {
+  _ = (outsider.post_call(setting_aside(review, "Feet")), outsider.post_call(restoring(review)))
 }
 
 test "no request breaks a rule or panics" (seed: request_search.Seed) with scenarios {

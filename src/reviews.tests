@@ -104,6 +104,24 @@ test "a visit can't be dated later than today is anywhere" {
   })
 }
 
+test "a visit can't be dated before 2000" {
+  play(() => {
+    ann = driver("ann")
+    mill = add_yard(ann, "Mill Lane")
+    review = write_review(ann, mill, visit(:easy, 12, :dark))
+    (text, is_accepted) = each(("0027-01-05", false), ("1999-12-31", false), ("2000-01-01", true))
+    dated = Visit { ..review.visit, day: time.Date.parse(text) else panic("that's a date") }
+    correcting = Server.reviews.update(review.id, Edit.of(review.visit, dated))
+    if is_accepted {
+      _ = (ann.send(posting(ann, mill, dated)), ann.send(correcting))
+      expect reviews_seen_by(ann).map(it => it.visit) == [dated, dated]
+    } else {
+      expect ann.send(posting(ann, mill, dated)) fails e and e.field == "day"
+      expect ann.send(correcting) fails e and e.field == "day"
+    }
+  })
+}
+
 test "a review is saved once, even if it's sent again after the server is killed" {
   play(() => {
     ann = driver("ann")

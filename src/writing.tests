@@ -78,6 +78,29 @@ test "a review isn't posted until it has a likely length, a light, a rating and 
   })
 }
 
+test "both forms refuse a date before 2000, beside that field" {
+  play(() => {
+    ann = driver("ann")
+    mill = add_yard(ann, "Mill Lane")
+    review = write_review(ann, mill, visit(:easy, 12, :dark))
+    tab = ann.open_tab("/yards/{mill}")
+    (opening, saving) =
+      each(("Review this yard", "Post review"), ("Edit Mill Lane, 12 m in the dark", "Save"))
+    tab.click(opening)
+    fill_in(tab, "12", "Dark", "Easy")
+    for day in ["0027-01-05", "1999-12-31"] {
+      tab.type("Date of visit", day)
+      tab.click(saving)
+      expect tab.count(css(".pair > :last-child .field-error")) == 1
+      expect reviews_seen_by(ann) == [review]
+    }
+
+    tab.type("Date of visit", "2000-01-01")
+    tab.click(saving)
+    expect "{reviews_seen_by(ann)[0].visit.day}" == "2000-01-01"
+  })
+}
+
 test "a form that was opened before midnight takes a visit made after it" {
   set_time_limit(2m)
   play(() => {

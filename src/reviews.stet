@@ -127,6 +127,10 @@ pub spec fn is_only_change(db: State, was: State, id: Text) -> Bool {
   }
 }
 
+spec fn is_possible_day(visit: Visit, now: Moment) -> Bool {
+  visit.day.year >= 2000 and visit.day <= state.latest_date(now)
+}
+
 // Returns the yard's id, for the page to go there.
 export mutation add(
   user: User,
@@ -142,7 +146,7 @@ export mutation add(
   claim succeeds
     == (is_driver(user)
       and is_as_chosen
-      and visit.day <= state.latest_date(old tx.now)
+      and is_possible_day(visit, old tx.now)
       and has_room)
 
   // A review is never saved as being about anywhere but the place that its driver chose.
@@ -187,7 +191,7 @@ export mutation update(
     == (is_driver(user)
       and before is some(was)
       and change.over(was.visit) returns typed
-      and typed.day <= state.latest_date(old tx.now))
+      and is_possible_day(typed, old tx.now))
   claim if succeeds and before is some(was) {
     is_edited = was.is_edited or result != was.visit
     is_only_reworded = result == Visit { ..was.visit, day: result.day, note: result.note }

@@ -325,6 +325,16 @@ pub State is saved_state.Stored {
     kept_past = tx.keeps_rule("nobody reviews a visit that hasn't happened", has_happened)
     proved require kept_past
 
+    // This isn't in Visit's type, since rows that were saved with such dates still have to open.
+    is_recent = reviews.all_changes(before.reviews, (_, old_row, new_row) => {
+      row = new_row else return true
+      review = row.read(private_rows.read_as(row.owner)) else return false
+      says_the_same(old_row, new_row) or review.visit.day.year >= 2000
+    })
+
+    kept_recent = tx.keeps_rule("no review is written with a date before 2000", is_recent)
+    proved require kept_recent
+
     shows_edits = reviews.all_changes(before.reviews, (_, old_row, new_row) => {
       (some(_), some(row)) = (old_row, new_row) else return true
       review = row.read(private_rows.read_as(row.owner)) else return false

@@ -251,6 +251,14 @@ test "nobody reviews a visit that hasn't happened" {
   )
 }
 
+test "no review is written with a date before 2000" {
+  var dated = Review { ..mill_review(), is_edited: true }
+  dated.visit.day = time.Date { year: each(1999, 2000), month: 12, day: 31 }
+  id = each("1", "2")
+  expect is_allowed("ann", current => current.reviews.put(id, Private("ann", dated)))
+    == (dated.visit.day.year == 2000)
+}
+
 // Returns whether Ann's change may take her count for today from `was` to `now`.
 fn may_count(is_yard: Bool, is_added: Bool, was: Int, now: Int) -> Bool {
   var before = State {}

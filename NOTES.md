@@ -36,7 +36,7 @@ A visitor sees only the forms for signing in and joining. Whoever joins by thems
 - A review that has been corrected is marked as edited. Writing, correcting or removing one leaves all the others alone.
 - A review stays with its yard, and a yard that has reviews can't be removed.
 - A review keeps the name and the address that its driver chose, so renaming a yard can't quietly make it about somewhere else. If either changes while the form is open, they're asked to choose again.
-- Nobody reviews a visit that hasn't happened yet.
+- Nobody reviews a visit that hasn't happened yet, or one before 2000-01-01.
 - A yard is never given a name that another has, or that another's reviews were written under. So a dispatcher can't shed a warning by renaming its yard and listing that afresh.
 
 ### Setting aside
@@ -74,6 +74,7 @@ A visitor sees only the forms for signing in and joining. Whoever joins by thems
 - Setting aside and restoring are refused if the review has changed since the admin saw it. That includes its note, and another admin's setting it aside. A reason can't be only spaces.
 - Behind an answer, difficult reviews come first, and then the latest visits.
 - The page refuses a visit that's dated after the driver's own today, which it checks each minute. The date that a form opened with stays until they change it. The server doesn't know their time zone, so it allows any date that has begun somewhere.
+- A review that was saved with a date before 2000 still shows and counts, and can be set aside or removed. Any correction has to mend its date.
 - A new review that's half written stays on the device, for that account, until it's posted or discarded. It comes back by itself in the same form on the same day, and is otherwise offered. A reload closes a dialog, such as the one for a correction, and only quotes the text that was typed in it.
 - Names of yards, and of tankers, count as the same if they differ only in capitals, spaces, invisible characters, or the form of a character, such as a curly apostrophe, a long dash or a full-width letter. Two yards that were saved with such names both stay, and can still be edited.
 - A review says how its yard was listed if the name or the address has changed since. So does the yard's line in the list, which a search for the old name still finds. Filling in a blank address isn't a change.

@@ -9,6 +9,9 @@ pub const longest: Meters = 60
 
 pub type Length = Meters where shortest <= it <= longest, "Enter a length from 4 to 60 meters."
 
+// This catches 27 typed for 2027.
+pub const earliest_day = time.Date { year: 2000, month: 1, day: 1 }
+
 pub type Note = Text where it.char_count() <= 1_000, "Keep this to 1,000 characters."
 
 pub type Light = daylight | dark

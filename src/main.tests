@@ -4,7 +4,9 @@ import ./account { joined, signed_in }  // so that stet eval has them
 import ./people { dispatcher, driver }  // so that stet eval has them
 
 // Starts the server and runs a scene.
-pub fn play(scene: fn()) {
+pub fn play(scene: fn()) { play_with(true, scene) }
+
+pub fn play_with(autostart: Bool, scene: fn()) {
   settings: [Str] = [
     "ADMIN_EMAIL=admin@example.com",
     "ADMIN_PASSWORD=a-password",
@@ -13,5 +15,5 @@ pub fn play(scene: fn()) {
     "SITE_URL=https://app.example",
   ]
 
-  scenarios.run(main, settings: settings, scene)
+  scenarios.run(main, autostart: autostart, settings: settings, scene)
 }

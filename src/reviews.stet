@@ -144,10 +144,7 @@ export mutation add(
     and place.address == chosen.address
   spec has_room = daily_limits.so_far(old db.reviews_added, user.id, old tx.now) < 100
   claim succeeds
-    == (is_driver(user)
-      and is_as_chosen
-      and is_possible_day(visit, old tx.now)
-      and has_room)
+    == (is_driver(user) and is_as_chosen and is_possible_day(visit, old tx.now) and has_room)
 
   // A review is never saved as being about anywhere but the place that its driver chose.
   claim if succeeds {
@@ -166,7 +163,7 @@ export mutation add(
 
   yard = access.yard(db, user, chosen.id, :review)
   check_is_as_chosen(yard, chosen)
-  check_has_happened(visit, tx.now)
+  check_day(visit, tx.now)
   daily_limits.count_one(edit db.reviews_added, :reviews, user.id, tx.now)
   review = state.Review {
     yard_id: chosen.id,
@@ -203,7 +200,7 @@ export mutation update(
 
   saved = access.review_to_change(db, user, id)
   visit = change.over(saved.visit)
-  check_has_happened(visit, tx.now)
+  check_day(visit, tx.now)
   if visit != saved.visit {
     set_aside = if visit.finds_the_same(saved.visit) { saved.set_aside } else { none }
     db.reviews.put(id, Private(user.id, state.Review {
@@ -241,7 +238,11 @@ fn check_is_as_chosen(yard: state.Yard, chosen: Listing) {
   }
 }
 
-fn check_has_happened(visit: Visit, now: Moment) {
+fn check_day(visit: Visit, now: Moment) {
+  if visit.day < fit.earliest_day {
+    fail calls.invalid("Check the year. It can't be before {fit.earliest_day.year}.", field: "day")
+  }
+
   if visit.day > state.latest_date(now) {
     fail calls.invalid(
       "Review a visit once you've made it. That date is still to come.",

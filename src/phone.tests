@@ -2,8 +2,10 @@
 import test_tabs { BrowserTab, css }
 import server/scenarios
 import ../share/fit { visit }
+import ./account { signed_in }
 import ./main { play }
-import ./people { dispatcher, driver }
+import ./moderation { setting_aside }
+import ./people { dispatcher, driver, invited }
 import ./reviews { write_review }
 import ./yards { add_yard }
 import ./fleet
@@ -40,5 +42,40 @@ test "a tanker with the widest name has its length in view on each screen" {
       expect not tab.overflows_horizontally(css("html"))
       tab.close()
     }
+  })
+}
+
+// Each of these would cut off what's too wide for it, or scroll sideways.
+const containers = "html, dialog, .card, .review, .chips, .chips button, td, :has(> table)"
+
+test "every screen and dialog fits, with each text as long and wide as it can be" {
+  set_time_limit(3m)
+  letter = each("W", "🚛")
+  play(() => {
+    (tanker, yard) = (letter.repeat(30), letter.repeat(80))
+    (ann, admin) = (invited("w".repeat(64), shown_as: letter.repeat(100)).0, signed_in("admin"))
+    admin.send(Server.fleet.add(tanker, 18.75))
+    id = add_yard(ann, yard, letter.repeat(200))
+    review = write_review(ann, id, visit(:easy, 12, :dark, note: letter.repeat(1_000)))
+    admin.send(setting_aside(review, letter.repeat(200)))
+    (cab, office) = (ann.open_tab("/account"), admin.open_tab("/account"))
+    var too_wide = List<Text>()
+    for (tab, screen, button) in [
+      (office, "/?length=12", ""),
+      (office, "/yards/{id}?length=12", ""),
+      (office, "/reviews", ".review button"),
+      (office, "/fleet", "td button"),
+      (office, "/people", ""),
+      (cab, "/review?yard={id}", ""),
+      (cab, "/reviews", ".review button:first-child"),
+      (cab, "/account", ""),
+    ] {
+      tab.resize(phone_width, 800)
+      tab.visit(screen)
+      if not button.is_empty() { tab.click(css(button)) }
+      if tab.overflows_horizontally(css(containers)) { too_wide.push(screen) }
+    }
+
+    expect too_wide == []
   })
 }

@@ -25,6 +25,9 @@ fieldset[name=code] { display: contents }
 .reviews { display: grid; gap: 0.75rem; align-content: start; padding: 0; list-style: none }
 .written { white-space: pre-line; overflow-wrap: anywhere }
 .bar-cell { width: 42%; padding-block: 0.75rem 0.5rem }
+/* These hold names, which may have no space to break at. */
+hgroup, dialog h2, td.wrap { overflow-wrap: anywhere }
+.fleet-answers td.wrap { min-width: 0 }
 .with-aside { display: grid; grid-template-columns: minmax(0, 1fr); gap: 1.5rem 2rem; align-items: start }
 @media (min-width: 60rem) {
   .with-aside { grid-template-columns: minmax(0, 1fr) 20rem }

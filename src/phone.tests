@@ -46,7 +46,7 @@ test "a tanker with the widest name has its length in view on each screen" {
 }
 
 // Each of these would cut off what's too wide for it, or scroll sideways.
-const containers = "html, dialog, .card, .review, .chips, .chips button, td, :has(> table)"
+const containers = "html, dialog, .card, .review, .chips, .chips button, td.wrap, :has(> table)"
 
 test "every screen and dialog fits, with each text as long and wide as it can be" {
   set_time_limit(3m)

@@ -1,5 +1,5 @@
 .chips { display: flex; flex-wrap: wrap; gap: 0.5rem }
-.chips button { border-radius: 2rem }
+.chips button { max-width: 100%; padding-block: 0.3rem; border-radius: 2rem; white-space: normal; overflow-wrap: anywhere }
 .chips small { margin: 0; color: inherit; font-size: inherit; font-weight: 400; opacity: 0.8 }
 .chips [aria-pressed=true] { color: var(--primary-foreground); background: var(--primary) }
 

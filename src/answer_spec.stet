@@ -133,3 +133,24 @@ pub spec fn lists_just(
       }
     })
 }
+
+pub proof fn splits_by_trip(
+  db: State,
+  accounts: Members,
+  user: User,
+  yard_id: Str,
+  all: [Review],
+  trip: Trip,
+) {
+  require lists_just(db, accounts, user, yard_id, all, _ => true)
+
+  spec behind = all.filter(review => review.speaks_for(trip))
+  spec others = all.filter(review => not review.speaks_for(trip))
+  claim lists_just(db, accounts, user, yard_id, behind, saved => applies(saved, trip))
+  claim lists_just(db, accounts, user, yard_id, others, saved => not applies(saved, trip))
+
+  prove every review in all {
+    saved_review(db, yard_id, review.id) is some(saved)
+      and applies(saved, trip) == review.speaks_for(trip)
+  }
+}

@@ -66,6 +66,7 @@ pub fn yard_report(
   outlook = limits.outlook(reviews.counted(all))
   meters = length else return YardReport { answer: none, others: all, outlook }
   trip = Trip { length: meters, light }
+  proof answer_spec.splits_by_trip(db, accounts, user, id, all, trip)
   YardReport {
     answer: answer(all, trip),
     others: all.filter(review => not review.speaks_for(trip)),

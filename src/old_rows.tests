@@ -15,7 +15,6 @@ import ./moderation { restoring, setting_aside }
 import ./reviews { posting, removal, rerating, reviews_seen_by }
 import ./roles { Role }
 import ./state { Tanker, UserName, Yard, store_options }
-import ./answers
 
 with scenarios, test_tabs
 

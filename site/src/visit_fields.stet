@@ -39,7 +39,14 @@ pub view VisitFields(edit visit: Draft<Visit>, set_aside: Visit? = none) {
   }
   <div class="pair">
     <Field label="Length in meters" inputmode="decimal" value={edit @visit.length} required/>
-    <Field label="Date of visit" type="date" value={edit @visit.day} min={fit.earliest_day} max={@today} required/>
+    <Field
+      label="Date of visit"
+      type="date"
+      value={edit @visit.day}
+      min={fit.earliest_day}
+      max={@today}
+      required
+    />
   </div>
   if @visit.length.value() is some(length) and length > longest_usual_length {
     <p class="alert warning">

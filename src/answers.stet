@@ -167,7 +167,7 @@ fn summary(db: State, user: User, id: Str, yard: state.Yard) -> Summary {
   }
 
   saved = saved_reviews(db, user, id)
-  counted = saved.filter(review => review.set_aside is none).map(review => review.visit)
+  counted = saved.filter_map(review => if review.set_aside is none { review.visit } else { none })
   Summary {
     id,
     name: yard.name,

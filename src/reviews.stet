@@ -36,7 +36,7 @@ pub fn Review.speaks_for(self, trip: Trip) -> Bool {
 
 // The visits that answers are made from.
 pub fn counted(all: [Review]) -> List<Visit> {
-  all.filter(review => review.set_aside is none).map(review => review.visit)
+  all.filter_map(review => if review.set_aside is none { review.visit } else { none })
 }
 
 pub fn shown(

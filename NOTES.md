@@ -3,10 +3,7 @@
 ## Open questions
 
 - **Should a dispatcher be able to withdraw an invitation that's disabled?** Here only an admin can. Withdrawing it frees the address, so a dispatcher could invite that again, and undo an admin's decision. The alternative is to allow it, since they can invite any other address anyway.
-- **Should an old difficult review ever stop counting?** The brief says that any difficult review that applies keeps the answer from being easy, so none expires, even if the yard is rebuilt or its driver has left. Each review shows its date, and a dispatcher can describe the rebuild in the yard's notes.
-- **What is "time of day"?** Here it's a choice between daylight and darkness, and not a clock time, since the hour that it gets dark depends on the place and the season.
-- **Can a driver who becomes a dispatcher still correct their old reviews?** Here they can't, since the brief says that dispatchers can't edit or remove a driver's review.
-- **Should two entries for one yard be merged?** Here they can't be, since a review stays with its yard. Anyone can list a yard again under another spelling, or with a look-alike letter from another alphabet, and one entry can then be easy while the other has the warning. A name is only reserved if reviews were written under it. The form points out similar names, and the list says what each yard was reviewed as.
+- **Should anything be done about a slow flood?** The daily limits only slow one down. An account that posts its 100 longest reviews of one yard each day would break that yard's page in 200 to 300 days, and a dispatcher who invites more drivers could do it sooner. Disabling the account stops it, but only its driver can remove the reviews. The alternative is to send a yard's reviews a page at a time.
 
 ## Rules that must always hold
 
@@ -32,7 +29,7 @@ A visitor sees only the forms for signing in and joining. Whoever joins by thems
 
 - Only drivers write reviews, and only in their own name.
 - The name that a review is shown with never changes. Staff can only set the name of someone who hasn't yet accepted their invitation.
-- Nobody but the driver who wrote a review can change what it says, or remove it. Dispatchers and admins never can.
+- Nobody but the driver who wrote a review can change what it says, or remove it. Dispatchers and admins never can, even if they wrote it when they were a driver.
 - A review that has been corrected is marked as edited. Writing, correcting or removing one leaves all the others alone.
 - A review stays with its yard, and a yard that has reviews can't be removed.
 - A review keeps the name and the address that its driver chose, so renaming a yard can't quietly make it about somewhere else. If either changes while the form is open, they're asked to choose again.
@@ -54,10 +51,11 @@ A visitor sees only the forms for signing in and joining. Whoever joins by thems
 
 ### Answers
 
-- An easy visit speaks for tankers of the same length or shorter, in the same light or better. It never vouches for a longer tanker, and a daylight success never vouches for darkness.
+- Unless it's set aside, an easy visit speaks for tankers of the same length or shorter, in the same light or better. It never vouches for a longer tanker, and a daylight success never vouches for darkness.
 - A difficult visit speaks for tankers of the same length or longer, in the same light or worse.
 - The answer is **easy** if only easy reviews apply, **difficult** if only difficult ones do, **disputed** if both do, and **unknown** if none does.
 - So one difficult review that applies keeps the answer from being easy, however many easy ones there are.
+- A difficult review doesn't expire with age.
 - An answer comes with every review that applies to it.
 
 ## Other rules
@@ -65,7 +63,7 @@ A visitor sees only the forms for signing in and joining. Whoever joins by thems
 - Two people may have the same name. Nobody can correct a name once its account is in use.
 - An invitation outlasts its sender's account, and can be withdrawn.
 - A length is in meters, to the centimeter, from 4 to 60. Above 26 m, the review form asks whether it's in feet.
-- There's no answer until a length is given. The time of day starts as daylight, and every answer says which trip it's for.
+- There's no answer until a length is given. The time of day is daylight or dark, and not a clock time. It starts as daylight, and every answer says which trip it's for.
 - A yard's line in the list says in words which lengths have each answer, and leaves out those that are unknown. It begins with "Easy" only if some length is easy.
 - A refusal for a daily limit gives the limit and when it ends, and the form keeps what was entered. A review counts toward the day that it's saved, and not the day of its visit.
 - Within their daily limit, a driver can review a yard any number of times, and each review counts unless it's set aside. To move one to another yard, they remove it and write it again.
@@ -77,6 +75,7 @@ A visitor sees only the forms for signing in and joining. Whoever joins by thems
 - A review that was saved with a date before 2000 still shows and counts, and can be set aside or removed. Any correction has to mend its date.
 - A new review that's half written stays on the device, for that account, until it's posted or discarded. It comes back by itself in the same form on the same day, and is otherwise offered. A reload closes a dialog, such as the one for a correction, and only quotes the text that was typed in it.
 - Names of yards, and of tankers, count as the same if they differ only in capitals, spaces, invisible characters, or the form of a character, such as a curly apostrophe, a long dash or a full-width letter. Two yards that were saved with such names both stay, and can still be edited.
+- Two entries for one yard stay separate, each with its own reviews. The form for a new yard points out similar names.
 - A review says how its yard was listed if the name or the address has changed since. So does the yard's line in the list, which a search for the old name still finds. Filling in a blank address isn't a change.
 - Every screen fits a phone that's 390 pixels wide. A long name wraps, and a tanker's length stays in view.
 - The fleet only saves typing a length, so changing it never changes a review.

@@ -2,6 +2,10 @@
 
 Fuel tanker drivers rate each delivery yard as easy or difficult, and give their tanker's length and whether it was dark. A dispatcher picks a length and a time of day, and sees **easy**, **difficult**, **disputed** or **unknown** for every yard. Opening a yard shows the reviews behind its answer, a chart of every length, and which of the fleet's tankers could go instead. Answers change on the screen as reviews come in.
 
+- An admin can set a mistaken easy review aside, with a reason, and can restore it. Admins see each review's driver's email address, since two people may have the same name.
+- An account may add at most 100 reviews and 500 yards a day, from midnight to midnight UTC. Corrections and removals aren't limited.
+- A yard's name can't be listed twice, but another spelling of it can't always be caught. The two entries then stay separate, and one may be easy while the other has the warning.
+
 [NOTES.md](NOTES.md) has the rules, and who may do what.
 
 ## Starting it
@@ -19,8 +23,9 @@ Open http://127.0.0.1:8081, sign in as that admin, and invite a driver and a dis
 About answers, whatever reviews are saved:
 - An easy visit speaks for just the trips with no longer a tanker and no worse light. A difficult one speaks for just those with no shorter a tanker and no better light.
 - The answer is easy only if a driver found the yard easy with a tanker at least as long, in light at least as poor, and no difficult review applies. The other three answers are as NOTES.md defines them.
-- When the server answers for a yard, it answers the trip that was asked about, from every saved review of that yard and of no other. It sends each of them once, latest visit first: those that apply as the ones behind the answer, and the rest as the others.
-- A review is sent as it was saved, with its own driver's name, its "edited" mark, and its yard's earlier name or address if that has changed.
+- A review that's set aside speaks for no trip, and a difficult review that applies always counts. Setting one aside makes no trip easy, and takes the warning off none.
+- When the server answers for a yard, it answers the trip that was asked about, from every saved review of that yard that isn't set aside, and from no other. It sends each of the yard's reviews once, latest visit first: those that apply as the ones behind the answer, and the rest as the others.
+- A review is sent as it was saved, with its own driver's name, its "edited" mark, any reason that it's set aside, and its yard's earlier name or address if that has changed. An admin is sent its driver's email address with it, and nobody else is.
 - The list of yards has every yard once, with its own name, address and count of reviews, and each earlier name or address that it was reviewed under. The fleet's list has every tanker, with its saved length.
 - The limits that the server sends for the list, the chart and the fleet's table give that same answer at every length. So do the bands that the chart is drawn from, the rows of the first screen's table, and the words, such as "Easy up to 16.5 m". Those begin with "Easy" only if some length is easy.
 
@@ -28,20 +33,24 @@ About who is answered:
 - No driver, dispatcher or admin is refused the yards, the fleet, the reviews, or an answer for a yard that's listed.
 - Someone who is waiting is refused every call about yards, tankers, reviews and answers, in the same words whatever is saved. What they're told of their own account depends on none of those. This covers the calls that are listed in src/privacy.stet, which are all that there are today.
 
-About today's changes to reviews, yards and the fleet:
+About today's changes to reviews, yards and the fleet, including setting aside and restoring:
 - Each is accepted just when NOTES.md allows it, unless what the person saw has changed since.
 - Each saves just what was sent, and leaves every other review, yard, tanker and name alone. For a new review, that includes the yard's name and address.
 
 About every mutation, including any that's added later:
-- Only a driver can write, edit or remove a review, and only their own. No change touches more than one review, and one that's changed is marked as edited.
+- Only a driver can write, edit or remove a review, and only their own. No change touches more than one review, and one that its driver has changed is marked as edited.
+- Only an admin sets a review aside or restores it, and that changes nothing else in it. A difficult review is never set aside. A driver's correction makes it count again just if it has a new length, light or rating.
+- No account adds more than 100 reviews or 500 yards on one UTC day. Each that's saved counts once, and nothing lowers a count.
 - The name of a driver who has reviews doesn't change. Only dispatchers and admins can set someone else's name.
 - A review keeps its yard, and the name and address that the yard had. A yard that has reviews isn't removed.
 - A yard isn't given a name that another has, or that another's reviews were written under. Which names count as the same is only tested.
-- No review is saved with a date that hasn't yet begun anywhere in the world.
+- No review is written or corrected with a date before 2000, or one that hasn't yet begun anywhere in the world.
 - Only dispatchers and admins can edit or remove a yard, or change the fleet. Nobody who is waiting can add a yard.
+- Only an admin enables an account. That a dispatcher can't get round that by a new invitation is only tested.
 
 Where the proofs stop:
-- They take Stet's store, its sign-in, and the sending of calls and replies on trust. They say nothing of a call that panics or runs out of memory, or of how long one takes. A yard's answer does run out, at between 20,000 and 30,000 of the longest reviews, and the list of yards fails by 40,000 at one yard. NOTES.md asks whether to limit those.
+- They take Stet's store, its sign-in, and the sending of calls and replies on trust. They say nothing of a call that panics or runs out of memory, or of how long one takes. A yard's answer does run out, at between 20,000 and 30,000 of the longest reviews, and the list of yards fails by 40,000 at one yard. The daily limits keep one account from getting there in under 200 days.
+- The claims about a yard's answer and the newest reviews are on `answers.yard_report` and `reviews.newest_page`. That their queries pass them the caller, the arguments and the accounts is only tested.
 - The rules for every mutation are about this build's changes, and not about rows that something else saved. The proof that the newest reviews aren't refused rests on them, since it needs each review's yard to exist.
 - A name stays on its reviews because `account.name_newcomer` panics if the account has any. That joining and inviting never reach that panic is only tested.
 
@@ -53,19 +62,21 @@ These aren't proved, but a change that breaks one saves nothing.
 
 ## What's only tested
 
-- That a review is saved once through lost replies, races and crashes. src/model.tests compares the running server with a plain list, through corrections, removals, changes of role and restarts.
+- That a review is saved once through lost replies, races and crashes. src/model.tests compares the running server with a plain list, through corrections, removals, setting aside, changes of role and restarts.
+- That the daily limits hold through restarts and calls made at once, and that rows from an earlier release still open, even with a date before 2000.
 - Which reviews are on each page of the newest, and the order of the yards and of the fleet.
 - Which names count as the same, and how a length is written. The test of that tries every length.
-- The rest of what the page does with an answer: its banner, counts, chart, picture and buttons, showing a yard's earlier names, and putting the warnings first.
+- The rest of what the page does with an answer: its banner, counts, chart, picture and buttons, showing a yard's earlier names and what's set aside, and putting the warnings first.
+- That every screen fits a phone, with the longest names.
 - That the review form sends the yard as the driver saw it, keeps what they've entered through a reload, and knows what day it is.
-- That visitors see nothing, and that only dispatchers and admins see email addresses.
+- That visitors see nothing, and that only dispatchers and admins see the list of people and their email addresses.
 - Accounts and invitations, and who may disable whom.
-- Size: test/large_firm.py runs the built server with 1,000 yards and 8,000 reviews. The list of yards reads every review each time, which took 20 to 40 ms at that size.
+- Size: test/large_firm.py runs the built server with 1,000 yards and 8,000 reviews, from 80 drivers. The list of yards reads every review each time, which took 20 to 40 ms at that size.
 
 ## Finding your way
 
 - share/fit.stet is the rule that carries a review over to other trips, so start there. share/limits.stet applies it to every length at once.
-- src/ is the server. state.stet has the saved data and its rules, access.stet says who may do what, and answers.stet answers. answer_spec.stet and privacy.stet are only for the proofs.
+- src/ is the server. state.stet has the saved data and its rules, access.stet says who may do what, and answers.stet answers. moderation.stet sets reviews aside, and daily_limits.stet counts what's added. answer_spec.stet and privacy.stet are only for the proofs.
 - site/src/ is the page, which starts in app.stet. It uses Stet's look, data tables, combobox, dialogs, drafts, menus, tabs, toasts and tooltips. It leaves out relative_time, since a visit has a date and no time. The chart is drawn by hand, as Stet has no part for one.
 
 Admins can demote or disable each other.

@@ -3,7 +3,7 @@
 ## Open questions
 
 - **Should a dispatcher be able to withdraw an invitation that's disabled?** Here only an admin can. Withdrawing it frees the address, so a dispatcher could invite that again, and undo an admin's decision. The alternative is to allow it, since they can invite any other address anyway.
-- **Should anything be done about a slow flood?** The daily limits only slow one down. An account that posts its 100 longest reviews of one yard each day would break that yard's page in 200 to 300 days, and a dispatcher who invites more drivers could do it sooner. Disabling the account stops it, but only its driver can remove the reviews. The alternative is to send a yard's reviews a page at a time.
+- **Should anything be done about a slow flood?** The daily limits only slow one down. An account that posts its 100 longest reviews of one yard each day would break that yard's page in 200 to 300 days, and a dispatcher who invites more drivers could do it sooner. Disabling the account stops it, but only its driver can remove the reviews. Yards can break the review form in about 80 days, though staff can remove those that have no reviews. The alternative is to send a yard's reviews a page at a time.
 
 ## Rules that must always hold
 

@@ -68,7 +68,12 @@ pub data Review {
   set_aside: Reason? = none,
 } where set_aside is none or visit.rating is :easy
 
-pub fn Review.as_written(self) -> Review { Review { ..self, set_aside: none } }
+pub fn Review.as_written(self) -> Review {
+  // The rules let an admin change whatever this leaves out.
+  claim result.set_aside is none and Review { ..result, set_aside: @set_aside } == self
+
+  Review { ..self, set_aside: none }
+}
 
 // What's in a private row, for claims to talk about.
 pub spec fn contents(stored: Private<Review>) -> Review? {

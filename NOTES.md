@@ -2,8 +2,8 @@
 
 ## Open questions
 
-- **Should a dispatcher be able to withdraw an invitation that's disabled?** Here only an admin can. Withdrawing it frees the address, so a dispatcher could invite that again, and undo an admin's decision. The alternative is to allow it, since they can invite any other address anyway.
-- **Should anything be done about a slow flood?** The daily limits only slow one down. An account that posts its 100 longest reviews of one yard each day would break that yard's page in 200 to 300 days, and a dispatcher who invites more drivers could do it sooner. Disabling the account stops it, but only its driver can remove the reviews. Yards can break the review form in about 80 days, though staff can remove those that have no reviews. The alternative is to send a yard's reviews a page at a time.
+- **Should an approval survive a warning that's reworded and then put back?** Here it does, since the warning was there as it now reads. One that's removed and written again is a new warning, even in the same words. The alternative is for any correction to need a fresh approval.
+- **Can a run keep a driver who is no longer available?** Here it can, and can still be edited and approved, since the run says so. The alternative is to refuse those until it has another driver, or none.
 
 ## Rules that must always hold
 
@@ -16,14 +16,16 @@
 | Write a review, and edit or remove their own | | yes | | |
 | Edit or remove someone else's review | | | | |
 | Set an easy review aside, or restore it | | | | yes |
-| Edit a yard, or remove one that has no reviews | | | yes | yes |
+| Edit a yard, or remove one that has no reviews and is on no run | | | yes | yes |
 | Change the list of the fleet's tankers | | | yes | yes |
 | See email addresses under People, and invite, let in or disable a driver | | | yes | yes |
 | Enable an account, or withdraw an invitation that's disabled | | | | yes |
 | See the driver's email address with each review | | | | yes |
 | Give any role | | | | yes |
+| See a run | | their own | yes | yes |
+| Plan, edit, approve or delete a run | | | yes | yes |
 
-A visitor sees only the forms for signing in and joining. Whoever joins by themselves waits to be let in, and until then can't tell what yards, tankers or reviews there are, even from a refusal.
+A visitor sees only the forms for signing in and joining. Whoever joins by themselves waits to be let in, and until then can't tell what yards, tankers, reviews or runs there are, even from a refusal.
 
 ### Reviews
 
@@ -45,7 +47,7 @@ A visitor sees only the forms for signing in and joining. Whoever joins by thems
 
 ### Daily limits
 
-- No account adds more than 100 reviews or 500 yards in a day, from midnight to midnight UTC, even by calls made at once.
+- No account adds more than 100 reviews, 500 yards or 500 runs in a day, from midnight to midnight UTC, even by calls made at once.
 - Only what's saved counts, once each. Removing something gives nothing back, and nor does a restart. What was saved before there were limits doesn't count.
 - Corrections and removals are never limited.
 
@@ -58,6 +60,22 @@ A visitor sees only the forms for signing in and joining. Whoever joins by thems
 - A difficult review doesn't expire with age.
 - An answer comes with every review that applies to it.
 
+### Runs
+
+- A run has a name of 1 to 80 characters, a date in 2000 to 2099, a length, an optional driver, and 1 to 20 drops in order. A drop is a listed yard, in daylight or dark, and a yard may come more than once. A yard on a run can't be removed.
+- Only an enabled driver can be chosen. If they stop being one, the run says so.
+- An edit never silently undoes someone else's.
+- Each drop has its yard's present answer, and the run has its worst drop's. Worst first, that's difficult, disputed, unknown, easy. So a run is easy only if every drop is easy now, for the run's length and that drop's light.
+- Nothing done to a run writes or changes a review.
+- No driver learns of another's runs, even from a refusal.
+
+### Approval
+
+- A drop's warnings are the difficult reviews that apply to it. Whoever approves a run is shown each drop's answer and all its warnings, and is refused if the run, an answer or a warning has changed since.
+- Unless the run is easy, they give a reason of 1 to 200 characters. Approving changes no answer.
+- An approved run shows "Check again", naming the drops, while any drop has a worse answer than at approval, or a warning that wasn't there as it now reads. So no run shows "Approved" while a drop has a warning that its approver wasn't shown, even if both were saved at once.
+- A run starts as "Not approved", and changing its length or drops makes it so again. Changing its name, date or driver doesn't.
+
 ## Other rules
 
 - Two people may have the same name. Nobody can correct a name once its account is in use.
@@ -66,6 +84,7 @@ A visitor sees only the forms for signing in and joining. Whoever joins by thems
 - There's no answer until a length is given. The time of day is daylight or dark, and not a clock time. It starts as daylight, and every answer says which trip it's for.
 - A yard's line in the list says in words which lengths have each answer, and leaves out those that are unknown. It begins with "Easy" only if some length is easy.
 - A refusal for a daily limit gives the limit and when it ends, and the form keeps what was entered. A review counts toward the day that it's saved, and not the day of its visit.
+- The daily limits only slow a flood down, and nothing more is done about one. Disabling the account stops it.
 - Within their daily limit, a driver can review a yard any number of times, and each review counts unless it's set aside. To move one to another yard, they remove it and write it again.
 - A driver's reviews still count after their account is disabled, or given another role.
 - A review that's set aside is left out of the list's words, the chart and the fleet's table. It's still in its yard's count, and still keeps the yard and its name from being removed or reused. Its driver can correct or remove it.
@@ -78,4 +97,13 @@ A visitor sees only the forms for signing in and joining. Whoever joins by thems
 - Two entries for one yard stay separate, each with its own reviews. The form for a new yard points out similar names.
 - A review says how its yard was listed if the name or the address has changed since. So does the yard's line in the list, which a search for the old name still finds. Filling in a blank address isn't a change.
 - Every screen fits a phone that's 390 pixels wide. A long name wraps, and a tanker's length stays in view.
-- The fleet only saves typing a length, so changing it never changes a review.
+- The fleet only saves typing a length, so changing it never changes a review or a run's length.
+- A run that isn't easy lists the fleet's tankers for which every drop would be easy, longest first, or says that there are none. A dark drop that isn't easy, but would be in daylight, says so.
+- The Runs screen lists those dated the reader's today or later: "Check again" first, then the soonest, then by name. The menu counts just those that are to check again. Earlier runs are listed apart, latest first, 20 to a page.
+- A warning reads differently once its length, light, date or note has changed. Renaming its yard doesn't count.
+- Putting a run's drops in another order changes them. Changing its length or drops back doesn't bring an approval back.
+- Someone else's approval is a change to the run, so of two who approve at once, the second is refused. Deleting is refused if the run has been edited since it was shown.
+- An easy run may be approved with a reason too. An approval stands after its approver's account is disabled, or given another role.
+- A driver who has been invited and hasn't yet accepted can be chosen for a run.
+- From the run's date on, by the driver's own calendar, each drop offers them the review form, with its yard, length, light and date but no rating. Posting it leads back to the run.
+- A drop says "Reviewed" to the run's driver, and nobody else, while they have a review of that yard with that date, whatever its length and light. It still offers the form, since a yard may come twice.

@@ -50,7 +50,7 @@ About every mutation, including any that's added later:
 
 Where the proofs stop:
 - They take Stet's store, its sign-in, and the sending of calls and replies on trust. They say nothing of a call that panics or runs out of memory, or of how long one takes. A yard's answer does run out, at between 20,000 and 30,000 of the longest reviews, and the list of yards fails by 40,000 at one yard. The daily limits keep one account from writing that many in under 200 days.
-- The claims about a yard's answer and the newest reviews are on `answers.yard_report` and `reviews.newest_page`. That their queries pass them the caller, the arguments and the accounts is only tested.
+- A yard's answer and the newest reviews are proved of the very calls that the page makes, from the rows and accounts that the store gave those calls. They can also fail if the store is too busy to be read.
 - The rules for every mutation are about this build's changes, and not about rows that something else saved. The proof that the newest reviews aren't refused rests on them, since it needs each review's yard to exist.
 - A name stays on its reviews because `account.name_newcomer` panics if the account has any. That joining and inviting never reach that panic is only tested.
 

@@ -2,7 +2,8 @@
 // this, so no review can go missing between the store and the reply. None of it runs.
 import server/backend { User }
 import server/members { Members }
-import ../share/fit { Rating, Trip, Verdict, Visit }
+import ../share/fit { Length, Light, Rating, Trip, Verdict, Visit }
+import ./answers { YardReport }
 import ./reviews { Review }
 import ./roles { Role }
 import ./state { State, contents }
@@ -132,6 +133,41 @@ pub spec fn lists_just(
         listed[i].visit.day.day_number() >= listed[j].visit.day.day_number()
       }
     })
+}
+
+// Whether this answers the trip that was asked about, and shows each of the yard's reviews once,
+// either behind the answer or among the others.
+pub spec fn is_true_report(
+  db: State,
+  accounts: Members,
+  user: User,
+  yard_id: Str,
+  length: Length?,
+  light: Light,
+  report: YardReport,
+) -> Bool {
+  is_true_outlook = every trip: Trip {
+    report.outlook.verdict(trip) == saved_verdict(db, yard_id, trip)
+  }
+
+  is_true_outlook
+    and if length is some(meters) {
+      asked = Trip { length: meters, light }
+      report.answer is some(given)
+        and given.trip == asked
+        and given.verdict == saved_verdict(db, yard_id, asked)
+        and lists_just(db, accounts, user, yard_id, given.behind, saved => applies(saved, asked))
+        and lists_just(
+          db,
+          accounts,
+          user,
+          yard_id,
+          report.others,
+          saved => not applies(saved, asked),
+        )
+    } else {
+      report.answer is none and lists_just(db, accounts, user, yard_id, report.others, _ => true)
+    }
 }
 
 pub proof fn splits_by_trip(

@@ -1,11 +1,13 @@
 // Answers to "will my tanker fit?". share/fit.stet has the rule, and this gives it the reviews.
+import calls { CallError }
 import server/backend { Request, User }
 import server/members { Members }
+import server/saved_state
 import ../share/fit { Length, Light, Trip, Verdict }
 import ../share/limits { Outlook }
 import ./access { is_let_in }
 import ./answer_spec {
-  applies, are_all_saved, are_earlier_listings, lists_just, saved_count, saved_review,
+  are_all_saved, are_earlier_listings, is_true_report, lists_just, saved_count, saved_review,
   saved_verdict, tells_of_relisting,
 }
 import ./reviews { Review }
@@ -17,7 +19,8 @@ pub data Answer { trip: Trip, verdict: Verdict, behind: List<Review> }
 // There's no answer until a length is given. `others` has the reviews that aren't behind it.
 pub data YardReport { answer: Answer?, others: List<Review>, outlook: Outlook }
 
-// A query that takes the State can't read the accounts, which have the drivers' addresses.
+// A query that takes the State can't read the accounts, which have the drivers' addresses. So these
+// claims get both from the call that it makes.
 export query at_yard(
   request: Request,
   user: User,
@@ -25,6 +28,27 @@ export query at_yard(
   length: Length?,
   light: Light,
 ) -> YardReport {
+  claim before yard_report(caller, db, accounts, yard_id, meters, lit) {
+    state.was_just_read(db, accounts)
+      and (caller, yard_id, meters, lit) == (user, id, length, light)
+  }
+
+  claim if succeeds {
+    any yard_report(_, db, accounts) returned _ {
+      is_let_in(user)
+        and db.yards.row(id) is not none
+        and is_true_report(db, accounts, user, id, length, light, result)
+    }
+  }
+
+  // It can also fail because the store is too busy to be read, which isn't a refusal.
+  claim fails == (saved_state.Database.read failed)
+  claim if fails CallError(refusal) {
+    any yard_report(_, db) failed CallError(given) {
+      refusal == given and not (is_let_in(user) and db.yards.row(id) is not none)
+    }
+  }
+
   accounts = database.members()
   database.read(request, db => yard_report(user, db, accounts, id, length, light))
 }
@@ -38,27 +62,8 @@ pub fn yard_report(
   light: Light,
 ) -> YardReport {
   claim succeeds == (is_let_in(user) and db.yards.row(id) is not none)
-  claim if succeeds and length is some(meters) {
-    asked = Trip { length: meters, light }
-    result.answer is some(given)
-      and given.trip == asked
-      and given.verdict == saved_verdict(db, id, asked)
-  }
-
-  // Each of the yard's reviews is shown once, either behind the answer or among the others.
-  claim if succeeds and length is some(meters) {
-    asked = Trip { length: meters, light }
-    result.answer is some(given)
-      and lists_just(db, accounts, user, id, given.behind, saved => applies(saved, asked))
-      and lists_just(db, accounts, user, id, result.others, saved => not applies(saved, asked))
-  }
-
-  claim if succeeds and length is none {
-    result.answer is none and lists_just(db, accounts, user, id, result.others, _ => true)
-  }
-
   claim if succeeds {
-    every trip: Trip { result.outlook.verdict(trip) == saved_verdict(db, id, trip) }
+    is_true_report(db, accounts, user, id, length, light, result)
   }
 
   all = latest_visits_first(db, accounts, user, id)

@@ -1,8 +1,9 @@
 // Drivers' reviews.
-import calls { Edit, Seen }
+import calls { CallError, Edit, Seen }
 import server/backend { Request, Tx, User }
 import server/members { Members }
 import server/private_rows { Private }
+import server/saved_state
 import ../share/fit { Trip, Visit }
 import ../share/listing { Listing }
 import ./access { is_driver, is_let_in }
@@ -85,8 +86,41 @@ pub data ReviewPage { reviews: List<Review>, next: Text? }
 
 const page_size = 20
 
-// A query that takes the State can't read the accounts, which have the drivers' addresses.
+// Whether each review on the page is as it's saved, and is the user's own if they asked for those.
+spec fn is_true_page(
+  db: State,
+  accounts: Members,
+  user: User,
+  only_own: Bool,
+  page: ReviewPage,
+) -> Bool {
+  every review in page.reviews {
+    is_as_saved(db, accounts, user, review)
+      and (not only_own or db.reviews.row(review.id)?.owner == user.id)
+  }
+}
+
+// A query that takes the State can't read the accounts, which have the drivers' addresses. So these
+// claims get both from the call that it makes.
 export query newest(request: Request, user: User, only_own: Bool, before: Text?) -> ReviewPage {
+  claim before newest_page(caller, db, accounts, is_own, cursor) {
+    state.was_just_read(db, accounts) and (caller, is_own, cursor) == (user, only_own, before)
+  }
+
+  claim if succeeds {
+    is_let_in(user) and any newest_page(_, db, accounts) returned page {
+      result == page and is_true_page(db, accounts, user, only_own, result)
+    }
+  }
+
+  // It can also fail because the store is too busy to be read, which isn't a refusal.
+  claim fails == (saved_state.Database.read failed)
+  claim if fails CallError(refusal) {
+    any newest_page(_, db) failed CallError(given) {
+      refusal == given and not (is_let_in(user) and db.has_every_reviewed_yard())
+    }
+  }
+
   accounts = database.members()
   database.read(request, db => newest_page(user, db, accounts, only_own, before))
 }
@@ -99,13 +133,7 @@ pub fn newest_page(
   before: Text?,
 ) -> ReviewPage {
   claim if db.has_every_reviewed_yard() { succeeds == is_let_in(user) }
-  claim if succeeds {
-    every review in result.reviews { is_as_saved(db, accounts, user, review) }
-  }
-
-  claim if succeeds and only_own {
-    every review in result.reviews { db.reviews.row(review.id)?.owner == user.id }
-  }
+  claim if succeeds { is_true_page(db, accounts, user, only_own, result) }
 
   page = access.newest_reviews(db, user, only_own, before else "", page_size)
   ReviewPage {

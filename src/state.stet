@@ -163,6 +163,12 @@ pub proof fn starts_with_every_reviewed_yard() { claim State {}.has_every_review
 
 pub const database = saved_state.Database<State>.new()
 
+// Whether the store gave these rows and accounts during the call that a claim is about.
+pub spec fn was_just_read(db: State, accounts: members.Members) -> Bool {
+  (any saved_state.Store<State>.state returned saved { identical(db, saved.value) })
+    and (any saved_state.Store<State>.members returned saved { identical(accounts, saved.value) })
+}
+
 // Users sign in with an email address that they've shown is theirs. Their session is in a cookie.
 pub const store_options: saved_state.Options = saved_state.Options {
   members: members.Options {

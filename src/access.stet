@@ -6,7 +6,7 @@ import server/private_rows { Private }
 import server/store
 import ./answer_spec
 import ./roles { Role }
-import ./state { Review, State, Tanker, Yard, contents }
+import ./state { Review, Run, State, Tanker, Yard, contents, run_in }
 
 pub type Action =
   | look
@@ -15,6 +15,7 @@ pub type Action =
   | manage_yards
   | manage_fleet
   | manage_drivers
+  | plan_runs
   | give_roles
   | enable_accounts
   | set_aside
@@ -46,6 +47,7 @@ table why_not(action: Action) -> Str {
   :look or :add_yard => "A dispatcher has to let you in first."
   :review            => "Only drivers can write, edit or remove reviews."
   :manage_yards or :manage_fleet or :manage_drivers => "Only dispatchers and admins can do that."
+  :plan_runs         => "Only dispatchers and admins can plan, edit, approve or delete a run."
   :give_roles        => "Only an admin can give that role."
   :enable_accounts   => "Only an admin can do that to an account that's disabled."
   :set_aside         => "Only an admin can set a review aside, or restore it."
@@ -172,4 +174,29 @@ pub fn review_to_change(db: State, user: User, id: Str) -> Review {
   }
 
   read_review(user, stored)
+}
+
+// ## Runs
+
+pub spec fn may_see(user: User, saved: Run) -> Bool {
+  is_office(user) or (is_driver(user) and saved.plan.driver_id == user.id)
+}
+
+// Returns none unless the user is in the office, or is the run's driver.
+pub fn read_run(user: User, stored: Private<Run>) -> Run? {
+  claim run_in(stored) is some(saved) and result == if may_see(user, saved) { saved } else { none }
+
+  saved = stored.read(private_rows.read_as(stored.owner)) else panic("its owner can read it")
+  if is_permitted(user.role, :plan_runs) or is_driver_of(user, saved) { saved } else { none }
+}
+
+pub fn is_driver_of(user: User, saved: Run) -> Bool {
+  is_permitted(user.role, :review) and saved.plan.driver_id == user.id
+}
+
+// Another driver's run is refused just as one that doesn't exist is.
+pub fn run(db: State, user: User, id: Str, action: Action) -> Run {
+  permit(user.role, action)
+  if db.runs.get(id) is some(stored) and read_run(user, stored) is some(saved) { return saved }
+  fail calls.not_found("That run isn't on your list.")
 }

@@ -3,13 +3,16 @@ import server/request_search
 import server/scenarios { TestClient, anonymous }
 import server/two_worlds
 import ../share/fit { visit }
+import ../share/plan { Plan }
 import ./account { joined, signed_in }
+import ./firm { delete_run, drop, march }
 import ./main { play }
 import ./moderation { restoring, setting_aside }
 import ./people { dispatcher, driver, id_of, invited }
 import ./reviews { posting, removal, rerating, reviews_seen_by, write_review }
 import ./yards { add_yard }
 import ./fleet
+import ./runs
 
 // This fails if a user can see or change what's another's, or use what's only for staff. It finds
 // each export by itself. What the whole firm is meant to share is listed here.
@@ -114,6 +117,8 @@ const only_for_the_office = """
   /_calls/yards/* except /_calls/yards/list /_calls/yards/one /_calls/yards/add
   """
 
+const only_for_planners = "/_calls/runs/* except /_calls/runs/one"
+
 const only_for_drivers = "/_calls/reviews/* except /_calls/reviews/newest"
 
 const only_for_insiders = """
@@ -137,10 +142,12 @@ fn set_up_users(name: Str) -> Customer {
     staff: [copy admin, copy clerk],
     staff_only: [
       "/_calls/people/*", "/_calls/moderation/*", "/_calls/fleet/add", "/_calls/fleet/remove",
+      "/_calls/runs/add", "/_calls/runs/update", "/_calls/runs/remove",
     ],
     refused: [
       (signed_out, "/_calls/account/me"),
       (copy user, only_for_the_office),
+      (copy user, only_for_planners),
       (copy clerk, only_for_admins),
       (clerk, only_for_drivers),
       (copy admin, only_for_drivers),
@@ -168,4 +175,19 @@ fn use_each_feature(user: TestClient, admin: TestClient, name: Str) {
   mistaken = write_review(user, yard_id, visit(:easy, 54, :dark, note: "Said by {name}"))
   admin.send(setting_aside(mistaken, "Feet, says {name}"))
   admin.send(restoring(reviews_seen_by(admin)[0]))
+
+  planned = run_to(yard_id, "Run of {name}", id_of(admin, name))
+  delete_run(admin, admin.send(Server.runs.add(planned)))
+  run_id = admin.send(Server.runs.add(planned))
+  _ = admin.send(Server.runs.update(run_id, calls.Edit.of(planned, Plan { ..planned, length: 18 })))
+}
+
+fn run_to(yard_id: Str, name: plan.RunName, driver_id: Str) -> Plan {
+  Plan {
+    name,
+    day: march(2),
+    length: 16.5,
+    driver_id: Text(driver_id),
+    drops: [drop(yard_id, :dark)],
+  }
 }

@@ -6,6 +6,7 @@ import ./state { DailyCounts }
 pub table Addition | limit: Int {
   reviews          | 100
   yards            | 500
+  runs             | 500
 }
 
 // Call this in the change that adds it, so that it's only counted if it's saved.

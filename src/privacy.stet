@@ -1,19 +1,21 @@
-// Proves that someone who is waiting to be let in learns nothing about the yards, the fleet or the
-// reviews, not even from how they're refused. None of this runs.
+// Proves that someone who is waiting to be let in learns nothing about the yards, the fleet, the
+// reviews or the runs, not even from how they're refused. None of this runs.
 import calls { CallError, Edit, Seen }
 import server/backend { Tx, User }
 import ../share/fit { Length, Light, Visit }
 import ../share/listing { Listing }
+import ../share/plan { Plan }
 import ./access
 import ./account
 import ./answers
 import ./fleet
 import ./moderation { Standing }
 import ./reviews
+import ./runs
 import ./state { Reason, State, TankerName }
 import ./yards
 
-// Every export of answers, fleet, moderation, reviews and yards, with its arguments. Add a case for
+// Every export of answers, fleet, moderation, reviews, runs and yards, with its arguments. Add a case for
 // a new one.
 pub type Call =
   | at_yard(id: Text, length: Length?, light: Light)
@@ -27,6 +29,10 @@ pub type Call =
   | add_review(visit: Visit, chosen: Listing)
   | update_review(id: Text, change: Edit<Visit>)
   | remove_review(seen: Seen<reviews.Report>)
+  | one_run(id: Text)
+  | add_run(plan: Plan)
+  | update_run(id: Text, change: Edit<Plan>)
+  | remove_run(seen: Seen<runs.Run>)
   | list_yards
   | one_yard(id: Text)
   | add_yard(details: yards.Details)
@@ -47,6 +53,10 @@ fn make_call(user: User, edit db: State, edit tx: Tx, call: Call) {
     :add_review(visit, chosen) => _ = reviews.add(user, edit db, edit tx, visit, chosen)
     :update_review(id, change) => _ = reviews.update(user, edit db, edit tx, id, change)
     :remove_review(seen) => reviews.remove(user, edit db, seen)
+    :one_run(id) => _ = runs.one(user, db, id)
+    :add_run(plan) => _ = runs.add(user, edit db, edit tx, plan)
+    :update_run(id, change) => _ = runs.update(user, edit db, edit tx, id, change)
+    :remove_run(seen) => runs.remove(user, edit db, seen)
     :list_yards => _ = yards.list(user, db)
     :one_yard(id) => _ = yards.one(user, db, id)
     :add_yard(details) => _ = yards.add(user, edit db, edit tx, details)

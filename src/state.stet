@@ -7,6 +7,7 @@ import server/private_rows { Private }
 import server/saved_state
 import server/store
 import ../share/fit { Length, Note, Visit }
+import ../share/plan { Plan }
 import ./roles { Role }
 
 // A form shows the message that follows each `where`.
@@ -99,6 +100,21 @@ pub type TankerName = Text
 
 pub data Tanker { name: TankerName, length: Length }
 
+pub data Run { plan: Plan }
+
+// A run changes hands, so the office owns its row, and access.stet says who may read it.
+pub fn Run.to_row(self) -> Private<Run> { Private("office", self) }
+
+pub spec fn run_in(stored: Private<Run>) -> Run? { stored.read(private_rows.read_as(stored.owner)) }
+
+pub data RunIndexes { yard: store.Index<Text> }
+
+pub RunIndexes is store.Indexes<Text, Private<Run>> {
+  fn add_keys(edit self, _id: Text, stored: Private<Run>) {
+    for drop in stored.read_for_index(@yard).plan.drops { @yard.add(drop.yard_id) }
+  }
+}
+
 // The server doesn't know a driver's time zone, so this is the date in the one that's furthest
 // ahead.
 pub fn latest_date(now: Moment) -> time.Date {
@@ -128,9 +144,15 @@ pub type State {
   pub reviews: store.Table<Text, Private<Review>, store.InMemory, ReviewIndexes> = store.Table(),
   pub reviews_added: DailyCounts = store.Table(),
   pub yards_added: DailyCounts = store.Table(),
+
+  // By id. They're private because no driver may learn of another's.
+  pub runs: store.Table<Text, Private<Run>, store.InMemory, RunIndexes> = store.Table(),
+  pub runs_added: DailyCounts = store.Table(),
 }
 
 pub State is store.Tables
+
+pub spec fn State.run(self, id: Str) -> Run? { run_in(try @runs.row(id)) }
 
 // The reviews that were written while their yard had this name, with their ids.
 pub fn State.reviews_under(self, name: Str) -> List<(Text, Private<Review>)> {
@@ -207,7 +229,7 @@ pub State is saved_state.Stored {
   // nothing is saved.
   fn rules(before: State, after: State, edit tx: saved_state.Tx) {
     // A new table won't compile until it's listed here.
-    State { names, yards, tankers, reviews, reviews_added, yards_added } = after
+    State { names, yards, tankers, reviews, reviews_added, yards_added, runs, runs_added } = after
     is_staff = tx.role >= Role.dispatcher.rank()
 
     only_own_name = names.all_changes(before.names, (member_id, _, _) => member_id == tx.user_id)
@@ -355,16 +377,37 @@ pub State is saved_state.Stored {
     kept_marks = tx.keeps_rule("a review that has been changed is marked as edited", shows_edits)
     proved require kept_marks
 
+    runs_are_same = runs.all_changes(before.runs, (_, _, _) => false)
+    kept_runs = tx.keeps_rule("only staff can plan or change a run", runs_are_same or is_staff)
+    proved require kept_runs
+
+    reviews_are_same = reviews.all_changes(before.reviews, (_, _, _) => false)
+    kept_apart =
+      tx.keeps_rule("nothing done to a run changes a review", runs_are_same or reviews_are_same)
+    proved require kept_apart
+
+    has_listed_yards = runs.all_changes(before.runs, (_, _, new_row) => {
+      row = new_row else return true
+      run = row.read(private_rows.read_as(row.owner)) else return false
+      run.plan.drops.all(drop => yards.has(drop.yard_id))
+    })
+
+    kept_listed = tx.keeps_rule("a run only goes to yards that are listed", has_listed_yards)
+    proved require kept_listed
+
     today = (copy tx.user_id, time.date(tx.now))
     adds_review = not reviews.all_changes(before.reviews, (_, old_row, _) => old_row is not none)
     adds_yard = not yards.all_changes(before.yards, (_, old_yard, _) => old_yard is not none)
+    adds_run = not runs.all_changes(before.runs, (_, old_row, _) => old_row is not none)
     counts_once = is_counted(before.reviews_added, reviews_added, today, adds_review)
       and is_counted(before.yards_added, yards_added, today, adds_yard)
+      and is_counted(before.runs_added, runs_added, today, adds_run)
     kept_counts = tx.keeps_rule("what's added counts once, and is never given back", counts_once)
     proved require kept_counts
 
     is_within_limits = reviews_added.all_new_values(before.reviews_added, it => it, it => it <= 100)
       and yards_added.all_new_values(before.yards_added, it => it, it => it <= 500)
+      and runs_added.all_new_values(before.runs_added, it => it, it => it <= 500)
     kept_limits = tx.keeps_rule("no account adds more than its day's limit", is_within_limits)
     proved require kept_limits
 
@@ -375,6 +418,15 @@ pub State is saved_state.Stored {
           one == other
             or not (yards.row(one) is not none and before.yards.row(one) is none)
             or not (yards.row(other) is not none and before.yards.row(other) is none)
+        }
+      }
+
+      // So would two runs.
+      proved require every one: Text {
+        every other: Text {
+          one == other
+            or not (runs.row(one) is not none and before.runs.row(one) is none)
+            or not (runs.row(other) is not none and before.runs.row(other) is none)
         }
       }
 
@@ -394,12 +446,19 @@ pub State is saved_state.Stored {
 
   // Removing a yard would be a way to remove its reviews.
   fn invariants(before: State, after: State, edit checks: saved_state.Checks) {
-    State { yards, reviews, .. } = after
+    State { yards, reviews, runs, .. } = after
     no_reviews_left = yards.all_changes(before.yards, (id, _, _) => {
       yards.has(id) or reviews.count_by(it => it.yard, id) == 0
     })
 
     kept_yards = checks.keeps_rule("a yard that has reviews isn't removed", no_reviews_left)
     proved require kept_yards
+
+    no_drops_left = yards.all_changes(before.yards, (id, _, _) => {
+      yards.has(id) or runs.count_by(it => it.yard, id) == 0
+    })
+
+    kept_drops = checks.keeps_rule("a yard that's on a run isn't removed", no_drops_left)
+    proved require kept_drops
   }
 }

@@ -9,7 +9,8 @@ const visited_on = time.Date { year: 2027, month: 2, day: 26 }
 
 // Returns whether the rules let `user_id` make this edit, starting from a State in which Ann has
 // reviewed Mill Lane, and nobody has reviewed Ash Farm. Her review "1" is difficult, and
-// "easy" and "aside" are easy. The last has been set aside. Whatever the edit adds is counted.
+// "easy" and "aside" are easy. The last has been set aside. The run "north" goes to Dock Street.
+// Whatever the edit adds is counted.
 fn is_allowed(user_id: Str, role: Role = :driver, make_edit: fn(edit State)) -> Bool {
   var before = State {}
   before.names.insert("ann", "Ann")
@@ -18,11 +19,14 @@ fn is_allowed(user_id: Str, role: Role = :driver, make_edit: fn(edit State)) -> 
   before.reviews.insert("1", Private("ann", mill_review()))
   before.reviews.insert("easy", Private("ann", easy_review(none)))
   before.reviews.insert("aside", Private("ann", easy_review("Feet")))
+  before.yards.insert("dock", yard_named("Dock Street"))
+  before.runs.insert("north", run_to("dock").to_row())
   var after = copy before
   make_edit(edit after)
   today = (Text(user_id), visited_on)
   if after.reviews.size() > before.reviews.size() { after.reviews_added.put(today, 1) }
   if after.yards.size() > before.yards.size() { after.yards_added.put(today, 1) }
+  if after.runs.size() > before.runs.size() { after.runs_added.put(today, 1) }
   passes_rules(before, after, user_id, role)
 }
 
@@ -63,6 +67,11 @@ fn easy_review(set_aside: Reason?) -> Review {
 }
 
 fn yard_named(name: YardName) -> Yard { Yard { name, address: "", notes: "" } }
+
+fn run_to(yard_id: Str) -> Run {
+  drops: plan.Drops = [plan.Drop { yard_id, light: :dark }]
+  Run { plan: Plan { name: "North", day: visited_on, length: 16.5, driver_id: "ann", drops } }
+}
 
 // A name is drawn as a list of these. Each has every spelling that a reader would take for it.
 table Glyph  | spellings: List<Text> {
@@ -259,6 +268,43 @@ test "no review is written with a date before 2000" {
     == (dated.visit.day.year == 2000)
 }
 
+test "only staff can plan or change a run" {
+  (role, id) = (each(Role.all), each("north", "new"))
+  is_staff = role is :dispatcher | :admin
+  expect is_allowed("ann", role, current => current.runs.put(id, run_to("ash").to_row()))
+    == is_staff
+  expect is_allowed("ann", role, current => current.runs.remove("north")) == is_staff
+}
+
+test "nothing done to a run changes a review" {
+  expect not is_allowed("dee", :admin, current => {
+    current.runs.remove("north")
+    current.reviews.put("easy", Private("ann", easy_review("Feet")))
+  })
+}
+
+test "a run only goes to yards that are listed" {
+  lost = run_to("nowhere").to_row()
+  expect not is_allowed("dee", :admin, current => current.runs.put(each("north", "new"), lost))
+}
+
+// Returns whether Dee's change may take her count of runs for today from `was` to `now`.
+fn may_count_run(is_added: Bool, was: Int, now: Int) -> Bool {
+  var before = State {}
+  before.yards.insert("dock", yard_named("Dock Street"))
+  before.runs_added.insert(("dee", visited_on), was)
+  var after = copy before
+  if is_added { after.runs.insert("north", run_to("dock").to_row()) }
+  after.runs_added.put(("dee", visited_on), now)
+  passes_rules(before, after, "dee", :dispatcher)
+}
+
+test "a run counts once, up to 500 a day" {
+  (is_added, now) = (each(false, true), each(6..=9))
+  expect may_count_run(is_added, 7, now) == (now == if is_added { 8 } else { 7 })
+  expect may_count_run(true, 499, 500) and not may_count_run(true, 500, 501)
+}
+
 // Returns whether Ann's change may take her count for today from `was` to `now`.
 fn may_count(is_yard: Bool, is_added: Bool, was: Int, now: Int) -> Bool {
   var before = State {}
@@ -291,4 +337,8 @@ test "no account adds more than its day's limit" {
 
 test "a yard that has reviews isn't removed" {
   expect not is_allowed("dee", :admin, current => current.yards.remove("mill"))
+}
+
+test "a yard that's on a run isn't removed" {
+  expect not is_allowed("dee", :admin, current => current.yards.remove("dock"))
 }

@@ -100,11 +100,18 @@ export mutation update(user: User, edit db: State, id: Text, change: Edit<Detail
   details
 }
 
+spec fn is_on_a_run(db: State, id: Str) -> Bool {
+  any run_id: Text {
+    db.run(run_id) is some(run) and any drop in run.plan.drops { drop.yard_id == id }
+  }
+}
+
 export mutation remove(user: User, edit db: State, seen: Seen<Yard>) {
   claim succeeds
     == (is_office(user)
       and saved_details(old db, seen.value.id) == seen.value.details
-      and (every review_id: Text { saved_visit(old db, seen.value.id, review_id) is none }))
+      and (every review_id: Text { saved_visit(old db, seen.value.id, review_id) is none })
+      and not is_on_a_run(old db, seen.value.id))
   claim if succeeds {
     db.yards.row(seen.value.id) is none and is_only_change(db, old db, seen.value.id)
   }
@@ -114,6 +121,10 @@ export mutation remove(user: User, edit db: State, seen: Seen<Yard>) {
   if db.reviews.count_by(it => it.yard, id) > 0 {
     prove saved_visit(db, id, db.reviews.rows_with(it => it.yard, id).keys()[0]) is not none
     fail calls.invalid("A driver has reviewed this yard, so it can't be removed.")
+  }
+
+  if db.runs.count_by(it => it.yard, id) > 0 {
+    fail calls.invalid("This yard is on a run, so it can't be removed.")
   }
 
   seen.check_unchanged(saved)

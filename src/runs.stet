@@ -1,0 +1,112 @@
+// Planning a run.
+import calls { Edit, Seen }
+import server/backend { Tx, User }
+import server/members { Members }
+import ../share/plan { Plan }
+import ./access { is_office, may_see }
+import ./daily_limits
+import ./roles { Role }
+import ./state { State }
+
+pub data Run { key id: Text, plan: Plan }
+
+export query one(user: User, db: State, id: Text) -> Run {
+  claim succeeds == (db.run(id) is some(saved) and may_see(user, saved))
+  claim if succeeds { result.id == id and db.run(id)?.plan == result.plan }
+
+  Run { id, plan: access.run(db, user, id, :look).plan }
+}
+
+// Whether all that's saved is as it was, apart from the run with this id.
+pub spec fn is_only_change(db: State, was: State, id: Text) -> Bool {
+  identical(db, State { ..was, runs: db.runs })
+    and every other: Text { other == id or db.runs.row(other) == was.runs.row(other) }
+}
+
+spec fn has_listed_yards(db: State, plan: Plan) -> Bool {
+  every drop in plan.drops { db.yards.row(drop.yard_id) is not none }
+}
+
+spec fn may_be_chosen(accounts: Members, driver_id: Text?) -> Bool {
+  id = driver_id else return true
+  accounts.get(id) is some(member) and member.role == Role.driver.rank() and not member.disabled
+}
+
+export mutation add(user: User, edit db: State, edit tx: Tx, plan: Plan) -> Text {
+  spec has_room = daily_limits.so_far(old db.runs_added, user.id, old tx.now) < 500
+  claim succeeds
+    == (is_office(user)
+      and has_listed_yards(old db, plan)
+      and may_be_chosen(old tx.members, plan.driver_id)
+      and has_room)
+  claim if succeeds {
+    old db.runs.row(result) is none
+      and db.run(result) == state.Run { plan }
+      and is_only_change(db, State { ..old db, runs_added: db.runs_added }, result)
+  }
+
+  access.permit(user.role, :plan_runs)
+  check_yards(db, plan)
+  check_driver(tx.members, plan.driver_id)
+  daily_limits.count_one(edit db.runs_added, :runs, user.id, tx.now)
+  id = tx.new_id()
+  db.runs.insert(id, state.Run { plan }.to_row())
+  id
+}
+
+export mutation update(
+  user: User,
+  edit db: State,
+  edit tx: Tx,
+  id: Text,
+  change: Edit<Plan>,
+) -> Plan {
+  spec before = (old db).run(id)
+  claim succeeds
+    == (is_office(user)
+      and before is some(was)
+      and change.over(was.plan) returns typed
+      and has_listed_yards(old db, typed)
+      and (typed.driver_id == was.plan.driver_id or may_be_chosen(old tx.members, typed.driver_id)))
+  claim if succeeds and before is some(was) {
+    result == change.over(was.plan)
+      and db.run(id) == state.Run { plan: result }
+      and is_only_change(db, old db, id)
+  }
+
+  saved = access.run(db, user, id, :plan_runs)
+  plan = change.over(saved.plan)
+  check_yards(db, plan)
+  if plan.driver_id != saved.plan.driver_id { check_driver(tx.members, plan.driver_id) }
+  db.runs.put(id, state.Run { plan }.to_row())
+  plan
+}
+
+export mutation remove(user: User, edit db: State, seen: Seen<Run>) {
+  claim succeeds == (is_office(user) and (old db).run(seen.value.id)?.plan == seen.value.plan)
+  claim if succeeds {
+    db.runs.row(seen.value.id) is none and is_only_change(db, old db, seen.value.id)
+  }
+
+  id = seen.value.id
+  seen.check_unchanged(Run { id, plan: access.run(db, user, id, :plan_runs).plan })
+  db.runs.remove(id)
+}
+
+// A yard may have been removed while the form was open.
+fn check_yards(db: State, plan: Plan) {
+  if plan.drops.find_where(drop => not db.yards.has(drop.yard_id)) is some(position) {
+    fail calls.invalid("The yard of drop {position + 1} isn't on the list.")
+  }
+}
+
+fn check_driver(accounts: Members, driver_id: Text?) {
+  if driver_id is some(id)
+      and not (accounts.get(id) is some(member) and is_enabled_driver(member)) {
+    fail calls.invalid("Choose a driver whose account is enabled, or none.", field: "driver_id")
+  }
+}
+
+fn is_enabled_driver(member: members.Member) -> Bool {
+  roles.with_rank(member.role) is :driver and not member.disabled
+}

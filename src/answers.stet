@@ -172,14 +172,13 @@ fn summary(db: State, user: User, id: Str, yard: state.Yard) -> Summary {
   }
 
   saved = saved_reviews(db, user, id)
-  counted = saved.filter_map(review => if review.set_aside is none { review.visit } else { none })
   Summary {
     id,
     name: yard.name,
     address: yard.address,
     reviewed_as: earlier_listings(saved, yard),
     review_count: saved.size,
-    outlook: limits.outlook(counted),
+    outlook: limits.outlook(state.counted(saved)),
   }
 }
 

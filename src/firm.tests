@@ -8,6 +8,7 @@ import ./people { dispatcher, driver, invited }
 import ./reviews { write_review }
 import ./yards { add_yard }
 import ./fleet
+import ./run_answers { RunReport }
 import ./runs
 
 // Ann and Bo are drivers, and Dee is a dispatcher. The rest are ids.
@@ -49,6 +50,8 @@ pub fn set_up_firm() -> Firm {
 }
 
 pub fn Firm.north_plan(self) -> Plan { @dee.send(Server.runs.one(@north)).plan }
+
+pub fn Firm.north_report(self) -> RunReport { @dee.send(Server.run_answers.one(@north)) }
 
 // Dee saves a change to North.
 pub fn Firm.edit_north(self, change: fn(edit Plan)) {

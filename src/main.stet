@@ -20,7 +20,11 @@ import ./routes
 import ./state { database }
 
 // Nothing else can look inside a saved review or run. This doesn't cover a copy of one.
-claim never uses private_rows.read_as except [access.read_review, access.read_run, state.State.rules]
+claim never uses private_rows.read_as except [
+  access.read_review,
+  access.read_run,
+  state.State.rules,
+]
 
 // Nothing else can enable an account, and that claims to do so only for an admin.
 claim never uses members.enable except [people.set_disabled]

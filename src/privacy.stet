@@ -11,12 +11,13 @@ import ./answers
 import ./fleet
 import ./moderation { Standing }
 import ./reviews
+import ./run_answers
 import ./runs
 import ./state { Reason, State, TankerName }
 import ./yards
 
-// Every export of answers, fleet, moderation, reviews, runs and yards, with its arguments. Add a case for
-// a new one.
+// Every export about yards, tankers, reviews, answers or runs, with its arguments. Add a case for a
+// new one.
 pub type Call =
   | at_yard(id: Text, length: Length?, light: Light)
   | everywhere
@@ -29,6 +30,7 @@ pub type Call =
   | add_review(visit: Visit, chosen: Listing)
   | update_review(id: Text, change: Edit<Visit>)
   | remove_review(seen: Seen<reviews.Report>)
+  | run_report(id: Text)
   | one_run(id: Text)
   | add_run(plan: Plan)
   | update_run(id: Text, change: Edit<Plan>)
@@ -53,6 +55,7 @@ fn make_call(user: User, edit db: State, edit tx: Tx, call: Call) {
     :add_review(visit, chosen) => _ = reviews.add(user, edit db, edit tx, visit, chosen)
     :update_review(id, change) => _ = reviews.update(user, edit db, edit tx, id, change)
     :remove_review(seen) => reviews.remove(user, edit db, seen)
+    :run_report(id) => _ = run_answers.one(user, db, id)
     :one_run(id) => _ = runs.one(user, db, id)
     :add_run(plan) => _ = runs.add(user, edit db, edit tx, plan)
     :update_run(id, change) => _ = runs.update(user, edit db, edit tx, id, change)

@@ -9,6 +9,7 @@ import ./moderation
 import ./people
 import ./reset
 import ./reviews
+import ./run_answers
 import ./runs
 import ./state { database }
 import ./yards
@@ -28,6 +29,7 @@ pub fn add(edit router: backend.Router) {
   people.add_routes(edit router)
   reset.add_routes(edit router)
   reviews.add_routes(edit router)
+  run_answers.add_routes(edit router)
   runs.add_routes(edit router)
   yards.add_routes(edit router)
   backend.add_sign_out(edit router, database)

@@ -23,10 +23,6 @@ pub spec fn is_only_change(db: State, was: State, id: Text) -> Bool {
     and every other: Text { other == id or db.runs.row(other) == was.runs.row(other) }
 }
 
-spec fn has_listed_yards(db: State, plan: Plan) -> Bool {
-  every drop in plan.drops { db.yards.row(drop.yard_id) is not none }
-}
-
 spec fn may_be_chosen(accounts: Members, driver_id: Text?) -> Bool {
   id = driver_id else return true
   accounts.get(id) is some(member) and member.role == Role.driver.rank() and not member.disabled
@@ -36,7 +32,7 @@ export mutation add(user: User, edit db: State, edit tx: Tx, plan: Plan) -> Text
   spec has_room = daily_limits.so_far(old db.runs_added, user.id, old tx.now) < 500
   claim succeeds
     == (is_office(user)
-      and has_listed_yards(old db, plan)
+      and (old db).lists_yards_of(plan)
       and may_be_chosen(old tx.members, plan.driver_id)
       and has_room)
   claim if succeeds {
@@ -66,7 +62,7 @@ export mutation update(
     == (is_office(user)
       and before is some(was)
       and change.over(was.plan) returns typed
-      and has_listed_yards(old db, typed)
+      and (old db).lists_yards_of(typed)
       and (typed.driver_id == was.plan.driver_id or may_be_chosen(old tx.members, typed.driver_id)))
   claim if succeeds and before is some(was) {
     result == change.over(was.plan)

@@ -76,6 +76,11 @@ pub fn Review.as_written(self) -> Review {
   Review { ..self, set_aside: none }
 }
 
+// The visits that answers are made from.
+pub fn counted(all: [Review]) -> List<Visit> {
+  all.filter_map(review => if review.set_aside is none { review.visit } else { none })
+}
+
 // What's in a private row, for claims to talk about.
 pub spec fn contents(stored: Private<Review>) -> Review? {
   stored.read(private_rows.read_as(stored.owner))
@@ -182,6 +187,18 @@ pub spec fn State.has_every_reviewed_yard(self) -> Bool {
 }
 
 pub proof fn starts_with_every_reviewed_yard() { claim State {}.has_every_reviewed_yard() }
+
+pub spec fn State.lists_yards_of(self, plan: Plan) -> Bool {
+  every drop in plan.drops { @yards.row(drop.yard_id) is not none }
+}
+
+pub spec fn State.has_every_planned_yard(self) -> Bool {
+  every id: Text {
+    if @run(id) is some(saved) { @lists_yards_of(saved.plan) }
+  }
+}
+
+pub proof fn starts_with_every_planned_yard() { claim State {}.has_every_planned_yard() }
 
 pub const database = saved_state.Database<State>.new()
 
@@ -441,6 +458,9 @@ pub State is saved_state.Stored {
 
       // The list of the newest reviews would be refused if one's yard were missing.
       proved require if before.has_every_reviewed_yard() { after.has_every_reviewed_yard() }
+
+      // So would a list of runs, if a drop's were.
+      proved require if before.has_every_planned_yard() { after.has_every_planned_yard() }
     }
   }
 

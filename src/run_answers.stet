@@ -1,0 +1,111 @@
+// A run's answer, which is worked out from the reviews each time that it's asked for.
+import time
+import server/backend { User }
+import ../share/fit { Length, Light, Verdict }
+import ../share/plan { Drop, Plan, worst }
+import ./access { may_see }
+import ./account
+import ./fleet { Tanker }
+import ./run_spec { are_true_drops, is_easy_throughout, is_true_line }
+import ./state { Run, State }
+import ./survey { Survey }
+
+// A run's line in a list. `driver` is their name.
+pub data Line {
+  key id: Text,
+  name: Text,
+  day: time.Date,
+  length: Length,
+  driver_id: Text?,
+  driver: Text,
+  verdict: Verdict,
+}
+
+// `needs_daylight` says that it isn't easy, but would be by day. `is_reviewed` is only ever set for
+// the run's driver.
+pub data DropAnswer {
+  yard_id: Text,
+  yard_name: Text,
+  light: Light,
+  verdict: Verdict,
+  needs_daylight: Bool,
+  is_reviewed: Bool,
+}
+
+// `tankers` has those for which every drop would be easy, with the longest first.
+pub data RunReport { line: Line, plan: Plan, drops: List<DropAnswer>, tankers: List<Tanker> }
+
+export query one(user: User, db: State, id: Text) -> RunReport {
+  claim if db.has_every_planned_yard() {
+    succeeds == (db.run(id) is some(saved) and may_see(user, saved))
+  }
+
+  claim if succeeds {
+    db.run(id) is some(saved)
+      and may_see(user, saved)
+      and result.line.id == id
+      and result.plan == saved.plan
+      and is_true_line(db, saved, result.line)
+      and are_true_drops(db, user, saved.plan, result.drops)
+  }
+
+  // The harm would be to call a run easy, or to offer a tanker for it, when a drop isn't.
+  claim if succeeds and result.line.verdict is :easy {
+    is_easy_throughout(db, result.plan, result.plan.length)
+  }
+
+  claim if succeeds {
+    every tanker in result.tankers {
+      db.tankers.row(tanker.id) is some(row)
+        and row.name == tanker.name
+        and row.length == tanker.length
+        and is_easy_throughout(db, result.plan, row.length)
+    }
+  }
+
+  claim if succeeds {
+    every tanker_id: Text {
+      if db.tankers.row(tanker_id) is some(row)
+          and is_easy_throughout(db, result.plan, row.length) {
+        any tanker in result.tankers { tanker.id == tanker_id }
+      }
+    }
+  }
+
+  saved = access.run(db, user, id, :look)
+  survey = Survey(db, user, [saved.plan])
+  RunReport {
+    line: line(db, survey, id, saved),
+    plan: saved.plan,
+    drops: saved.plan.drops.map(drop => drop_answer(user, survey, saved, drop)),
+    tankers: fleet.list(user, db)
+      .filter(tanker => saved.plan.drops.all(drop => survey.verdict(drop, tanker.length) is :easy))
+      .reversed(),
+  }
+}
+
+pub fn line(db: State, survey: Survey, id: Str, saved: Run) -> Line {
+  Plan { name, day, length, driver_id, drops } = saved.plan
+  Line {
+    id,
+    name,
+    day,
+    length,
+    driver_id,
+    driver: driver_id.map(it => account.name_of(db, it)) else "",
+    verdict: worst(drops.map(drop => survey.verdict(drop, length))),
+  }
+}
+
+fn drop_answer(user: User, survey: Survey, saved: Run, drop: Drop) -> DropAnswer {
+  verdict = survey.verdict(drop, saved.plan.length)
+  by_day = survey.verdict(Drop { ..drop, light: :daylight }, saved.plan.length)
+  DropAnswer {
+    yard_id: drop.yard_id,
+    yard_name: survey.at(drop).name,
+    light: drop.light,
+    verdict,
+    needs_daylight: verdict is not :easy and by_day is :easy,
+    is_reviewed: access.is_driver_of(user, saved) and survey.at(drop).own_days.has(saved.plan.day),
+  }
+}

@@ -1,0 +1,65 @@
+// What the reviews say about the yards on some runs. Each yard's are read once, however many drops
+// go there.
+import time
+import server/backend { User }
+import ../share/fit { Length, Verdict }
+import ../share/limits { Outlook }
+import ../share/plan { Drop, Plan }
+import ./access { is_let_in }
+import ./answer_spec { saved_verdict }
+import ./run_spec { has_reviewed }
+import ./state { State }
+
+// `own_days` has the dates of the user's own reviews.
+pub data Findings { name: Text, outlook: Outlook, own_days: List<time.Date> }
+
+pub type Survey { yards: Map<Text, Findings> }
+
+spec fn Findings.are_true(self, db: State, user: User, yard_id: Str) -> Bool {
+  db.yards.row(yard_id)?.name == @name
+    and (every trip: fit.Trip { @outlook.verdict(trip) == saved_verdict(db, yard_id, trip) })
+    and (every day: time.Date { @own_days.has(day) == has_reviewed(db, user, yard_id, day) })
+}
+
+// Whether this has the truth about every yard on the plan.
+pub spec fn Survey.covers(self, db: State, user: User, plan: Plan) -> Bool {
+  every drop in plan.drops {
+    @yards.get(drop.yard_id) is some(found) and found.are_true(db, user, drop.yard_id)
+  }
+}
+
+pub fn Survey.new(db: State, user: User, plans: [Plan]) -> Survey {
+  claim if is_let_in(user) and (every plan in plans { db.lists_yards_of(plan) }) { succeeds }
+  claim if succeeds {
+    every plan in plans { result.covers(db, user, plan) }
+  }
+
+  var yards = Map<Text, Findings>()
+  for drop in plans.flat_map(plan => plan.drops) {
+    if not yards.has(drop.yard_id) { yards[drop.yard_id] = findings(db, user, drop.yard_id) }
+  }
+
+  Survey { yards }
+}
+
+fn findings(db: State, user: User, yard_id: Str) -> Findings {
+  claim succeeds == (is_let_in(user) and db.yards.row(yard_id) is not none)
+  claim if succeeds { result.are_true(db, user, yard_id) }
+
+  stored = access.reviews_of(db, user, yard_id)
+  saved = stored.map(((_, row)) => access.read_review(user, row))
+  own = stored.filter(((_, row)) => row.owner == user.id)
+  Findings {
+    name: access.yard(db, user, yard_id, :look).name,
+    outlook: limits.outlook(state.counted(saved)),
+    own_days: own.map(((_, row)) => access.read_review(user, row).visit.day),
+  }
+}
+
+pub fn Survey.at(self, drop: Drop) -> read Findings {
+  @yards.get(drop.yard_id) else panic("its run was surveyed")
+}
+
+pub fn Survey.verdict(self, drop: Drop, length: Length) -> Verdict {
+  @at(drop).outlook.verdict(drop.trip(length))
+}

@@ -17,6 +17,11 @@ pub data Plan { name: RunName, day: RunDay, length: Length, driver_id: Text?, dr
 
 pub fn Drop.trip(self, length: Length) -> Trip { Trip { length, light: @light } }
 
+// Whether an approval of one plan is as good for the other.
+pub fn Plan.has_same_trips(self, other: Plan) -> Bool {
+  @length == other.length and @drops == other.drops
+}
+
 table badness(verdict: Verdict) -> Int {
   :easy      => 0
   :unknown   => 1

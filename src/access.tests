@@ -5,7 +5,7 @@ import server/two_worlds
 import ../share/fit { visit }
 import ../share/plan { Plan }
 import ./account { joined, signed_in }
-import ./firm { delete_run, drop, march }
+import ./firm { approve_run, delete_run, drop, march }
 import ./main { play }
 import ./moderation { restoring, setting_aside }
 import ./people { dispatcher, driver, id_of, invited }
@@ -117,7 +117,7 @@ const only_for_the_office = """
   /_calls/yards/* except /_calls/yards/list /_calls/yards/one /_calls/yards/add
   """
 
-const only_for_planners = "/_calls/runs/* except /_calls/runs/one"
+const only_for_planners = "/_calls/approvals/* /_calls/runs/* except /_calls/runs/one"
 
 const only_for_drivers = "/_calls/reviews/* except /_calls/reviews/newest"
 
@@ -142,7 +142,7 @@ fn set_up_users(name: Str) -> Customer {
     staff: [copy admin, copy clerk],
     staff_only: [
       "/_calls/people/*", "/_calls/moderation/*", "/_calls/fleet/add", "/_calls/fleet/remove",
-      "/_calls/runs/add", "/_calls/runs/update", "/_calls/runs/remove",
+      "/_calls/runs/add", "/_calls/runs/update", "/_calls/runs/remove", "/_calls/approvals/*",
     ],
     refused: [
       (signed_out, "/_calls/account/me"),
@@ -180,6 +180,7 @@ fn use_each_feature(user: TestClient, admin: TestClient, name: Str) {
   delete_run(admin, admin.send(Server.runs.add(planned)))
   run_id = admin.send(Server.runs.add(planned))
   _ = admin.send(Server.runs.update(run_id, calls.Edit.of(planned, Plan { ..planned, length: 18 })))
+  approve_run(admin, run_id, "Fine, says {name}")
 }
 
 fn run_to(yard_id: Str, name: plan.RunName, driver_id: Str) -> Plan {

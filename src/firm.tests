@@ -7,6 +7,8 @@ import ../share/plan { Drop, Drops, Plan, RunDay }
 import ./people { dispatcher, driver, invited }
 import ./reviews { write_review }
 import ./yards { add_yard }
+import ./state { Reason }
+import ./approvals
 import ./fleet
 import ./run_answers { RunReport }
 import ./runs
@@ -63,4 +65,10 @@ pub fn Firm.edit_north(self, change: fn(edit Plan)) {
 
 pub fn delete_run(office: TestClient, id: Str) {
   office.send(Server.runs.remove(Seen.of(office.send(Server.runs.one(id)))))
+}
+
+// Approves it as it is now.
+pub fn approve_run(office: TestClient, id: Str, reason: Reason? = none) {
+  grounds = office.send(Server.approvals.briefing(id)).grounds
+  office.send(Server.approvals.approve(Seen.of(grounds), reason))
 }

@@ -8,6 +8,7 @@ import ../share/plan { Plan }
 import ./access
 import ./account
 import ./answers
+import ./approvals { Grounds }
 import ./fleet
 import ./moderation { Standing }
 import ./reviews
@@ -21,6 +22,8 @@ import ./yards
 pub type Call =
   | at_yard(id: Text, length: Length?, light: Light)
   | everywhere
+  | briefing(id: Text)
+  | approve(seen: Seen<Grounds>, reason: Reason?)
   | list_tankers
   | add_tanker(name: TankerName, length: Length)
   | remove_tanker(id: Text)
@@ -45,6 +48,8 @@ fn make_call(user: User, edit db: State, edit tx: Tx, call: Call) {
   match call {
     :at_yard(id, length, light) => _ = answers.yard_report(user, db, tx.members, id, length, light)
     :everywhere => _ = answers.everywhere(user, db)
+    :briefing(id) => _ = approvals.brief(user, db, tx.members, id)
+    :approve(seen, reason) => approvals.approve(user, edit db, edit tx, seen, reason)
     :list_tankers => _ = fleet.list(user, db)
     :add_tanker(name, length) => fleet.add(user, edit db, edit tx, name, length)
     :remove_tanker(id) => fleet.remove(user, edit db, id)

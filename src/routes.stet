@@ -4,6 +4,7 @@ import server/http
 import ./account
 import ./account_mail
 import ./answers
+import ./approvals
 import ./fleet
 import ./moderation
 import ./people
@@ -24,6 +25,7 @@ pub fn config() -> http.Config {
 pub fn add(edit router: backend.Router) {
   account.add_routes(edit router)
   answers.add_routes(edit router)
+  approvals.add_routes(edit router)
   fleet.add_routes(edit router)
   moderation.add_routes(edit router)
   people.add_routes(edit router)

@@ -2,13 +2,22 @@
 import time
 import server/backend { User }
 import ../share/fit { Length, Light, Verdict }
-import ../share/plan { Drop, Plan, worst }
+import ../share/plan { Drop, Plan, is_worse, worst }
 import ./access { may_see }
 import ./account
 import ./fleet { Tanker }
 import ./run_spec { are_true_drops, is_easy_throughout, is_true_line }
 import ./state { Run, State }
 import ./survey { Survey }
+
+// The first drop's `number` is 1.
+pub data DropName { key number: Int, yard_name: Text }
+
+// `by` is the approver's name.
+pub type Status =
+  | not_approved
+  | approved(by: Text, reason: Text?)
+  | check_again(drops: List<DropName>)
 
 // A run's line in a list. `driver` is their name.
 pub data Line {
@@ -19,6 +28,7 @@ pub data Line {
   driver_id: Text?,
   driver: Text,
   verdict: Verdict,
+  status: Status,
 }
 
 // `needs_daylight` says that it isn't easy, but would be by day. `is_reviewed` is only ever set for
@@ -52,6 +62,17 @@ export query one(user: User, db: State, id: Text) -> RunReport {
   // The harm would be to call a run easy, or to offer a tanker for it, when a drop isn't.
   claim if succeeds and result.line.verdict is :easy {
     is_easy_throughout(db, result.plan, result.plan.length)
+  }
+
+  // Or to call it approved while it has a warning that its approver wasn't shown.
+  claim if succeeds and result.line.status is :approved(_, _) {
+    db.run(id)?.approval is some(approval) and every drop in result.plan.drops {
+      every review_id: Text {
+        if run_spec.warning(db, drop, result.plan.length, review_id) is some(present) {
+          approval.warnings.has(present)
+        }
+      }
+    }
   }
 
   claim if succeeds {
@@ -94,7 +115,23 @@ pub fn line(db: State, survey: Survey, id: Str, saved: Run) -> Line {
     driver_id,
     driver: driver_id.map(it => account.name_of(db, it)) else "",
     verdict: worst(drops.map(drop => survey.verdict(drop, length))),
+    status: status(db, survey, saved),
   }
+}
+
+fn status(db: State, survey: Survey, saved: Run) -> Status {
+  approval = saved.approval else return :not_approved
+  Plan { length, drops, .. } = saved.plan
+  var to_check = List<DropName>()
+  for position, drop in drops {
+    if is_worse(survey.verdict(drop, length), approval.verdicts[position])
+      or survey.has_other_warning(drop, length, approval.warnings) {
+      to_check.push(DropName { number: position + 1, yard_name: survey.at(drop).name })
+    }
+  }
+
+  if not to_check.is_empty() { return :check_again(to_check) }
+  :approved(account.name_of(db, approval.by), approval.reason)
 }
 
 fn drop_answer(user: User, survey: Survey, saved: Run, drop: Drop) -> DropAnswer {

@@ -2,12 +2,15 @@
 // against this, so keep the two apart. None of it runs.
 import time
 import server/backend { User }
+import server/members { Members }
 import ../share/fit { Length, Trip, Verdict }
-import ../share/plan { Drop, Plan }
+import ../share/plan { Drop, Plan, is_worse }
 import ./access { is_driver }
-import ./answer_spec { saved_review, saved_verdict }
-import ./run_answers { DropAnswer, Line }
-import ./state { Run, State }
+import ./answer_spec { applies, lists_just, saved_review, saved_verdict }
+import ./approvals { Briefing, Grounds }
+import ./fingerprint { Fingerprint, fingerprint }
+import ./run_answers { DropAnswer, Line, Status }
+import ./state { Approval, Run, State }
 
 pub spec fn drop_verdict(db: State, drop: Drop, length: Length) -> Verdict {
   saved_verdict(db, drop.yard_id, Trip { length, light: drop.light })
@@ -33,6 +36,49 @@ pub spec fn has_reviewed(db: State, user: User, yard_id: Str, day: time.Date) ->
   }
 }
 
+spec fn warns(review: state.Review, drop: Drop, length: Length) -> Bool {
+  review.visit.rating is :difficult and applies(review, Trip { length, light: drop.light })
+}
+
+// The fingerprint of the review with this id, if it's one of this drop's warnings.
+pub spec fn warning(db: State, drop: Drop, length: Length, id: Text) -> Fingerprint? {
+  review = try saved_review(db, drop.yard_id, id)
+  if warns(review, drop, length) { fingerprint(id, review.visit) } else { none }
+}
+
+pub spec fn needs_check(db: State, plan: Plan, approval: Approval, position: Int) -> Bool {
+  drop = plan.drops[position]
+  is_worse(drop_verdict(db, drop, plan.length), approval.verdicts[position]) or any id: Text {
+    warning(db, drop, plan.length, id) is some(present) and not approval.warnings.has(present)
+  }
+}
+
+// Whether these are just the drops that need checking, among the first `count`.
+pub spec fn names_just(db: State, plan: Plan, approval: Approval, count: Int, named: [run_answers.DropName]) -> Bool {
+  (every name in named {
+    1 <= name.number <= count
+      and needs_check(db, plan, approval, name.number - 1)
+      and db.yards.row(plan.drops[name.number - 1].yard_id)?.name == name.yard_name
+  })
+    and (every position in 0..count {
+      if needs_check(db, plan, approval, position) {
+        any name in named { name.number == position + 1 }
+      }
+    })
+}
+
+pub spec fn is_true_status(db: State, saved: Run, status: Status) -> Bool {
+  approval = saved.approval else return status is :not_approved
+  count = saved.plan.drops.size
+  if any position in 0..count { needs_check(db, saved.plan, approval, position) } {
+    status is :check_again(named) and names_just(db, saved.plan, approval, count, named)
+  } else {
+    status is :approved(by, reason)
+      and by == (db.names.row(approval.by) else "")
+      and reason == approval.reason
+  }
+}
+
 pub spec fn is_true_line(db: State, saved: Run, line: Line) -> Bool {
   plan = saved.plan
   line.name == plan.name
@@ -41,6 +87,7 @@ pub spec fn is_true_line(db: State, saved: Run, line: Line) -> Bool {
     and line.driver_id == plan.driver_id
     and line.driver == (if plan.driver_id is some(id) { db.names.row(id) else "" } else { "" })
     and line.verdict == run_verdict(db, plan)
+    and is_true_status(db, saved, line.status)
 }
 
 pub spec fn is_true_drop(db: State, user: User, plan: Plan, drop: Drop, shown: DropAnswer) -> Bool {
@@ -58,4 +105,39 @@ pub spec fn is_true_drop(db: State, user: User, plan: Plan, drop: Drop, shown: D
 pub spec fn are_true_drops(db: State, user: User, plan: Plan, shown: [DropAnswer]) -> Bool {
   shown.size == plan.drops.size
     and every i in 0..shown.size { is_true_drop(db, user, plan, plan.drops[i], shown[i]) }
+}
+
+// Whether these are the run, its drops' answers and its warnings as they are now.
+pub spec fn are_present_grounds(db: State, grounds: Grounds) -> Bool {
+  saved = db.run(grounds.id) else return false
+  Plan { length, drops, .. } = saved.plan
+  grounds.plan == saved.plan
+    and grounds.approval_id == saved.approval?.id
+    and grounds.verdicts == drops.map(drop => drop_verdict(db, drop, length))
+    and every listed: Text {
+      grounds.warnings.has(listed)
+        == (any drop in drops { any id: Text { warning(db, drop, length, id) == listed } })
+    }
+}
+
+// Whether an approver is sent each drop's answer and all its warnings, and will decide on just
+// those.
+pub spec fn is_true_briefing(
+  db: State,
+  accounts: Members,
+  user: User,
+  id: Str,
+  briefing: Briefing,
+) -> Bool {
+  saved = db.run(id) else return false
+  plan = saved.plan
+  briefing.grounds.id == id
+    and are_present_grounds(db, briefing.grounds)
+    and briefing.report.plan == plan
+    and is_true_line(db, saved, briefing.report.line)
+    and are_true_drops(db, user, plan, briefing.report.drops)
+    and (every drop in plan.drops { any sent in briefing.warnings { sent.drop == drop } })
+    and (every sent in briefing.warnings {
+      lists_just(db, accounts, user, sent.drop.yard_id, sent.reviews, review => warns(review, sent.drop, plan.length))
+    })
 }

@@ -65,8 +65,10 @@ export mutation update(
       and (old db).lists_yards_of(typed)
       and (typed.driver_id == was.plan.driver_id or may_be_chosen(old tx.members, typed.driver_id)))
   claim if succeeds and before is some(was) {
+    is_only_relabeled = result == Plan { ..was.plan, name: result.name, day: result.day, driver_id: result.driver_id }
+    approval = if is_only_relabeled { was.approval } else { none }
     result == change.over(was.plan)
-      and db.run(id) == state.Run { plan: result }
+      and db.run(id) == state.Run { plan: result, approval }
       and is_only_change(db, old db, id)
   }
 
@@ -74,7 +76,8 @@ export mutation update(
   plan = change.over(saved.plan)
   check_yards(db, plan)
   if plan.driver_id != saved.plan.driver_id { check_driver(tx.members, plan.driver_id) }
-  db.runs.put(id, state.Run { plan }.to_row())
+  approval = if plan.has_same_trips(saved.plan) { saved.approval } else { none }
+  db.runs.put(id, state.Run { plan, approval }.to_row())
   plan
 }
 

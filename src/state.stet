@@ -6,8 +6,9 @@ import server/members
 import server/private_rows { Private }
 import server/saved_state
 import server/store
-import ../share/fit { Length, Note, Visit }
+import ../share/fit { Length, Note, Verdict, Visit }
 import ../share/plan { Plan }
+import ./fingerprint { Fingerprint }
 import ./roles { Role }
 
 // A form shows the message that follows each `where`.
@@ -105,7 +106,17 @@ pub type TankerName = Text
 
 pub data Tanker { name: TankerName, length: Length }
 
-pub data Run { plan: Plan }
+// `by` is its approver's id. They were shown `verdicts`, which has each drop's, and `warnings`.
+pub data Approval {
+  id: Text,
+  by: Text,
+  reason: Reason?,
+  verdicts: List<Verdict>,
+  warnings: Set<Fingerprint>,
+}
+
+pub data Run { plan: Plan, approval: Approval? = none }
+  where approval is none or approval?.verdicts.size == plan.drops.size
 
 // A run changes hands, so the office owns its row, and access.stet says who may read it.
 pub fn Run.to_row(self) -> Private<Run> { Private("office", self) }
@@ -411,6 +422,22 @@ pub State is saved_state.Stored {
 
     kept_listed = tx.keeps_rule("a run only goes to yards that are listed", has_listed_yards)
     proved require kept_listed
+
+    // Otherwise a run could show "Approved" for trips that its approver never saw.
+    is_as_approved = runs.all_changes(before.runs, (_, old_row, new_row) => {
+      row = new_row else return true
+      run = row.read(private_rows.read_as(row.owner)) else return false
+      approval = run.approval else return true
+      earlier = old_row else return false
+      was = earlier.read(private_rows.read_as(earlier.owner)) else return false
+      was.plan.length == run.plan.length
+        and was.plan.drops == run.plan.drops
+        and (was.approval == approval or approval.by == tx.user_id)
+    })
+
+    kept_approvals =
+      tx.keeps_rule("an approval is its approver's, for one length and drops", is_as_approved)
+    proved require kept_approvals
 
     today = (copy tx.user_id, time.date(tx.now))
     adds_review = not reviews.all_changes(before.reviews, (_, old_row, _) => old_row is not none)

@@ -288,6 +288,32 @@ test "a run only goes to yards that are listed" {
   expect not is_allowed("dee", :admin, current => current.runs.put(each("north", "new"), lost))
 }
 
+fn approved_by(user_id: Str) -> Run {
+  approval = Approval { id: "1", by: user_id, reason: none, verdicts: [:easy], warnings: Set() }
+  Run { ..run_to("dock"), approval }
+}
+
+test "an approval is in its approver's own name, and a new run has none" {
+  (id, approver) = (each("north", "new"), each("dee", "eve"))
+  expect is_allowed("dee", :admin, current => current.runs.put(id, approved_by(approver).to_row()))
+    == (id == "north" and approver == "dee")
+}
+
+test "an approval outlasts a new name, but not a new length or drops" {
+  was = approved_by(each("dee", "eve"))
+  var before = State {}
+  for id in ["dock", "ash"] { before.yards.insert(id, yard_named(id)) }
+  before.runs.insert("north", was.to_row())
+  (plan, is_kept) = each(
+    (Plan { ..was.plan, name: "South" }, true),
+    (Plan { ..was.plan, length: 10 }, false),
+    (run_to("ash").plan, false),
+  )
+  var after = copy before
+  after.runs.put("north", Run { ..was, plan }.to_row())
+  expect passes_rules(before, after, "dee", :dispatcher) == is_kept
+}
+
 // Returns whether Dee's change may take her count of runs for today from `was` to `now`.
 fn may_count_run(is_added: Bool, was: Int, now: Int) -> Bool {
   var before = State {}

@@ -2,22 +2,36 @@
 // go there.
 import time
 import server/backend { User }
-import ../share/fit { Length, Verdict }
+import ../share/fit { Length, Verdict, Visit }
 import ../share/limits { Outlook }
 import ../share/plan { Drop, Plan }
 import ./access { is_let_in }
-import ./answer_spec { saved_verdict }
+import ./answer_spec { saved_review, saved_verdict }
+import ./fingerprint { Fingerprint, fingerprint }
 import ./run_spec { has_reviewed }
 import ./state { State }
 
+pub data Difficulty { visit: Visit, fingerprint: Fingerprint }
+
 // `own_days` has the dates of the user's own reviews.
-pub data Findings { name: Text, outlook: Outlook, own_days: List<time.Date> }
+pub data Findings { name: Text, outlook: Outlook, difficulties: List<Difficulty>, own_days: List<time.Date> }
 
 pub type Survey { yards: Map<Text, Findings> }
 
 spec fn Findings.are_true(self, db: State, user: User, yard_id: Str) -> Bool {
   db.yards.row(yard_id)?.name == @name
     and (every trip: fit.Trip { @outlook.verdict(trip) == saved_verdict(db, yard_id, trip) })
+    and (every id: Text {
+      if saved_review(db, yard_id, id) is some(saved) and saved.visit.rating is :difficult {
+        @difficulties.has(Difficulty { visit: saved.visit, fingerprint: fingerprint(id, saved.visit) })
+      }
+    })
+    and (every found in @difficulties {
+      found.visit.rating is :difficult and any id: Text {
+        saved_review(db, yard_id, id)?.visit == found.visit
+          and found.fingerprint == fingerprint(id, found.visit)
+      }
+    })
     and (every day: time.Date { @own_days.has(day) == has_reviewed(db, user, yard_id, day) })
 }
 
@@ -52,8 +66,14 @@ fn findings(db: State, user: User, yard_id: Str) -> Findings {
   Findings {
     name: access.yard(db, user, yard_id, :look).name,
     outlook: limits.outlook(state.counted(saved)),
+    difficulties: stored.filter_map(((id, row)) => difficulty(id, access.read_review(user, row).visit)),
     own_days: own.map(((_, row)) => access.read_review(user, row).visit.day),
   }
+}
+
+fn difficulty(review_id: Str, visit: Visit) -> Difficulty? {
+  if visit.rating is :easy { return none }
+  Difficulty { visit, fingerprint: fingerprint(review_id, visit) }
 }
 
 pub fn Survey.at(self, drop: Drop) -> read Findings {
@@ -62,4 +82,13 @@ pub fn Survey.at(self, drop: Drop) -> read Findings {
 
 pub fn Survey.verdict(self, drop: Drop, length: Length) -> Verdict {
   @at(drop).outlook.verdict(drop.trip(length))
+}
+
+pub fn Survey.warnings(self, drop: Drop, length: Length) -> List<Fingerprint> {
+  @at(drop).difficulties.filter_map(it => if it.visit.speaks_for(drop.trip(length)) { it.fingerprint } else { none })
+}
+
+pub fn Survey.has_other_warning(self, drop: Drop, length: Length, known: Set<Fingerprint>) -> Bool {
+  trip = drop.trip(length)
+  @at(drop).difficulties.any(it => it.visit.speaks_for(trip) and not known.has(it.fingerprint))
 }

@@ -1,0 +1,122 @@
+// Approving a run, and what its approver is shown first.
+import calls { CallError, Seen }
+import server/backend { Request, Tx, User }
+import server/members { Members }
+import server/saved_state
+import ../share/fit { Length, Verdict }
+import ../share/plan { Drop, Plan, worst }
+import ./access { is_office }
+import ./answers
+import ./fingerprint { Fingerprint }
+import ./reviews { Review }
+import ./run_answers { RunReport }
+import ./run_spec { are_present_grounds, is_true_briefing }
+import ./runs
+import ./state { Approval, Reason, Run, State, database }
+import ./survey { Survey }
+
+// What an approver decides on. `verdicts` has each drop's, and `warnings` has those of them all.
+pub data Grounds {
+  key id: Text,
+  plan: Plan,
+  approval_id: Text?,
+  verdicts: List<Verdict>,
+  warnings: Set<Fingerprint>,
+}
+
+pub data Warnings { drop: Drop, reviews: List<Review> }
+
+// A drop that's repeated is only in `warnings` once.
+pub data Briefing { report: RunReport, warnings: List<Warnings>, grounds: Grounds }
+
+// A query that takes the State can't read the accounts, which have the drivers' addresses. So this
+// claim gets both from the call that it makes.
+export query briefing(request: Request, user: User, id: Text) -> Briefing {
+  claim before brief(caller, db, accounts, run_id) {
+    state.was_just_read(db, accounts) and (caller, run_id) == (user, id)
+  }
+
+  claim if succeeds {
+    is_office(user)
+      and any brief(_, db, accounts) returned _ { is_true_briefing(db, accounts, user, id, result) }
+  }
+
+  // It can also fail because the store is too busy to be read, which isn't a refusal.
+  claim fails == (saved_state.Database.read failed)
+  claim if fails CallError(refusal) { brief failed CallError(refusal) }
+
+  accounts = database.members()
+  database.read(request, db => brief(user, db, accounts, id))
+}
+
+pub fn brief(user: User, db: State, accounts: Members, id: Text) -> Briefing {
+  claim if db.has_every_planned_yard() { succeeds == (is_office(user) and db.run(id) is not none) }
+  claim if succeeds {
+    is_office(user) and is_true_briefing(db, accounts, user, id, result)
+  }
+
+  saved = access.run(db, user, id, :plan_runs)
+  drops = Set.of(saved.plan.drops).keys()
+  Briefing {
+    report: run_answers.one(user, db, id),
+    warnings: drops.map(drop => warnings_at(user, db, accounts, drop, saved.plan.length)),
+    grounds: grounds(user, db, id, saved),
+  }
+}
+
+fn warnings_at(user: User, db: State, accounts: Members, drop: Drop, length: Length) -> Warnings {
+  report = answers.yard_report(user, db, accounts, drop.yard_id, length, drop.light)
+  answer = report.answer else panic("it was given a length")
+  Warnings { drop, reviews: answer.behind.filter(review => review.visit.rating is :difficult) }
+}
+
+fn grounds(user: User, db: State, id: Str, saved: Run) -> Grounds {
+  plan = saved.plan
+  survey = Survey(db, user, [plan])
+  Grounds {
+    id,
+    plan,
+    approval_id: saved.approval?.id,
+    verdicts: plan.drops.map(drop => survey.verdict(drop, plan.length)),
+    warnings: Set.of(plan.drops.flat_map(drop => survey.warnings(drop, plan.length))),
+  }
+}
+
+export mutation approve(
+  user: User,
+  edit db: State,
+  edit tx: Tx,
+  seen: Seen<Grounds>,
+  reason: Reason?,
+) {
+  spec shown = seen.value
+  spec is_allowed = is_office(user)
+    and are_present_grounds(old db, shown)
+    and (reason is not none or run_spec.is_easy_throughout(old db, shown.plan, shown.plan.length))
+  claim if succeeds { is_allowed } else { not (is_allowed and (old db).has_every_planned_yard()) }
+
+  // What's saved is what they were shown, so any other warning has the run checked again.
+  claim if succeeds {
+    db.run(shown.id) is some(saved)
+      and saved.plan == shown.plan
+      and saved.approval is some(given)
+      and (given.by, given.reason) == (user.id, reason)
+      and given.verdicts == shown.verdicts
+      and given.warnings == shown.warnings
+      and runs.is_only_change(db, old db, shown.id)
+  }
+
+  id = seen.value.id
+  present = grounds(user, db, id, access.run(db, user, id, :plan_runs))
+  seen.check_unchanged(
+    present,
+    message: "This run, an answer or a warning has changed since you saw it. Read it again.",
+  )
+  Grounds { plan, verdicts, warnings, .. } = present
+  if reason is none and worst(verdicts) is not :easy {
+    fail calls.invalid("This run isn't easy, so give a reason for approving it.", field: "reason")
+  }
+
+  approval = Approval { id: tx.new_id(), by: user.id, reason, verdicts, warnings }
+  db.runs.put(id, Run { plan, approval }.to_row())
+}

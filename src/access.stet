@@ -1,5 +1,6 @@
 // Who may do what. Queries and mutations ask these functions, and don't test the user themselves.
 import calls
+import time
 import server/backend { User }
 import server/members { Members }
 import server/private_rows { Private }
@@ -199,4 +200,38 @@ pub fn run(db: State, user: User, id: Str, action: Action) -> Run {
   permit(user.role, action)
   if db.runs.get(id) is some(stored) and read_run(user, stored) is some(saved) { return saved }
   fail calls.not_found("That run isn't on your list.")
+}
+
+// The runs that the user may see from this day on, with their ids.
+pub fn coming_runs(db: State, user: User, today: time.Date) -> List<(Text, Run)> {
+  permit(user.role, :look)
+  stored = if is_permitted(user.role, :plan_runs) {
+    db.runs.all_by(it => it.day).from(today).to_list()
+  } else {
+    db.runs.all_by(it => it.driver_day).under(user.id).from((user.id, today)).to_list()
+  }
+
+  stored.filter_map(((id, row)) => with_id(user, id, row))
+}
+
+// A page of those from before it, with the latest first.
+pub fn earlier_runs(
+  db: State,
+  user: User,
+  today: time.Date,
+  cursor: Str,
+  limit: Int,
+) -> store.Page<(Text, Run)> {
+  permit(user.role, :look)
+  if is_permitted(user.role, :plan_runs) {
+    all = db.runs.all_by(it => it.day).before(today)
+    all.reversed().page(cursor, limit, (id, row) => with_id(user, id, row))
+  } else {
+    own = db.runs.all_by(it => it.driver_day).under(user.id).before((user.id, today))
+    own.reversed().page(cursor, limit, (id, row) => with_id(user, id, row))
+  }
+}
+
+fn with_id(user: User, id: Str, stored: Private<Run>) -> (Text, Run)? {
+  (Text(id), try read_run(user, stored))
 }

@@ -3,7 +3,7 @@ import calls { Edit, Seen }
 import time
 import server/scenarios { TestClient }
 import ../share/fit { Light, visit }
-import ../share/plan { Drop, Drops, Plan, RunDay }
+import ../share/plan { Drop, Drops, Plan, RunDay, RunName }
 import ./people { dispatcher, driver, invited }
 import ./reviews { write_review }
 import ./yards { add_yard }
@@ -61,6 +61,12 @@ pub fn Firm.edit_north(self, change: fn(edit Plan)) {
   var now = copy was
   change(edit now)
   _ = @dee.send(Server.runs.update(@north, Edit.of(was, now)))
+}
+
+// Dee plans a run to Harbor Road in daylight, at 16.5 m. Returns its id.
+pub fn Firm.plan_run(self, name: RunName, day: RunDay, driver_id: Text? = none) -> Text {
+  drops: Drops = [drop(@harbor, :daylight)]
+  @dee.send(Server.runs.add(Plan { name, day, length: 16.5, driver_id, drops }))
 }
 
 pub fn delete_run(office: TestClient, id: Str) {

@@ -1,6 +1,7 @@
 // Proves that someone who is waiting to be let in learns nothing about the yards, the fleet, the
 // reviews or the runs, not even from how they're refused. None of this runs.
 import calls { CallError, Edit, Seen }
+import time
 import server/backend { Tx, User }
 import ../share/fit { Length, Light, Visit }
 import ../share/listing { Listing }
@@ -13,6 +14,7 @@ import ./fleet
 import ./moderation { Standing }
 import ./reviews
 import ./run_answers
+import ./run_lists
 import ./runs
 import ./state { Reason, State, TankerName }
 import ./yards
@@ -34,6 +36,9 @@ pub type Call =
   | update_review(id: Text, change: Edit<Visit>)
   | remove_review(seen: Seen<reviews.Report>)
   | run_report(id: Text)
+  | coming_runs(today: time.Date)
+  | count_to_check(today: time.Date)
+  | earlier_runs(today: time.Date, before: Text?)
   | one_run(id: Text)
   | add_run(plan: Plan)
   | update_run(id: Text, change: Edit<Plan>)
@@ -61,6 +66,9 @@ fn make_call(user: User, edit db: State, edit tx: Tx, call: Call) {
     :update_review(id, change) => _ = reviews.update(user, edit db, edit tx, id, change)
     :remove_review(seen) => reviews.remove(user, edit db, seen)
     :run_report(id) => _ = run_answers.one(user, db, id)
+    :coming_runs(today) => _ = run_lists.coming(user, db, today)
+    :count_to_check(today) => _ = run_lists.count_to_check(user, db, today)
+    :earlier_runs(today, before) => _ = run_lists.earlier(user, db, today, before)
     :one_run(id) => _ = runs.one(user, db, id)
     :add_run(plan) => _ = runs.add(user, edit db, edit tx, plan)
     :update_run(id, change) => _ = runs.update(user, edit db, edit tx, id, change)

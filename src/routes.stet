@@ -11,6 +11,7 @@ import ./people
 import ./reset
 import ./reviews
 import ./run_answers
+import ./run_lists
 import ./runs
 import ./state { database }
 import ./yards
@@ -32,6 +33,7 @@ pub fn add(edit router: backend.Router) {
   reset.add_routes(edit router)
   reviews.add_routes(edit router)
   run_answers.add_routes(edit router)
+  run_lists.add_routes(edit router)
   runs.add_routes(edit router)
   yards.add_routes(edit router)
   backend.add_sign_out(edit router, database)

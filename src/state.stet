@@ -123,11 +123,18 @@ pub fn Run.to_row(self) -> Private<Run> { Private("office", self) }
 
 pub spec fn run_in(stored: Private<Run>) -> Run? { stored.read(private_rows.read_as(stored.owner)) }
 
-pub data RunIndexes { yard: store.Index<Text> }
+pub data RunIndexes {
+  yard: store.Index<Text>,
+  day: store.Index<time.Date>,
+  driver_day: store.Index<(Text, time.Date)>,
+}
 
 pub RunIndexes is store.Indexes<Text, Private<Run>> {
   fn add_keys(edit self, _id: Text, stored: Private<Run>) {
-    for drop in stored.read_for_index(@yard).plan.drops { @yard.add(drop.yard_id) }
+    plan = stored.read_for_index(@day).plan
+    for drop in plan.drops { @yard.add(drop.yard_id) }
+    @day.add(plan.day)
+    if plan.driver_id is some(driver_id) { @driver_day.add((driver_id, plan.day)) }
   }
 }
 

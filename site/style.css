@@ -22,7 +22,9 @@ fieldset[name=code] { display: contents }
 /* Layout */
 .account-link { display: flex; align-items: center; gap: 0.5rem; color: inherit; text-decoration: none }
 .feed { width: 100%; max-width: 44rem; margin-inline: auto }
-.reviews { display: grid; gap: 0.75rem; align-content: start; padding: 0; list-style: none }
+.back { display: inline-flex; align-items: center; gap: 0.25rem; text-decoration: none }
+.reviews, .drops { display: grid; gap: 0.75rem; align-content: start; padding: 0; list-style: none }
+.drops { counter-reset: drop }
 .written { white-space: pre-line; overflow-wrap: anywhere }
 .bar-cell { width: 42%; padding-block: 0.75rem 0.5rem }
 /* These hold names, which may have no space to break at. */

@@ -2,7 +2,7 @@
 import calls
 import time
 import server/backend { User }
-import server/members { Members }
+import server/members { Member, Members }
 import server/private_rows { Private }
 import server/store
 import ./answer_spec
@@ -193,6 +193,13 @@ pub fn read_run(user: User, stored: Private<Run>) -> Run? {
 
 pub fn is_driver_of(user: User, saved: Run) -> Bool {
   is_permitted(user.role, :review) and saved.plan.driver_id == user.id
+}
+
+// The accounts whose runs the user may see.
+pub fn people_on_runs(accounts: Members, user: User) -> List<Member> {
+  permit(user.role, :look)
+  accounts.list().items
+    .filter(member => is_permitted(user.role, :plan_runs) or member.id == user.id)
 }
 
 // Another driver's run is refused just as one that doesn't exist is.

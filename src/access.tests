@@ -117,7 +117,8 @@ const only_for_the_office = """
   /_calls/yards/* except /_calls/yards/list /_calls/yards/one /_calls/yards/add
   """
 
-const only_for_planners = "/_calls/approvals/* /_calls/runs/* except /_calls/runs/one"
+const only_for_planners =
+  "/_calls/approvals/* /_calls/runs/* except /_calls/runs/one /_calls/runs/drivers"
 
 const only_for_drivers = "/_calls/reviews/* except /_calls/reviews/newest"
 

@@ -39,6 +39,7 @@ pub type Call =
   | coming_runs(today: time.Date)
   | count_to_check(today: time.Date)
   | earlier_runs(today: time.Date, before: Text?)
+  | drivers
   | one_run(id: Text)
   | add_run(plan: Plan)
   | update_run(id: Text, change: Edit<Plan>)
@@ -69,6 +70,7 @@ fn make_call(user: User, edit db: State, edit tx: Tx, call: Call) {
     :coming_runs(today) => _ = run_lists.coming(user, db, today)
     :count_to_check(today) => _ = run_lists.count_to_check(user, db, today)
     :earlier_runs(today, before) => _ = run_lists.earlier(user, db, today, before)
+    :drivers => _ = runs.enabled_drivers(user, db, tx.members)
     :one_run(id) => _ = runs.one(user, db, id)
     :add_run(plan) => _ = runs.add(user, edit db, edit tx, plan)
     :update_run(id, change) => _ = runs.update(user, edit db, edit tx, id, change)

@@ -125,7 +125,7 @@ fn status(db: State, survey: Survey, saved: Run) -> Status {
   var to_check = List<DropName>()
   for position, drop in drops {
     if is_worse(survey.verdict(drop, length), approval.verdicts[position])
-      or survey.has_other_warning(drop, length, approval.warnings) {
+        or survey.has_other_warning(drop, length, approval.warnings) {
       to_check.push(DropName { number: position + 1, yard_name: survey.at(drop).name })
     }
   }

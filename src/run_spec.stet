@@ -54,7 +54,13 @@ pub spec fn needs_check(db: State, plan: Plan, approval: Approval, position: Int
 }
 
 // Whether these are just the drops that need checking, among the first `count`.
-pub spec fn names_just(db: State, plan: Plan, approval: Approval, count: Int, named: [run_answers.DropName]) -> Bool {
+pub spec fn names_just(
+  db: State,
+  plan: Plan,
+  approval: Approval,
+  count: Int,
+  named: [run_answers.DropName],
+) -> Bool {
   (every name in named {
     1 <= name.number <= count
       and needs_check(db, plan, approval, name.number - 1)
@@ -115,8 +121,9 @@ pub spec fn are_present_grounds(db: State, grounds: Grounds) -> Bool {
     and grounds.approval_id == saved.approval?.id
     and grounds.verdicts == drops.map(drop => drop_verdict(db, drop, length))
     and every listed: Text {
-      grounds.warnings.has(listed)
-        == (any drop in drops { any id: Text { warning(db, drop, length, id) == listed } })
+      grounds.warnings.has(listed) == (any drop in drops {
+        any id: Text { warning(db, drop, length, id) == listed }
+      })
     }
 }
 
@@ -136,8 +143,17 @@ pub spec fn is_true_briefing(
     and briefing.report.plan == plan
     and is_true_line(db, saved, briefing.report.line)
     and are_true_drops(db, user, plan, briefing.report.drops)
-    and (every drop in plan.drops { any sent in briefing.warnings { sent.drop == drop } })
+    and (every drop in plan.drops {
+      any sent in briefing.warnings { sent.drop == drop }
+    })
     and (every sent in briefing.warnings {
-      lists_just(db, accounts, user, sent.drop.yard_id, sent.reviews, review => warns(review, sent.drop, plan.length))
+      lists_just(
+        db,
+        accounts,
+        user,
+        sent.drop.yard_id,
+        sent.reviews,
+        review => warns(review, sent.drop, plan.length),
+      )
     })
 }

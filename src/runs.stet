@@ -3,10 +3,11 @@ import calls { Edit, Seen }
 import server/backend { Tx, User }
 import server/members { Members }
 import ../share/plan { Plan }
-import ./access { is_office, may_see }
+import ./access { is_let_in, is_office, may_see }
+import ./account
 import ./daily_limits
 import ./roles { Role }
-import ./state { State }
+import ./state { State, database }
 
 pub data Run { key id: Text, plan: Plan }
 
@@ -15,6 +16,27 @@ export query one(user: User, db: State, id: Text) -> Run {
   claim if succeeds { result.id == id and db.run(id)?.plan == result.plan }
 
   Run { id, plan: access.run(db, user, id, :look).plan }
+}
+
+pub data Driver { key id: Text, name: Text, email: Text }
+
+// The enabled drivers, of whom a driver gets only themselves. This reads the accounts, so it's kept
+// apart from the runs, whose queries then run again only when something is saved.
+export query drivers(user: User) -> List<Driver> {
+  enabled_drivers(user, database.state(), database.members())
+}
+
+pub fn enabled_drivers(user: User, db: State, accounts: Members) -> List<Driver> {
+  claim succeeds == is_let_in(user)
+  claim if succeeds and not is_office(user) {
+    every driver in result { driver.id == user.id }
+  }
+
+  access.people_on_runs(accounts, user).filter(is_enabled_driver).map(member => Driver {
+    id: member.id,
+    name: account.name_of(db, member.id),
+    email: member.name,
+  })
 }
 
 // Whether all that's saved is as it was, apart from the run with this id.
@@ -65,7 +87,8 @@ export mutation update(
       and (old db).lists_yards_of(typed)
       and (typed.driver_id == was.plan.driver_id or may_be_chosen(old tx.members, typed.driver_id)))
   claim if succeeds and before is some(was) {
-    is_only_relabeled = result == Plan { ..was.plan, name: result.name, day: result.day, driver_id: result.driver_id }
+    is_only_relabeled = result
+      == Plan { ..was.plan, name: result.name, day: result.day, driver_id: result.driver_id }
     approval = if is_only_relabeled { was.approval } else { none }
     result == change.over(was.plan)
       and db.run(id) == state.Run { plan: result, approval }

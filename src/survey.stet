@@ -14,7 +14,12 @@ import ./state { State }
 pub data Difficulty { visit: Visit, fingerprint: Fingerprint }
 
 // `own_days` has the dates of the user's own reviews.
-pub data Findings { name: Text, outlook: Outlook, difficulties: List<Difficulty>, own_days: List<time.Date> }
+pub data Findings {
+  name: Text,
+  outlook: Outlook,
+  difficulties: List<Difficulty>,
+  own_days: List<time.Date>,
+}
 
 pub type Survey { yards: Map<Text, Findings> }
 
@@ -23,7 +28,10 @@ spec fn Findings.are_true(self, db: State, user: User, yard_id: Str) -> Bool {
     and (every trip: fit.Trip { @outlook.verdict(trip) == saved_verdict(db, yard_id, trip) })
     and (every id: Text {
       if saved_review(db, yard_id, id) is some(saved) and saved.visit.rating is :difficult {
-        @difficulties.has(Difficulty { visit: saved.visit, fingerprint: fingerprint(id, saved.visit) })
+        @difficulties.has(Difficulty {
+          visit: saved.visit,
+          fingerprint: fingerprint(id, saved.visit),
+        })
       }
     })
     and (every found in @difficulties {
@@ -66,7 +74,9 @@ fn findings(db: State, user: User, yard_id: Str) -> Findings {
   Findings {
     name: access.yard(db, user, yard_id, :look).name,
     outlook: limits.outlook(state.counted(saved)),
-    difficulties: stored.filter_map(((id, row)) => difficulty(id, access.read_review(user, row).visit)),
+    difficulties: stored.filter_map(
+      ((id, row)) => difficulty(id, access.read_review(user, row).visit)
+    ),
     own_days: own.map(((_, row)) => access.read_review(user, row).visit.day),
   }
 }
@@ -85,7 +95,8 @@ pub fn Survey.verdict(self, drop: Drop, length: Length) -> Verdict {
 }
 
 pub fn Survey.warnings(self, drop: Drop, length: Length) -> List<Fingerprint> {
-  @at(drop).difficulties.filter_map(it => if it.visit.speaks_for(drop.trip(length)) { it.fingerprint } else { none })
+  @at(drop).difficulties
+    .filter_map(it => if it.visit.speaks_for(drop.trip(length)) { it.fingerprint } else { none })
 }
 
 pub fn Survey.has_other_warning(self, drop: Drop, length: Length, known: Set<Fingerprint>) -> Bool {

@@ -8,6 +8,7 @@ import ./new_review_screen
 import ./people_screen
 import ./reset_screens
 import ./reviews_screen
+import ./run_screen
 import ./welcome { Refusal, Welcome }
 import ./yard_screen
 import ./yards_screen

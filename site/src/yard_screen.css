@@ -1,4 +1,3 @@
-.back { display: inline-flex; align-items: center; gap: 0.25rem; text-decoration: none }
 .yard-notes { display: flex; gap: 0.5rem; max-width: 50rem }
 .yard-notes :global(svg) { flex: none; margin-block-start: 0.2em; color: var(--muted-foreground) }
 

@@ -1,0 +1,86 @@
+// What one run's screen shows.
+import test_tabs { BrowserTab, becomes_true, css }
+import server/scenarios
+import ../share/fit { visit }
+import ./account { joined, signed_in }
+import ./firm { approve_run, drop, set_up_firm }
+import ./main { play }
+import ./reviews { write_review }
+import ./people
+
+with scenarios, test_tabs
+
+// The run's answer, and then what's said about tankers.
+fn banner(tab: BrowserTab) -> Text { tab.texts(css(".run-answer :is(h2, p, li)")).join(" | ") }
+
+fn drops(tab: BrowserTab) -> List<Text> { tab.texts(css(".drop")) }
+
+test "a run shows each drop's answer, its own, and the tankers that would be easy" {
+  play(() => {
+    firm = set_up_firm()
+    tab = firm.dee.open_tab("/runs/{firm.north}")
+    expect tab.texts(css("h1, .particulars, .approval"))
+      == ["North", "Mar 2, 2027 · 16.5 m · Ann", "Not approved"]
+    expect banner(tab) == "Easy | Every drop is easy at 16.5 m."
+    expect drops(tab) == ["Mill Lane Dark Easy", "Harbor Road Daylight Easy"]
+
+    firm.edit_north(plan => plan.drops = [drop(firm.mill, :dark), drop(firm.harbor, :dark)])
+    expect becomes_true(1s, () => banner(tab).starts_with("Unknown"))
+    expect banner(tab)
+      == "Unknown | These tankers would be easy at every drop: | Short (13.6 m) | Rigid (10 m)"
+    expect drops(tab)[1] == "Harbor Road Dark Unknown It would be easy in daylight."
+
+    firm.edit_north(
+      plan => plan.drops = plan.drops + [drop(firm.quarry, :daylight), drop(firm.farm, :daylight)]
+    )
+    expect becomes_true(1s, () => drops(tab).size == 4)
+    expect banner(tab) == "Difficult | No tanker in the fleet would be easy at every drop."
+  })
+}
+
+test "a drop leads to the reviews behind its answer" {
+  play(() => {
+    firm = set_up_firm()
+    tab = firm.ann.open_tab("/runs/{firm.north}")
+    tab.click("Mill Lane")
+    expect tab.texts(css(".question, .behind strong"))
+      == ["for 16.5 m in the dark", "18 m in the dark"]
+  })
+}
+
+test "a run says who approved it, and then which drops to check again, without a reload" {
+  play(() => {
+    firm = set_up_firm()
+    approve_run(firm.dee, firm.north, "As usual")
+    tab = firm.ann.open_tab("/runs/{firm.north}")
+    expect tab.texts(css(".approval")) == ["Approved by Dee: As usual"]
+    _ = write_review(firm.bo, firm.harbor, visit(:difficult, 16.5, :daylight))
+    expect becomes_true(
+      1s,
+      () => tab.texts(css(".approval")) == ["Check again Harbor Road (drop 2)"],
+    )
+  })
+}
+
+test "a run says so once its driver is disabled, or given another role" {
+  is_disabled = each(true, false)
+  play(() => {
+    firm = set_up_firm()
+    tab = firm.dee.open_tab("/runs/{firm.north}")
+    if is_disabled {
+      firm.dee.send(Server.people.set_disabled(firm.ann_id, true))
+    } else {
+      signed_in("admin").send(Server.people.set_role(firm.ann_id, :dispatcher))
+    }
+
+    expect becomes_true(3s, () => tab.has_text(css(".particulars"), "Ann is no longer available"))
+  })
+}
+
+test "a run's address shows nothing to another driver, or to someone who is waiting" {
+  play(() => {
+    firm = set_up_firm()
+    expect firm.bo.open_tab("/runs/{firm.north}").is_visible("That run isn't on your list.")
+    expect not joined("mal").open_tab("/runs/{firm.north}").screen().contains("North")
+  })
+}

@@ -9,6 +9,7 @@ import ./people_screen
 import ./reset_screens
 import ./reviews_screen
 import ./run_screen
+import ./runs_screen
 import ./welcome { Refusal, Welcome }
 import ./yard_screen
 import ./yards_screen

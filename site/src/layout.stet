@@ -3,10 +3,13 @@ import avatar { Avatar }
 import drafts
 import icons { Icon }
 import router
+import time
 import widgets/dialog
 import widgets/toasts
 import widgets/tooltips
 import ../../src/account { Me }
+import ../../src/run_lists
+import ./calendar { calendar }
 import ./set_aside_views { SetAsideDialog }
 import ./sign_in { SignInAgain }
 
@@ -50,9 +53,14 @@ pub view Shell(children: view()) in Layout {
 
 view Sections(me: Me) {
   live section = router.segments().first() else "yards"
+  live reader = calendar()
 
   <nav>
     <Section href="/" is_open={@section == "yards"}><Icon name={icons.warehouse}/>"Yards"</Section>
+    <Section href="/runs" is_open={@section == "runs"}>
+      <Icon name={icons.route}/>"Runs"
+      if @reader.today is some(today) { <RunsToCheck today={today}/> }
+    </Section>
     <Section href="/reviews" is_open={@section == "reviews"}>
       <Icon name={icons.message_square_text}/>"Reviews"
     </Section>
@@ -72,6 +80,16 @@ view Sections(me: Me) {
       </Section>
     }
   </nav>
+}
+
+view RunsToCheck(today: time.Date) {
+  live count = Server.run_lists.count_to_check(today)
+
+  if @count is some(number) and number > 0 {
+    <span class="badge danger to-check">
+      "{number}"<span class="sr-only">" to check again"</span>
+    </span>
+  }
 }
 
 view Section(is_open: Bool, children: view(), ...a) {

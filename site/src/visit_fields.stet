@@ -1,10 +1,9 @@
 // What a driver fills in, to write a review or to correct one.
 import editing { Draft }
-import locale
-import tab
 import ../../share/fit { Light, Rating, Visit, in_meters }
 import ../../src/fleet
 import ./badges { LightIcon, VerdictIcon, as_verdict, light_label, verdict_label }
+import ./calendar { calendar }
 import ./fleet_views { TankerChips }
 import ./layout { Field }
 
@@ -14,18 +13,8 @@ const longest_usual_length: fit.Length = 26
 // Neither choice starts out made, since a default that nobody noticed would be a false review.
 // `set_aside` is the visit that's being corrected, if an admin has set that aside.
 pub view VisitFields(edit visit: Draft<Visit>, set_aside: Visit? = none) {
-  var today = locale.local_date(Clock.now())
+  live reader = calendar()
   live tankers = Server.fleet.list()
-
-  // A form may stay open through a night shift, on a phone that sleeps.
-  task keep_today {
-    run while tab.visible
-
-    loop {
-      @today = locale.local_date(Clock.now())
-      await sleep(1m)
-    }
-  }
 
   if @tankers is some(fleet_tankers) and not fleet_tankers.is_empty() {
     <fieldset>
@@ -44,7 +33,7 @@ pub view VisitFields(edit visit: Draft<Visit>, set_aside: Visit? = none) {
       type="date"
       value={edit @visit.day}
       min={fit.earliest_day}
-      max={@today}
+      max={@reader.today}
       required
     />
   </div>

@@ -1,0 +1,1 @@
+.row-link { font-weight: 600 }

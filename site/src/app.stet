@@ -8,6 +8,7 @@ import ./new_review_screen
 import ./people_screen
 import ./reset_screens
 import ./reviews_screen
+import ./run_forms
 import ./run_screen
 import ./runs_screen
 import ./welcome { Refusal, Welcome }

@@ -1,15 +1,21 @@
 // One run: its answer, its approval and its drops.
+import calls
 import icons { Icon }
 import locale
+import router
+import widgets/dialog
+import widgets/toasts
 import ../../share/fit { in_meters }
+import ../../src/account
 import ../../src/fleet { Tanker }
 import ../../src/run_answers { Line }
-import ../../src/runs
+import ../../src/runs { Run }
 import ./badges { VerdictIcon, verdict_label }
 import ./layout { Shell }
 import ./run_views { ApprovalStatus, DriverName, DropRow }
 
 view RunScreen(id: Text) at "/runs/{id}" in Shell {
+  live me = await Server.account.me()
   live report = await Server.run_answers.one(id)
   live drivers = await Server.runs.drivers()
   live line = @report.line
@@ -25,6 +31,7 @@ view RunScreen(id: Text) at "/runs/{id}" in Shell {
           <DriverName line={@line} available={@drivers}/>
         </p>
       </hgroup>
+      if @me.may.has(:plan_runs) { <PlannerButtons run={Run { id, plan: @report.plan }}/> }
     </header>
     <RunAnswer line={@line} tankers={@report.tankers}/>
     <div class="card row">
@@ -36,6 +43,25 @@ view RunScreen(id: Text) at "/runs/{id}" in Shell {
         <DropRow drop={drop} length={@line.length}></DropRow>
       }
     </ol>
+  </div>
+}
+
+view PlannerButtons(run: Run) {
+  live decision = calls.deciding_on(run)
+
+  action delete() {
+    skip if running
+
+    if await dialog.confirm("Delete {run.plan.name}?", accept: "Delete", is_destructive: true) {
+      await Server.runs.remove(@decision.seen)
+      router.replace("/runs")
+      toasts.show("The run has been deleted.")
+    }
+  }
+
+  <div class="row end">
+    <a class="button" href="/runs/{run.id}/edit"><Icon name={icons.pencil}/>"Edit run"</a>
+    <button class="ghost danger" on.click={delete()}>"Delete run"</button>
   </div>
 }
 

@@ -1,11 +1,13 @@
 // The list of runs, which for a driver has only their own.
 import fields
+import icons { Icon }
 import locale
 import router
 import time
 import extra/data_table
 import widgets/tabs
 import ../../share/fit { in_meters }
+import ../../src/account
 import ../../src/run_answers { Line }
 import ../../src/run_lists
 import ../../src/runs { Driver }
@@ -15,6 +17,7 @@ import ./layout { Shell }
 import ./run_views { ApprovalStatus, DriverName }
 
 view RunsScreen(earlier: Bool = false, before: Text? = none) at "/runs" in Shell {
+  live me = await Server.account.me()
   live drivers = await Server.runs.drivers()
   live reader = calendar()
 
@@ -24,6 +27,9 @@ view RunsScreen(earlier: Bool = false, before: Text? = none) at "/runs" in Shell
       <h1>"Runs"</h1>
       <p>"A run's answer is its worst drop's, and it changes as reviews come in."</p>
     </hgroup>
+    if @me.may.has(:plan_runs) {
+      <a class="button primary" href="/runs/new"><Icon name={icons.plus}/>"Plan a run"</a>
+    }
   </header>
   <tabs.Tabs
     id="when"

@@ -1,0 +1,132 @@
+// Planning, editing and deleting a run on the page.
+import test_tabs { BrowserTab, css }
+import server/scenarios { wait }
+import ./account { signed_in }
+import ./firm { set_up_firm }
+import ./main { play }
+import ./people { invited }
+
+with scenarios, test_tabs
+
+fn add_drop(tab: BrowserTab, yard: Str, light: Str) {
+  tab.type("Add a drop", yard)
+  tab.press("enter")
+  tab.type("Light at drop {tab.count(css(".planned"))}", light)
+}
+
+fn planned(tab: BrowserTab) -> List<Text> { tab.texts(css(".planned .yard")) }
+fn errors(tab: BrowserTab) -> List<Text> { tab.texts(css(".field-error, .form-error")) }
+
+test "a dispatcher plans a run, edits it and deletes it" {
+  play(() => {
+    firm = set_up_firm()
+    tab = firm.dee.open_tab("/runs")
+    tab.click("Plan a run")
+    tab.type("Name", "South")
+    tab.type("Date", "2027-03-05")
+    tab.click("Short 13.6 m")
+    tab.type("Driver", "Bo")
+    add_drop(tab, "quarry", "Dark")
+    add_drop(tab, "mill", "Dark")
+    add_drop(tab, "quarry", "Daylight")
+    tab.click("Save run")
+    expect tab.texts(css("h1, .particulars")) == ["South", "Mar 5, 2027 · 13.6 m · Bo"]
+    expect tab.texts(css(".drop"))
+      == ["Quarry Dark Unknown", "Mill Lane Dark Easy", "Quarry Daylight Unknown"]
+
+    tab.click("Edit run")
+    tab.type("Length in meters", "9.5")
+    tab.type("Driver", "No driver")
+    tab.click("Remove drop 1")
+    tab.focus(css("li:last-child > button"))
+    for key in ["space", "up", "space"] { tab.press(key) }
+    tab.click("Save run")
+    expect tab.texts(css(".particulars, .drop"))
+      == ["Mar 5, 2027 · 9.5 m · No driver", "Quarry Daylight Easy", "Mill Lane Dark Easy"]
+
+    tab.click("Delete run")
+    tab.click("Delete")
+    expect tab.address() == "/runs" and tab.texts(css(".row-link")) == ["North"]
+  })
+}
+
+test "the form says what's missing, and keeps what was entered through a reload" {
+  play(() => {
+    firm = set_up_firm()
+    tab = firm.dee.open_tab("/runs/new")
+    tab.type("Name", "South")
+    tab.type("Date", "2027-03-05")
+    tab.type("Length in meters", "3.99")
+    tab.click("Save run")
+    expect errors(tab) == ["Enter a length from 4 to 60 meters.", "A run has 1 to 20 drops."]
+
+    tab.type("Length in meters", "16.5")
+    for _ in 0..20 { add_drop(tab, "farm", "Dark") }
+    expect not tab.is_visible("Add a drop")
+    tab.reload()
+    tab.click("Save run")
+    expect tab.count(css(".drop")) == 20 and tab.texts(css(".run-answer h2")) == ["Unknown"]
+  })
+}
+
+test "an edit that would undo someone else's is refused, and its form keeps what was entered" {
+  is_overtaken = each(true, false)
+  play(() => {
+    firm = set_up_firm()
+    (first, second) = (
+      signed_in("admin").open_tab("/runs/{firm.north}/edit"),
+      firm.dee.open_tab("/runs/{firm.north}/edit"),
+    )
+    add_drop(first, "quarry", "Daylight")
+    second.click("Remove drop 2")
+    if is_overtaken {
+      second.set_network(:late_request(1s))
+      second.click("Save run")
+    }
+
+    first.click("Save run")
+    wait(1.5s)
+    if not is_overtaken { second.click("Save run") }
+    expect planned(second) == ["Mill Lane"] and not errors(second).is_empty()
+    expect second.texts(css(".theirs")) == [
+      "Someone else has saved these drops: Mill Lane in the dark, Harbor Road in daylight, Quarry in daylight.",
+    ]
+
+    wait(1s)
+    second.click("Save run")
+    expect firm.north_plan().drops.size == 3
+    second.click("Keep mine")
+    second.click("Save run")
+    expect firm.north_plan().drops.size == 1
+  })
+}
+
+test "only enabled drivers are offered, and two of one name can be told apart" {
+  play(() => {
+    firm = set_up_firm()
+    _ = invited("bob", shown_as: "Bo")
+    firm.dee.send(Server.people.set_disabled(firm.ann_id, true))
+    tab = firm.dee.open_tab("/runs/new")
+    expect tab.texts(css("option")) == ["No driver", "Bo (bo@example.com)", "Bo (bob@example.com)"]
+
+    tab.visit("/runs/{firm.north}/edit")
+    tab.type("Name", "Far North")
+    tab.click("Save run")
+    expect tab.texts(css("h1, .particulars"))
+      == ["Far North", "Mar 2, 2027 · 16.5 m · Ann is no longer available"]
+  })
+}
+
+test "a driver isn't offered the buttons or the forms" {
+  play(() => {
+    firm = set_up_firm()
+    tab = firm.ann.open_tab("/runs")
+    expect not tab.is_visible("Plan a run")
+    tab.click("North")
+    expect not tab.is_visible("Edit run") and not tab.is_visible("Delete run")
+    for address in [Text("/runs/new"), "/runs/{firm.north}/edit"] {
+      tab.visit(address)
+      expect tab.is_visible("Only dispatchers and admins can plan or edit a run.")
+    }
+  })
+}

@@ -123,7 +123,7 @@ test "a driver isn't offered the buttons or the forms" {
     tab = firm.ann.open_tab("/runs")
     expect not tab.is_visible("Plan a run")
     tab.click("North")
-    expect not tab.is_visible("Edit run") and not tab.is_visible("Delete run")
+    expect ["Edit run", "Delete run", "Approve…"].all(button => not tab.is_visible(button))
     for address in [Text("/runs/new"), "/runs/{firm.north}/edit"] {
       tab.visit(address)
       expect tab.is_visible("Only dispatchers and admins can plan or edit a run.")

@@ -3,6 +3,7 @@ import calls { CallError }
 import site
 import ./layout { Layout }
 import ./account_screen
+import ./approval_screen
 import ./fleet_screen
 import ./new_review_screen
 import ./people_screen

@@ -36,6 +36,9 @@ view RunScreen(id: Text) at "/runs/{id}" in Shell {
     <RunAnswer line={@line} tankers={@report.tankers}/>
     <div class="card row">
       <ApprovalStatus status={@line.status}/>
+      if @me.may.has(:plan_runs) and @line.status is not :approved(_, _) {
+        <a class="button primary end" href="/runs/{id}/approve">"Approve…"</a>
+      }
     </div>
     <h2>"Drops"</h2>
     <ol class="drops">

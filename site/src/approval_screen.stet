@@ -1,0 +1,71 @@
+// Where the office reads a run's answers and warnings, and approves it.
+import calls
+import locale
+import router
+import ../../share/fit { in_meters }
+import ../../share/plan { Drop }
+import ../../src/approvals { Briefing }
+import ./layout { Field, Shell }
+import ./review_row { ReviewRow }
+import ./run_screen { RunAnswer }
+import ./run_views { ApprovalStatus, DropRow }
+
+view ApprovalScreen(id: Text) at "/runs/{id}/approve" in Shell {
+  live briefing = await Server.approvals.briefing(id)
+  live decision = calls.deciding_on(@briefing.grounds)
+  live line = @briefing.report.line
+
+  <title>"Approve {@line.name}"</title>
+  <div class="stack feed">
+    <hgroup>
+      <h1>"Approve {@line.name}?"</h1>
+      <p>"{locale.date(@line.day)} · {in_meters(@line.length)}"</p>
+    </hgroup>
+    <RunAnswer line={@line} tankers={@briefing.report.tankers}/>
+    <div class="card"><ApprovalStatus status={@line.status}/></div>
+    <h2>"Drops and their warnings"</h2>
+    <DropsWithWarnings briefing={@briefing}/>
+    <form
+      key={id}
+      on.submit={
+        await Server.approvals.approve(@decision.seen, form)
+        router.return_to("/runs/{id}")
+      }
+    >
+      // The server asks for the reason. If the browser did, someone whose run had just stopped
+      // being easy would be told that, and not that it had changed.
+      <Field
+        label="Reason"
+        name="reason"
+        autocomplete="off"
+        placeholder={
+          if @line.verdict is :easy { "Optional" } else { "Why it can go, though it isn't easy" }
+        }
+      />
+      <footer>
+        <button type="button" on.click={router.return_to("/runs/{id}")}>"Cancel"</button>
+        <button class="primary">"Approve"</button>
+      </footer>
+    </form>
+  </div>
+}
+
+// No warning is folded away, since an approval stands for having been shown them all.
+view DropsWithWarnings(briefing: Briefing) {
+  <ol class="drops">
+    for position, drop in briefing.report.drops key position {
+      planned = Drop { yard_id: drop.yard_id, light: drop.light }
+      warnings = briefing.warnings.first_where(it => it.drop == planned)?.reviews
+        else panic("every drop is in its briefing")
+      <DropRow drop={drop} length={briefing.report.line.length}>
+        if warnings.is_empty() {
+          <small class="muted">"No warnings"</small>
+        } else {
+          <ul class="reviews">
+            for review in warnings { <ReviewRow review={review}/> }
+          </ul>
+        }
+      </DropRow>
+    }
+  </ol>
+}

@@ -1,0 +1,93 @@
+// Approving a run on the page.
+import test_tabs { BrowserTab, css }
+import server/scenarios { wait }
+import ../share/fit { visit }
+import ./account { signed_in }
+import ./firm { drop, set_up_firm }
+import ./main { play }
+import ./reviews { write_review }
+
+with scenarios, test_tabs
+
+fn standing(tab: BrowserTab) -> List<Text> { tab.texts(css(".run-answer h2, .approval")) }
+fn errors(tab: BrowserTab) -> List<Text> { tab.texts(css(".field-error, .form-error")) }
+
+test "an easy run is approved without a reason" {
+  play(() => {
+    firm = set_up_firm()
+    tab = firm.dee.open_tab("/runs/{firm.north}")
+    tab.click("Approve…")
+    expect tab.texts(css(".drop"))
+      == ["Mill Lane Dark Easy No warnings", "Harbor Road Daylight Easy No warnings"]
+    tab.click("Approve")
+    expect tab.address() == "/runs/{firm.north}" and standing(tab) == ["Easy", "Approved by Dee"]
+  })
+}
+
+test "a difficult run shows its warning, takes a reason, and can be approved afresh" {
+  play(() => {
+    firm = set_up_firm()
+    firm.edit_north(plan => plan.drops = plan.drops + [drop(firm.quarry, :daylight)])
+    tab = firm.dee.open_tab("/runs/{firm.north}/approve")
+    expect tab.texts(css(".drop:nth-child(3) .review"))
+      == ["Difficult 15 m in daylight The gate is narrow. Bo, Feb 26, 2027"]
+    for (reason, error) in [
+      (Text(""), "This run isn't easy, so give a reason for approving it."),
+      ("  ", "This run isn't easy, so give a reason for approving it."),
+      ("w".repeat(201), "Give a reason of up to 200 characters."),
+    ] {
+      tab.type("Reason", reason)
+      tab.click("Approve")
+      expect errors(tab) == [error]
+    }
+
+    tab.type("Reason", "They'll open the back gate")
+    tab.click("Approve")
+    expect standing(tab) == ["Difficult", "Approved by Dee: They'll open the back gate"]
+
+    _ = write_review(firm.ann, firm.quarry, visit(:difficult, 16, :daylight))
+    wait(1s)
+    expect standing(tab) == ["Difficult", "Check again Quarry (drop 3)"]
+    tab.click("Approve…")
+    expect tab.count(css(".review")) == 2
+    tab.type("Reason", "Both gates")
+    tab.click("Approve")
+    expect standing(tab) == ["Difficult", "Approved by Dee: Both gates"]
+  })
+}
+
+test "each drop shows all its own warnings and no others, with their addresses for an admin" {
+  play(() => {
+    firm = set_up_firm()
+    for _ in 0..24 {
+      _ = write_review(firm.ann, firm.quarry, visit(:difficult, 12, :dark))
+    }
+
+    _ = write_review(firm.ann, firm.quarry, visit(:difficult, 16.51, :daylight))
+    (by_day, by_night) = (drop(firm.quarry, :daylight), drop(firm.quarry, :dark))
+    firm.edit_north(plan => plan.drops = [copy by_day, by_night, drop(firm.mill, :dark), by_day])
+    tab = signed_in("admin").open_tab("/runs/{firm.north}/approve")
+    expect [1, 2, 3, 4].map(n => tab.count(css(".drop:nth-child({n}) .review"))) == [1, 25, 0, 1]
+    expect tab.texts(css(".drop:first-child .email")) == ["bo@example.com"]
+    expect not firm.ann.open_tab("/runs/{firm.north}/approve").is_visible("Approve")
+  })
+}
+
+test "a warning that comes before she confirms stops her, whether or not the page has had it" {
+  has_arrived = each(true, false)
+  play(() => {
+    firm = set_up_firm()
+    tab = firm.dee.open_tab("/runs/{firm.north}/approve")
+    if not has_arrived {
+      tab.set_network(:late_request(1s))
+      tab.click("Approve")
+    }
+
+    _ = write_review(firm.bo, firm.mill, visit(:difficult, 12, :daylight))
+    wait(3s)
+    if has_arrived { tab.click("Approve") }
+    expect tab.has_text(css(".form-error"), "has changed since")
+    expect standing(tab) == ["Disputed", "Not approved"] and tab.count(css(".review")) == 1
+    expect firm.north_report().line.status is :not_approved
+  })
+}

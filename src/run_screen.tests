@@ -1,11 +1,11 @@
 // What one run's screen shows.
 import test_tabs { BrowserTab, becomes_true, css }
-import server/scenarios
-import ../share/fit { visit }
+import server/scenarios { wait }
+import ../share/fit { Visit, visit }
 import ./account { joined, signed_in }
-import ./firm { approve_run, drop, set_up_firm }
+import ./firm { approve_run, delete_run, drop, march, set_up_firm }
 import ./main { play }
-import ./reviews { write_review }
+import ./reviews { reviews_seen_by, write_review }
 import ./people
 
 with scenarios, test_tabs
@@ -82,5 +82,37 @@ test "a run's address shows nothing to another driver, or to someone who is wait
     firm = set_up_firm()
     expect firm.bo.open_tab("/runs/{firm.north}").is_visible("That run isn't on your list.")
     expect not joined("mal").open_tab("/runs/{firm.north}").screen().contains("North")
+  })
+}
+
+test "from a run's date on, its driver reviews each drop from a form that's filled in" {
+  set_time_limit(2m)
+  days_later = each(1, 3)
+  play(() => {
+    firm = set_up_firm()
+    tab = firm.ann.open_tab("/runs/{firm.north}")
+    expect not tab.is_visible("Review drop 1")
+    wait(24h * days_later)
+    tab.click("Review drop 1")
+    expect ["Yard", "Length in meters", "Date of visit"].map(field => tab.value(field))
+      == ["Mill Lane", "16.50", "2027-03-02"]
+    expect ["Daylight", "Dark", "Easy", "Difficult"].filter(it => tab.is_checked(it)) == ["Dark"]
+
+    tab.type("Length in meters", "13.6")
+    tab.click("Easy")
+    tab.click("Post review")
+    expect drops(tab)
+      == ["Mill Lane Dark Easy Reviewed Review drop 1", "Harbor Road Daylight Easy Review drop 2"]
+    expect drops(firm.dee.open_tab("/runs/{firm.north}"))
+      == ["Mill Lane Dark Easy", "Harbor Road Daylight Easy"]
+
+    tab.click("Review drop 2")
+    expect tab.value("Yard") == "Harbor Road" and tab.value("Length in meters") == "16.50"
+    expect ["Daylight", "Dark", "Easy"].filter(it => tab.is_checked(it)) == ["Daylight"]
+
+    delete_run(firm.dee, firm.north)
+    posted = copy reviews_seen_by(firm.dee)[0]
+    expect (posted.driver, posted.yard_name) == ("Ann", "Mill Lane")
+    expect posted.visit == Visit { ..visit(:easy, 13.6, :dark), day: march(2) }
   })
 }

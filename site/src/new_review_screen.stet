@@ -4,9 +4,10 @@ import editing { Draft }
 import json
 import locale
 import router
+import time
 import widgets/combobox { Option }
 import widgets/toasts
-import ../../share/fit { Visit }
+import ../../share/fit { Length, Light, Visit }
 import ../../share/listing { Listing }
 import ../../src/account
 import ../../src/reviews
@@ -15,8 +16,15 @@ import ./layout { Shell }
 import ./visit_fields { VisitFields }
 import ./yard_forms { NewYardDialog, as_listing, has_every_word }
 
-// `yard` is the id of the one to start with.
-view NewReviewScreen(yard: Text = "") at "/review" in Shell {
+// `yard` is the id of the one to start with. A drop gives the rest too, and its run's id to go back
+// to.
+view NewReviewScreen(
+  yard: Text = "",
+  length: Length? = none,
+  light: Light? = none,
+  day: time.Date? = none,
+  run: Text? = none,
+) at "/review" in Shell {
   live me = await Server.account.me()
   live listed = await Server.yards.list()
 
@@ -24,7 +32,8 @@ view NewReviewScreen(yard: Text = "") at "/review" in Shell {
   <div class="stack one-form">
     <h1>"Review a yard"</h1>
     if @me.may.has(:review) {
-      <NewReviewForm listed={@listed} first_id={yard} key={yard}/>
+      start = Start { yard_id: yard, length, light, day }
+      <NewReviewForm listed={@listed} start={start} run_id={run} key={start}/>
     } else {
       <p class="empty">"Only drivers can write reviews."</p>
     }
@@ -34,14 +43,19 @@ view NewReviewScreen(yard: Text = "") at "/review" in Shell {
 // `yard` is a Listing as JSON, so that the form keeps and sends what the driver saw as they chose.
 data Entry { yard: Text?, visit: Visit }
 
-view NewReviewForm(listed: [Yard], first_id: Str) {
+// What the form opens with. That's never a rating.
+data Start { yard_id: Text, length: Length?, light: Light?, day: time.Date? }
+
+view NewReviewForm(listed: [Yard], start: Start, run_id: Text?) {
   var today = locale.local_date(Clock.now())
 
   // This is a var so that a rename can't change the driver's choice unnoticed.
-  var first_yard = listed.first_where(yard => yard.id == first_id).map(as_listing)
+  var first_yard = listed.first_where(yard => yard.id == start.yard_id).map(as_listing)
   var draft = Draft<Entry>.blank().preset((edit new) => {
     if @first_yard is some(first) { new.yard.set(json.encode(first)) }
-    if @today is some(day) { new.visit.day.set(day) }
+    if start.length is some(length) { new.visit.length.set(length) }
+    if start.light is some(light) { new.visit.light.set(light) }
+    if (start.day else @today) is some(day) { new.visit.day.set(day) }
   })
 
   var is_adding_yard = false
@@ -58,7 +72,11 @@ view NewReviewForm(listed: [Yard], first_id: Str) {
     on.submit={
       yard_id = await post(form)
       form.reset()
-      router.replace("/yards/{yard_id}")
+      if run_id is some(id) {
+        router.return_to("/runs/{id}")
+      } else {
+        router.replace("/yards/{yard_id}")
+      }
       toasts.show("Thanks. Your review counts from now.", kind: :success)
     }
   >

@@ -8,9 +8,10 @@ import widgets/toasts
 import ../../share/fit { in_meters }
 import ../../src/account
 import ../../src/fleet { Tanker }
-import ../../src/run_answers { Line }
+import ../../src/run_answers { DropAnswer, Line }
 import ../../src/runs { Run }
 import ./badges { VerdictIcon, verdict_label }
+import ./calendar { calendar }
 import ./layout { Shell }
 import ./run_views { ApprovalStatus, DriverName, DropRow }
 
@@ -19,6 +20,8 @@ view RunScreen(id: Text) at "/runs/{id}" in Shell {
   live report = await Server.run_answers.one(id)
   live drivers = await Server.runs.drivers()
   live line = @report.line
+  live reader = calendar()
+  live has_begun = @reader.today is some(today) and today >= @line.day
 
   <title>{@line.name}</title>
   <div class="stack feed">
@@ -43,10 +46,30 @@ view RunScreen(id: Text) at "/runs/{id}" in Shell {
     <h2>"Drops"</h2>
     <ol class="drops">
       for position, drop in @report.drops key position {
-        <DropRow drop={drop} length={@line.length}></DropRow>
+        <DropRow drop={drop} length={@line.length}>
+          if @me.may.has(:review) and (@has_begun or drop.is_reviewed) {
+            <div class="row">
+              if drop.is_reviewed {
+                <span class="badge"><Icon name={icons.check}/>"Reviewed"</span>
+              }
+              if @has_begun {
+                <ReviewLink line={@line} drop={drop} number={position + 1}/>
+              }
+            </div>
+          }
+        </DropRow>
       }
     </ol>
   </div>
+}
+
+view ReviewLink(line: Line, drop: DropAnswer, number: Int) {
+  <a
+    class="button small end"
+    href="/review?yard={drop.yard_id}&length={line.length}&light={drop.light.name}&day={line.day}&run={line.id}"
+  >
+    "Review drop {number}"
+  </a>
 }
 
 view PlannerButtons(run: Run) {

@@ -10,7 +10,7 @@ import ./layout { Field }
 // Few tankers are longer than this, but many are longer than this many feet.
 const longest_usual_length: fit.Length = 26
 
-// Neither choice starts out made, since a default that nobody noticed would be a false review.
+// Neither choice has a default, since one that nobody noticed would be a false review.
 // `set_aside` is the visit that's being corrected, if an admin has set that aside.
 pub view VisitFields(edit visit: Draft<Visit>, set_aside: Visit? = none) {
   live reader = calendar()

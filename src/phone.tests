@@ -2,13 +2,16 @@
 import test_tabs { BrowserTab, css }
 import server/scenarios
 import ../share/fit { visit }
+import ../share/plan { Plan }
 import ./account { signed_in }
+import ./firm { approve_run, drop, march }
 import ./main { play }
 import ./moderation { setting_aside }
 import ./people { dispatcher, driver, invited }
 import ./reviews { write_review }
 import ./yards { add_yard }
 import ./fleet
+import ./runs
 
 with scenarios, test_tabs
 
@@ -74,6 +77,47 @@ test "every screen and dialog fits, with each text as long and wide as it can be
       tab.visit(screen)
       if not button.is_empty() { tab.click(css(button)) }
       if tab.overflows_horizontally(css(containers)) { too_wide.push(screen) }
+    }
+
+    expect too_wide == []
+  })
+}
+
+test "every screen of a run fits, with the longest names and twenty drops" {
+  set_time_limit(3m)
+  letter = each("W", "🚛")
+  play(() => {
+    (ann, ann_id) = invited("ann", shown_as: letter.repeat(100))
+    dee = invited("dee", :dispatcher, shown_as: letter.repeat(100)).0
+    _ = invited("w".repeat(64), shown_as: letter.repeat(100))
+    dee.send(Server.fleet.add(letter.repeat(30), 10))
+    yard = add_yard(ann, letter.repeat(80), letter.repeat(200))
+    _ = write_review(ann, yard, visit(:easy, 18, :dark))
+    drops = List.filled(20, drop(yard, :dark))
+    plan = Plan { name: letter.repeat(80), day: march(1), length: 18, driver_id: ann_id, drops }
+    (spoiled, approved) = (dee.send(Server.runs.add(plan)), dee.send(Server.runs.add(plan)))
+    approve_run(dee, spoiled)
+    _ = write_review(ann, yard, visit(:difficult, 12, :dark, note: letter.repeat(1_000)))
+    approve_run(dee, approved, letter.repeat(200))
+    _ = dee.send(Server.runs.add(Plan { ..plan, day: fit.earliest_day }))
+    (cab, office) = (ann.open_tab("/account"), dee.open_tab("/account"))
+    var too_wide = List<Text>()
+    for (tab, screen, button) in [
+      (office, "/runs", ""),
+      (office, "/runs?earlier=true", ""),
+      (office, "/runs/new", "[role=combobox]"),
+      (office, "/runs/{approved}", "button.danger"),
+      (office, "/runs/{spoiled}/edit", ""),
+      (office, "/runs/{spoiled}/approve", ""),
+      (cab, "/runs", ""),
+      (cab, "/runs/{spoiled}", ""),
+    ] {
+      tab.resize(phone_width, 800)
+      tab.visit(screen)
+      if not button.is_empty() { tab.click(css(button)) }
+      if tab.overflows_horizontally(css("{containers}, nav, .drop, .planned, .run-answer")) {
+        too_wide.push(screen)
+      }
     }
 
     expect too_wide == []

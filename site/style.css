@@ -21,6 +21,7 @@ fieldset[name=code] { display: contents }
 
 /* Layout */
 .account-link { display: flex; align-items: center; gap: 0.5rem; color: inherit; text-decoration: none }
+.shell nav .to-check { color: white; background: var(--destructive-fill) }
 .feed { width: 100%; max-width: 44rem; margin-inline: auto }
 .back { display: inline-flex; align-items: center; gap: 0.25rem; text-decoration: none }
 .reviews, .drops { display: grid; gap: 0.75rem; align-content: start; padding: 0; list-style: none }

@@ -17,6 +17,7 @@ test "an easy run is approved without a reason" {
     firm = set_up_firm()
     tab = firm.dee.open_tab("/runs/{firm.north}")
     tab.click("Approve…")
+    expect tab.texts(css(".particulars")) == ["Mar 2, 2027 · 16.5 m · Ann"]
     expect tab.texts(css(".drop"))
       == ["Mill Lane Dark Easy No warnings", "Harbor Road Daylight Easy No warnings"]
     tab.click("Approve")

@@ -1,17 +1,17 @@
 // Where the office reads a run's answers and warnings, and approves it.
 import calls
-import locale
 import router
-import ../../share/fit { in_meters }
 import ../../share/plan { Drop }
 import ../../src/approvals { Briefing }
+import ../../src/runs
 import ./layout { Field, Shell }
 import ./review_row { ReviewRow }
 import ./run_screen { RunAnswer }
-import ./run_views { ApprovalStatus, DropRow }
+import ./run_views { ApprovalStatus, DropRow, Particulars }
 
 view ApprovalScreen(id: Text) at "/runs/{id}/approve" in Shell {
   live briefing = await Server.approvals.briefing(id)
+  live drivers = await Server.runs.drivers()
   live decision = calls.deciding_on(@briefing.grounds)
   live line = @briefing.report.line
 
@@ -19,7 +19,7 @@ view ApprovalScreen(id: Text) at "/runs/{id}/approve" in Shell {
   <div class="stack feed">
     <hgroup>
       <h1>"Approve {@line.name}?"</h1>
-      <p>"{locale.date(@line.day)} · {in_meters(@line.length)}"</p>
+      <Particulars line={@line} drivers={@drivers}/>
     </hgroup>
     <RunAnswer line={@line} tankers={@briefing.report.tankers}/>
     <div class="card"><ApprovalStatus status={@line.status}/></div>

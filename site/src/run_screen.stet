@@ -1,7 +1,6 @@
 // One run: its answer, its approval and its drops.
 import calls
 import icons { Icon }
-import locale
 import router
 import widgets/dialog
 import widgets/toasts
@@ -13,7 +12,7 @@ import ../../src/runs { Run }
 import ./badges { VerdictIcon, verdict_label }
 import ./calendar { calendar }
 import ./layout { Shell }
-import ./run_views { ApprovalStatus, DriverName, DropRow }
+import ./run_views { ApprovalStatus, DropRow, Particulars }
 
 view RunScreen(id: Text) at "/runs/{id}" in Shell {
   live me = await Server.account.me()
@@ -29,10 +28,7 @@ view RunScreen(id: Text) at "/runs/{id}" in Shell {
       <hgroup>
         <a class="back" href="/runs"><Icon name={icons.chevron_left}/>"All runs"</a>
         <h1>{@line.name}</h1>
-        <p class="particulars">
-          "{locale.date(@line.day)} · {in_meters(@line.length)} · "
-          <DriverName line={@line} available={@drivers}/>
-        </p>
+        <Particulars line={@line} drivers={@drivers}/>
       </hgroup>
       if @me.may.has(:plan_runs) { <PlannerButtons run={Run { id, plan: @report.plan }}/> }
     </header>

@@ -1,6 +1,7 @@
 // The parts of a run that several screens show.
 import icons { Icon }
-import ../../share/fit { Length }
+import locale
+import ../../share/fit { Length, in_meters }
 import ../../src/run_answers { DropAnswer, Line, Status }
 import ../../src/runs { Driver }
 import ./badges { LightIcon, VerdictBadge, light_label }
@@ -33,6 +34,13 @@ pub view DriverName(line: Line, available: [Driver]) {
     name = if line.driver.is_empty() { "Its driver" } else { line.driver }
     <span class="warning">"{name} is no longer available"</span>
   }
+}
+
+pub view Particulars(line: Line, drivers: [Driver]) {
+  <p class="particulars">
+    "{locale.date(line.day)} · {in_meters(line.length)} · "
+    <DriverName line={line} available={drivers}/>
+  </p>
 }
 
 // Its name leads to the reviews behind its answer.

@@ -95,7 +95,7 @@ A visitor sees only the forms for signing in and joining. Whoever joins by thems
 - A new review that's half written stays on the device, for that account, until it's posted or discarded. It comes back by itself in the same form on the same day, and is otherwise offered. A reload closes a dialog, such as the one for a correction, and only quotes the text that was typed in it.
 - Names of yards, and of tankers, count as the same if they differ only in capitals, spaces, invisible characters, or the form of a character, such as a curly apostrophe, a long dash or a full-width letter. Two yards that were saved with such names both stay, and can still be edited.
 - Two entries for one yard stay separate, each with its own reviews. The form for a new yard points out similar names.
-- A review says how its yard was listed if the name or the address has changed since. So does the yard's line in the list, which a search for the old name still finds. Filling in a blank address isn't a change.
+- A review says how its yard was listed if the name or the address has changed since. So does the yard's line in the list, which a search for the old name still finds, and so does a run's drop. Filling in a blank address isn't a change.
 - Every screen fits a phone that's 390 pixels wide. A long name wraps, and a tanker's length stays in view.
 - The fleet only saves typing a length, so changing it never changes a review or a run's length.
 - A run that isn't easy lists the fleet's tankers for which every drop would be easy, longest first, or says that there are none. A dark drop that isn't easy, but would be in daylight, says so.

@@ -201,7 +201,7 @@ fn saved_reviews(db: State, user: User, yard_id: Str) -> List<state.Review> {
 }
 
 // Gives each once, however many reviews share it.
-fn earlier_listings(saved: [state.Review], yard: state.Yard) -> List<Text> {
+pub fn earlier_listings(saved: [state.Review], yard: state.Yard) -> List<Text> {
   claim every review in saved {
     tells_of_relisting(none, review, yard)
       or any words in result { tells_of_relisting(words, review, yard) }

@@ -31,11 +31,12 @@ pub data Line {
   status: Status,
 }
 
-// `needs_daylight` says that it isn't easy, but would be by day. `is_reviewed` is only ever set for
-// the run's driver.
+// `listed_as` has the earlier names and addresses in its yard's reviews. `needs_daylight` says that
+// it isn't easy, but would be by day. `is_reviewed` is only ever set for the run's driver.
 pub data DropAnswer {
   yard_id: Text,
   yard_name: Text,
+  listed_as: List<Text>,
   light: Light,
   verdict: Verdict,
   needs_daylight: Bool,
@@ -140,6 +141,7 @@ fn drop_answer(user: User, survey: Survey, saved: Run, drop: Drop) -> DropAnswer
   DropAnswer {
     yard_id: drop.yard_id,
     yard_name: survey.at(drop).name,
+    listed_as: survey.at(drop).listed_as,
     light: drop.light,
     verdict,
     needs_daylight: verdict is not :easy and by_day is :easy,

@@ -6,6 +6,7 @@ import ./account { joined, signed_in }
 import ./firm { approve_run, delete_run, drop, march, set_up_firm }
 import ./main { play }
 import ./reviews { reviews_seen_by, write_review }
+import ./yards { relist }
 import ./people
 
 with scenarios, test_tabs
@@ -45,6 +46,18 @@ test "a drop leads to the reviews behind its answer" {
     tab.click("Mill Lane")
     expect tab.texts(css(".question, .behind strong"))
       == ["for 16.5 m in the dark", "18 m in the dark"]
+  })
+}
+
+test "a drop says so if its answer may rest on reviews of another name" {
+  play(() => {
+    firm = set_up_firm()
+    approve_run(firm.dee, firm.north)
+    relist(firm.dee, firm.mill, "Kiln Yard")
+    tab = firm.ann.open_tab("/runs/{firm.north}")
+    expect drops(tab)[0]
+      == "Kiln Yard Dark Easy It has reviews from when it was listed as Mill Lane."
+    expect tab.texts(css(".approval")) == ["Approved by Dee"]
   })
 }
 

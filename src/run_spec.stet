@@ -6,7 +6,7 @@ import server/members { Members }
 import ../share/fit { Length, Trip, Verdict }
 import ../share/plan { Drop, Plan, is_worse }
 import ./access { is_driver }
-import ./answer_spec { applies, lists_just, saved_review, saved_verdict }
+import ./answer_spec { applies, are_earlier_listings, lists_just, saved_review, saved_verdict }
 import ./approvals { Briefing, Grounds }
 import ./fingerprint { Fingerprint, fingerprint }
 import ./run_answers { DropAnswer, Line, Status }
@@ -101,7 +101,9 @@ pub spec fn is_true_drop(db: State, user: User, plan: Plan, drop: Drop, shown: D
   is_theirs = is_driver(user) and plan.driver_id == user.id
   shown.yard_id == drop.yard_id
     and shown.light == drop.light
-    and db.yards.row(drop.yard_id)?.name == shown.yard_name
+    and db.yards.row(drop.yard_id) is some(yard)
+    and yard.name == shown.yard_name
+    and are_earlier_listings(db, drop.yard_id, yard, shown.listed_as)
     and shown.verdict == drop_verdict(db, drop, plan.length)
     and shown.needs_daylight
       == (drop.light is :dark and shown.verdict is not :easy and by_day is :easy)

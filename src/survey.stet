@@ -6,16 +6,19 @@ import ../share/fit { Length, Verdict, Visit }
 import ../share/limits { Outlook }
 import ../share/plan { Drop, Plan }
 import ./access { is_let_in }
-import ./answer_spec { saved_review, saved_verdict }
+import ./answer_spec { are_earlier_listings, saved_review, saved_verdict }
+import ./answers
 import ./fingerprint { Fingerprint, fingerprint }
 import ./run_spec { has_reviewed }
 import ./state { State }
 
 pub data Difficulty { visit: Visit, fingerprint: Fingerprint }
 
-// `own_days` has the dates of the user's own reviews.
+// `listed_as` has the other ways that the yard was listed when its reviews were written, and
+// `own_days` has the dates of the user's own.
 pub data Findings {
   name: Text,
+  listed_as: List<Text>,
   outlook: Outlook,
   difficulties: List<Difficulty>,
   own_days: List<time.Date>,
@@ -24,7 +27,9 @@ pub data Findings {
 pub type Survey { yards: Map<Text, Findings> }
 
 spec fn Findings.are_true(self, db: State, user: User, yard_id: Str) -> Bool {
-  db.yards.row(yard_id)?.name == @name
+  db.yards.row(yard_id) is some(yard)
+    and yard.name == @name
+    and are_earlier_listings(db, yard_id, yard, @listed_as)
     and (every trip: fit.Trip { @outlook.verdict(trip) == saved_verdict(db, yard_id, trip) })
     and (every id: Text {
       if saved_review(db, yard_id, id) is some(saved) and saved.visit.rating is :difficult {
@@ -68,11 +73,13 @@ fn findings(db: State, user: User, yard_id: Str) -> Findings {
   claim succeeds == (is_let_in(user) and db.yards.row(yard_id) is not none)
   claim if succeeds { result.are_true(db, user, yard_id) }
 
+  yard = access.yard(db, user, yard_id, :look)
   stored = access.reviews_of(db, user, yard_id)
   saved = stored.map(((_, row)) => access.read_review(user, row))
   own = stored.filter(((_, row)) => row.owner == user.id)
   Findings {
-    name: access.yard(db, user, yard_id, :look).name,
+    name: yard.name,
+    listed_as: answers.earlier_listings(saved, yard),
     outlook: limits.outlook(state.counted(saved)),
     difficulties: stored.filter_map(
       ((id, row)) => difficulty(id, access.read_review(user, row).visit)

@@ -53,6 +53,11 @@ pub view DropRow(drop: DropAnswer, length: Length, children: view()) {
       <span class="light end"><LightIcon light={drop.light}/>{light_label(drop.light)}</span>
       <VerdictBadge verdict={drop.verdict}/>
     </div>
+    if not drop.listed_as.is_empty() {
+      <small class="warning written">
+        "It has reviews from when it was listed as {drop.listed_as.join("; ")}."
+      </small>
+    }
     if drop.needs_daylight {
       <small class="by-day">"It would be easy in daylight."</small>
     }

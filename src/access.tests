@@ -5,6 +5,7 @@ import server/two_worlds
 import ../share/fit { visit }
 import ../share/plan { Plan }
 import ./account { joined, signed_in }
+import ./approvals { Grounds }
 import ./firm { approve_run, delete_run, drop, march }
 import ./main { play }
 import ./moderation { restoring, setting_aside }
@@ -13,6 +14,7 @@ import ./reviews { posting, removal, rerating, reviews_seen_by, write_review }
 import ./yards { add_yard }
 import ./fleet
 import ./runs
+import ./run_lists
 
 // This fails if a user can see or change what's another's, or use what's only for staff. It finds
 // each export by itself. What the whole firm is meant to share is listed here.
@@ -45,6 +47,7 @@ test "only staff can tell what a member's email address is" with scenarios {
     review = write_review(bo, add_yard(bo, "Mill Lane"), visit(:easy, 12, :dark))
     _ = bo.send(rerating(review, :easy))
     try_moderating(bo, review)
+    try_planning(bo, review.yard_id)
     bo.send(removal(review))
     _ = bo.post_call(Server.fleet.add("Artic", 16.5))
   })
@@ -63,6 +66,7 @@ test "someone who hasn't been let in can't tell what's been reviewed" with scena
     _ = (mal.post_call(adding), mal.post_call(rerating(review, :difficult)))
     _ = (mal.post_call(removal(review)), mal.post_call(Server.fleet.add("Artic", 16.5)))
     try_moderating(mal, review)
+    try_planning(mal, review.yard_id)
   })
 }
 
@@ -86,7 +90,37 @@ test "someone who hasn't been let in can't tell that there's a yard or a tanker"
     _ = mal.post_call(posting(ann, review.yard_id, review.visit))
     _ = (mal.post_call(rerating(review, :difficult)), mal.post_call(removal(review)))
     try_moderating(mal, review)
+    try_planning(mal, review.yard_id)
   })
+}
+
+test "a driver can't tell that another has a run, or anything about it" with scenarios {
+  set_time_limit(5m)
+  day = each(fit.earliest_day, march(2))
+  two_worlds.run(play, worlds => {
+    (dee, ann_id, bo) = (dispatcher("dee"), invited("ann").1, driver("bo"))
+    mill = add_yard(dee, "Mill Lane")
+    review = write_review(bo, mill, visit(:easy, 12, :dark))
+    adding = Server.runs.add(Plan { ..run_to(mill, "North", ann_id), day })
+    _ = worlds.secretly(owner: dee, outsiders: [copy bo, anonymous()], () => dee.post_call(adding))
+
+    _ = bo.post_call(Server.run_lists.coming(march(1)))
+    _ = bo.post_call(Server.run_lists.earlier(march(1), none))
+    _ = bo.post_call(Server.yards.remove(calls.Seen.of(bo.send(Server.yards.one(mill)))))
+    _ = (bo.post_call(adding), bo.post_call(Server.fleet.add("Artic", 16.5)))
+    _ = (bo.post_call(rerating(review, :difficult)), bo.post_call(removal(review)))
+    try_moderating(bo, review)
+    try_planning(bo, mill)
+  })
+}
+
+fn try_planning(outsider: TestClient, yard_id: Str) {
+  run = runs.Run { id: "1", plan: run_to(yard_id, "South", "nobody") }
+  grounds = Grounds { id: run.id, plan: run.plan, approval_id: none, verdicts: [], warnings: Set() }
+  _ = outsider.post_call(Server.runs.add(run.plan))
+  _ = outsider.post_call(Server.runs.update(run.id, calls.Edit.of(run.plan, run.plan)))
+  _ = outsider.post_call(Server.runs.remove(calls.Seen.of(run)))
+  _ = outsider.post_call(Server.approvals.approve(calls.Seen.of(grounds), "Fine"))
 }
 
 fn try_moderating(outsider: TestClient, review: reviews.Review) {
@@ -177,8 +211,10 @@ fn use_each_feature(user: TestClient, admin: TestClient, name: Str) {
   admin.send(setting_aside(mistaken, "Feet, says {name}"))
   admin.send(restoring(reviews_seen_by(admin)[0]))
 
-  planned = run_to(yard_id, "Run of {name}", id_of(admin, name))
+  // Its yard has no warnings, since the search couldn't follow their fingerprints.
+  planned = run_to(add_yard(user, "Drop of {name}"), "Run of {name}", id_of(admin, name))
   delete_run(admin, admin.send(Server.runs.add(planned)))
+  _ = admin.send(Server.runs.add(Plan { ..planned, day: fit.earliest_day }))
   run_id = admin.send(Server.runs.add(planned))
   _ = admin.send(Server.runs.update(run_id, calls.Edit.of(planned, Plan { ..planned, length: 18 })))
   approve_run(admin, run_id, "Fine, says {name}")

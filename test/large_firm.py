@@ -1,6 +1,7 @@
 #!/usr/bin/env python3
-"""Fills the built server with a large firm's yards and reviews, restarts it, and checks its answers
-against a plain model."""
+"""Fills the built server with a large firm's yards, reviews and runs, restarts it, and checks its
+answers against a plain model."""
+import datetime
 import http.client
 import json
 import os
@@ -11,7 +12,9 @@ import time
 from concurrent.futures import ThreadPoolExecutor
 
 YARDS, REVIEWS, REVIEWS_OF_BUSIEST = 1000, 8000, 1000
-YARDS_A_DAY, REVIEWS_A_DAY = 500, 100  # for each account
+COMING_RUNS, EARLIER_RUNS = 200, 20000
+YARDS_A_DAY, REVIEWS_A_DAY, RUNS_A_DAY = 500, 100, 500  # for each account
+TODAY = datetime.date(2027, 3, 1)  # the reader's
 PASSWORD = "a-password"
 
 
@@ -56,11 +59,11 @@ def sign_in(email):
     return "; ".join(cookie.split(";")[0] for cookie in reply.headers.get_all("set-cookie"))
 
 
-def new_drivers(count):
+def new_people(role, count):
     admin = sign_in("admin@example.com")
-    emails = [f"driver{n}@example.com" for n in range(count)]
+    emails = [f"{role}{n}@example.com" for n in range(count)]
     for email in emails:
-        call(admin, "people/invite", name="Ann", email=email, role="driver")
+        call(admin, "people/invite", name="Ann", email=email, role=role)
     for email in emails:
         code = wait_for_log(rf"(?s){email}.*?/reset#([\w.-]+)")[1]
         call("", "reset/set_password", code=code, password=PASSWORD)
@@ -100,10 +103,64 @@ def fill(drivers):
     return visits
 
 
-def check(driver, visits):
+def plan_runs(dispatchers, yard_ids):
+    """Gives each run 20 drops, the first at the busiest yard, and approves those that are coming."""
+    driver_ids = [driver["id"] for driver in call(dispatchers[0], "runs/drivers")]
+    plans = [{
+        "name": f"Run {n:05}",
+        "day": str(TODAY + datetime.timedelta(n % 7 if n < COMING_RUNS else -random.randint(1, 700))),
+        "length": random.choice([8, 12, 16.5]),
+        "driver_id": random.choice(driver_ids),
+        "drops": [{"yard_id": yard_id, "light": random.choice(["daylight", "dark"])}
+                  for yard_id in yard_ids[:1] + random.choices(yard_ids, k=19)],
+    } for n in range(COMING_RUNS + EARLIER_RUNS)]
+
+    def add_run(n):
+        dispatcher = dispatchers[n // RUNS_A_DAY]
+        run_id = call(dispatcher, "runs/add", plan=plans[n])
+        if n < COMING_RUNS:
+            grounds = call(dispatcher, "approvals/briefing", id=run_id)["grounds"]
+            call(dispatcher, "approvals/approve", seen=grounds, reason="Fine")
+
+    with ThreadPoolExecutor(8) as pool:
+        list(pool.map(add_run, range(len(plans))))
+    return plans
+
+
+def timed(cookie, name, /, **arguments):
     began = time.monotonic()
-    listed = call(driver, "answers/everywhere")
-    print(f"{YARDS} yards with {REVIEWS} reviews were listed in {time.monotonic() - began:.3f} s")
+    result = call(cookie, name, **arguments)
+    print(f"{name} took {time.monotonic() - began:.3f} s")
+    return result
+
+
+def check_runs(dispatcher, driver, visits, plans):
+    # This warning only applies to the longest runs.
+    busiest = plans[0]["drops"][0]["yard_id"]
+    warning = {"length": 16.5, "light": "daylight", "rating": "difficult", "day": "2024-01-01", "note": ""}
+    call(driver, "reviews/add", chosen={"id": busiest, "name": "Yard 0", "address": ""}, visit=warning)
+    visits[busiest].append(warning)
+
+    def verdict(plan):
+        verdicts = [expected(visits[drop["yard_id"]], plan["length"], drop["light"])[0] for drop in plan["drops"]]
+        return min(verdicts, key=["difficult", "disputed", "unknown", "easy"].index)
+
+    coming = sorted(plans[:COMING_RUNS], key=lambda plan: (plan["length"] < 16.5, plan["day"], plan["name"]))
+    lines = timed(dispatcher, "run_lists/coming", today=str(TODAY))
+    assert [(line["name"], line["verdict"]) for line in lines] == [(plan["name"], verdict(plan)) for plan in coming]
+    to_check = timed(dispatcher, "run_lists/count_to_check", today=str(TODAY))
+    assert to_check == sum(plan["length"] == 16.5 for plan in coming)
+    timed(dispatcher, "run_answers/one", id=lines[0]["id"])
+    timed(dispatcher, "approvals/briefing", id=lines[0]["id"])
+
+    page = timed(dispatcher, "run_lists/earlier", today=str(TODAY))
+    earlier = page["lines"] + call(dispatcher, "run_lists/earlier", today=str(TODAY), before=page["next"])["lines"]
+    assert [line["day"] for line in earlier] == sorted((plan["day"] for plan in plans[COMING_RUNS:]), reverse=True)[:40]
+    assert all(line["verdict"] == verdict(plans[int(line["name"][4:])]) for line in earlier)
+
+
+def check(driver, visits):
+    listed = timed(driver, "answers/everywhere")
     assert {line["id"]: line["review_count"] for line in listed} == {k: len(v) for k, v in visits.items()}
     for yard_id in list(visits)[:50]:
         for length in (9, 13.5, 14, 18.75):
@@ -115,12 +172,15 @@ def check(driver, visits):
 random.seed(1)
 server = start()
 try:
-    drivers = new_drivers(REVIEWS // REVIEWS_A_DAY)
+    drivers = new_people("driver", REVIEWS // REVIEWS_A_DAY + 1)
+    dispatchers = new_people("dispatcher", (COMING_RUNS + EARLIER_RUNS) // RUNS_A_DAY + 1)
     visits = fill(drivers)
+    plans = plan_runs(dispatchers, list(visits))
     server.kill()
     server.wait()
     server = start()
     check(drivers[0], visits)
+    check_runs(dispatchers[0], drivers[-1], visits, plans)
 finally:
     server.kill()
     server.wait()

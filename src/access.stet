@@ -1,5 +1,5 @@
 // Who may do what. Queries and mutations ask these functions, and don't test the user themselves.
-import calls
+import calls { CallError }
 import time
 import server/backend { User }
 import server/members { Member, Members }
@@ -149,6 +149,33 @@ pub fn newest_reviews(
   }
 }
 
+pub fn own_reviews(db: State, user: User) -> List<Review> {
+  claim succeeds == is_let_in(user)
+  claim if succeeds {
+    every review in result {
+      any id: Text {
+        db.reviews.row(id) is some(row) and row.owner == user.id and contents(row) == review
+      }
+    }
+  }
+
+  claim if succeeds {
+    every id: Text {
+      if db.reviews.row(id) is some(row)
+          and row.owner == user.id
+          and contents(row) is some(review) {
+        result.has(review)
+      }
+    }
+  }
+
+  permit(user.role, :look)
+  db.reviews
+    .all_with_key(it => it.driver, user.id)
+    .to_list()
+    .map(((_, row)) => read_review(user, row))
+}
+
 pub fn may_change(user: User, stored: Private<Review>) -> Bool {
   is_permitted(user.role, :review) and stored.owner == user.id
 }
@@ -185,7 +212,8 @@ pub spec fn may_see(user: User, saved: Run) -> Bool {
 
 // Returns none unless the user is in the office, or is the run's driver.
 pub fn read_run(user: User, stored: Private<Run>) -> Run? {
-  claim run_in(stored) is some(saved) and result == if may_see(user, saved) { saved } else { none }
+  claim run_in(stored) is some(saved)
+    and if may_see(user, saved) { identical(result, some(saved)) } else { result is none }
 
   saved = stored.read(private_rows.read_as(stored.owner)) else panic("its owner can read it")
   if is_permitted(user.role, :plan_runs) or is_driver_of(user, saved) { saved } else { none }
@@ -204,13 +232,27 @@ pub fn people_on_runs(accounts: Members, user: User) -> List<Member> {
 
 // Another driver's run is refused just as one that doesn't exist is.
 pub fn run(db: State, user: User, id: Str, action: Action) -> Run {
+  claim succeeds
+    == (is_permitted(user.role, action) and db.run(id) is some(saved) and may_see(user, saved))
+  claim if succeeds { identical(db.run(id), some(result)) }
+  claim if fails CallError(refusal) and is_permitted(user.role, action) {
+    refusal == calls.not_found("That run isn't on your list.")
+  }
+
   permit(user.role, action)
   if db.runs.get(id) is some(stored) and read_run(user, stored) is some(saved) { return saved }
   fail calls.not_found("That run isn't on your list.")
 }
 
+pub spec fn are_visible_runs(db: State, user: User, runs: [(Text, Run)]) -> Bool {
+  every (id, saved) in runs { identical(db.run(id), some(saved)) and may_see(user, saved) }
+}
+
 // The runs that the user may see from this day on, with their ids.
 pub fn coming_runs(db: State, user: User, today: time.Date) -> List<(Text, Run)> {
+  claim succeeds == is_let_in(user)
+  claim if succeeds { are_visible_runs(db, user, result) }
+
   permit(user.role, :look)
   stored = if is_permitted(user.role, :plan_runs) {
     db.runs.all_by(it => it.day).from(today).to_list()
@@ -229,6 +271,9 @@ pub fn earlier_runs(
   cursor: Str,
   limit: Int,
 ) -> store.Page<(Text, Run)> {
+  claim succeeds == is_let_in(user)
+  claim if succeeds { are_visible_runs(db, user, result.items) }
+
   permit(user.role, :look)
   if is_permitted(user.role, :plan_runs) {
     all = db.runs.all_by(it => it.day).before(today)

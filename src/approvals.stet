@@ -56,29 +56,57 @@ pub fn brief(user: User, db: State, accounts: Members, id: Text) -> Briefing {
   }
 
   saved = access.run(db, user, id, :plan_runs)
-  drops = Set.of(saved.plan.drops).keys()
-  Briefing {
-    report: run_answers.one(user, db, id),
-    warnings: drops.map(drop => warnings_at(user, db, accounts, drop, saved.plan.length)),
-    grounds: grounds(user, db, id, saved),
+  report = run_answers.one(user, db, id)
+  prove report.plan == saved.plan and run_spec.is_true_line(db, saved, report.line)
+  prove run_spec.are_true_drops(db, user, saved.plan, report.drops)
+  warnings = all_warnings(user, db, accounts, saved.plan)
+  present = grounds(user, db, id, saved)
+  prove are_present_grounds(db, present)
+  Briefing { report, warnings, grounds: present }
+}
+
+fn all_warnings(user: User, db: State, accounts: Members, plan: Plan) -> List<Warnings> {
+  claim if access.is_let_in(user) and db.lists_yards_of(plan) { succeeds }
+  claim if succeeds {
+    run_spec.lists_all_warnings(db, accounts, user, plan, result)
   }
+
+  each_once(plan.drops).map(drop => warnings_at(user, db, accounts, drop, plan.length))
+}
+
+fn each_once(drops: [Drop]) -> List<Drop> {
+  claim every drop in drops { result.has(drop) }
+  claim every drop in result { drops.has(drop) }
+
+  Set.of(drops).keys()
 }
 
 fn warnings_at(user: User, db: State, accounts: Members, drop: Drop, length: Length) -> Warnings {
+  claim succeeds == (access.is_let_in(user) and db.yards.row(drop.yard_id) is not none)
+  claim if succeeds {
+    result.drop == drop
+      and run_spec.lists_warnings(db, accounts, user, drop, length, result.reviews)
+  }
+
   report = answers.yard_report(user, db, accounts, drop.yard_id, length, drop.light)
   answer = report.answer else panic("it was given a length")
   Warnings { drop, reviews: answer.behind.filter(review => review.visit.rating is :difficult) }
 }
 
 fn grounds(user: User, db: State, id: Str, saved: Run) -> Grounds {
+  proved require identical(db.run(id), some(saved))
+  claim if access.is_let_in(user) and db.has_every_planned_yard() { succeeds }
+  claim if succeeds { result.id == id and are_present_grounds(db, result) }
+
   plan = saved.plan
   survey = Survey(db, user, [plan])
+  prove survey.covers(db, plan)
   Grounds {
     id,
     plan,
     approval_id: saved.approval?.id,
     verdicts: plan.drops.map(drop => survey.verdict(drop, plan.length)),
-    warnings: Set.of(plan.drops.flat_map(drop => survey.warnings(drop, plan.length))),
+    warnings: survey.warnings(plan),
   }
 }
 

@@ -2,9 +2,10 @@ import ../share/fit { visit }
 
 // The claims about approvals all call `fingerprint`, so only this would notice a mistake in it.
 test "a fingerprint changes with the review's id, and with each thing that it says" (
-  one: Visit,
+  made: Visit,
   other: Visit,
 ) {
+  one = Visit { ..made, rating: :difficult }
   expect fingerprint("1", one) != fingerprint("2", one)
   changed = each(
     Visit { ..one, length: other.length },

@@ -6,7 +6,7 @@ import ../share/plan { Drop, Plan, is_worse, worst }
 import ./access { may_see }
 import ./account
 import ./fleet { Tanker }
-import ./run_spec { are_true_drops, is_easy_throughout, is_true_line }
+import ./run_spec { are_true_drops, is_easy_throughout, is_true_line, is_true_status, names_just }
 import ./state { Run, State }
 import ./survey { Survey }
 
@@ -96,17 +96,31 @@ export query one(user: User, db: State, id: Text) -> RunReport {
 
   saved = access.run(db, user, id, :look)
   survey = Survey(db, user, [saved.plan])
+  prove survey.covers(db, saved.plan)
+  summary = line(db, survey, id, saved)
+  proof run_spec.approved_knows_each_warning(db, saved, summary)
   RunReport {
-    line: line(db, survey, id, saved),
+    line: summary,
     plan: saved.plan,
-    drops: saved.plan.drops.map(drop => drop_answer(user, survey, saved, drop)),
+    drops: drop_answers(db, user, survey, saved),
     tankers: fleet.list(user, db)
-      .filter(tanker => saved.plan.drops.all(drop => survey.verdict(drop, tanker.length) is :easy))
+      .filter(tanker => is_easy(survey, saved.plan, tanker.length))
       .reversed(),
   }
 }
 
+fn is_easy(survey: Survey, plan: Plan, length: Length) -> Bool {
+  claim every db: State {
+    if survey.covers(db, plan) { result == is_easy_throughout(db, plan, length) }
+  }
+
+  plan.drops.all(drop => survey.verdict(drop, length) is :easy)
+}
+
 pub fn line(db: State, survey: Survey, id: Str, saved: Run) -> Line {
+  claim result.id == id
+  claim if survey.covers(db, saved.plan) { is_true_line(db, saved, result) }
+
   Plan { name, day, length, driver_id, drops } = saved.plan
   Line {
     id,
@@ -121,10 +135,16 @@ pub fn line(db: State, survey: Survey, id: Str, saved: Run) -> Line {
 }
 
 fn status(db: State, survey: Survey, saved: Run) -> Status {
+  claim if survey.covers(db, saved.plan) { is_true_status(db, saved, result) }
+
   approval = saved.approval else return :not_approved
   Plan { length, drops, .. } = saved.plan
   var to_check = List<DropName>()
   for position, drop in drops {
+    invariant if survey.covers(db, saved.plan) {
+      names_just(db, saved.plan, approval, position, to_check)
+    }
+
     if is_worse(survey.verdict(drop, length), approval.verdicts[position])
         or survey.has_other_warning(drop, length, approval.warnings) {
       to_check.push(DropName { number: position + 1, yard_name: survey.at(drop).name })
@@ -135,16 +155,39 @@ fn status(db: State, survey: Survey, saved: Run) -> Status {
   :approved(account.name_of(db, approval.by), approval.reason)
 }
 
-fn drop_answer(user: User, survey: Survey, saved: Run, drop: Drop) -> DropAnswer {
-  verdict = survey.verdict(drop, saved.plan.length)
-  by_day = survey.verdict(Drop { ..drop, light: :daylight }, saved.plan.length)
-  DropAnswer {
-    yard_id: drop.yard_id,
-    yard_name: survey.at(drop).name,
-    listed_as: survey.at(drop).listed_as,
-    light: drop.light,
-    verdict,
-    needs_daylight: verdict is not :easy and by_day is :easy,
-    is_reviewed: access.is_driver_of(user, saved) and survey.at(drop).own_days.has(saved.plan.day),
+fn drop_answers(db: State, user: User, survey: Survey, saved: Run) -> List<DropAnswer> {
+  claim if access.is_let_in(user) { succeeds }
+  claim if succeeds and survey.covers(db, saved.plan) {
+    are_true_drops(db, user, saved.plan, result)
   }
+
+  Plan { day, length, drops, .. } = saved.plan
+  reviewed = if access.is_driver_of(user, saved) { yards_reviewed(db, user, day) } else { [] }
+  drops.map(drop => {
+    verdict = survey.verdict(drop, length)
+    by_day = survey.verdict(Drop { ..drop, light: :daylight }, length)
+    DropAnswer {
+      yard_id: drop.yard_id,
+      yard_name: survey.at(drop).name,
+      listed_as: survey.at(drop).listed_as,
+      light: drop.light,
+      verdict,
+      needs_daylight: verdict is not :easy and by_day is :easy,
+      is_reviewed: reviewed.has(drop.yard_id),
+    }
+  })
+}
+
+// The ids of the yards that the user has a review of with this date.
+fn yards_reviewed(db: State, user: User, day: time.Date) -> List<Text> {
+  claim succeeds == access.is_let_in(user)
+  claim if succeeds {
+    every yard_id: Text {
+      result.has(yard_id) == run_spec.has_reviewed(db, user, yard_id, day)
+    }
+  }
+
+  access.own_reviews(db, user)
+    .filter(review => review.visit.day == day)
+    .map(review => review.yard_id)
 }

@@ -26,6 +26,8 @@ export query coming(user: User, db: State, today: time.Date) -> List<Line> {
 
 // Every screen's menu asks for this, so it leaves out the runs that can't need checking.
 export query count_to_check(user: User, db: State, today: time.Date) -> Int {
+  claim if db.has_every_planned_yard() { succeeds == is_let_in(user) }
+
   approved = access.coming_runs(db, user, today).filter(((_, saved)) => saved.approval is not none)
   lines(db, user, approved).count(line => line.status is :check_again(_))
 }
@@ -44,6 +46,18 @@ export query earlier(user: User, db: State, today: time.Date, before: Text?) -> 
 }
 
 fn lines(db: State, user: User, runs: [(Text, Run)]) -> List<Line> {
+  proved require access.are_visible_runs(db, user, runs)
+  claim if is_let_in(user) and db.has_every_planned_yard() { succeeds }
+  claim if succeeds { are_true_lines(db, user, result) }
+
   survey = Survey(db, user, runs.map(((_, saved)) => saved.plan))
-  runs.map(((id, saved)) => run_answers.line(db, survey, id, saved))
+  var made = List<Line>()
+  for (id, saved) in runs {
+    invariant are_true_lines(db, user, made)
+
+    prove survey.covers(db, saved.plan)
+    made.push(run_answers.line(db, survey, id, saved))
+  }
+
+  made
 }

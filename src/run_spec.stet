@@ -7,10 +7,11 @@ import ../share/fit { Length, Trip, Verdict }
 import ../share/plan { Drop, Plan, is_worse }
 import ./access { is_driver }
 import ./answer_spec { applies, are_earlier_listings, lists_just, saved_review, saved_verdict }
-import ./approvals { Briefing, Grounds }
+import ./approvals { Briefing, Grounds, Warnings }
 import ./fingerprint { Fingerprint, fingerprint }
 import ./run_answers { DropAnswer, Line, Status }
 import ./state { Approval, Run, State }
+import ./reviews
 
 pub spec fn drop_verdict(db: State, drop: Drop, length: Length) -> Verdict {
   saved_verdict(db, drop.yard_id, Trip { length, light: drop.light })
@@ -74,6 +75,8 @@ pub spec fn names_just(
 }
 
 pub spec fn is_true_status(db: State, saved: Run, status: Status) -> Bool {
+  opaque
+
   approval = saved.approval else return status is :not_approved
   count = saved.plan.drops.size
   if any position in 0..count { needs_check(db, saved.plan, approval, position) } {
@@ -86,6 +89,8 @@ pub spec fn is_true_status(db: State, saved: Run, status: Status) -> Bool {
 }
 
 pub spec fn is_true_line(db: State, saved: Run, line: Line) -> Bool {
+  opaque
+
   plan = saved.plan
   line.name == plan.name
     and line.day == plan.day
@@ -94,6 +99,21 @@ pub spec fn is_true_line(db: State, saved: Run, line: Line) -> Bool {
     and line.driver == (if plan.driver_id is some(id) { db.names.row(id) else "" } else { "" })
     and line.verdict == run_verdict(db, plan)
     and is_true_status(db, saved, line.status)
+}
+
+pub proof fn approved_knows_each_warning(db: State, saved: Run, line: Line) {
+  require is_true_line(db, saved, line)
+  claim if line.status is :approved(_, _) {
+    saved.approval is some(approval) and every drop in saved.plan.drops {
+      every id: Text {
+        if warning(db, drop, saved.plan.length, id) is some(present) {
+          approval.warnings.has(present)
+        }
+      }
+    }
+  }
+
+  prove is_true_status(db, saved, line.status)
 }
 
 pub spec fn is_true_drop(db: State, user: User, plan: Plan, drop: Drop, shown: DropAnswer) -> Bool {
@@ -115,18 +135,59 @@ pub spec fn are_true_drops(db: State, user: User, plan: Plan, shown: [DropAnswer
     and every i in 0..shown.size { is_true_drop(db, user, plan, plan.drops[i], shown[i]) }
 }
 
+pub spec fn are_just_warnings(db: State, plan: Plan, listed: Set<Fingerprint>) -> Bool {
+  (every drop in plan.drops {
+    every id: Text {
+      if warning(db, drop, plan.length, id) is some(present) { listed.has(present) }
+    }
+  })
+    and (every kept: Text {
+      if listed.has(kept) {
+        any drop in plan.drops {
+          any id: Text { warning(db, drop, plan.length, id) == kept }
+        }
+      }
+    })
+}
+
 // Whether these are the run, its drops' answers and its warnings as they are now.
 pub spec fn are_present_grounds(db: State, grounds: Grounds) -> Bool {
+  opaque
+
   saved = db.run(grounds.id) else return false
   Plan { length, drops, .. } = saved.plan
   grounds.plan == saved.plan
     and grounds.approval_id == saved.approval?.id
     and grounds.verdicts == drops.map(drop => drop_verdict(db, drop, length))
-    and every listed: Text {
-      grounds.warnings.has(listed) == (any drop in drops {
-        any id: Text { warning(db, drop, length, id) == listed }
-      })
-    }
+    and are_just_warnings(db, saved.plan, grounds.warnings)
+}
+
+pub spec fn lists_warnings(
+  db: State,
+  accounts: Members,
+  user: User,
+  drop: Drop,
+  length: Length,
+  listed: [reviews.Review],
+) -> Bool {
+  lists_just(db, accounts, user, drop.yard_id, listed, review => warns(review, drop, length))
+}
+
+pub spec fn lists_all_warnings(
+  db: State,
+  accounts: Members,
+  user: User,
+  plan: Plan,
+  sent: [Warnings],
+) -> Bool {
+  opaque
+
+  (every drop in plan.drops {
+    any group in sent { group.drop == drop }
+  })
+    and (every group in sent {
+      lists_warnings(db, accounts, user, group.drop, plan.length, group.reviews)
+    })
 }
 
 // Whether an approver is sent each drop's answer and all its warnings, and will decide on just
@@ -138,6 +199,8 @@ pub spec fn is_true_briefing(
   id: Str,
   briefing: Briefing,
 ) -> Bool {
+  opaque
+
   saved = db.run(id) else return false
   plan = saved.plan
   briefing.grounds.id == id
@@ -145,17 +208,5 @@ pub spec fn is_true_briefing(
     and briefing.report.plan == plan
     and is_true_line(db, saved, briefing.report.line)
     and are_true_drops(db, user, plan, briefing.report.drops)
-    and (every drop in plan.drops {
-      any sent in briefing.warnings { sent.drop == drop }
-    })
-    and (every sent in briefing.warnings {
-      lists_just(
-        db,
-        accounts,
-        user,
-        sent.drop.yard_id,
-        sent.reviews,
-        review => warns(review, sent.drop, plan.length),
-      )
-    })
+    and lists_all_warnings(db, accounts, user, plan, briefing.warnings)
 }

@@ -131,6 +131,13 @@ pub data RunIndexes {
 
 pub RunIndexes is store.Indexes<Text, Private<Run>> {
   fn add_keys(edit self, _id: Text, stored: Private<Run>) {
+    spec planned = run_in(stored)?.plan
+    claim every id: Text {
+      @yard.has(id)
+        == ((old @yard).has(id)
+          or (planned is some(it) and any drop in it.drops { drop.yard_id == id }))
+    }
+
     plan = stored.read_for_index(@day).plan
     for drop in plan.drops { @yard.add(drop.yard_id) }
     @day.add(plan.day)

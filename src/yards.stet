@@ -124,6 +124,8 @@ export mutation remove(user: User, edit db: State, seen: Seen<Yard>) {
   }
 
   if db.runs.count_by(it => it.yard, id) > 0 {
+    prove db.run(db.runs.rows_with(it => it.yard, id).keys()[0]) is some(run)
+      and any drop in run.plan.drops { drop.yard_id == id }
     fail calls.invalid("This yard is on a run, so it can't be removed.")
   }
 

@@ -22,6 +22,10 @@ fieldset[name=code] { display: contents }
 /* Layout */
 .account-link { display: flex; align-items: center; gap: 0.5rem; color: inherit; text-decoration: none }
 .shell nav .to-check { color: white; background: var(--destructive-fill) }
+/* A tablet's bar has no room for both the menu's icons and the app's name. */
+@media (min-width: 48.01rem) and (max-width: 60rem) {
+  .shell > header > nav svg { display: none }
+}
 .feed { width: 100%; max-width: 44rem; margin-inline: auto }
 .back { display: inline-flex; align-items: center; gap: 0.25rem; text-decoration: none }
 .reviews, .drops { display: grid; gap: 0.75rem; align-content: start; padding: 0; list-style: none }

@@ -4,7 +4,7 @@ import time
 import server/scenarios { TestClient }
 import ../share/fit { Light, visit }
 import ../share/plan { Drop, Drops, Plan, RunDay, RunName }
-import ./people { dispatcher, driver, invited }
+import ./people { invited }
 import ./reviews { write_review }
 import ./yards { add_yard }
 import ./state { Reason }

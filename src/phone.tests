@@ -83,6 +83,17 @@ test "every screen and dialog fits, with each text as long and wide as it can be
   })
 }
 
+test "the app's name stays on one line beside the longest menu, on a tablet" {
+  set_time_limit(2m)
+  play(() => {
+    tab = signed_in("admin").open_tab("/runs")
+    for width in [700, 768, 770, 800, 965] {
+      tab.resize(width, 800)
+      expect tab.bounding_box(css(".brand")).height < 40.0
+    }
+  })
+}
+
 test "every screen of a run fits, with the longest names and twenty drops" {
   set_time_limit(3m)
   letter = each("W", "🚛")

@@ -1,5 +1,5 @@
 // Planning a run.
-import calls { Edit, Seen }
+import calls { CallError, Edit, Seen }
 import server/backend { Tx, User }
 import server/members { Members }
 import ../share/plan { Plan }
@@ -23,6 +23,14 @@ pub data Driver { key id: Text, name: Text, email: Text }
 // The enabled drivers, of whom a driver gets only themselves. This reads the accounts, so it's kept
 // apart from the runs, whose queries then run again only when something is saved.
 export query drivers(user: User) -> List<Driver> {
+  claim before enabled_drivers(caller, db, accounts) {
+    state.was_just_read(db, accounts) and caller == user
+  }
+
+  claim if succeeds { enabled_drivers returned result }
+  claim fails == (enabled_drivers failed)
+  claim if fails CallError(refusal) { enabled_drivers failed CallError(refusal) }
+
   enabled_drivers(user, database.state(), database.members())
 }
 

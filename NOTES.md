@@ -92,6 +92,7 @@ A visitor sees only the forms for signing in and joining. Whoever joins by thems
 - Behind an answer, difficult reviews come first, and then the latest visits.
 - The page refuses a visit that's dated after the driver's own today, which it checks each minute. The date that a form opened with stays until they change it. The server doesn't know their time zone, so it allows any date that has begun somewhere.
 - A review that was saved with a date before 2000 still shows and counts, and can be set aside or removed. Any correction has to mend its date.
+- A run's form is kept on the device until it's saved or canceled.
 - A new review that's half written stays on the device, for that account, until it's posted or discarded. It comes back by itself in the same form on the same day, and is otherwise offered. A reload closes a dialog, such as the one for a correction, and only quotes the text that was typed in it.
 - Names of yards, and of tankers, count as the same if they differ only in capitals, spaces, invisible characters, or the form of a character, such as a curly apostrophe, a long dash or a full-width letter. Two yards that were saved with such names both stay, and can still be edited.
 - Two entries for one yard stay separate, each with its own reviews. The form for a new yard points out similar names.
@@ -101,6 +102,7 @@ A visitor sees only the forms for signing in and joining. Whoever joins by thems
 - A run that isn't easy lists the fleet's tankers for which every drop would be easy, longest first, or says that there are none. A dark drop that isn't easy, but would be in daylight, says so.
 - The Runs screen lists those dated the reader's today or later: "Check again" first, then the soonest, then by name. The menu counts just those that are to check again. Earlier runs are listed apart, latest first, 20 to a page.
 - A warning reads differently once its length, light, date or note has changed. Renaming its yard doesn't count.
+- If two people change a run's drops at once, the second is shown what the first saved, and chooses whose to keep. A new drop's light has to be chosen.
 - Putting a run's drops in another order changes them. Changing its length or drops back doesn't bring an approval back.
 - Someone else's approval is a change to the run, so of two who approve at once, the second is refused. Deleting is refused if the run has been edited since it was shown.
 - An easy run may be approved with a reason too. An approval stands after its approver's account is disabled, or given another role.

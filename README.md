@@ -2,8 +2,9 @@
 
 Fuel tanker drivers rate each delivery yard as easy or difficult, and give their tanker's length and whether it was dark. A dispatcher picks a length and a time of day, and sees **easy**, **difficult**, **disputed** or **unknown** for every yard. Opening a yard shows the reviews behind its answer, a chart of every length, and which of the fleet's tankers could go instead. Answers change on the screen as reviews come in.
 
+- A dispatcher plans a **run**, which sends one tanker to several yards, and approves it. Its answer is its worst drop's, and it says "Check again" if a drop gets a worse answer or a new warning. Its driver sees it, and reviews each drop from it.
 - An admin can set a mistaken easy review aside, with a reason, and can restore it. Admins see each review's driver's email address, since two people may have the same name.
-- An account may add at most 100 reviews and 500 yards a day, from midnight to midnight UTC. Corrections and removals aren't limited.
+- An account may add at most 100 reviews, 500 yards and 500 runs a day, from midnight to midnight UTC. Corrections and removals aren't limited.
 - A yard's name can't be listed twice, but another spelling of it can't always be caught. The two entries then stay separate, and one may be easy while the other has the warning.
 
 [NOTES.md](NOTES.md) has the rules, and who may do what.
@@ -29,9 +30,18 @@ About answers, whatever reviews are saved:
 - The list of yards has every yard once, with its own name, address and count of reviews, and each earlier name or address that it was reviewed under. The fleet's list has every tanker, with its saved length.
 - The limits that the server sends for the list, the chart and the fleet's table give that same answer at every length. So do the bands that the chart is drawn from, the rows of the first screen's table, and the words, such as "Easy up to 16.5 m". Those begin with "Easy" only if some length is easy.
 
+About runs, on their own screen, in the lists and on the approval screen:
+- A run's answer is its worst drop's, from the reviews that are saved now. So it's easy only if every drop is easy, for the run's length and that drop's light.
+- Each drop has its yard's name, any earlier names, and its answer. It says that it would be easy in daylight just when that's so and it's dark and not easy. It says "Reviewed" just to the run's driver, while they have a review of that yard with that date.
+- The tankers that are offered are just those for which every drop would be easy.
+- An approver is sent each drop's answer and all its warnings, as they're saved. An approval is accepted just if it's from a dispatcher or an admin, the run and those answers and warnings are as they were sent, and it has a reason unless the run is easy. It saves those, and changes nothing else.
+- An approved run says "Check again", naming just the drops concerned, while any has a worse answer than was saved, or a warning that wasn't. Otherwise it says who approved it, and why. So it's never "Approved" with a warning that its approver wasn't sent. A warning is known by a SHA-256 fingerprint of its id and what it says. That this changes with each of those is only tested.
+- Planning, editing and deleting are accepted just when NOTES.md allows them, unless what the person saw has changed since. Each leaves the other runs alone. An edit keeps the approval just if it changes no more than the name, date or driver.
+
 About who is answered:
+- A run is only ever read for a dispatcher, an admin or its own driver. A driver who asks for another's is refused as if it didn't exist. That counts and pages give nothing else away is only tested.
 - No driver, dispatcher or admin is refused the yards, the fleet, the reviews, or an answer for a yard that's listed.
-- Someone who is waiting is refused every call about yards, tankers, reviews and answers, in the same words whatever is saved. What they're told of their own account depends on none of those. This covers the calls that are listed in src/privacy.stet, which are all that there are today.
+- Someone who is waiting is refused every call about yards, tankers, reviews, answers and runs, in the same words whatever is saved. What they're told of their own account depends on none of those. This covers the calls that are listed in src/privacy.stet, which are all that there are today.
 
 About today's changes to reviews, yards and the fleet, including setting aside and restoring:
 - Each is accepted just when NOTES.md allows it, unless what the person saw has changed since.
@@ -40,18 +50,20 @@ About today's changes to reviews, yards and the fleet, including setting aside a
 About every mutation, including any that's added later:
 - Only a driver can write, edit or remove a review, and only their own. No change touches more than one review, and one that its driver has changed is marked as edited.
 - Only an admin sets a review aside or restores it, and that changes nothing else in it. A difficult review is never set aside. A driver's correction makes it count again just if it has a new length, light or rating.
-- No account adds more than 100 reviews or 500 yards on one UTC day. Each that's saved counts once, and nothing lowers a count.
+- No account adds more than 100 reviews, 500 yards or 500 runs on one UTC day. Each that's saved counts once, and nothing lowers a count.
 - The name of a driver who has reviews doesn't change. Only dispatchers and admins can set someone else's name.
 - A review keeps its yard, and the name and address that the yard had. A yard that has reviews isn't removed.
 - A yard isn't given a name that another has, or that another's reviews were written under. Which names count as the same is only tested.
 - No review is written or corrected with a date before 2000, or one that hasn't yet begun anywhere in the world.
 - Only dispatchers and admins can edit or remove a yard, or change the fleet. Nobody who is waiting can add a yard.
+- Only dispatchers and admins change a run, and no change to a run changes a review. A run's yards are listed, and a yard on a run isn't removed.
+- A new run has no approval. An approval is given in its approver's own name, and never outlasts a change of length or drops.
 - Only an admin enables an account. That a dispatcher can't get round that by a new invitation is only tested.
 
 Where the proofs stop:
-- They take Stet's store, its sign-in, and the sending of calls and replies on trust. They say nothing of a call that panics or runs out of memory, or of how long one takes. A yard's answer does run out, at between 20,000 and 30,000 of the longest reviews, and the list of yards fails by 40,000 at one yard. The daily limits keep one account from writing that many in under 200 days.
-- A yard's answer and the newest reviews are proved of the very calls that the page makes, from the rows and accounts that the store gave those calls. They can also fail if the store is too busy to be read.
-- The rules for every mutation are about this build's changes, and not about rows that something else saved. The proof that the newest reviews aren't refused rests on them, since it needs each review's yard to exist.
+- They take Stet's store, its sign-in, and the sending of calls and replies on trust. They say nothing of a call that panics or runs out of memory, or of how long one takes. A yard's answer does run out, at between 20,000 and 30,000 of the longest reviews, and the list of yards fails by 40,000 at one yard. Approving a run does too, at between 10,000 and 20,000 of the longest warnings, if it goes to their yard in both lights. The daily limits keep one account from writing that many in under 100 days.
+- A yard's answer, the newest reviews and what an approver is sent are proved of the very calls that the page makes, from the rows and accounts that the store gave those calls. They can also fail if the store is too busy to be read.
+- The rules for every mutation are about this build's changes, and not about rows that something else saved. The proof that the newest reviews aren't refused rests on them, since it needs each review's yard to exist. So do the proofs that a run isn't refused.
 - A name stays on its reviews because `account.name_newcomer` panics if the account has any. That joining and inviting never reach that panic is only tested.
 
 ## What's checked on every save
@@ -63,6 +75,9 @@ These aren't proved, but a change that breaks one saves nothing.
 ## What's only tested
 
 - That a review is saved once through lost replies, races and crashes. src/model.tests compares the running server with a plain list, through corrections, removals, setting aside, changes of role and restarts.
+- That a run's answer and approval come through the store and the wire. src/run_model.tests compares them with a plain model, which keeps whole warnings. Other tests race an approval with a warning, and edits with each other.
+- Which runs are in each list, their order, the menu's count, the order of a run's tankers, and saying that a driver is no longer available.
+- What the page does with a run: its forms, drawing every warning for an approver, filling in the review form, and knowing what day it is.
 - That the daily limits hold through restarts and calls made at once, and that rows from an earlier release still open, even with a date before 2000.
 - Which reviews are on each page of the newest, and the order of the yards and of the fleet.
 - Which names count as the same, and how a length is written. The test of that tries every length.
@@ -71,13 +86,13 @@ These aren't proved, but a change that breaks one saves nothing.
 - That the review form sends the yard as the driver saw it, keeps what they've entered through a reload, and knows what day it is.
 - That visitors see nothing, and that only dispatchers and admins see the list of people and their email addresses.
 - Accounts and invitations, and who may disable whom.
-- Size: test/large_firm.py runs the built server with 1,000 yards and 8,000 reviews, from 80 drivers. The list of yards reads every review each time, which took 20 to 40 ms at that size.
+- Size: test/large_firm.py runs the built server with 1,000 yards and 8,000 reviews, from 80 drivers, and 200 coming runs and 20,000 earlier ones of 20 drops each. The list of yards reads every review each time, which took 20 to 40 ms at that size. The coming runs and the menu's count each read the reviews of their yards, and took about 30 ms. A page of earlier runs took about 12 ms.
 
 ## Finding your way
 
 - share/fit.stet is the rule that carries a review over to other trips, so start there. share/limits.stet applies it to every length at once.
-- src/ is the server. state.stet has the saved data and its rules, access.stet says who may do what, and answers.stet answers. moderation.stet sets reviews aside, and daily_limits.stet counts what's added. answer_spec.stet and privacy.stet are only for the proofs.
-- site/src/ is the page, which starts in app.stet. It uses Stet's look, data tables, combobox, dialogs, drafts, menus, tabs, toasts and tooltips. It leaves out relative_time, since a visit has a date and no time. The chart is drawn by hand, as Stet has no part for one.
+- src/ is the server. state.stet has the saved data and its rules, access.stet says who may do what, and answers.stet answers. moderation.stet sets reviews aside, and daily_limits.stet counts what's added. runs.stet plans a run, run_answers.stet answers it from survey.stet, approvals.stet approves it, and run_lists.stet lists them. answer_spec.stet, run_spec.stet and privacy.stet are only for the proofs.
+- site/src/ is the page, which starts in app.stet. It uses Stet's look, data tables, sortable list, combobox, dialogs, drafts, menus, tabs, toasts and tooltips. It leaves out relative_time, since a visit has a date and no time, and the combobox's MultiSelect, since a run's drops have an order and may repeat a yard. The chart is drawn by hand, as Stet has no part for one.
 
 Admins can demote or disable each other.
 

@@ -235,6 +235,10 @@ pub fn run(db: State, user: User, id: Str, action: Action) -> Run {
   claim succeeds
     == (is_permitted(user.role, action) and db.run(id) is some(saved) and may_see(user, saved))
   claim if succeeds { identical(db.run(id), some(result)) }
+  claim if not is_let_in(user) {
+    fails CallError(refusal) and identical(refusal, calls.forbidden(why_not(action)))
+  }
+
   claim if fails CallError(refusal) and is_permitted(user.role, action) {
     refusal == calls.not_found("That run isn't on your list.")
   }
@@ -252,6 +256,9 @@ pub spec fn are_visible_runs(db: State, user: User, runs: [(Text, Run)]) -> Bool
 pub fn coming_runs(db: State, user: User, today: time.Date) -> List<(Text, Run)> {
   claim succeeds == is_let_in(user)
   claim if succeeds { are_visible_runs(db, user, result) }
+  claim if not is_let_in(user) {
+    fails CallError(refusal) and identical(refusal, calls.forbidden(why_not(:look)))
+  }
 
   permit(user.role, :look)
   stored = if is_permitted(user.role, :plan_runs) {
@@ -273,6 +280,9 @@ pub fn earlier_runs(
 ) -> store.Page<(Text, Run)> {
   claim succeeds == is_let_in(user)
   claim if succeeds { are_visible_runs(db, user, result.items) }
+  claim if not is_let_in(user) {
+    fails CallError(refusal) and identical(refusal, calls.forbidden(why_not(:look)))
+  }
 
   permit(user.role, :look)
   if is_permitted(user.role, :plan_runs) {

@@ -2,8 +2,8 @@
 
 ## Open questions
 
-- **Should an approval survive a warning that's reworded and then put back?** Here it does, since the warning was there as it now reads. One that's removed and written again is a new warning, even in the same words. The alternative is for any correction to need a fresh approval.
-- **Can a run keep a driver who is no longer available?** Here it can, and can still be edited and approved, since the run says so. The alternative is to refuse those until it has another driver, or none.
+- **Can a run be repeated while its driver is no longer available?** Here it can't, until it has another driver or none. A copy is a new run, and only an enabled driver can be chosen for one. The alternatives are to copy it with that driver all the same, or with none.
+- **Does each copy count toward the 500 runs a day?** Here it does, since no account may add more, and a repeat that would go over is refused whole. The alternative is to count a repeat as one.
 
 ## Rules that must always hold
 
@@ -23,7 +23,7 @@
 | See the driver's email address with each review | | | | yes |
 | Give any role | | | | yes |
 | See a run | | their own | yes | yes |
-| Plan, edit, approve or delete a run | | | yes | yes |
+| Plan, repeat, edit, approve or delete a run | | | yes | yes |
 
 A visitor sees only the forms for signing in and joining. Whoever joins by themselves waits to be let in, and until then can't tell what yards, tankers, reviews or runs there are, even from a refusal.
 
@@ -48,7 +48,7 @@ A visitor sees only the forms for signing in and joining. Whoever joins by thems
 ### Daily limits
 
 - No account adds more than 100 reviews, 500 yards or 500 runs in a day, from midnight to midnight UTC, even by calls made at once.
-- Only what's saved counts, once each. Removing something gives nothing back, and nor does a restart. What was saved before there were limits doesn't count.
+- Only what's saved counts, once each, and each copy of a repeated run is one. Removing something gives nothing back, and nor does a restart. What was saved before there were limits doesn't count.
 - Corrections and removals are never limited.
 
 ### Answers
@@ -69,9 +69,17 @@ A visitor sees only the forms for signing in and joining. Whoever joins by thems
 - Nothing done to a run writes or changes a review.
 - No driver learns of another's runs, even from a refusal.
 
+### Repeating a run
+
+- A repeat has a first date and 1 to 12 weeks. It plans one copy for that date and for every seventh day after it, one for each week. Each has the run's name, length, driver and drops, and is "Not approved".
+- It's refused if any of the dates is outside 2000 to 2099, or if the run has been edited or deleted since it was shown.
+- A repeat saves all its copies or none, and saves them once, even if its reply is lost.
+- Repeating a run changes no run that's already there. Each copy is a run of its own, and repeating again makes more, even on the same dates.
+
 ### Approval
 
 - A drop's warnings are the difficult reviews that apply to it. Whoever approves a run is shown each drop's answer and all its warnings, and is refused if the run, an answer or a warning has changed since.
+- A warning is marked "New" just if the run has an approval, and the warning wasn't there then as it now reads. An approver is shown every warning, new or not.
 - Unless the run is easy, they give a reason of 1 to 200 characters. Approving changes no answer.
 - An approved run shows "Check again", naming the drops, while any drop has a worse answer than at approval, or a warning that wasn't there as it now reads. So no run shows "Approved" while a drop has a warning that its approver wasn't shown, even if both were saved at once.
 - A run starts as "Not approved", and changing its length or drops makes it so again. Changing its name, date or driver doesn't.
@@ -101,7 +109,11 @@ A visitor sees only the forms for signing in and joining. Whoever joins by thems
 - The fleet only saves typing a length, so changing it never changes a review or a run's length.
 - A run that isn't easy lists the fleet's tankers for which every drop would be easy, longest first, or says that there are none. A dark drop that isn't easy, but would be in daylight, says so.
 - The Runs screen lists those dated the reader's today or later: "Check again" first, then the soonest, then by name. The menu counts just those that are to check again. Earlier runs are listed apart, latest first, 20 to a page.
-- A warning reads differently once its length, light, date or note has changed. Renaming its yard doesn't count.
+- A warning reads differently once its length, light, date or note has changed. Renaming its yard doesn't count. One that's reworded and then put back isn't new, so an approval survives it. One that's removed and written again is new, even in the same words.
+- On the approval screen, a drop's new warnings come first. Those, and the rest, each have the latest visits first.
+- A run can keep a driver who is no longer available, and can still be edited and approved.
+- Coming and earlier runs can both be repeated. The form starts with a week after the run's date and 1 week, and lists the dates. It keeps what was entered if it's refused, even once the run is deleted. It then leads to the Runs screen, and says how many were planned.
+- Approving a run isn't an edit, so it doesn't stop a repeat.
 - If two people change a run's drops at once, the second is shown what the first saved, and chooses whose to keep. A new drop's light has to be chosen.
 - Putting a run's drops in another order changes them. Changing its length or drops back doesn't bring an approval back.
 - Someone else's approval is a change to the run, so of two who approve at once, the second is refused. Deleting is refused if the run has been edited since it was shown.

@@ -251,15 +251,15 @@ fn says_the_same(old_row: Private<Review>?, new_row: Private<Review>?) -> Bool {
   earlier.as_written() == review.as_written()
 }
 
-// Whether today's count has gone up by one just if something was added, and no other has moved.
+// Whether today's count has gone up by just as many as were added, and no other has moved.
 fn is_counted(
   before: DailyCounts,
   after: DailyCounts,
   today: (Text, time.Date),
-  is_added: Bool,
+  added: Int,
 ) -> Bool {
-  after.all_changes(before, (key, _, _) => is_added and key == today)
-    and i128(after.get(today) else 0) == i128(before.get(today) else 0) + i128(Int(is_added))
+  after.all_changes(before, (key, _, _) => added > 0 and key == today)
+    and i128(after.get(today) else 0) == i128(before.get(today) else 0) + i128(added)
 }
 
 pub State is saved_state.Stored {
@@ -453,13 +453,19 @@ pub State is saved_state.Stored {
       tx.keeps_rule("an approval is its approver's, for one length and drops", is_as_approved)
     proved require kept_approvals
 
+    // So the table grows by as many as are added, which is how they're counted below.
+    adds_run = not runs.all_changes(before.runs, (_, old_row, _) => old_row is not none)
+    only_adds = not adds_run or runs.all_old_rows(before.runs, _ => false)
+    kept_others = tx.keeps_rule("adding runs changes none that's already there", only_adds)
+    proved require kept_others
+
     today = (copy tx.user_id, time.date(tx.now))
     adds_review = not reviews.all_changes(before.reviews, (_, old_row, _) => old_row is not none)
     adds_yard = not yards.all_changes(before.yards, (_, old_yard, _) => old_yard is not none)
-    adds_run = not runs.all_changes(before.runs, (_, old_row, _) => old_row is not none)
-    counts_once = is_counted(before.reviews_added, reviews_added, today, adds_review)
-      and is_counted(before.yards_added, yards_added, today, adds_yard)
-      and is_counted(before.runs_added, runs_added, today, adds_run)
+    new_runs = if adds_run { Int(runs.size()) - before.runs.size() } else { 0 }
+    counts_once = is_counted(before.reviews_added, reviews_added, today, Int(adds_review))
+      and is_counted(before.yards_added, yards_added, today, Int(adds_yard))
+      and is_counted(before.runs_added, runs_added, today, new_runs)
     kept_counts = tx.keeps_rule("what's added counts once, and is never given back", counts_once)
     proved require kept_counts
 
@@ -476,15 +482,6 @@ pub State is saved_state.Stored {
           one == other
             or not (yards.row(one) is not none and before.yards.row(one) is none)
             or not (yards.row(other) is not none and before.yards.row(other) is none)
-        }
-      }
-
-      // So would two runs.
-      proved require every one: Text {
-        every other: Text {
-          one == other
-            or not (runs.row(one) is not none and before.runs.row(one) is none)
-            or not (runs.row(other) is not none and before.runs.row(other) is none)
         }
       }
 

@@ -314,21 +314,37 @@ test "an approval outlasts a new name, but not a new length or drops" {
   expect passes_rules(before, after, "dee", :dispatcher) == is_kept
 }
 
+test "adding runs changes none that's already there" {
+  (is_added, is_removed) = (each(false, true), each(false, true))
+  is_saved = is_allowed("dee", :admin, current => {
+    if is_removed {
+      current.runs.remove("north")
+    } else {
+      current.runs.put("north", run_to("ash").to_row())
+    }
+
+    if is_added { current.runs.insert("new", run_to("dock").to_row()) }
+  })
+
+  expect is_saved == not is_added
+}
+
 // Returns whether Dee's change may take her count of runs for today from `was` to `now`.
-fn may_count_run(is_added: Bool, was: Int, now: Int) -> Bool {
+fn may_count_runs(added: Int, was: Int, now: Int) -> Bool {
   var before = State {}
   before.yards.insert("dock", yard_named("Dock Street"))
   before.runs_added.insert(("dee", visited_on), was)
   var after = copy before
-  if is_added { after.runs.insert("north", run_to("dock").to_row()) }
+  for number in 0..added { after.runs.insert("run {number}", run_to("dock").to_row()) }
   after.runs_added.put(("dee", visited_on), now)
   passes_rules(before, after, "dee", :dispatcher)
 }
 
 test "a run counts once, up to 500 a day" {
-  (is_added, now) = (each(false, true), each(6..=9))
-  expect may_count_run(is_added, 7, now) == (now == if is_added { 8 } else { 7 })
-  expect may_count_run(true, 499, 500) and not may_count_run(true, 500, 501)
+  (added, now) = (each(0..=3), each(6..=11))
+  expect may_count_runs(added, 7, now) == (now == 7 + added)
+  expect may_count_runs(1, 499, 500) and not may_count_runs(1, 500, 501)
+  expect may_count_runs(12, 488, 500) and not may_count_runs(12, 489, 501)
 }
 
 // Returns whether Ann's change may take her count for today from `was` to `now`.

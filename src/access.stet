@@ -48,7 +48,7 @@ table why_not(action: Action) -> Str {
   :look or :add_yard => "A dispatcher has to let you in first."
   :review            => "Only drivers can write, edit or remove reviews."
   :manage_yards or :manage_fleet or :manage_drivers => "Only dispatchers and admins can do that."
-  :plan_runs         => "Only dispatchers and admins can plan, edit, approve or delete a run."
+  :plan_runs         => "Only dispatchers and admins can plan, repeat, edit, approve or delete a run."
   :give_roles        => "Only an admin can give that role."
   :enable_accounts   => "Only an admin can do that to an account that's disabled."
   :set_aside         => "Only an admin can set a review aside, or restore it."

@@ -4,9 +4,10 @@ import server/scenarios { TestClient, anonymous }
 import server/two_worlds
 import ../share/fit { visit }
 import ../share/plan { Plan }
+import ../share/weekly { Weekly }
 import ./account { joined, signed_in }
 import ./approvals { Grounds }
-import ./firm { approve_run, delete_run, drop, march }
+import ./firm { approve_run, delete_run, drop, march, repeat_run }
 import ./main { play }
 import ./moderation { restoring, setting_aside }
 import ./people { dispatcher, driver, id_of, invited }
@@ -118,6 +119,11 @@ fn try_planning(outsider: TestClient, yard_id: Str) {
   run = runs.Run { id: "1", plan: run_to(yard_id, "South", "nobody") }
   grounds = Grounds { id: run.id, plan: run.plan, approval_id: none, verdicts: [], warnings: Set() }
   _ = outsider.post_call(Server.runs.add(run.plan))
+  _ = outsider.post_call(Server.runs.repeat(calls.Seen.of(run), Weekly {
+    first_day: march(9),
+    weeks: 2,
+  }))
+
   _ = outsider.post_call(Server.runs.update(run.id, calls.Edit.of(run.plan, run.plan)))
   _ = outsider.post_call(Server.runs.remove(calls.Seen.of(run)))
   _ = outsider.post_call(Server.approvals.approve(calls.Seen.of(grounds), "Fine"))
@@ -177,7 +183,8 @@ fn set_up_users(name: Str) -> Customer {
     staff: [copy admin, copy clerk],
     staff_only: [
       "/_calls/people/*", "/_calls/moderation/*", "/_calls/fleet/add", "/_calls/fleet/remove",
-      "/_calls/runs/add", "/_calls/runs/update", "/_calls/runs/remove", "/_calls/approvals/*",
+      "/_calls/runs/add", "/_calls/runs/repeat", "/_calls/runs/update", "/_calls/runs/remove",
+      "/_calls/approvals/*",
     ],
     refused: [
       (signed_out, "/_calls/account/me"),
@@ -218,6 +225,7 @@ fn use_each_feature(user: TestClient, admin: TestClient, name: Str) {
   run_id = admin.send(Server.runs.add(planned))
   _ = admin.send(Server.runs.update(run_id, calls.Edit.of(planned, Plan { ..planned, length: 18 })))
   approve_run(admin, run_id, "Fine, says {name}")
+  _ = repeat_run(admin, run_id, march(9), 2)
 }
 
 fn run_to(yard_id: Str, name: plan.RunName, driver_id: Str) -> Plan {

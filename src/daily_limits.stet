@@ -9,17 +9,23 @@ pub table Addition | limit: Int {
   runs             | 500
 }
 
-// Call this in the change that adds it, so that it's only counted if it's saved.
-pub fn count_one(edit counts: DailyCounts, addition: Addition, user_id: Str, now: Moment) {
+// Call this in the change that adds them, so that they're only counted if they're saved.
+pub fn count(edit counts: DailyCounts, addition: Addition, added: Size, user_id: Str, now: Moment) {
   today = (Text(user_id), time.date(now))
-  count = counts.get(today) else 0
-  if count >= addition.limit {
+  used = counts.get(today) else 0
+  if used >= addition.limit {
     fail calls.invalid(
       "You've reached the limit of {addition.limit} {addition.name} a day. You can add more after midnight UTC."
     )
   }
 
-  counts.put(today, count + 1)
+  if used + added > addition.limit {
+    fail calls.invalid(
+      "That would go over the limit of {addition.limit} {addition.name} a day. You can add {addition.limit - used} now, and more after midnight UTC."
+    )
+  }
+
+  counts.put(today, used + added)
 }
 
 // How many this account has added on the day that `now` falls in.

@@ -4,6 +4,7 @@ import time
 import server/scenarios { TestClient }
 import ../share/fit { Light, visit }
 import ../share/plan { Drop, Drops, Plan, RunDay, RunName }
+import ../share/weekly { Weekly, Weeks }
 import ./people { invited }
 import ./reviews { write_review }
 import ./yards { add_yard }
@@ -71,6 +72,12 @@ pub fn Firm.plan_run(self, name: RunName, day: RunDay, driver_id: Text? = none) 
 
 pub fn delete_run(office: TestClient, id: Str) {
   office.send(Server.runs.remove(Seen.of(office.send(Server.runs.one(id)))))
+}
+
+// Repeats it as it is now, and returns the copies' ids.
+pub fn repeat_run(office: TestClient, id: Str, first_day: time.Date, weeks: Weeks) -> List<Text> {
+  seen = Seen.of(office.send(Server.runs.one(id)))
+  office.send(Server.runs.repeat(seen, Weekly { first_day, weeks }))
 }
 
 // Approves it as it is now.

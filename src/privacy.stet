@@ -6,6 +6,7 @@ import server/backend { Tx, User }
 import ../share/fit { Length, Light, Visit }
 import ../share/listing { Listing }
 import ../share/plan { Plan }
+import ../share/weekly { Weekly }
 import ./access
 import ./account
 import ./answers
@@ -42,6 +43,7 @@ pub type Call =
   | drivers
   | one_run(id: Text)
   | add_run(plan: Plan)
+  | repeat_run(seen: Seen<runs.Run>, weekly: Weekly)
   | update_run(id: Text, change: Edit<Plan>)
   | remove_run(seen: Seen<runs.Run>)
   | list_yards
@@ -73,6 +75,7 @@ fn make_call(user: User, edit db: State, edit tx: Tx, call: Call) {
     :drivers => _ = runs.enabled_drivers(user, db, tx.members)
     :one_run(id) => _ = runs.one(user, db, id)
     :add_run(plan) => _ = runs.add(user, edit db, edit tx, plan)
+    :repeat_run(seen, weekly) => _ = runs.repeat(user, edit db, edit tx, seen, weekly)
     :update_run(id, change) => _ = runs.update(user, edit db, edit tx, id, change)
     :remove_run(seen) => runs.remove(user, edit db, seen)
     :list_yards => _ = yards.list(user, db)

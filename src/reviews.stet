@@ -192,7 +192,7 @@ export mutation add(
   yard = access.yard(db, user, chosen.id, :review)
   check_is_as_chosen(yard, chosen)
   check_day(visit, tx.now)
-  daily_limits.count_one(edit db.reviews_added, :reviews, user.id, tx.now)
+  daily_limits.count(edit db.reviews_added, :reviews, 1, user.id, tx.now)
   review = state.Review {
     yard_id: chosen.id,
     yard_name: yard.name,

@@ -1,8 +1,9 @@
-// Planning a run.
+// Planning a run, and repeating one.
 import calls { CallError, Edit, Seen }
 import server/backend { Tx, User }
 import server/members { Members }
 import ../share/plan { Plan }
+import ../share/weekly { Weekly, out_of_range }
 import ./access { is_let_in, is_office, may_see }
 import ./account
 import ./daily_limits
@@ -74,10 +75,43 @@ export mutation add(user: User, edit db: State, edit tx: Tx, plan: Plan) -> Text
   access.permit(user.role, :plan_runs)
   check_yards(db, plan)
   check_driver(tx.members, plan.driver_id)
-  daily_limits.count_one(edit db.runs_added, :runs, user.id, tx.now)
+  daily_limits.count(edit db.runs_added, :runs, 1, user.id, tx.now)
   id = tx.new_id()
   db.runs.insert(id, state.Run { plan }.to_row())
   id
+}
+
+// Returns the copies' ids, with the earliest first.
+export mutation repeat(
+  user: User,
+  edit db: State,
+  edit tx: Tx,
+  seen: Seen<Run>,
+  weekly: Weekly,
+) -> List<Text> {
+  id = seen.value.id
+  plan = access.run(db, user, id, :plan_runs).plan
+  seen.check_unchanged(
+    Run { id, plan },
+    message: "This run has changed since you saw it. Read it again.",
+  )
+  days = weekly.days() else fail calls.invalid(out_of_range, field: "first_day")
+  check_yards(db, plan)
+
+  // A run may keep a driver who has gone, but a copy is a new run.
+  if not is_available(tx.members, plan.driver_id) {
+    fail calls.invalid("This run's driver is no longer available. Give it another, or none, first.")
+  }
+
+  daily_limits.count(edit db.runs_added, :runs, days.size, user.id, tx.now)
+  var ids = List<Text>()
+  for day in days {
+    copy_id = tx.new_id()
+    db.runs.insert(copy_id, state.Run { plan: Plan { ..plan, day } }.to_row())
+    ids.push(copy_id)
+  }
+
+  ids
 }
 
 export mutation update(
@@ -131,10 +165,14 @@ fn check_yards(db: State, plan: Plan) {
 }
 
 fn check_driver(accounts: Members, driver_id: Text?) {
-  if driver_id is some(id)
-      and not (accounts.get(id) is some(member) and is_enabled_driver(member)) {
+  if not is_available(accounts, driver_id) {
     fail calls.invalid("Choose a driver whose account is enabled, or none.", field: "driver_id")
   }
+}
+
+fn is_available(accounts: Members, driver_id: Text?) -> Bool {
+  id = driver_id else return true
+  accounts.get(id) is some(member) and is_enabled_driver(member)
 }
 
 fn is_enabled_driver(member: members.Member) -> Bool {

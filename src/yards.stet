@@ -74,7 +74,7 @@ export mutation add(user: User, edit db: State, edit tx: Tx, details: Details) -
 
   access.permit(user.role, :add_yard)
   check_is_free(db, user, details.name, none)
-  daily_limits.count_one(edit db.yards_added, :yards, user.id, tx.now)
+  daily_limits.count(edit db.yards_added, :yards, 1, user.id, tx.now)
   id = tx.new_id()
   db.yards.insert(id, to_save(details))
   id

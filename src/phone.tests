@@ -132,5 +132,10 @@ test "every screen of a run fits, with the longest names and twenty drops" {
     }
 
     expect too_wide == []
+
+    office.visit("/runs/{approved}/repeat")
+    office.type("Weeks", "12")
+    expect_in_view(office, css("h1, .copied li, .dates li, input, form button"))
+    expect office.count(css(".dates li")) == 12 and not office.overflows_horizontally(css("html"))
   })
 }

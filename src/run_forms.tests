@@ -123,8 +123,10 @@ test "a driver isn't offered the buttons or the forms" {
     tab = firm.ann.open_tab("/runs")
     expect not tab.is_visible("Plan a run")
     tab.click("North")
-    expect ["Edit run", "Delete run", "Approve…"].all(button => not tab.is_visible(button))
-    for address in [Text("/runs/new"), "/runs/{firm.north}/edit"] {
+    expect ["Edit run", "Repeat weekly", "Delete run", "Approve…"].all(
+      button => not tab.is_visible(button)
+    )
+    for address in [Text("/runs/new"), "/runs/{firm.north}/edit", "/runs/{firm.north}/repeat"] {
       tab.visit(address)
       expect tab.is_visible("Only dispatchers and admins can plan or edit a run.")
     }

@@ -7,6 +7,7 @@ import ./approval_screen
 import ./fleet_screen
 import ./new_review_screen
 import ./people_screen
+import ./repeat_screen
 import ./reset_screens
 import ./reviews_screen
 import ./run_forms

@@ -102,7 +102,7 @@ view EditRunScreen(id: Text) at "/runs/{id}/edit" in Shell {
   </div>
 }
 
-view OnlyForPlanners() {
+pub view OnlyForPlanners() {
   <p class="empty">"Only dispatchers and admins can plan or edit a run."</p>
 }
 

@@ -83,6 +83,7 @@ view PlannerButtons(run: Run) {
 
   <div class="row end">
     <a class="button" href="/runs/{run.id}/edit"><Icon name={icons.pencil}/>"Edit run"</a>
+    <a class="button" href="/runs/{run.id}/repeat"><Icon name={icons.repeat}/>"Repeat weekly"</a>
     <button class="ghost danger" on.click={delete()}>"Delete run"</button>
   </div>
 }

@@ -1,9 +1,11 @@
 // Approving a run on the page.
 import test_tabs { BrowserTab, css }
+import time
 import server/scenarios { wait }
-import ../share/fit { visit }
+import ../share/fit { Length, Visit, visit }
 import ./account { signed_in }
-import ./firm { drop, set_up_firm }
+import ./approvals { correct }
+import ./firm { approve_run, drop, set_up_firm }
 import ./main { play }
 import ./reviews { write_review }
 
@@ -90,5 +92,60 @@ test "a warning that comes before she confirms stops her, whether or not the pag
     expect tab.has_text(css(".form-error"), "has changed since")
     expect standing(tab) == ["Disputed", "Not approved"] and tab.count(css(".review")) == 1
     expect firm.north_report().line.status is :not_approved
+  })
+}
+
+fn warning_on(day: Int, length: Length) -> Visit {
+  Visit { ..visit(:difficult, length, :daylight), day: time.Date { year: 2027, month: 2, day } }
+}
+
+// One drop's warnings, in order, each after its mark if it has one.
+fn warnings_at(tab: BrowserTab, number: Int) -> Text {
+  tab.texts(css(".drop:nth-child({number}) .headline :is(strong, .new)"))
+    .join(", ")
+    .replace(" in daylight", "")
+    .replace("New, ", "New ")
+}
+
+test "the warnings that are new or reworded since approval are marked, and come first" {
+  play(() => {
+    firm = set_up_firm()
+    _ = write_review(firm.bo, firm.mill, warning_on(26, 12))
+    earlier = write_review(firm.bo, firm.mill, warning_on(20, 13))
+    tab = firm.dee.open_tab("/runs/{firm.north}/approve")
+    expect warnings_at(tab, 1) == "12 m, 13 m"
+    tab.type("Reason", "Fine")
+    tab.click("Approve")
+
+    _ = write_review(firm.ann, firm.mill, warning_on(1, 14))
+    tab.visit("/runs/{firm.north}/approve")
+    expect warnings_at(tab, 1) == "New 14 m, 12 m, 13 m"
+    correct(firm.bo, earlier.id, made => made.note = "Worse")
+    wait(1s)
+    expect warnings_at(tab, 1) == "New 13 m, New 14 m, 12 m"
+    correct(firm.bo, earlier.id, made => made.note = "")
+    wait(1s)
+    expect warnings_at(tab, 1) == "New 14 m, 12 m, 13 m"
+
+    firm.edit_north(plan => plan.length = 16)
+    wait(1s)
+    expect warnings_at(tab, 1) == "12 m, 13 m, 14 m"
+  })
+}
+
+test "a new warning is marked at each drop that it applies to, until the run is approved again" {
+  play(() => {
+    firm = set_up_firm()
+    (by_day, by_night) = (drop(firm.quarry, :daylight), drop(firm.quarry, :dark))
+    firm.edit_north(plan => plan.drops = [copy by_night, by_day, by_night])
+    approve_run(firm.dee, firm.north, "Fine")
+    _ = write_review(firm.ann, firm.quarry, Visit { ..warning_on(1, 12), light: :dark })
+    tab = firm.dee.open_tab("/runs/{firm.north}/approve")
+    expect [1, 2, 3].map(number => warnings_at(tab, number))
+      == ["New 12 m in the dark, 15 m", "15 m", "New 12 m in the dark, 15 m"]
+
+    approve_run(signed_in("admin"), firm.north, "Still fine")
+    wait(1s)
+    expect warnings_at(tab, 1) == "15 m, 12 m in the dark"
   })
 }

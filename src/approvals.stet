@@ -7,7 +7,7 @@ import ../share/fit { Length, Verdict }
 import ../share/plan { Drop, Plan, worst }
 import ./access { is_office }
 import ./answers
-import ./fingerprint { Fingerprint }
+import ./fingerprint { Fingerprint, fingerprint }
 import ./reviews { Review }
 import ./run_answers { RunReport }
 import ./run_spec { are_present_grounds, is_true_briefing }
@@ -24,7 +24,8 @@ pub data Grounds {
   warnings: Set<Fingerprint>,
 }
 
-pub data Warnings { drop: Drop, reviews: List<Review> }
+// `new_ids` has those of the reviews that weren't there, as they now read, at the run's approval.
+pub data Warnings { drop: Drop, reviews: List<Review>, new_ids: Set<Text> }
 
 // A drop that's repeated is only in `warnings` once.
 pub data Briefing { report: RunReport, warnings: List<Warnings>, grounds: Grounds }
@@ -59,19 +60,19 @@ pub fn brief(user: User, db: State, accounts: Members, id: Text) -> Briefing {
   report = run_answers.one(user, db, id)
   prove report.plan == saved.plan and run_spec.is_true_line(db, saved, report.line)
   prove run_spec.are_true_drops(db, user, saved.plan, report.drops)
-  warnings = all_warnings(user, db, accounts, saved.plan)
+  warnings = all_warnings(user, db, accounts, saved)
   present = grounds(user, db, id, saved)
   prove are_present_grounds(db, present)
   Briefing { report, warnings, grounds: present }
 }
 
-fn all_warnings(user: User, db: State, accounts: Members, plan: Plan) -> List<Warnings> {
-  claim if access.is_let_in(user) and db.lists_yards_of(plan) { succeeds }
+fn all_warnings(user: User, db: State, accounts: Members, saved: Run) -> List<Warnings> {
+  claim if access.is_let_in(user) and db.lists_yards_of(saved.plan) { succeeds }
   claim if succeeds {
-    run_spec.lists_all_warnings(db, accounts, user, plan, result)
+    run_spec.lists_all_warnings(db, accounts, user, saved.plan, result)
   }
 
-  each_once(plan.drops).map(drop => warnings_at(user, db, accounts, drop, plan.length))
+  each_once(saved.plan.drops).map(drop => warnings_at(user, db, accounts, drop, saved))
 }
 
 fn each_once(drops: [Drop]) -> List<Drop> {
@@ -81,16 +82,24 @@ fn each_once(drops: [Drop]) -> List<Drop> {
   Set.of(drops).keys()
 }
 
-fn warnings_at(user: User, db: State, accounts: Members, drop: Drop, length: Length) -> Warnings {
+fn warnings_at(user: User, db: State, accounts: Members, drop: Drop, saved: Run) -> Warnings {
   claim succeeds == (access.is_let_in(user) and db.yards.row(drop.yard_id) is not none)
   claim if succeeds {
     result.drop == drop
-      and run_spec.lists_warnings(db, accounts, user, drop, length, result.reviews)
+      and run_spec.lists_warnings(db, accounts, user, drop, saved.plan.length, result.reviews)
   }
 
-  report = answers.yard_report(user, db, accounts, drop.yard_id, length, drop.light)
+  report = answers.yard_report(user, db, accounts, drop.yard_id, saved.plan.length, drop.light)
   answer = report.answer else panic("it was given a length")
-  Warnings { drop, reviews: answer.behind.filter(review => review.visit.rating is :difficult) }
+  warnings = answer.behind.filter(review => review.visit.rating is :difficult)
+  Warnings { drop, reviews: warnings, new_ids: new_ids(warnings, saved.approval) }
+}
+
+fn new_ids(warnings: [Review], approval: Approval?) -> Set<Text> {
+  given = approval else return Set()
+  Set.of(warnings.filter_map(review => {
+    if given.warnings.has(try fingerprint(review.id, review.visit)) { none } else { review.id }
+  }))
 }
 
 fn grounds(user: User, db: State, id: Str, saved: Run) -> Grounds {

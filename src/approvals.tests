@@ -22,7 +22,7 @@ fn standing(firm: Firm) -> Text {
   "{line.verdict.name}, {approval}"
 }
 
-fn correct(driver: TestClient, id: Str, change: fn(edit Visit)) {
+pub fn correct(driver: TestClient, id: Str, change: fn(edit Visit)) {
   was = copy (reviews_seen_by(driver).first_where(it => it.id == id) else panic("not listed")).visit
   var now = copy was
   change(edit now)

@@ -12,7 +12,7 @@ import ./moderation { restoring, setting_aside }
 import ./people { invited }
 import ./reviews { Review, removal, reviews_seen_by, write_review }
 import ./yards { add_yard }
-import ./approvals
+import ./approvals { Briefing }
 import ./run_answers { Line }
 import ./run_lists
 import ./runs
@@ -95,6 +95,17 @@ fn expect_line(line: Line, now: [Shown], approved: List<Shown>?) {
   }
 }
 
+// Each drop has all its warnings, and marks those that it didn't have when it was approved.
+fn expect_warnings(briefing: Briefing, now: [Shown], approved: List<Shown>?) {
+  for i, drop in briefing.report.plan.drops {
+    sent = briefing.warnings.first_where(it => it.drop == drop) else panic("a drop is missing")
+    expect Map.of(sent.reviews, it => (it.id, it.visit)) == now[i].warnings
+    for id, made in now[i].warnings {
+      expect sent.new_ids.has(id) == (approved is some(then) and then[i].warnings.get(id) != made)
+    }
+  }
+}
+
 test "a run agrees with a plain model" (first: [(Place, Made); 3], route: Route, steps: Steps)
     with scenarios {
   set_time_limit(5m)
@@ -156,7 +167,9 @@ test "a run agrees with a plain model" (first: [(Place, Made); 3], route: Route,
       }
 
       line = admin.send(Server.run_answers.one(id)).line
-      expect_line(line, shown(reviews_seen_by(admin), plan), approved)
+      expected = shown(reviews_seen_by(admin), plan)
+      expect_line(line, expected, approved)
+      expect_warnings(admin.send(Server.approvals.briefing(id)), expected, approved)
       expect ann.send(Server.run_lists.coming(march(1))) == [copy line]
       expect ann.send(Server.run_lists.count_to_check(march(1)))
         == Int(line.status is :check_again(_))

@@ -55,14 +55,16 @@ view DropsWithWarnings(briefing: Briefing) {
   <ol class="drops">
     for position, drop in briefing.report.drops key position {
       planned = Drop { yard_id: drop.yard_id, light: drop.light }
-      warnings = briefing.warnings.first_where(it => it.drop == planned)?.reviews
+      warnings = briefing.warnings.first_where(it => it.drop == planned)
         else panic("every drop is in its briefing")
       <DropRow drop={drop} length={briefing.report.line.length}>
-        if warnings.is_empty() {
+        if warnings.reviews.is_empty() {
           <small class="muted">"No warnings"</small>
         } else {
           <ul class="reviews">
-            for review in warnings { <ReviewRow review={review}/> }
+            for review in warnings.reviews.sorted_by(it => not warnings.new_ids.has(it.id)) {
+              <ReviewRow review={review} is_new={warnings.new_ids.has(review.id)}/>
+            }
           </ul>
         }
       </DropRow>

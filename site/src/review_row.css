@@ -12,5 +12,6 @@
 .review > h2 a { color: inherit; text-decoration: none }
 .review > h2 a:hover { text-decoration: underline }
 .headline strong { display: inline-flex; align-items: center; gap: 0.35rem; font-weight: 600 }
+.new { color: white; background: var(--destructive-fill) }
 .remark { padding-block-start: 0.5rem; border-block-start: 1px dashed var(--border); color: var(--muted-foreground) }
 .uncounted :global(.verdict) { color: var(--muted-foreground); background: var(--secondary) }

@@ -10,8 +10,9 @@ import ./badges { LightIcon, VerdictBadge, as_verdict }
 import ./set_aside_views { SetAsideButton, SetAsideNote }
 import ./visit_fields { VisitFields }
 
-// `remark` goes at the end, and says how the review bears on an answer.
-pub view ReviewRow(review: Review, names_yard: Bool = false, remark: Str = "") {
+// `remark` goes at the end, and says how the review bears on an answer. `is_new` marks a warning
+// that a run wasn't approved over.
+pub view ReviewRow(review: Review, names_yard: Bool = false, remark: Str = "", is_new: Bool = false) {
   live visit = review.visit
 
   <li class="review" class.uncounted={review.set_aside is not none} tabindex="-1">
@@ -19,6 +20,7 @@ pub view ReviewRow(review: Review, names_yard: Bool = false, remark: Str = "") {
       <h2><a href="/yards/{review.yard_id}">{review.yard_name}</a></h2>
     }
     <div class="row headline">
+      if is_new { <span class="badge new">"New"</span> }
       <VerdictBadge verdict={as_verdict(@visit.rating)}/>
       <strong><LightIcon light={@visit.light}/>{@visit.trip().phrase()}</strong>
     </div>

@@ -151,12 +151,24 @@ def check_runs(dispatcher, driver, visits, plans):
     to_check = timed(dispatcher, "run_lists/count_to_check", today=str(TODAY))
     assert to_check == sum(plan["length"] == 16.5 for plan in coming)
     timed(dispatcher, "run_answers/one", id=lines[0]["id"])
-    timed(dispatcher, "approvals/briefing", id=lines[0]["id"])
+    briefing = timed(dispatcher, "approvals/briefing", id=lines[0]["id"])
+    for group in briefing["warnings"]:
+        marked = [review["visit"]["note"] for review in group["reviews"] if review["id"] in group["new_ids"]]
+        assert marked == ([warning["note"]] if group["drop"]["yard_id"] == busiest else [])
 
     page = timed(dispatcher, "run_lists/earlier", today=str(TODAY))
     earlier = page["lines"] + call(dispatcher, "run_lists/earlier", today=str(TODAY), before=page["next"])["lines"]
     assert [line["day"] for line in earlier] == sorted((plan["day"] for plan in plans[COMING_RUNS:]), reverse=True)[:40]
     assert all(line["verdict"] == verdict(plans[int(line["name"][4:])]) for line in earlier)
+
+
+def check_repeating(dispatcher):
+    first_day = datetime.date(2099, 10, 15)
+    run = call(dispatcher, "runs/one", id=call(dispatcher, "run_lists/coming", today=str(TODAY))[0]["id"])
+    ids = timed(dispatcher, "runs/repeat", seen=run, weekly={"first_day": str(first_day), "weeks": 12})
+    copies = [call(dispatcher, "runs/one", id=copy_id)["plan"] for copy_id in ids]
+    assert copies == [run["plan"] | {"day": str(first_day + datetime.timedelta(weeks=n))} for n in range(12)]
+    assert len(call(dispatcher, "run_lists/coming", today=str(TODAY))) == COMING_RUNS + 12
 
 
 def check(driver, visits):
@@ -181,6 +193,7 @@ try:
     server = start()
     check(drivers[0], visits)
     check_runs(dispatchers[0], drivers[-1], visits, plans)
+    check_repeating(dispatchers[-1])
 finally:
     server.kill()
     server.wait()

@@ -44,7 +44,7 @@ pub spec fn is_office(user: User) -> Bool { user.role == Role.dispatcher.rank() 
 
 pub spec fn is_let_in(user: User) -> Bool { is_driver(user) or is_office(user) }
 
-table why_not(action: Action) -> Str {
+pub table why_not(action: Action) -> Str {
   :look or :add_yard => "A dispatcher has to let you in first."
   :review            => "Only drivers can write, edit or remove reviews."
   :manage_yards or :manage_fleet or :manage_drivers => "Only dispatchers and admins can do that."

@@ -69,7 +69,7 @@ pub fn brief(user: User, db: State, accounts: Members, id: Text) -> Briefing {
 fn all_warnings(user: User, db: State, accounts: Members, saved: Run) -> List<Warnings> {
   claim if access.is_let_in(user) and db.lists_yards_of(saved.plan) { succeeds }
   claim if succeeds {
-    run_spec.lists_all_warnings(db, accounts, user, saved.plan, result)
+    run_spec.lists_all_warnings(db, accounts, user, saved, result)
   }
 
   each_once(saved.plan.drops).map(drop => warnings_at(user, db, accounts, drop, saved))
@@ -87,6 +87,7 @@ fn warnings_at(user: User, db: State, accounts: Members, drop: Drop, saved: Run)
   claim if succeeds {
     result.drop == drop
       and run_spec.lists_warnings(db, accounts, user, drop, saved.plan.length, result.reviews)
+      and run_spec.marks_just_new(db, saved, result)
   }
 
   report = answers.yard_report(user, db, accounts, drop.yard_id, saved.plan.length, drop.light)
@@ -96,6 +97,15 @@ fn warnings_at(user: User, db: State, accounts: Members, drop: Drop, saved: Run)
 }
 
 fn new_ids(warnings: [Review], approval: Approval?) -> Set<Text> {
+  claim every id: Text {
+    result.has(id)
+      == (approval is some(given) and any review in warnings {
+        review.id == id
+          and fingerprint(id, review.visit) is some(made)
+          and not given.warnings.has(made)
+      })
+  }
+
   given = approval else return Set()
   Set.of(warnings.filter_map(review => {
     if given.warnings.has(try fingerprint(review.id, review.visit)) { none } else { review.id }

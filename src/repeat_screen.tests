@@ -6,7 +6,6 @@ import ../share/plan { Plan }
 import ./account { signed_in }
 import ./firm { Firm, delete_run, drop, march, set_up_firm }
 import ./main { play }
-import ./people
 import ./run_lists
 import ./runs
 

@@ -1,7 +1,6 @@
 // Repeating a run weekly, on the server.
 import calls { Edit, Seen }
 import tasks
-import time
 import server/scenarios { TestClient, kill, start, wait }
 import ../share/plan { Plan }
 import ../share/weekly { Weekly, Weeks }

@@ -173,20 +173,34 @@ pub spec fn lists_warnings(
   lists_just(db, accounts, user, drop.yard_id, listed, review => warns(review, drop, length))
 }
 
+// Whether the warnings that are marked as new are just those that have the run checked again.
+pub spec fn marks_just_new(db: State, saved: Run, group: Warnings) -> Bool {
+  opaque
+
+  every id: Text {
+    group.new_ids.has(id)
+      == (saved.approval is some(approval)
+        and warning(db, group.drop, saved.plan.length, id) is some(present)
+        and not approval.warnings.has(present))
+  }
+}
+
 pub spec fn lists_all_warnings(
   db: State,
   accounts: Members,
   user: User,
-  plan: Plan,
+  saved: Run,
   sent: [Warnings],
 ) -> Bool {
   opaque
 
+  plan = saved.plan
   (every drop in plan.drops {
     any group in sent { group.drop == drop }
   })
     and (every group in sent {
       lists_warnings(db, accounts, user, group.drop, plan.length, group.reviews)
+        and marks_just_new(db, saved, group)
     })
 }
 
@@ -208,5 +222,5 @@ pub spec fn is_true_briefing(
     and briefing.report.plan == plan
     and is_true_line(db, saved, briefing.report.line)
     and are_true_drops(db, user, plan, briefing.report.drops)
-    and lists_all_warnings(db, accounts, user, plan, briefing.warnings)
+    and lists_all_warnings(db, accounts, user, saved, briefing.warnings)
 }

@@ -2,7 +2,7 @@
 import calls { CallError, Edit, Seen }
 import server/backend { Tx, User }
 import server/members { Members }
-import ../share/plan { Plan }
+import ../share/plan { Plan, RunDay }
 import ../share/weekly { Weekly, out_of_range }
 import ./access { is_let_in, is_office, may_see }
 import ./account
@@ -89,6 +89,40 @@ export mutation repeat(
   seen: Seen<Run>,
   weekly: Weekly,
 ) -> List<Text> {
+  spec shown = seen.value.plan
+  spec so_far = daily_limits.so_far(old db.runs_added, user.id, old tx.now)
+  claim succeeds
+    == (is_office(user)
+      and (old db).run(seen.value.id)?.plan == shown
+      and weekly.is_in_range()
+      and (old db).lists_yards_of(shown)
+      and may_be_chosen(old tx.members, shown.driver_id)
+      and so_far + weekly.weeks <= 500)
+  claim if not is_let_in(user) {
+    fails CallError(refusal) and identical(refusal, calls.forbidden(access.why_not(:plan_runs)))
+  }
+
+  claim if succeeds {
+    result.size == weekly.weeks and every week, id in result {
+      old db.runs.row(id) is none
+        and db.run(id) is some(made)
+        and made == state.Run { plan: Plan { ..shown, day: made.plan.day } }
+        and weekly.first_day.plus_days(7 * week) == made.plan.day
+    }
+  }
+
+  claim if succeeds {
+    identical(db, State { ..old db, runs: db.runs, runs_added: db.runs_added })
+      and every other: Text {
+        result.has(other) or db.runs.row(other) == old db.runs.row(other)
+      }
+  }
+
+  claim if succeeds {
+    db.runs.count_in(:all) == old db.runs.count_in(:all) + weekly.weeks
+      and daily_limits.so_far(db.runs_added, user.id, old tx.now) == so_far + weekly.weeks
+  }
+
   id = seen.value.id
   plan = access.run(db, user, id, :plan_runs).plan
   seen.check_unchanged(
@@ -104,11 +138,33 @@ export mutation repeat(
   }
 
   daily_limits.count(edit db.runs_added, :runs, days.size, user.id, tx.now)
+  insert_copies(edit db, edit tx, plan, days)
+}
+
+// Whether all that has changed is that there's a copy under each id, for the day in its position.
+spec fn has_only_copies(db: State, was: State, plan: Plan, days: [RunDay], ids: [Text]) -> Bool {
+  identical(db, State { ..was, runs: db.runs })
+    and db.runs.has_same_origin(was.runs)
+    and db.runs.count_in(:all) == was.runs.count_in(:all) + ids.size
+    and (every i, id in ids {
+      made = state.Run { plan: Plan { ..plan, day: days[i] } }
+      was.runs.row(id) is none and identical(db.runs.row(id), some(made.to_row()))
+    })
+    and every other: Text {
+      ids.has(other) or identical(db.runs.row(other), was.runs.row(other))
+    }
+}
+
+fn insert_copies(edit db: State, edit tx: Tx, plan: Plan, days: [RunDay]) -> List<Text> {
+  claim result.size == days.size and has_only_copies(db, old db, plan, days, result)
+
   var ids = List<Text>()
-  for day in days {
-    copy_id = tx.new_id()
-    db.runs.insert(copy_id, state.Run { plan: Plan { ..plan, day } }.to_row())
-    ids.push(copy_id)
+  for done, day in days {
+    invariant ids.size == done and has_only_copies(db, old db, plan, days, ids)
+
+    id = tx.new_id()
+    db.runs.insert(id, state.Run { plan: Plan { ..plan, day } }.to_row())
+    ids.push(id)
   }
 
   ids

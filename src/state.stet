@@ -462,7 +462,7 @@ pub State is saved_state.Stored {
     today = (copy tx.user_id, time.date(tx.now))
     adds_review = not reviews.all_changes(before.reviews, (_, old_row, _) => old_row is not none)
     adds_yard = not yards.all_changes(before.yards, (_, old_yard, _) => old_yard is not none)
-    new_runs = if adds_run { Int(runs.size()) - before.runs.size() } else { 0 }
+    new_runs = max(Int(runs.size()) - before.runs.size(), 0)
     counts_once = is_counted(before.reviews_added, reviews_added, today, Int(adds_review))
       and is_counted(before.yards_added, yards_added, today, Int(adds_yard))
       and is_counted(before.runs_added, runs_added, today, new_runs)

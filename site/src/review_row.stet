@@ -12,7 +12,12 @@ import ./visit_fields { VisitFields }
 
 // `remark` goes at the end, and says how the review bears on an answer. `is_new` marks a warning
 // that a run wasn't approved over.
-pub view ReviewRow(review: Review, names_yard: Bool = false, remark: Str = "", is_new: Bool = false) {
+pub view ReviewRow(
+  review: Review,
+  names_yard: Bool = false,
+  remark: Str = "",
+  is_new: Bool = false,
+) {
   live visit = review.visit
 
   <li class="review" class.uncounted={review.set_aside is not none} tabindex="-1">

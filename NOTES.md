@@ -91,7 +91,7 @@ A visitor sees only the forms for signing in and joining. Whoever joins by thems
 - A length is in meters, to the centimeter, from 4 to 60. Above 26 m, the review form asks whether it's in feet.
 - There's no answer until a length is given. The time of day is daylight or dark, and not a clock time. It starts as daylight, and every answer says which trip it's for.
 - A yard's line in the list says in words which lengths have each answer, and leaves out those that are unknown. It begins with "Easy" only if some length is easy.
-- A refusal for a daily limit gives the limit and when it ends, and the form keeps what was entered. A review counts toward the day that it's saved, and not the day of its visit.
+- A refusal for a daily limit gives the limit and when it ends, and the form keeps what was entered. If only some of a repeat's copies would fit, it says how many. A review counts toward the day that it's saved, and not the day of its visit.
 - The daily limits only slow a flood down, and nothing more is done about one. Disabling the account stops it.
 - Within their daily limit, a driver can review a yard any number of times, and each review counts unless it's set aside. To move one to another yard, they remove it and write it again.
 - A driver's reviews still count after their account is disabled, or given another role.
@@ -113,7 +113,7 @@ A visitor sees only the forms for signing in and joining. Whoever joins by thems
 - On the approval screen, a drop's new warnings come first. Those, and the rest, each have the latest visits first.
 - A run can keep a driver who is no longer available, and can still be edited and approved.
 - Coming and earlier runs can both be repeated. The form starts with a week after the run's date and 1 week, and lists the dates. It keeps what was entered if it's refused, even once the run is deleted. It then leads to the Runs screen, and says how many were planned.
-- Approving a run isn't an edit, so it doesn't stop a repeat.
+- A repeat is checked against the run's name, date, length, driver and drops as they are now. So approving the run doesn't stop one, and an edit that has been undone needn't.
 - If two people change a run's drops at once, the second is shown what the first saved, and chooses whose to keep. A new drop's light has to be chosen.
 - Putting a run's drops in another order changes them. Changing its length or drops back doesn't bring an approval back.
 - Someone else's approval is a change to the run, so of two who approve at once, the second is refused. Deleting is refused if the run has been edited since it was shown.

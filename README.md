@@ -2,9 +2,10 @@
 
 Fuel tanker drivers rate each delivery yard as easy or difficult, and give their tanker's length and whether it was dark. A dispatcher picks a length and a time of day, and sees **easy**, **difficult**, **disputed** or **unknown** for every yard. Opening a yard shows the reviews behind its answer, a chart of every length, and which of the fleet's tankers could go instead. Answers change on the screen as reviews come in.
 
-- A dispatcher plans a **run**, which sends one tanker to several yards, and approves it. Its answer is its worst drop's, and it says "Check again" if a drop gets a worse answer or a new warning. Its driver sees it, and reviews each drop from it.
+- A dispatcher plans a **run**, which sends one tanker to several yards, and approves it. Its answer is its worst drop's, and it says "Check again" if a drop gets a worse answer or a new warning, which the approval screen marks as "New". Its driver sees it, and reviews each drop from it.
+- "Repeat weekly" plans a copy of a run for each of 1 to 12 weeks. Each copy is a run of its own.
 - An admin can set a mistaken easy review aside, with a reason, and can restore it. Admins see each review's driver's email address, since two people may have the same name.
-- An account may add at most 100 reviews, 500 yards and 500 runs a day, from midnight to midnight UTC. Corrections and removals aren't limited.
+- An account may add at most 100 reviews, 500 yards and 500 runs a day, from midnight to midnight UTC. Each copy of a run counts. Corrections and removals aren't limited.
 - A yard's name can't be listed twice, but another spelling of it can't always be caught. The two entries then stay separate, and one may be easy while the other has the warning.
 
 [NOTES.md](NOTES.md) has the rules, and who may do what.
@@ -36,6 +37,8 @@ About runs, on their own screen, in the lists and on the approval screen:
 - The tankers that are offered are just those for which every drop would be easy.
 - An approver is sent each drop's answer and all its warnings, as they're saved. An approval is accepted just if it's from a dispatcher or an admin, the run and those answers and warnings are as they were sent, and it has a reason unless the run is easy. It saves those, and changes nothing else.
 - An approved run says "Check again", naming just the drops concerned, while any has a worse answer than was saved, or a warning that wasn't. Otherwise it says who approved it, and why. So it's never "Approved" with a warning that its approver wasn't sent. A warning is known by a SHA-256 fingerprint of its id and what it says. That this changes with each of those is only tested.
+- The warnings that an approver is sent as new are just those whose fingerprints weren't saved with the run's approval. A run with no approval has none.
+- A repeat is accepted just if it's from a dispatcher or an admin, the run's name, date, length, driver and drops are as they saw them, every date is in 2000 to 2099, its yards are listed, any driver is still enabled, and all the copies fit in the day's limit. It then adds one run for each week, seven days apart, with that name, length, driver and drops, and no approval. It changes no other run. That a refused one saves nothing rests on the store, and is tested.
 - Planning, editing and deleting are accepted just when NOTES.md allows them, unless what the person saw has changed since. Each leaves the other runs alone. An edit keeps the approval just if it changes no more than the name, date or driver.
 
 About who is answered:
@@ -57,6 +60,7 @@ About every mutation, including any that's added later:
 - No review is written or corrected with a date before 2000, or one that hasn't yet begun anywhere in the world.
 - Only dispatchers and admins can edit or remove a yard, or change the fleet. Nobody who is waiting can add a yard.
 - Only dispatchers and admins change a run, and no change to a run changes a review. A run's yards are listed, and a yard on a run isn't removed.
+- A change that adds runs leaves every run that's already there alone.
 - A new run has no approval. An approval is given in its approver's own name, and never outlasts a change of length or drops.
 - Only an admin enables an account. That a dispatcher can't get round that by a new invitation is only tested.
 
@@ -75,9 +79,10 @@ These aren't proved, but a change that breaks one saves nothing.
 ## What's only tested
 
 - That a review is saved once through lost replies, races and crashes. src/model.tests compares the running server with a plain list, through corrections, removals, setting aside, changes of role and restarts.
-- That a run's answer and approval come through the store and the wire. src/run_model.tests compares them with a plain model, which keeps whole warnings. Other tests race an approval with a warning, and edits with each other.
+- That a repeat saves all its copies or none, and once, through lost replies, a reload, crashes and a race with an edit.
+- That a run's answer, approval and new warnings come through the store and the wire. src/run_model.tests compares them with a plain model, which keeps whole warnings. Other tests race an approval with a warning, and edits with each other.
 - Which runs are in each list, their order, the menu's count, the order of a run's tankers, and saying that a driver is no longer available.
-- What the page does with a run: its forms, drawing every warning for an approver, filling in the review form, and knowing what day it is.
+- What the page does with a run: its forms, listing a repeat's dates, drawing every warning for an approver with the new ones marked and first, filling in the review form, and knowing what day it is.
 - That the daily limits hold through restarts and calls made at once, and that rows from an earlier release still open, even with a date before 2000.
 - Which reviews are on each page of the newest, and the order of the yards and of the fleet.
 - Which names count as the same, and how a length is written. The test of that tries every length.
@@ -86,13 +91,13 @@ These aren't proved, but a change that breaks one saves nothing.
 - That the review form sends the yard as the driver saw it, keeps what they've entered through a reload, and knows what day it is.
 - That visitors see nothing, and that only dispatchers and admins see the list of people and their email addresses.
 - Accounts and invitations, and who may disable whom.
-- Size: test/large_firm.py runs the built server with 1,000 yards and 8,000 reviews, from 80 drivers, and 200 coming runs and 20,000 earlier ones of 20 drops each. The list of yards reads every review each time, which took 20 to 40 ms at that size. The coming runs and the menu's count each read the reviews of their yards, and took about 30 ms. A page of earlier runs took about 12 ms.
+- Size: test/large_firm.py runs the built server with 1,000 yards and 8,000 reviews, from 80 drivers, and 200 coming runs and 20,000 earlier ones of 20 drops each. The list of yards reads every review each time, which took 20 to 40 ms at that size. The coming runs and the menu's count each read the reviews of their yards, and took about 30 ms. A page of earlier runs took about 12 ms, and a repeat of 12 weeks about 3 ms.
 
 ## Finding your way
 
 - share/fit.stet is the rule that carries a review over to other trips, so start there. share/limits.stet applies it to every length at once.
-- src/ is the server. state.stet has the saved data and its rules, access.stet says who may do what, and answers.stet answers. moderation.stet sets reviews aside, and daily_limits.stet counts what's added. runs.stet plans a run, run_answers.stet answers it from survey.stet, approvals.stet approves it, and run_lists.stet lists them. answer_spec.stet, run_spec.stet and privacy.stet are only for the proofs.
-- site/src/ is the page, which starts in app.stet. It uses Stet's look, data tables, sortable list, combobox, dialogs, drafts, menus, tabs, toasts and tooltips. It leaves out relative_time, since a visit has a date and no time, and the combobox's MultiSelect, since a run's drops have an order and may repeat a yard. The chart is drawn by hand, as Stet has no part for one.
+- src/ is the server. state.stet has the saved data and its rules, access.stet says who may do what, and answers.stet answers. moderation.stet sets reviews aside, and daily_limits.stet counts what's added. runs.stet plans a run and repeats it on the dates from share/weekly.stet, run_answers.stet answers it from survey.stet, approvals.stet approves it, and run_lists.stet lists them. answer_spec.stet, run_spec.stet and privacy.stet are only for the proofs.
+- site/src/ is the page, which starts in app.stet. It uses Stet's look, data tables, sortable list, combobox, dialogs, drafts, menus, tabs, toasts and tooltips. It leaves out relative_time, since a visit has a date and no time, and the combobox's MultiSelect, since a run's drops have an order and may repeat a yard. A repeat's form is a screen and not a dialog, so that it outlasts its run's deletion. The chart is drawn by hand, as Stet has no part for one.
 
 Admins can demote or disable each other.
 

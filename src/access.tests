@@ -224,8 +224,8 @@ fn use_each_feature(user: TestClient, admin: TestClient, name: Str) {
   _ = admin.send(Server.runs.add(Plan { ..planned, day: fit.earliest_day }))
   run_id = admin.send(Server.runs.add(planned))
   _ = admin.send(Server.runs.update(run_id, calls.Edit.of(planned, Plan { ..planned, length: 18 })))
-  approve_run(admin, run_id, "Fine, says {name}")
   _ = repeat_run(admin, run_id, march(9), 2)
+  approve_run(admin, run_id, "Fine, says {name}")
 }
 
 fn run_to(yard_id: Str, name: plan.RunName, driver_id: Str) -> Plan {

@@ -22,27 +22,30 @@ Open http://127.0.0.1:8081, sign in as that admin, and invite a driver and a dis
 
 ## What's proved
 
+These are about what the server saves and sends. What the page draws from that is only tested, unless a line says otherwise.
+
 About answers, whatever reviews are saved:
-- An easy visit speaks for just the trips with no longer a tanker and no worse light. A difficult one speaks for just those with no shorter a tanker and no better light.
+- An easy visit speaks for tankers of the same length or shorter, in the same light or better. A difficult one speaks for the same length or longer, in the same light or worse. Neither speaks for any other trip.
 - The answer is easy only if a driver found the yard easy with a tanker at least as long, in light at least as poor, and no difficult review applies. The other three answers are as NOTES.md defines them.
 - A review that's set aside speaks for no trip, and a difficult review that applies always counts. Setting one aside makes no trip easy, and takes the warning off none.
 - When the server answers for a yard, it answers the trip that was asked about, from every saved review of that yard that isn't set aside, and from no other. It sends each of the yard's reviews once, latest visit first: those that apply as the ones behind the answer, and the rest as the others.
 - A review is sent as it was saved, with its own driver's name, its "edited" mark, any reason that it's set aside, and its yard's earlier name or address if that has changed. An admin is sent its driver's email address with it, and nobody else is.
 - The list of yards has every yard once, with its own name, address and count of reviews, and each earlier name or address that it was reviewed under. The fleet's list has every tanker, with its saved length.
-- The limits that the server sends for the list, the chart and the fleet's table give that same answer at every length. So do the bands that the chart is drawn from, the rows of the first screen's table, and the words, such as "Easy up to 16.5 m". Those begin with "Easy" only if some length is easy.
+- What's sent for the list, the chart and the fleet's table agrees with the yard's own answer at every length. So do three things that the page works out: the chart's bands, the list's rows, and words such as "Easy up to 16.5 m". Those words begin with "Easy" only if some length is easy.
 
-About runs, on their own screen, in the lists and on the approval screen:
+About runs:
 - A run's answer is its worst drop's, from the reviews that are saved now. So it's easy only if every drop is easy, for the run's length and that drop's light.
-- Each drop has its yard's name, any earlier names, and its answer. It says that it would be easy in daylight just when that's so and it's dark and not easy. It says "Reviewed" just to the run's driver, while they have a review of that yard with that date.
-- The tankers that are offered are just those for which every drop would be easy.
-- An approver is sent each drop's answer and all its warnings, as they're saved. An approval is accepted just if it's from a dispatcher or an admin, the run and those answers and warnings are as they were sent, and it has a reason unless the run is easy. It saves those, and changes nothing else.
-- An approved run says "Check again", naming just the drops concerned, while any has a worse answer than was saved, or a warning that wasn't. Otherwise it says who approved it, and why. So it's never "Approved" with a warning that its approver wasn't sent. A warning is known by a SHA-256 fingerprint of its id and what it says. That this changes with each of those is only tested.
-- The warnings that an approver is sent as new are just those whose fingerprints weren't saved with the run's approval. A run with no approval has none.
-- A repeat is accepted just if it's from a dispatcher or an admin, the run's name, date, length, driver and drops are as they saw them, every date is in 2000 to 2099, its yards are listed, any driver is still enabled, and all the copies fit in the day's limit. It then adds one run for each week, seven days apart, with that name, length, driver and drops, and no approval. It changes no other run. That a refused one saves nothing rests on the store, and is tested.
+- Each drop has its answer, its yard's name, and any earlier name or address that the yard was reviewed under. So a yard with no reviews can be renamed without its runs saying so.
+- A dark drop that isn't easy says whether it would be in daylight. A drop says "Reviewed" to the run's driver alone, while they have a review of that yard with the run's date.
+- The tankers that are offered for a run are exactly those for which every drop would be easy. That's proved for the run's own screen. The approval screen uses the same code, but no proof or test checks its list.
+- An approver is sent each drop's answer and all its warnings, as they're saved. An approval is accepted exactly when it's from a dispatcher or an admin, the run and its answers and warnings haven't changed since, and it has a reason unless the run is easy. It records what they were sent, and changes nothing else.
+- An approved run says "Check again", naming just the drops concerned, while any has a worse answer than at approval, or a new warning. Otherwise it says who approved it, and why. So it's never "Approved" with a warning that its approver wasn't sent.
+- A warning is sent as new exactly when the run has an approval that didn't record it. Warnings are told apart by a SHA-256 fingerprint. That another review, or a reworded one, gets another fingerprint is only tested.
+- A repeat is accepted exactly when it's from a dispatcher or an admin, the run's name, date, length, driver and drops are as they saw them, every date is in 2000 to 2099, its yards are listed, any driver is still enabled, and all the copies fit in the day's limit. It then adds one run for each week, seven days apart, with that name, length, driver and drops, and no approval. It changes no other run. That a refused one saves nothing rests on the store, and is tested.
 - Planning, editing and deleting are accepted just when NOTES.md allows them, unless what the person saw has changed since. Each leaves the other runs alone. An edit keeps the approval just if it changes no more than the name, date or driver.
 
 About who is answered:
-- A run is only ever read for a dispatcher, an admin or its own driver. A driver who asks for another's is refused as if it didn't exist. That counts and pages give nothing else away is only tested.
+- A run is only ever read for a dispatcher, an admin or its own driver. Looking up another driver's run fails as if it didn't exist. That no refusal, count or list then gives it away is only tested.
 - No driver, dispatcher or admin is refused the yards, the fleet, the reviews, or an answer for a yard that's listed.
 - Someone who is waiting is refused every call about yards, tankers, reviews, answers and runs, in the same words whatever is saved. What they're told of their own account depends on none of those. This covers the calls that are listed in src/privacy.stet, which are all that there are today.
 
@@ -50,13 +53,13 @@ About today's changes to reviews, yards and the fleet, including setting aside a
 - Each is accepted just when NOTES.md allows it, unless what the person saw has changed since.
 - Each saves just what was sent, and leaves every other review, yard, tanker and name alone. For a new review, that includes the yard's name and address.
 
-About every mutation, including any that's added later:
+About every change that the server saves, including any kind that's added later:
 - Only a driver can write, edit or remove a review, and only their own. No change touches more than one review, and one that its driver has changed is marked as edited.
 - Only an admin sets a review aside or restores it, and that changes nothing else in it. A difficult review is never set aside. A driver's correction makes it count again just if it has a new length, light or rating.
 - No account adds more than 100 reviews, 500 yards or 500 runs on one UTC day. Each that's saved counts once, and nothing lowers a count.
 - The name of a driver who has reviews doesn't change. Only dispatchers and admins can set someone else's name.
 - A review keeps its yard, and the name and address that the yard had. A yard that has reviews isn't removed.
-- A yard isn't given a name that another has, or that another's reviews were written under. Which names count as the same is only tested.
+- A yard isn't given a name that another has, or that another's reviews were written under. That doesn't protect a name that a yard once had, if nobody reviewed it under that name. Which names count as the same is only tested.
 - No review is written or corrected with a date before 2000, or one that hasn't yet begun anywhere in the world.
 - Only dispatchers and admins can edit or remove a yard, or change the fleet. Nobody who is waiting can add a yard.
 - Only dispatchers and admins change a run, and no change to a run changes a review. A run's yards are listed, and a yard on a run isn't removed.
@@ -65,10 +68,10 @@ About every mutation, including any that's added later:
 - Only an admin enables an account. That a dispatcher can't get round that by a new invitation is only tested.
 
 Where the proofs stop:
-- They take Stet's store, its sign-in, and the sending of calls and replies on trust. They say nothing of a call that panics or runs out of memory, or of how long one takes. A yard's answer does run out, at between 20,000 and 30,000 of the longest reviews, and the list of yards fails by 40,000 at one yard. Approving a run does too, at between 10,000 and 20,000 of the longest warnings, if it goes to their yard in both lights. The daily limits keep one account from writing that many in under 100 days.
-- A yard's answer, the newest reviews and what an approver is sent are proved of the very calls that the page makes, from the rows and accounts that the store gave those calls. They can also fail if the store is too busy to be read.
-- The rules for every mutation are about this build's changes, and not about rows that something else saved. The proof that the newest reviews aren't refused rests on them, since it needs each review's yard to exist. So do the proofs that a run isn't refused.
-- A name stays on its reviews because `account.name_newcomer` panics if the account has any. That joining and inviting never reach that panic is only tested.
+- They take Stet's store, its sign-in, and the sending of calls and replies on trust. They say nothing of a call that panics or runs out of memory, or of how long one takes. Memory does run out if one yard has enough of the longest warnings. Approving a run that goes there fails by 20,000, the yard's answer and a list with that run by 30,000, and the list of yards by 40,000. One account would need over 100 days to write that many, but a dispatcher can invite more accounts.
+- A yard's answer, the newest reviews and the approval screen can also fail if the store is too busy to be read.
+- The proofs cover the changes that this build makes, and not rows that something else saved. If such a review or run had lost its yard, reading it could be refused.
+- That a driver's name stays on their reviews is checked each time a name is set, by `account.name_newcomer`, which panics if the account has any. That joining and inviting never reach that panic is only tested.
 
 ## What's checked on every save
 
@@ -79,7 +82,7 @@ These aren't proved, but a change that breaks one saves nothing.
 ## What's only tested
 
 - That a review is saved once through lost replies, races and crashes. src/model.tests compares the running server with a plain list, through corrections, removals, setting aside, changes of role and restarts.
-- That a repeat saves all its copies or none, and once, through lost replies, a reload, crashes and a race with an edit.
+- That a repeat saves all its copies or none, and once, through lost replies, a reload, crashes and a race with an edit. REVIEWS.md has a case where a reload lets it be saved twice.
 - That a run's answer, approval and new warnings come through the store and the wire. src/run_model.tests compares them with a plain model, which keeps whole warnings. Other tests race an approval with a warning, and edits with each other.
 - Which runs are in each list, their order, the menu's count, the order of a run's tankers, and saying that a driver is no longer available.
 - What the page does with a run: its forms, listing a repeat's dates, drawing every warning for an approver with the new ones marked and first, filling in the review form, and knowing what day it is.

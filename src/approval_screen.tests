@@ -5,7 +5,7 @@ import server/scenarios { wait }
 import ../share/fit { Length, Visit, visit }
 import ./account { signed_in }
 import ./approvals { correct }
-import ./firm { approve_run, drop, set_up_firm }
+import ./firm { Firm, approve_run, drop, set_up_firm }
 import ./main { play }
 import ./reviews { write_review }
 
@@ -147,5 +147,56 @@ test "a new warning is marked at each drop that it applies to, until the run is 
     approve_run(signed_in("admin"), firm.north, "Still fine")
     wait(1s)
     expect warnings_at(tab, 1) == "15 m, 12 m in the dark"
+  })
+}
+
+// Dee adds Quarry to North, and opens "Approve…".
+fn approving_with_quarry(firm: Firm) -> BrowserTab {
+  firm.edit_north(plan => plan.drops = plan.drops + [drop(firm.quarry, :daylight)])
+  tab = firm.dee.open_tab("/runs/{firm.north}")
+  tab.click("Approve…")
+  tab
+}
+
+test "a change that comes while she reads a drop's reviews stops her once, and keeps her reason" {
+  (is_typed_first, is_warning) = (each(true, false), each(true, false))
+  play(() => {
+    firm = set_up_firm()
+    tab = approving_with_quarry(firm)
+    if is_typed_first { tab.type("Reason", "Back gate at Quarry") }
+    tab.click("Quarry")
+    if is_warning {
+      _ = write_review(firm.ann, firm.mill, visit(:difficult, 12, :daylight))
+    } else {
+      firm.edit_north(plan => plan.length = 16)
+    }
+
+    tab.back()
+    wait(1s)
+    if not is_typed_first { tab.type("Reason", "Back gate at Quarry") }
+    tab.click("Approve")
+    expect firm.north_report().line.status is :not_approved
+    expect tab.has_text(css(".form-error"), "has changed since")
+    expect tab.value("Reason") == "Back gate at Quarry"
+    tab.click("Approve")
+    expect standing(tab) == ["Difficult", "Approved by Dee: Back gate at Quarry"]
+  })
+}
+
+test "reading a drop's reviews doesn't stop her if nothing that applies has changed" {
+  is_reviewed = each(true, false)
+  play(() => {
+    firm = set_up_firm()
+    tab = approving_with_quarry(firm)
+    tab.type("Reason", "Back gate at Quarry")
+    tab.click("Quarry")
+    if is_reviewed {
+      _ = write_review(firm.ann, firm.mill, visit(:difficult, 17, :daylight))
+    }
+
+    tab.back()
+    wait(1s)
+    tab.click("Approve")
+    expect standing(tab) == ["Difficult", "Approved by Dee: Back gate at Quarry"]
   })
 }

@@ -79,6 +79,7 @@ A visitor sees only the forms for signing in and joining. Whoever joins by thems
 ### Approval
 
 - A drop's warnings are the difficult reviews that apply to it. Whoever approves a run is shown each drop's answer and all its warnings, and is refused if the run, an answer or a warning has changed since.
+- Nobody approves a run that has changed since they read it without being told so. Coming back by Back, or to a reason that they typed earlier, counts as having stayed on the screen. They're refused once, and their reason is kept. Opening "Approve…" afresh, with no reason waiting, is a new reading.
 - A warning is marked "New" just if the run has an approval, and the warning wasn't there then as it now reads. An approver is shown every warning, new or not.
 - Unless the run is easy, they give a reason of 1 to 200 characters. Approving changes no answer.
 - An approved run shows "Check again", naming the drops, while any drop has a worse answer than at approval, or a warning that wasn't there as it now reads. So no run shows "Approved" while a drop has a warning that its approver wasn't shown, even if both were saved at once.
@@ -100,7 +101,8 @@ A visitor sees only the forms for signing in and joining. Whoever joins by thems
 - Behind an answer, difficult reviews come first, and then the latest visits.
 - The page refuses a visit that's dated after the driver's own today, which it checks each minute. The date that a form opened with stays until they change it. The server doesn't know their time zone, so it allows any date that has begun somewhere.
 - A review that was saved with a date before 2000 still shows and counts, and can be set aside or removed. Any correction has to mend its date.
-- A run's form is kept on the device until it's saved or canceled.
+- A run's form is kept on the device until it's saved or canceled, and so is an approver's reason.
+- Forward, a reload, or loading the approval screen's address again in the same tab counts as having stayed on it too. Approving or canceling ends the reading.
 - A new review that's half written stays on the device, for that account, until it's posted or discarded. It comes back by itself in the same form on the same day, and is otherwise offered. A reload closes a dialog, such as the one for a correction, and only quotes the text that was typed in it.
 - Names of yards, and of tankers, count as the same if they differ only in capitals, spaces, invisible characters, or the form of a character, such as a curly apostrophe, a long dash or a full-width letter. Two yards that were saved with such names both stay, and can still be edited.
 - Two entries for one yard stay separate, each with its own reviews. The form for a new yard points out similar names.

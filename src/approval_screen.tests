@@ -200,3 +200,35 @@ test "reading a drop's reviews doesn't stop her if nothing that applies has chan
     expect standing(tab) == ["Difficult", "Approved by Dee: Back gate at Quarry"]
   })
 }
+
+test "she's stopped just once, even if the change came as her press was on its way" {
+  play(() => {
+    firm = set_up_firm()
+    tab = approving_with_quarry(firm)
+    tab.type("Reason", "Fine")
+    tab.set_network(:late_request(1s))
+    tab.click("Approve")
+    _ = write_review(firm.ann, firm.mill, visit(:difficult, 12, :daylight))
+    wait(3s)
+    expect tab.has_text(css(".form-error"), "has changed since") and tab.count(css(".review")) == 2
+    tab.click("Approve")
+    expect standing(tab) == ["Difficult", "Approved by Dee: Fine"]
+  })
+}
+
+test "neither a double click nor a device with no room gets her past a change" {
+  is_full = each(false, true)
+  play(() => {
+    firm = set_up_firm()
+    tab = firm.dee.open_tab("/runs/{firm.north}")
+    tab.set_storage_full(is_full)
+    for target in ["Approve…", "Mill Lane"] { tab.click(target) }
+    firm.edit_north(plan => plan.length = 16)
+    wait(6m)
+    tab.back()
+    wait(1s)
+    tab.double_click("Approve")
+    expect firm.north_report().line.status is :not_approved
+    expect tab.has_text(css(".form-error"), "has changed since")
+  })
+}

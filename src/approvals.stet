@@ -1,5 +1,6 @@
 // Approving a run, and what its approver is shown first.
 import calls { CallError, Seen }
+import json { Json }
 import server/backend { Request, Tx, User }
 import server/members { Members }
 import server/saved_state
@@ -23,6 +24,8 @@ pub data Grounds {
   verdicts: List<Verdict>,
   warnings: Set<Fingerprint>,
 }
+
+pub Grounds is Json
 
 // `new_ids` has those of the reviews that weren't there, as they now read, at the run's approval.
 pub data Warnings { drop: Drop, reviews: List<Review>, new_ids: Set<Text> }

@@ -7,6 +7,8 @@ import ./firm { Firm, set_up_firm }
 import ./main { play }
 import ./reviews { write_review }
 
+with scenarios, test_tabs
+
 type Change = nothing | harmless_review | warning | length | name
 
 // How she spends the time in which a change comes, and how she gets back to the screen.
@@ -62,9 +64,7 @@ fn open_screen(firm: Firm) -> BrowserTab {
   tab
 }
 
-test "an approver is stopped once just if the run has changed since she read it" (rounds: Rounds)
-    with scenarios, test_tabs {
-  set_time_limit(5m)
+fn compare(rounds: [Round]) {
   play(() => {
     firm = set_up_firm()
     var tab = open_screen(firm), reason = "", has_changed = false
@@ -99,4 +99,24 @@ fn expect_stopped(firm: Firm, tab: BrowserTab) {
   tab.click("Approve")
   expect firm.north_report().line.status is :not_approved
   expect tab.has_text(css(".form-error"), "has changed since") and tab.value("Reason") == reason
+}
+
+test "an approver is stopped once just if the run has changed since she read it" (rounds: Rounds) {
+  set_time_limit(5m)
+  compare(rounds)
+}
+
+test "that holds for each way back to the screen, with a reason and without" {
+  set_time_limit(5m)
+  (reason, way) = (each(Reason.left_alone, Reason.typed), each(Way.all))
+  compare([Round { reason, way, change: :warning, is_pressed: false }])
+}
+
+test "being told lasts through leaving the screen, and clearing a reason isn't being told" {
+  set_time_limit(5m)
+  (reason, is_pressed) = each((Reason.left_alone, true), (Reason.cleared, false))
+  compare([
+    Round { reason: :typed, way: :new_tab, change: :warning, is_pressed },
+    Round { reason, way: each(Way.back, Way.link), change: :nothing, is_pressed: false },
+  ])
 }

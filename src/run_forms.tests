@@ -1,10 +1,11 @@
 // Planning, editing and deleting a run on the page.
-import test_tabs { BrowserTab, css }
+import test_tabs { BrowserTab, css, role }
 import server/scenarios { wait }
 import ./account { signed_in }
-import ./firm { set_up_firm }
+import ./firm { Firm, approve_run, march, set_up_firm }
 import ./main { play }
 import ./people { invited }
+import ./run_lists
 
 with scenarios, test_tabs
 
@@ -130,5 +131,58 @@ test "a driver isn't offered the buttons or the forms" {
       tab.visit(address)
       expect tab.is_visible("Only dispatchers and admins can plan or edit a run.")
     }
+  })
+}
+
+const no_match = "No yard is listed by that name."
+const not_added = "Choose this yard from the list to add it, or clear the field."
+
+fn standing(tab: BrowserTab) -> List<Text> { tab.texts(css(".run-answer h2, .approval")) }
+
+test "a run isn't saved without the drop that was just typed" {
+  play(() => {
+    firm = set_up_firm()
+    approve_run(firm.dee, firm.north)
+    tab = firm.dee.open_tab("/runs/{firm.north}")
+    tab.click("Edit run")
+    tab.type("Add a drop", "Quary")
+    tab.press("enter")
+    expect tab.address() == "/runs/{firm.north}/edit" and tab.is_visible(no_match)
+
+    tab.type("Add a drop", "Quarry")
+    tab.click("Save run")
+    expect tab.texts(css("fieldset .field-error")) == [not_added] and errors(tab) == [not_added]
+    expect tab.value("Add a drop") == "Quarry" and firm.north_plan().drops.size == 2
+    expect firm.north_report().line.status is :approved(_, _)
+
+    for target in ["Add a drop", role(:option, "Quarry")] { tab.click(target) }
+    tab.type("Light at drop 3", "Daylight")
+    tab.click("Save run")
+    expect tab.count(css(".drop")) == 3 and standing(tab) == ["Difficult", "Not approved"]
+  })
+}
+
+// Opens "Plan a run", and fills it in with one drop.
+fn planning(firm: Firm) -> BrowserTab {
+  tab = firm.dee.open_tab("/runs/new")
+  tab.type("Name", "South")
+  tab.type("Date", "2027-03-05")
+  tab.type("Length in meters", "16.5")
+  add_drop(tab, "mill", "Dark")
+  tab
+}
+
+test "Enter in \"Add a drop\" doesn't save a new run, which can be saved once that's cleared" {
+  play(() => {
+    firm = set_up_firm()
+    tab = planning(firm)
+    for typed in ["Quary", ""] {
+      tab.type("Add a drop", typed)
+      tab.press("enter")
+      expect firm.dee.send(Server.run_lists.coming(march(1))).size == 1
+    }
+
+    tab.click("Save run")
+    expect tab.texts(css("h1, .drop")) == ["South", "Mill Lane Dark Easy"]
   })
 }

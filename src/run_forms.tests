@@ -2,7 +2,7 @@
 import test_tabs { BrowserTab, css, role }
 import server/scenarios { wait }
 import ./account { signed_in }
-import ./firm { Firm, approve_run, march, set_up_firm }
+import ./firm { Firm, approve_run, drop, march, set_up_firm }
 import ./main { play }
 import ./people { invited }
 import ./run_lists
@@ -184,5 +184,61 @@ test "Enter in \"Add a drop\" doesn't save a new run, which can be saved once th
 
     tab.click("Save run")
     expect tab.texts(css("h1, .drop")) == ["South", "Mill Lane Dark Easy"]
+  })
+}
+
+type Entry = empty | spaces | misspelled | yard
+type Move = enter | shift_enter | escape_and_enter | reload | look_away | run_fills_up
+
+// Whatever is typed either becomes a drop, or stays in its field and stops the save.
+test "what's typed in \"Add a drop\" is never lost by a save" {
+  set_time_limit(5m)
+  (entry, move) = (each(Entry.all), each(Move.all))
+  play(() => {
+    firm = set_up_firm()
+    tab = firm.dee.open_tab("/runs/{firm.north}/edit")
+    tab.type("Name", "Far North")
+    typed = match entry {
+      :empty => ""
+      :spaces => "  "
+      :misspelled => "Quary"
+      :yard => "Quarry"
+    }
+
+    for text in ["Q", typed] { tab.type("Add a drop", text) }
+    match move {
+      :enter => tab.press("enter")
+      :shift_enter => tab.press("shift+enter")
+      :escape_and_enter => for key in ["escape", "enter"] { tab.press(key) }
+      :reload => tab.reload()
+      :look_away => {
+        tab.press("escape")
+        tab.click("Yards")
+        tab.back()
+      }
+      :run_fills_up => firm.edit_north(plan => plan.drops = List.filled(20, drop(firm.mill, :dark)))
+    }
+
+    wait(1s)
+    expect firm.north_plan().name == "North"
+    is_added = planned(tab).has("Quarry")
+    if is_added { tab.type("Light at drop 3", "Dark") }
+    tab.focus("Name")
+
+    // The first press after someone else's change only points it out.
+    if move is :run_fills_up {
+      tab.click("Save run")
+      wait(1s)
+    }
+
+    tab.click("Save run")
+    saved = firm.north_plan()
+    if entry is :empty | :spaces or is_added {
+      expect saved.name == "Far North"
+      expect saved.drops.has(drop(firm.quarry, :dark)) == (entry is :yard)
+    } else {
+      expect saved.name == "North" and tab.value("Add a drop") == typed
+      expect errors(tab) == [not_added]
+    }
   })
 }

@@ -65,6 +65,8 @@ A visitor sees only the forms for signing in and joining. Whoever joins by thems
 - A run has a name of 1 to 80 characters, a date in 2000 to 2099, a length, an optional driver, and 1 to 20 drops in order. A drop is a listed yard, in daylight or dark, and a yard may come more than once. A yard on a run can't be removed.
 - Only an enabled driver can be chosen. If they stop being one, the run says so.
 - An edit never silently undoes someone else's.
+- Saving a run never silently loses a drop, whether it was typed in the form or saved by someone else.
+- Enter in "Add a drop" never saves a run. If no yard matches, the form says so. While that field holds anything but spaces, saving is refused beside it, and the form keeps what was entered.
 - Each drop has its yard's present answer, and the run has its worst drop's. Worst first, that's difficult, disputed, unknown, easy. So a run is easy only if every drop is easy now, for the run's length and that drop's light.
 - Nothing done to a run writes or changes a review.
 - No driver learns of another's runs, even from a refusal.
@@ -101,7 +103,8 @@ A visitor sees only the forms for signing in and joining. Whoever joins by thems
 - Behind an answer, difficult reviews come first, and then the latest visits.
 - The page refuses a visit that's dated after the driver's own today, which it checks each minute. The date that a form opened with stays until they change it. The server doesn't know their time zone, so it allows any date that has begun somewhere.
 - A review that was saved with a date before 2000 still shows and counts, and can be set aside or removed. Any correction has to mend its date.
-- A run's form is kept on the device until it's saved or canceled, and so is an approver's reason.
+- A run's form is kept on the device until it's saved or canceled, and so is an approver's reason. Text in "Add a drop" is only kept while its tab is open.
+- Enter in "Add a drop" adds the yard that's highlighted. That starts as the first on offer, or none if nothing is typed.
 - Forward, a reload, or loading the approval screen's address again in the same tab counts as having stayed on it too. Approving or canceling ends the reading.
 - A new review that's half written stays on the device, for that account, until it's posted or discarded. It comes back by itself in the same form on the same day, and is otherwise offered. A reload closes a dialog, such as the one for a correction, and only quotes the text that was typed in it.
 - Names of yards, and of tankers, count as the same if they differ only in capitals, spaces, invisible characters, or the form of a character, such as a curly apostrophe, a long dash or a full-width letter. Two yards that were saved with such names both stay, and can still be edited.

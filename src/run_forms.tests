@@ -242,3 +242,17 @@ test "what's typed in \"Add a drop\" is never lost by a save" {
     }
   })
 }
+
+test "what's typed in \"Add a drop\" stays with its own form, until that's canceled" {
+  play(() => {
+    firm = set_up_firm()
+    tab = firm.dee.open_tab("/runs/{firm.north}/edit")
+    tab.type("Add a drop", "Quary")
+    tab.visit("/runs/new")
+    expect tab.value("Add a drop") == ""
+    tab.visit("/runs/{firm.north}/edit")
+    expect tab.value("Add a drop") == "Quary"
+    for button in ["Cancel", "Edit run"] { tab.click(button) }
+    expect tab.value("Add a drop") == ""
+  })
+}

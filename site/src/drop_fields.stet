@@ -1,4 +1,5 @@
 // The drops in a run's form.
+import calls
 import editing { Draft }
 import icons { Icon }
 import extra/sortable { Sortable }
@@ -30,15 +31,36 @@ fn as_rows(yard_ids: [Text], listed: [Yard]) -> List<Row> {
 
 const most_options = 50
 
-pub view DropFields(edit drops: Draft<Drops>, listed: [Yard]) {
-  var typed = ""
+// What's typed in "Add a drop". A plan's draft has no place for it, so the tab keeps it under the
+// form's name.
+pub helper unadded_drop(form_name: Str) {
+  pub var typed = Storage.get(:session, "unadded/{form_name}") else ""
+
+  pub fn set(text: Str) {
+    @typed = text
+    _ = Storage.set(:session, "unadded/{form_name}", if text.is_blank() { none } else { text })
+  }
+
+  // Its form calls this before it saves.
+  pub fn check_is_blank() {
+    if not @typed.is_blank() {
+      fail calls.invalid(
+        "Choose this yard from the list to add it, or clear the field.",
+        field: "unadded",
+      )
+    }
+  }
+}
+
+pub view DropFields(edit drops: Draft<Drops>, unadded: unadded_drop, listed: [Yard]) {
+  live typed = unadded.typed
   live rows = as_rows(@drops.map(drop => Text(drop.yard_id.text())), listed)
   live matches = listed.map(as_listing).filter(it => has_every_word(it.label(), @typed))
 
   fn add(yard_id: Str) {
     edit drop = @drops.add()
     drop.yard_id.set(yard_id)
-    @typed = ""
+    unadded.set("")
   }
 
   <fieldset form-part={edit @drops}>
@@ -77,19 +99,29 @@ pub view DropFields(edit drops: Draft<Drops>, listed: [Yard]) {
         </div>
       }
     </Sortable>
-    if @rows.size < most_drops {
+    // Someone else may fill the run while a drop is being typed.
+    if @rows.size < most_drops or not @typed.is_blank() {
       <combobox.Combobox
+        name="unadded"
         aria-label="Add a drop"
         placeholder="Add a drop: type a yard's name or town"
         text={@typed}
         options={@matches[..min(@matches.size, most_options)]}
-        mode={:auto_highlight}
-        no_options="No yard is listed by that name."
-        on.input={@typed = value}
+        mode={if @typed.is_blank() { :suggest } else { :auto_highlight }}
+        no_options=""
+        on.input={unadded.set(value)}
+        on.reset={unadded.set("")}
+        // The browser would send the form at an Enter that picks nothing, even with Shift held.
+        on.keydown={if event.key == "Enter" { event.prevent_default() }}
         on.pick={add(value.id)}
       >
         view row(listing) { <span class="yard">{listing.label()}</span> }
       </combobox.Combobox>
+      <div role="status">
+        if not @typed.is_blank() and @matches.is_empty() {
+          <small class="warning">"No yard is listed by that name."</small>
+        }
+      </div>
     } else {
       <p class="muted">"A run can't have more than {most_drops} drops."</p>
     }

@@ -7,7 +7,7 @@ import ../../src/account
 import ../../src/fleet { Tanker }
 import ../../src/runs { Driver }
 import ../../src/yards { Yard }
-import ./drop_fields { DropFields, yard_name }
+import ./drop_fields { DropFields, unadded_drop, yard_name }
 import ./fleet_views { TankerChips }
 import ./layout { Field, Shell }
 
@@ -17,6 +17,7 @@ view NewRunScreen() at "/runs/new" in Shell {
   live tankers = await Server.fleet.list()
   live drivers = await Server.runs.drivers()
   var draft = Draft<Plan>.blank()
+  live unadded = unadded_drop("new")
 
   <title>"Plan a run"</title>
   <div class="stack one-form">
@@ -26,13 +27,20 @@ view NewRunScreen() at "/runs/new" in Shell {
         edits={edit @draft}
         key={1}
         on.submit={
+          @unadded.check_is_blank()
           id = await Server.runs.add(form)
           form.reset()
           router.replace("/runs/{id}")
         }
       >
         <div class="unsent"><drafts.Autosave name="run"/></div>
-        <PlanFields plan={edit @draft} listed={@listed} tankers={@tankers} drivers={@drivers}/>
+        <PlanFields
+          plan={edit @draft}
+          unadded={@unadded}
+          listed={@listed}
+          tankers={@tankers}
+          drivers={@drivers}
+        />
         <footer>
           <button
             type="button"
@@ -59,6 +67,7 @@ view EditRunScreen(id: Text) at "/runs/{id}/edit" in Shell {
   live tankers = await Server.fleet.list()
   live drivers = await Server.runs.drivers()
   var draft = Draft.of(@run.plan)
+  live unadded = unadded_drop(id)
   var first_drops = @run.plan.drops
 
   <title>"Edit {@run.plan.name}"</title>
@@ -69,12 +78,19 @@ view EditRunScreen(id: Text) at "/runs/{id}/edit" in Shell {
         edits={edit @draft}
         key={id}
         on.submit={
+          @unadded.check_is_blank()
           await Server.runs.update(id, form)
           router.return_to("/runs/{id}")
         }
       >
         <div class="unsent"><drafts.Autosave name="run"/></div>
-        <PlanFields plan={edit @draft} listed={@listed} tankers={@tankers} drivers={@drivers}/>
+        <PlanFields
+          plan={edit @draft}
+          unadded={@unadded}
+          listed={@listed}
+          tankers={@tankers}
+          drivers={@drivers}
+        />
         // The form asks whose drops to keep, but doesn't show the other person's.
         if @run.plan.drops != @first_drops and @run.plan.drops != @draft.drops.value() {
           theirs = @run.plan.drops.map(it => "{yard_name(@listed, it.yard_id)} {it.light.phrase()}")
@@ -106,7 +122,13 @@ pub view OnlyForPlanners() {
   <p class="empty">"Only dispatchers and admins can plan or edit a run."</p>
 }
 
-view PlanFields(edit plan: Draft<Plan>, listed: [Yard], tankers: [Tanker], drivers: [Driver]) {
+view PlanFields(
+  edit plan: Draft<Plan>,
+  unadded: unadded_drop,
+  listed: [Yard],
+  tankers: [Tanker],
+  drivers: [Driver],
+) {
   <Field label="Name" value={edit @plan.name} required autocomplete="off"/>
   <Field
     label="Date"
@@ -143,5 +165,5 @@ view PlanFields(edit plan: Draft<Plan>, listed: [Yard], tankers: [Tanker], drive
       }
     </select>
   </label>
-  <DropFields drops={edit @plan.drops} listed={listed}/>
+  <DropFields drops={edit @plan.drops} unadded={unadded} listed={listed}/>
 }

@@ -1,11 +1,13 @@
 // Finding a yard that's already listed, so that nobody lists it twice.
 import test_tabs { BrowserTab, css }
-import server/scenarios
+import server/scenarios { TestClient }
 import ../share/fit { visit }
 import ./firm { Firm, set_up_firm }
 import ./main { play }
+import ./people { dispatcher, driver }
 import ./reviews { write_review }
-import ./yards { add_yard }
+import ./state { Typed, spell }
+import ./yards { add_yard, relist }
 import ./answers
 
 with scenarios, test_tabs
@@ -59,4 +61,49 @@ test "a name that holds a listed one, or is part of it, points it out and can st
     tab.click("Add yard")
     expect tab.texts(css("h1")) == [name]
   })
+}
+
+type ShortName = List<Typed> where 1 <= it.size <= 5
+
+// The page has to know a name in any spelling that the server takes for it.
+test "however a listed name is spelled, its yard comes first" (name: ShortName, shift: u8) {
+  set_time_limit(5m)
+  typed =
+    spell(name.map(it => Typed { ..it, spelling: it.spelling +% shift, gap: it.gap +% shift }))
+  play(() => {
+    (ann, dee) = (driver("ann"), dispatcher("dee"))
+    id = add_yard(ann, spell(name), "Selby")
+    _ = write_review(ann, id, visit(:difficult, 12, :dark))
+
+    // These match too, and come earlier in the list.
+    for number in 0..5 { _ = add_yard(ann, "!{number} {typed}") }
+    for (member, screen, field) in [
+      (copy ann, "/review", "Yard"),
+      (copy dee, "/runs/new", "Add a drop"),
+    ] {
+      tab = member.open_tab(screen)
+      tab.paste(field, typed)
+      expect offered(tab)[0].ends_with(", Selby")
+    }
+
+    expect first_pointed_out(ann, "Old {typed} Depot", is_added: false) == id
+    expect first_pointed_out(ann, typed, is_added: true) == id
+    relist(dee, id, "The {spell(name)} Depot")
+    expect first_pointed_out(ann, typed, is_added: true) == id
+  })
+}
+
+// Enters a new yard's name, chooses the first yard that's shown instead, and returns its id.
+fn first_pointed_out(member: TestClient, name: Str, is_added: Bool) -> Text {
+  tab = member.open_tab("/")
+  tab.click("Add a yard")
+  tab.paste("Name", name)
+  if is_added {
+    tab.click("Add yard")
+    expect tab.count(css(".field-error")) == 1
+  }
+
+  expect not pointed_out(tab).is_empty()
+  tab.click(css(".similar p:nth-of-type(2) button"))
+  tab.address().replace("/yards/", "")
 }

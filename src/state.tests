@@ -74,13 +74,13 @@ fn run_to(yard_id: Str) -> Run {
 }
 
 // A name is drawn as a list of these. Each has every spelling that a reader would take for it.
-table Glyph  | spellings: List<Text> {
-  e          | ["e", "E", "ｅ"]
-  e_acute    | ["é", "É", "e\u{301}", "e\u{200d}\u{301}"]
-  one        | ["1", "１"]
-  apostrophe | ["'", "’", "‘", "ʼ"]
-  quote      | ["\"", "“", "”"]
-  dash       | ["-", "‐", "‑", "–", "—"]
+pub table Glyph | spellings: List<Text> {
+  e             | ["e", "E", "ｅ"]
+  e_acute       | ["é", "É", "e\u{301}", "e\u{200d}\u{301}"]
+  one           | ["1", "１"]
+  apostrophe    | ["'", "’", "‘", "ʼ"]
+  quote         | ["\"", "“", "”"]
+  dash          | ["-", "‐", "‑", "–", "—"]
 }
 
 const gaps: List<Text> = [
@@ -97,9 +97,9 @@ const gaps: List<Text> = [
   "\u{feff}",
 ]
 
-data Typed { glyph: Glyph, spelling: u8, gap: u8 }
+pub data Typed { glyph: Glyph, spelling: u8, gap: u8 }
 
-fn spell(name: [Typed]) -> Text {
+pub fn spell(name: [Typed]) -> Text {
   name
     .map(it => gaps[it.gap % gaps.size] + it.glyph.spellings[it.spelling % it.glyph.spellings.size])
     .join("")

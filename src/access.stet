@@ -5,6 +5,7 @@ import server/backend { User }
 import server/members { Member, Members }
 import server/private_rows { Private }
 import server/store
+import ../share/names { name_key }
 import ./answer_spec
 import ./roles { Role }
 import ./state { Review, Run, State, Tanker, Yard, contents, run_in }
@@ -84,7 +85,7 @@ pub fn yards(db: State, user: User) -> List<(Text, Yard)> {
   }
 
   permit(user.role, :look)
-  db.yards.all().to_list().sorted_by(((_, saved)) => state.name_key(saved.name))
+  db.yards.all().to_list().sorted_by(((_, saved)) => name_key(saved.name))
 }
 
 pub fn yard(db: State, user: User, id: Str, action: Action) -> Yard {

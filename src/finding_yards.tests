@@ -2,11 +2,11 @@
 import test_tabs { BrowserTab, css }
 import server/scenarios { TestClient }
 import ../share/fit { visit }
+import ../share/names { Typed, spell }
 import ./firm { Firm, set_up_firm }
 import ./main { play }
 import ./people { dispatcher, driver }
 import ./reviews { write_review }
-import ./state { Typed, spell }
 import ./yards { add_yard, relist }
 import ./answers
 

@@ -3,6 +3,7 @@
 import calls
 import server/backend { Tx, User }
 import ../share/fit { Length }
+import ../share/names { name_key }
 import ./access { is_let_in, is_office }
 import ./state { State, TankerName }
 
@@ -44,7 +45,7 @@ spec fn is_only_change(db: State, was: State, id: Text) -> Bool {
 
 export mutation add(user: User, edit db: State, edit tx: Tx, name: TankerName, length: Length) {
   spec is_taken = any id: Text {
-    old db.tankers.row(id) is some(other) and state.name_key(other.name) == state.name_key(name)
+    old db.tankers.row(id) is some(other) and name_key(other.name) == name_key(name)
   }
 
   claim succeeds == (is_office(user) and not is_taken)
@@ -57,7 +58,7 @@ export mutation add(user: User, edit db: State, edit tx: Tx, name: TankerName, l
   }
 
   access.permit(user.role, :manage_fleet)
-  if db.tankers.all().values().any(other => state.name_key(other.name) == state.name_key(name)) {
+  if db.tankers.all().values().any(other => name_key(other.name) == name_key(name)) {
     fail calls.invalid("There's already a tanker with that name.", field: "name")
   }
 

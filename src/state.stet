@@ -1,12 +1,12 @@
 // What the server saves, and the rules that it follows. Rows are held in memory, and each change is
 // synced to a log on disk before the reply is sent.
 import time
-import unicode
 import server/members
 import server/private_rows { Private }
 import server/saved_state
 import server/store
 import ../share/fit { Length, Note, Verdict, Visit }
+import ../share/names { name_key }
 import ../share/plan { Plan }
 import ./fingerprint { Fingerprint }
 import ./roles { Role }
@@ -28,31 +28,6 @@ pub data YardIndexes { name: store.Index<Text> }
 // saved names for the same wouldn't start.
 pub YardIndexes is store.Indexes<Text, Yard> {
   fn add_keys(edit self, _id: Text, yard: Yard) { @name.add(name_key(yard.name)) }
-}
-
-// Names that read the same have the same key, whichever keyboard they came from.
-pub fn name_key(name: Str) -> Text {
-  var letters = ""
-  for letter in unicode.nfkc(name).chars {
-    if leaves_a_mark(letter) { letters.push_char(plain_form(letter)) }
-  }
-
-  unicode.name_key(letters)
-}
-
-fn leaves_a_mark(letter: Char) -> Bool {
-  not (letter.is_space()
-    or unicode.is_default_ignorable(letter)
-    or unicode.category(letter) is :control)
-}
-
-// A phone curls quotes and lengthens dashes as they're typed.
-fn plain_form(letter: Char) -> Char {
-  match letter {
-    '‘' | '’' | 'ʼ' => '\''
-    '“' | '”' => '"'
-    else => if unicode.category(letter) is :dash_punctuation { '-' } else { letter }
-  }
 }
 
 pub type Reason = Text

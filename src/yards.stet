@@ -2,6 +2,7 @@
 import calls { Edit, Seen }
 import server/backend { Tx, User }
 import ../share/fit { Note }
+import ../share/names { name_key }
 import ./access { is_let_in, is_office }
 import ./answer_spec { saved_visit }
 import ./daily_limits
@@ -18,9 +19,7 @@ spec fn saved_details(db: State, id: Str) -> Details? {
 // Whether a yard has this name or was reviewed under it, leaving out the one that's being edited.
 spec fn is_taken(db: State, name: Str, edited_id: Text?) -> Bool {
   (any id: Text {
-    db.yards.row(id) is some(yard)
-      and id != edited_id
-      and state.name_key(yard.name) == state.name_key(name)
+    db.yards.row(id) is some(yard) and id != edited_id and name_key(yard.name) == name_key(name)
   })
     or (any id: Text {
       db.reviews.row(id) is some(row)
@@ -141,7 +140,7 @@ fn to_save(details: Details) -> state.Yard {
 fn check_is_free(db: State, user: User, name: Str, edited_id: Text?) {
   claim if is_let_in(user) { fails == is_taken(db, name, edited_id) }
 
-  holders = db.yards.all_with_key(it => it.name, state.name_key(name)).keys()
+  holders = db.yards.all_with_key(it => it.name, name_key(name)).keys()
   if holders.any(holder => holder != edited_id) {
     fail calls.invalid(
       "There's already a yard with that name. If this is another, add its town or street.",

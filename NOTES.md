@@ -108,7 +108,10 @@ A visitor sees only the forms for signing in and joining. Whoever joins by thems
 - Forward, a reload, or loading the approval screen's address again in the same tab counts as having stayed on it too. Approving or canceling ends the reading.
 - A new review that's half written stays on the device, for that account, until it's posted or discarded. It comes back by itself in the same form on the same day, and is otherwise offered. A reload closes a dialog, such as the one for a correction, and only quotes the text that was typed in it.
 - Names of yards, and of tankers, count as the same if they differ only in capitals, spaces, invisible characters, or the form of a character, such as a curly apostrophe, a long dash or a full-width letter. Two yards that were saved with such names both stay, and can still be edited.
-- Two entries for one yard stay separate, each with its own reviews. The form for a new yard points out similar names.
+- Two entries for one yard stay separate, each with its own reviews.
+- The review form and "Add a drop" offer first the yard whose name counts as the same as what's typed.
+- The form for a new yard points out similar names, as advice. Those are the names that contain the typed one or are contained in it, ignoring what's ignored when names are compared, and from three characters on, those that have all its words. It shows the four that are nearest in length, and the rest on request.
+- If a new yard's name is refused as taken, the form shows first the yard that holds it, by its present name, and that can be chosen. It stays first while more is added to that name.
 - A review says how its yard was listed if the name or the address has changed since. So does the yard's line in the list, which a search for the old name still finds, and so does a run's drop. Filling in a blank address isn't a change.
 - Every screen fits a phone that's 390 pixels wide. A long name wraps, and a tanker's length stays in view.
 - The fleet only saves typing a length, so changing it never changes a review or a run's length.

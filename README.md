@@ -6,7 +6,7 @@ Fuel tanker drivers rate each delivery yard as easy or difficult, and give their
 - "Repeat weekly" plans a copy of a run for each of 1 to 12 weeks. Each copy is a run of its own.
 - An admin can set a mistaken easy review aside, with a reason, and can restore it. Admins see each review's driver's email address, since two people may have the same name.
 - An account may add at most 100 reviews, 500 yards and 500 runs a day, from midnight to midnight UTC. Each copy of a run counts. Corrections and removals aren't limited.
-- A yard's name can't be listed twice, but another spelling of it can't always be caught. The two entries then stay separate, and one may be easy while the other has the warning.
+- A yard's name can't be listed twice, even with other capitals, spaces or forms of a character. The form for a new yard also points out a name that contains the typed one, is contained in it, or has all its words. That can't catch a typo ("Quary"), an abbreviation ("Mill Ln", "St" or "&"), other punctuation inside a name ("Hill-Top Farm" for "Hill Top Farm"), different words added to each ("Mill Lane Depot" and "Mill Lane Yard"), or another name altogether. The two entries then stay separate, and one may be easy while the other has the warning.
 
 [NOTES.md](NOTES.md) has the rules, and who may do what.
 

@@ -107,3 +107,21 @@ fn first_pointed_out(member: TestClient, name: Str, is_added: Bool) -> Text {
   tab.click(css(".similar p:nth-of-type(2) button"))
   tab.address().replace("/yards/", "")
 }
+
+test "the four nearest names are pointed out, and the rest on request" {
+  play(() => {
+    ann = driver("ann")
+    for name in [
+      "A1 Farm Shop", "Ash Farm", "Far", "Farm", "Mill", "New Farms", "The Old Farmhouse",
+    ] {
+      _ = add_yard(ann, name)
+    }
+
+    tab = ann.open_tab("/")
+    tab.click("Add a yard")
+    tab.type("Name", "farm")
+    expect pointed_out(tab) == ["Farm", "Far", "Ash Farm", "New Farms"]
+    tab.click("Show 2 more")
+    expect pointed_out(tab)[4..] == ["A1 Farm Shop", "The Old Farmhouse"]
+  })
+}

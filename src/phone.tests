@@ -139,3 +139,18 @@ test "every screen of a run fits, with the longest names and twenty drops" {
     expect office.count(css(".dates li")) == 12 and not office.overflows_horizontally(css("html"))
   })
 }
+
+test "a new yard's form shows the yard that holds its name, however wide that is" {
+  set_time_limit(2m)
+  play(() => {
+    ann = driver("Ann")
+    _ = add_yard(ann, "W".repeat(80), "W".repeat(200))
+    tab = ann.open_tab("/")
+    tab.resize(phone_width, 800)
+    tab.click("Add a yard")
+    tab.paste("Name", "w".repeat(80))
+    tab.click("Add yard")
+    expect_in_view(tab, css(".similar button"))
+    expect not tab.overflows_horizontally(css(containers))
+  })
+}

@@ -1,8 +1,8 @@
 // The delivery yards.
-import calls { Edit, Seen }
+import calls { CallError, Edit, Seen }
 import server/backend { Tx, User }
 import ../share/fit { Note }
-import ../share/names { name_key }
+import ../share/names { held_by, name_key }
 import ./access { is_let_in, is_office }
 import ./answer_spec { saved_visit }
 import ./daily_limits
@@ -16,16 +16,19 @@ spec fn saved_details(db: State, id: Str) -> Details? {
   Details { name, address, notes }
 }
 
-// Whether a yard has this name or was reviewed under it, leaving out the one that's being edited.
-spec fn is_taken(db: State, name: Str, edited_id: Text?) -> Bool {
-  (any id: Text {
-    db.yards.row(id) is some(yard) and id != edited_id and name_key(yard.name) == name_key(name)
-  })
-    or (any id: Text {
-      db.reviews.row(id) is some(row)
+// Whether this yard has the name, or was reviewed under it.
+spec fn holds(db: State, id: Text, name: Str) -> Bool {
+  (db.yards.row(id) is some(yard) and name_key(yard.name) == name_key(name))
+    or (any review_id: Text {
+      db.reviews.row(review_id) is some(row)
         and state.is_written_under(row, name)
-        and contents(row)?.yard_id != edited_id
+        and contents(row)?.yard_id == id
     })
+}
+
+// That leaves out the yard that's being edited.
+spec fn is_taken(db: State, name: Str, edited_id: Text?) -> Bool {
+  any id: Text { id != edited_id and holds(db, id, name) }
 }
 
 // Whether all that's saved is as it was, apart from the yard with this id.
@@ -139,19 +142,29 @@ fn to_save(details: Details) -> state.Yard {
 
 fn check_is_free(db: State, user: User, name: Str, edited_id: Text?) {
   claim if is_let_in(user) { fails == is_taken(db, name, edited_id) }
+  claim if is_let_in(user) and fails CallError(refusal) {
+    any id: Text {
+      refusal.code == "{held_by}{id}" and id != edited_id and holds(db, id, name)
+    }
+  }
 
-  holders = db.yards.all_with_key(it => it.name, name_key(name)).keys()
-  if holders.any(holder => holder != edited_id) {
-    fail calls.invalid(
+  named = db.yards.all_with_key(it => it.name, name_key(name)).keys()
+  if named.first_where(id => id != edited_id) is some(holder) {
+    fail taken(
+      holder,
       "There's already a yard with that name. If this is another, add its town or street.",
-      field: "name",
     )
   }
 
-  if db.reviews_under(name).any(((_, row)) => access.read_review(user, row).yard_id != edited_id) {
-    fail calls.invalid(
+  reviewed = db.reviews_under(name).map(((_, row)) => access.read_review(user, row).yard_id)
+  if reviewed.first_where(id => id != edited_id) is some(holder) {
+    fail taken(
+      holder,
       "Drivers reviewed another yard under that name. If this is a new one, add its town or street.",
-      field: "name",
     )
   }
+}
+
+fn taken(holder_id: Str, message: Str) -> CallError {
+  calls.invalid(message, field: "name").with_code("{held_by}{holder_id}")
 }

@@ -8,7 +8,7 @@ import ../../share/fit { Light }
 import ../../share/plan { Drops, most_drops }
 import ../../src/yards { Yard }
 import ./badges { light_label }
-import ./yard_forms { as_listing, has_every_word }
+import ./yard_forms { yards_to_offer }
 
 // Drops have no keys, so that a form never merges two people's changes to them. `id` tells their
 // rows apart on the screen, even if a yard comes twice.
@@ -28,8 +28,6 @@ fn as_rows(yard_ids: [Text], listed: [Yard]) -> List<Row> {
     }
   })
 }
-
-const most_options = 50
 
 // What's typed in "Add a drop". A plan's draft has no place for it, so the tab keeps it under the
 // form's name.
@@ -55,7 +53,7 @@ pub helper unadded_drop(form_name: Str) {
 pub view DropFields(edit drops: Draft<Drops>, unadded: unadded_drop, listed: [Yard]) {
   live typed = unadded.typed
   live rows = as_rows(@drops.map(drop => Text(drop.yard_id.text())), listed)
-  live matches = listed.map(as_listing).filter(it => has_every_word(it.label(), @typed))
+  live matches = yards_to_offer(listed, @typed)
 
   fn add(yard_id: Str) {
     edit drop = @drops.add()
@@ -106,7 +104,7 @@ pub view DropFields(edit drops: Draft<Drops>, unadded: unadded_drop, listed: [Ya
         aria-label="Add a drop"
         placeholder="Add a drop: type a yard's name or town"
         text={@typed}
-        options={@matches[..min(@matches.size, most_options)]}
+        options={@matches}
         mode={if @typed.is_blank() { :suggest } else { :auto_highlight }}
         no_options=""
         on.input={unadded.set(value)}

@@ -14,7 +14,7 @@ import ../../src/reviews
 import ../../src/yards { Yard }
 import ./layout { Shell }
 import ./visit_fields { VisitFields }
-import ./yard_forms { NewYardDialog, as_listing, has_every_word }
+import ./yard_forms { NewYardDialog, as_listing, yards_to_offer }
 
 // `yard` is the id of the one to start with. A drop gives the rest too, and its run's id to go back
 // to.
@@ -109,17 +109,15 @@ view NewReviewForm(listed: [Yard], start: Start, run_id: Text?) {
   }
 }
 
-const most_options = 50
-
 view YardSelect(listed: [Yard], edit choice: Draft<Text?>) {
   var typed = ""
-  live matches = listed.map(as_listing).filter(it => has_every_word(it.label(), @typed))
+  live matches = yards_to_offer(listed, @typed)
 
   <label>
     "Yard"
     <combobox.SelectField
       value={edit @choice}
-      options={@matches[..min(@matches.size, most_options)].map(as_option)}
+      options={@matches.map(as_option)}
       saved={@choice.value().map(chosen => as_option(read_choice(chosen)))}
       not_an_option="Choose a yard from the list."
       placeholder="Type its name or town"

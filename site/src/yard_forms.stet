@@ -6,12 +6,17 @@ import text_search
 import widgets/dialog
 import widgets/toasts
 import ../../share/listing { Listing }
+import ../../share/names { name_key }
 import ../../src/yards { Details, Yard }
 import ./layout { Field }
+
+// A name that was refused as taken, and the yard that holds it, perhaps from before a rename.
+data Taken { name: Text, holder_id: Text }
 
 // `on.chosen` is given the new yard, or one that turned out to be listed already.
 pub view NewYardDialog(on.close, on.chosen: Listing) {
   var draft = Draft<Details>.blank()
+  var taken: Taken? = none
 
   <dialog.Dialog class="form-dialog" aria-label="New yard" on.close={on.close()}>
     <h2>"New yard"</h2>
@@ -20,12 +25,19 @@ pub view NewYardDialog(on.close, on.chosen: Listing) {
       key={1}
       on.submit={
         (name, address) = (Text(@draft.name.text()), Text(@draft.address.text()))
-        id = await Server.yards.add(form)
+        id = await Server.yards.add(form) catch refusal {
+          if (refusal.code else "").strip_prefix(names.held_by) is some(holder_id) {
+            @taken = Taken { name, holder_id }
+          }
+
+          fail refusal
+        }
+
         await on.chosen(Listing { id, name, address })
       }
     >
       <YardFields details={edit @draft}/>
-      <SimilarYards name={@draft.name.text()} on.chosen={on.chosen(value)}/>
+      <SimilarYards name={@draft.name.text()} taken={@taken} on.chosen={on.chosen(value)}/>
       <footer>
         <button type="button" on.click={on.close()}>"Cancel"</button>
         <button class="primary">"Add yard"</button>
@@ -34,16 +46,20 @@ pub view NewYardDialog(on.close, on.chosen: Listing) {
   </dialog.Dialog>
 }
 
-// A yard that's listed twice has its reviews split in two, so this tries to head that off.
-view SimilarYards(name: Str, on.chosen: Listing) {
-  live listed = Server.yards.list()
-  live similar = (@listed else []).filter(yard => has_every_word(yard.details.name, name))
+const few = 4
 
-  if name.trim().char_count() >= 3 and not @similar.is_empty() {
+// A yard that's listed twice has its reviews split in two, so this tries to head that off.
+view SimilarYards(name: Str, taken: Taken?, on.chosen: Listing) {
+  var shows_all = false
+  live listed = Server.yards.list()
+  live similar = similar_to(name, taken, @listed else [])
+  live shown = if @shows_all { @similar.size } else { min(@similar.size, few) }
+
+  if not @similar.is_empty() {
     <div class="alert warning similar">
       <div>
         <p>"Is it already listed? Keep each yard's reviews in one place."</p>
-        for yard in @similar[..min(@similar.size, 4)] {
+        for yard in @similar[..@shown] {
           <p>
             <button type="button" class="link" on.click={on.chosen(as_listing(yard))}>
               {yard.details.name}
@@ -51,16 +67,64 @@ view SimilarYards(name: Str, on.chosen: Listing) {
             " {yard.details.address}"
           </p>
         }
+        if @shown < @similar.size {
+          <button type="button" class="small" on.click={@shows_all = true}>
+            "Show {@similar.size - @shown} more"
+          </button>
+        }
       </div>
     </div>
   }
+}
+
+// The yard that holds the name comes first, and then those whose names are nearest to it in length.
+fn similar_to(name: Str, taken: Taken?, listed: [Yard]) -> List<Yard> {
+  typed_key = name_key(name)
+
+  // The holder stays in view while they add a town to the name that was refused.
+  holder_id = if taken is some(it) and typed_key.contains(name_key(it.name)) {
+    taken?.holder_id
+  } else {
+    none
+  }
+
+  has_words = name.trim().char_count() >= 3
+  listed
+    .filter(yard => {
+      yard.id == holder_id
+        or names.overlap(name_key(yard.details.name), typed_key)
+        or (has_words and has_every_word(yard.details.name, name))
+    })
+    .sorted_by(yard => {
+      yard_key = name_key(yard.details.name)
+      (yard.id != holder_id, yard_key != typed_key, (Int(yard_key.size) - typed_key.size).abs())
+    })
+}
+
+const most_options = 50
+
+// What a picker offers for what's been typed. A yard whose name counts as the same comes first.
+pub fn yards_to_offer(listed: [Yard], typed: Str) -> List<Listing> {
+  typed_key = name_key(typed)
+  var same = List<Listing>(), others = List<Listing>()
+  for yard in listed.map(as_listing) {
+    if name_key(yard.name) == typed_key {
+      same.push(yard)
+    } else if has_every_word(yard.label(), typed) {
+      others.push(yard)
+    }
+  }
+
+  same.append(others)
+  same.truncate(most_options)
+  same
 }
 
 pub fn as_listing(yard: Yard) -> Listing {
   Listing { id: yard.id, name: yard.details.name, address: yard.details.address }
 }
 
-pub fn has_every_word(text: Str, typed: Str) -> Bool {
+fn has_every_word(text: Str, typed: Str) -> Bool {
   typed.split(' ').list().all(word => text_search.contains(text, word))
 }
 

@@ -1,9 +1,9 @@
 import test_tabs { css }
-import server/scenarios { TestClient, becomes_true }
+import server/scenarios { TestClient, becomes_true, kill, start }
 import ../share/fit { visit }
 import ./main { play }
 import ./people { dispatcher, driver }
-import ./reviews { reviews_seen_by, write_review }
+import ./reviews { removal, reviews_seen_by, write_review }
 
 pub fn add_yard(member: TestClient, name: YardName, address: Address = "") -> Text {
   member.send(Server.yards.add(Details { name, address }))
@@ -164,5 +164,45 @@ test "a dispatcher can't shed a warning by giving its yard's name to another" wi
     expect relist(dee, quay, "Mill Lane") fails e and e.message.starts_with(refusal)
     expect add_yard(dee, "mill lane") fails e and e.message.starts_with(refusal)
     expect relist(dee, mill, "Mill Lane") succeeds
+  })
+}
+
+// Returns Kiln's id and Bo's warning, which he wrote while it was "Kiln Rd". It's now "Old entry".
+fn kiln_renamed(dee: TestClient, bo: TestClient) -> (Text, reviews.Review) {
+  kiln = add_yard(dee, "Kiln")
+  relist(dee, kiln, "Kiln Rd")
+  warning = write_review(bo, kiln, visit(:difficult, 12, :daylight))
+  relist(dee, kiln, "Kiln Road")
+  relist(dee, kiln, "Old entry")
+  (kiln, warning)
+}
+
+test "a yard that's renamed twice keeps each name that it has had since its review"
+    with scenarios, test_tabs {
+  play(() => {
+    dee = dispatcher("dee")
+    (quarry, (kiln, _)) = (add_yard(dee, "Quarry"), kiln_renamed(dee, driver("bo")))
+    kill()
+    start([])
+    tab = dee.open_tab("/")
+    tab.click("Add a yard")
+    tab.type("Name", each("Kiln Road", "kilnroad"))
+    tab.click("Add yard")
+    expect tab.count(css(".field-error")) == 1
+      and tab.texts(css(".similar button")) == ["Old entry"]
+    tab.type("Name", "Kiln Road, Hull")
+    expect tab.texts(css(".similar button")) == ["Old entry"]
+
+    expect relist(dee, quarry, "Kiln Road") fails e and e.field == "name"
+    expect add_yard(dee, "Kiln") succeeds
+    expect relist(dee, kiln, "Kiln Road") succeeds
+  })
+}
+
+test "a yard's earlier names are free once its review has been removed" with scenarios {
+  play(() => {
+    (dee, bo) = (dispatcher("dee"), driver("bo"))
+    bo.send(removal(kiln_renamed(dee, bo).1))
+    expect add_yard(dee, "Kiln Road") succeeds
   })
 }

@@ -36,7 +36,8 @@ A visitor sees only the forms for signing in and joining. Whoever joins by thems
 - A review stays with its yard, and a yard that has reviews can't be removed.
 - A review keeps the name and the address that its driver chose, so renaming a yard can't quietly make it about somewhere else. If either changes while the form is open, they're asked to choose again.
 - Nobody reviews a visit that hasn't happened yet, or one before 2000-01-01.
-- A yard is never given a name that another has, or that another's reviews were written under. So a dispatcher can't shed a warning by renaming its yard and listing that afresh.
+- A yard is never given a name that another has, or that another has had since one of its present reviews was written, whether by adding or by renaming. The yard itself may take one back.
+- So renaming a yard never gives its name away while a review from before the rename remains, and a dispatcher can't shed a warning by listing that name afresh.
 
 ### Setting aside
 

@@ -7,6 +7,7 @@ Fuel tanker drivers rate each delivery yard as easy or difficult, and give their
 - An admin can set a mistaken easy review aside, with a reason, and can restore it. Admins see each review's driver's email address, since two people may have the same name.
 - An account may add at most 100 reviews, 500 yards and 500 runs a day, from midnight to midnight UTC. Each copy of a run counts. Corrections and removals aren't limited.
 - A yard's name can't be listed twice, even with other capitals, spaces or forms of a character. The form for a new yard also points out a name that contains the typed one, is contained in it, or has all its words. That can't catch a typo ("Quary"), an abbreviation ("Mill Ln", "St" or "&"), other punctuation inside a name ("Hill-Top Farm" for "Hill Top Farm"), different words added to each ("Mill Lane Depot" and "Mill Lane Yard"), or another name altogether. The two entries then stay separate, and one may be easy while the other has the warning.
+- While a yard has a review, no other yard may be given any name that it has had since that review was written. Renames from before the server began to record them aren't known, so of the names that were given up by then, only those that a review was written under are kept. A release from before that can't open the data once this one has saved it.
 
 [NOTES.md](NOTES.md) has the rules, and who may do what.
 

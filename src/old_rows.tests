@@ -15,6 +15,7 @@ import ./moderation { restoring, setting_aside }
 import ./reviews { posting, removal, rerating, reviews_seen_by }
 import ./roles { Role }
 import ./state { Tanker, UserName, Yard, store_options }
+import ./yards { add_yard, relist }
 
 with scenarios, test_tabs
 
@@ -112,5 +113,14 @@ test "what was saved before there were daily limits doesn't count toward them" {
   play_with(false, () => {
     ann = ann_with_old_reviews(100, visit(:easy, 12, :dark))
     expect ann.send(posting(ann, "mill", visit(:easy, 12, :dark))) succeeds
+  })
+}
+
+test "a review from before former names were recorded keeps its yard's later ones" {
+  play_with(false, () => {
+    (ann, admin) = (ann_with_old_reviews(1, visit(:difficult, 12, :dark)), signed_in("admin"))
+    relist(admin, "mill", "Mill Road")
+    relist(admin, "mill", "Closed")
+    expect add_yard(ann, each("Mill Lane", "Mill Road")) fails e and e.field == "name"
   })
 }

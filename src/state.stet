@@ -30,6 +30,12 @@ pub YardIndexes is store.Indexes<Text, Yard> {
   fn add_keys(edit self, _id: Text, yard: Yard) { @name.add(name_key(yard.name)) }
 }
 
+pub data FormerNameIndexes { name: store.Index<Text> }
+
+pub FormerNameIndexes is store.Indexes<(Text, Text), Text> {
+  fn add_keys(edit self, key: (Text, Text), _newest_review: Text) { @name.add(name_key(key.1)) }
+}
+
 pub type Reason = Text
   where not it.is_blank() and it.char_count() <= 200, "Give a reason of up to 200 characters."
 
@@ -153,6 +159,11 @@ pub type State {
   // By id. They're private because no driver may learn of another's.
   pub runs: store.Table<Text, Private<Run>, store.InMemory, RunIndexes> = store.Table(),
   pub runs_added: DailyCounts = store.Table(),
+
+  // By a yard's id and a name that it gave up, the id of the newest review that it had then. It
+  // keeps that name while it has that review or an earlier one.
+  pub former_names: store.Table<(Text, Text), Text, store.InMemory, FormerNameIndexes> =
+    store.Table(),
 }
 
 pub State is store.Tables
@@ -176,6 +187,60 @@ pub fn State.reviews_under(self, name: Str) -> List<(Text, Private<Review>)> {
 
 pub spec fn is_written_under(stored: Private<Review>, name: Str) -> Bool {
   contents(stored) is some(review) and name_key(review.yard_name) == name_key(name)
+}
+
+pub fn State.review_ids(self, yard_id: Str) -> List<Text> {
+  claim every id: Text { result.has(id) == @is_review_of(id, yard_id) }
+
+  @reviews.all_with_key(it => it.yard, yard_id).keys()
+}
+
+pub spec fn State.is_review_of(self, id: Text, yard_id: Str) -> Bool {
+  @reviews.row(id) is some(stored) and contents(stored)?.yard_id == yard_id
+}
+
+// The ids of the yards that gave up this name, and still have a review from before they did.
+pub fn State.former_holders(self, name: Str) -> List<Text> {
+  claim every yard_id in result { @keeps_former_name(yard_id, name) }
+  claim every yard_id: Text {
+    if @keeps_former_name(yard_id, name) { result.has(yard_id) }
+  }
+
+  @given_up(name)
+    .filter_map(((key, newest)) => if @has_review_up_to(key.0, newest) { key.0 } else { none })
+}
+
+fn State.given_up(self, name: Str) -> List<((Text, Text), Text)> {
+  claim every (key, newest) in result {
+    @former_names.row(key) == newest and name_key(key.1) == name_key(name)
+  }
+
+  claim every key: (Text, Text) {
+    if @former_names.row(key) is some(newest) and name_key(key.1) == name_key(name) {
+      result.has((key, newest))
+    }
+  }
+
+  @former_names.all_with_key(it => it.name, name_key(name)).to_list()
+}
+
+fn State.has_review_up_to(self, yard_id: Str, newest: Str) -> Bool {
+  claim result == @has_earlier_review(yard_id, newest)
+
+  @review_ids(yard_id).any(id => id <= newest)
+}
+
+spec fn State.has_earlier_review(self, yard_id: Str, newest: Str) -> Bool {
+  any id: Text { @is_review_of(id, yard_id) and id <= newest }
+}
+
+pub spec fn State.keeps_former_name(self, yard_id: Text, name: Str) -> Bool {
+  any key: (Text, Text) {
+    key.0 == yard_id
+      and name_key(key.1) == name_key(name)
+      and @former_names.row(key) is some(newest)
+      and @has_earlier_review(yard_id, newest)
+  }
 }
 
 pub spec fn State.has_every_reviewed_yard(self) -> Bool {
@@ -246,7 +311,18 @@ pub State is saved_state.Stored {
   // nothing is saved.
   fn rules(before: State, after: State, edit tx: saved_state.Tx) {
     // A new table won't compile until it's listed here.
-    State { names, yards, tankers, reviews, reviews_added, yards_added, runs, runs_added } = after
+    State {
+      names,
+      yards,
+      tankers,
+      reviews,
+      reviews_added,
+      yards_added,
+      runs,
+      runs_added,
+      former_names,
+    } = after
+
     is_staff = tx.role >= Role.dispatcher.rank()
 
     only_own_name = names.all_changes(before.names, (member_id, _, _) => member_id == tx.user_id)
@@ -303,6 +379,36 @@ pub State is saved_state.Stored {
     kept_reviews =
       tx.keeps_rule("a name stays with the yard that was reviewed under it", has_its_reviews)
     proved require kept_reviews
+
+    // The next three do the same for every name that a yard has had since a review was written.
+    is_recorded = yards.all_changes(before.yards, (id, old_yard, new_yard) => {
+      (some(was), some(yard)) = (old_yard, new_yard) else return true
+      was.name == yard.name
+        or after.review_ids(id).all(
+          review_id => former_names.get((id, was.name)) is some(newest) and review_id <= newest
+        )
+    })
+
+    kept_record = tx.keeps_rule("a reviewed yard's name is recorded as it's given up", is_recorded)
+    proved require kept_record
+
+    is_remembered = former_names.all_changes(before.former_names, (key, old_newest, new_newest) => {
+      was = old_newest else return true
+      after.review_ids(key.0).all(id => id > was or (new_newest is some(newest) and id <= newest))
+    })
+
+    kept_former =
+      tx.keeps_rule("a former name lasts as long as any review from before it", is_remembered)
+    proved require kept_former
+
+    is_not_kept = yards.all_changes(before.yards, (id, old_yard, new_yard) => {
+      yard = new_yard else return true
+      old_yard?.name == yard.name or after.former_holders(yard.name).all(holder => holder == id)
+    })
+
+    kept_from_others =
+      tx.keeps_rule("a yard isn't given a former name that another keeps", is_not_kept)
+    proved require kept_from_others
 
     fleet_is_same = tankers.all_changes(before.tankers, (_, _, _) => false)
     kept_fleet = tx.keeps_rule("only staff can change the fleet", fleet_is_same or is_staff)

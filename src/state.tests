@@ -105,7 +105,7 @@ test "the name on a review never changes" {
 
 test "only staff can edit or remove a yard" {
   expect is_allowed("ann", current => current.yards.put("quay", yard_named("Quay")))
-  expect not is_allowed("ann", current => current.yards.put("mill", yard_named("Quay")))
+  expect not is_allowed("ann", current => rename_mill(edit current, "Quay"))
   expect not is_allowed("ann", current => current.yards.remove("ash"))
   expect is_allowed("ann", :dispatcher, current => current.yards.remove("ash"))
 }
@@ -116,21 +116,80 @@ test "nobody adds a yard until they're let in" {
 
 test "a yard isn't given another's name" {
   twin = yard_named("mill  LANE")
-  expect is_allowed("dee", :admin, current => current.yards.put("mill", twin))
+  expect is_allowed("dee", :admin, current => rename_mill(edit current, twin.name))
   expect not is_allowed("dee", :admin, current => current.yards.put(each("ash", "new"), twin))
 }
 
+// Ann's three reviews all have earlier ids than this.
+const newest_review = "z"
+
+fn rename_mill(edit current: State, name: YardName) {
+  current.former_names.put(("mill", "Mill Lane"), newest_review)
+  current.yards.put("mill", yard_named(name))
+}
+
 test "a name stays with the yard that was reviewed under it" {
-  expect is_allowed("dee", :admin, current => current.yards.put("mill", yard_named("Closed")))
-  expect not is_allowed("dee", :admin, current => {
-    current.yards.put("mill", yard_named("Closed"))
-    current.yards.put(each("ash", "new"), yard_named("mill lane"))
-  })
+  expect is_allowed("dee", :admin, current => rename_mill(edit current, "Closed"))
+
+  // It was renamed by a release that kept no record of that.
+  var before = State {}
+  before.yards.insert("mill", yard_named("Closed"))
+  before.reviews.insert("1", Private("ann", mill_review()))
+  expect may_give(before, "mill", "mill lane")
+    and not may_give(before, each("ash", "new"), "mill lane")
 
   expect is_allowed("dee", :admin, current => {
     current.yards.put("ash", yard_named("Closed"))
     current.yards.put("new", yard_named("Ash Farm"))
   })
+}
+
+// Returns whether a yard may be given this name, once "ash" has been listed too. Any other id but
+// "mill" is a new yard's.
+fn may_give(saved: State, id: Str, name: YardName) -> Bool {
+  var before = copy saved
+  before.yards.insert("ash", yard_named("Ash Farm"))
+  var after = copy before
+  if before.yards.get(id) is some(was) {
+    after.former_names.put((id, was.name), newest_review)
+  } else {
+    after.yards_added.put(("dee", visited_on), 1)
+  }
+
+  after.yards.put(id, yard_named(name))
+  passes_rules(before, after, "dee", :admin)
+}
+
+test "a reviewed yard's name is recorded as it's given up" {
+  newest: Text? = each(none, "aside", "easy")
+  is_saved = is_allowed("dee", :admin, current => {
+    current.yards.put("mill", yard_named("Closed"))
+    if newest is some(id) { current.former_names.put(("mill", "Mill Lane"), id) }
+  })
+
+  expect is_saved == (newest == "easy")
+}
+
+// A yard that has the review "2", and gave up the name "Kiln" when its newest was this one.
+fn once_kiln(newest: Str) -> State {
+  var saved = State {}
+  saved.yards.insert("mill", yard_named("Mill Lane"))
+  saved.reviews.insert("2", Private("ann", mill_review()))
+  saved.former_names.insert(("mill", "Kiln"), newest)
+  saved
+}
+
+test "a former name lasts as long as any review from before it" {
+  was = each("1", "3")
+  now: Text? = each(none, "1", "2")
+  var after = once_kiln(now else was)
+  if now is none { after.former_names.remove(("mill", "Kiln")) }
+  expect passes_rules(once_kiln(was), after, "dee", :admin) == (was == "1" or now == "2")
+}
+
+test "a yard isn't given a former name that another keeps" {
+  (newest, id) = (each("1", "2", "3"), each("mill", "ash", "new"))
+  expect may_give(once_kiln(newest), id, "KILN") == (id == "mill" or newest == "1")
 }
 
 test "only staff can change the fleet" {

@@ -16,7 +16,7 @@ spec fn saved_details(db: State, id: Str) -> Details? {
   Details { name, address, notes }
 }
 
-// Whether this yard has the name, or was reviewed under it.
+// Whether this yard has the name, was reviewed under it, or has had it since one of its reviews.
 spec fn holds(db: State, id: Text, name: Str) -> Bool {
   (db.yards.row(id) is some(yard) and name_key(yard.name) == name_key(name))
     or (any review_id: Text {
@@ -24,6 +24,7 @@ spec fn holds(db: State, id: Text, name: Str) -> Bool {
         and state.is_written_under(row, name)
         and contents(row)?.yard_id == id
     })
+    or db.keeps_former_name(id, name)
 }
 
 // That leaves out the yard that's being edited.
@@ -33,8 +34,11 @@ spec fn is_taken(db: State, name: Str, edited_id: Text?) -> Bool {
 
 // Whether all that's saved is as it was, apart from the yard with this id.
 spec fn is_only_change(db: State, was: State, id: Text) -> Bool {
-  identical(db, State { ..was, yards: db.yards })
-    and every other: Text { other == id or db.yards.row(other) == was.yards.row(other) }
+  identical(db, State { ..was, yards: db.yards, former_names: db.former_names })
+    and (every other: Text { other == id or db.yards.row(other) == was.yards.row(other) })
+    and every key: (Text, Text) {
+      key.0 == id or db.former_names.row(key) == was.former_names.row(key)
+    }
 }
 
 fn shown(id: Str, saved: state.Yard) -> Yard {
@@ -74,6 +78,10 @@ export mutation add(user: User, edit db: State, edit tx: Tx, details: Details) -
       and is_only_change(db, State { ..old db, yards_added: db.yards_added }, result)
   }
 
+  claim if not is_let_in(user) {
+    fails CallError(refusal) and identical(refusal, calls.forbidden(access.why_not(:add_yard)))
+  }
+
   access.permit(user.role, :add_yard)
   check_is_free(db, user, details.name, none)
   daily_limits.count(edit db.yards_added, :yards, 1, user.id, tx.now)
@@ -95,9 +103,30 @@ export mutation update(user: User, edit db: State, id: Text, change: Edit<Detail
       and is_only_change(db, old db, id)
   }
 
+  claim if not is_let_in(user) {
+    fails CallError(refusal) and identical(refusal, calls.forbidden(access.why_not(:manage_yards)))
+  }
+
+  claim if succeeds and before?.name != result.name {
+    every other: Text { other == id or not db.keeps_former_name(other, result.name) }
+  }
+
+  // The harm would be to leave a reviewed yard's name free for another to take.
+  claim if succeeds
+      and before is some(was)
+      and (any review_id: Text { db.is_review_of(review_id, id) }) {
+    holds(db, id, was.name)
+  }
+
   saved = shown(id, access.yard(db, user, id, :manage_yards))
   details = change.over(saved.details)
-  if details.name != saved.details.name { check_is_free(db, user, details.name, id) }
+  if details.name != saved.details.name {
+    check_is_free(db, user, details.name, id)
+    if db.review_ids(id).max() is some(newest) {
+      db.former_names.put((id, saved.details.name), newest)
+    }
+  }
+
   db.yards.put(id, to_save(details))
   details
 }
@@ -118,6 +147,10 @@ export mutation remove(user: User, edit db: State, seen: Seen<Yard>) {
     db.yards.row(seen.value.id) is none and is_only_change(db, old db, seen.value.id)
   }
 
+  claim if not is_let_in(user) {
+    fails CallError(refusal) and identical(refusal, calls.forbidden(access.why_not(:manage_yards)))
+  }
+
   id = seen.value.id
   saved = shown(id, access.yard(db, user, id, :manage_yards))
   if db.reviews.count_by(it => it.yard, id) > 0 {
@@ -133,6 +166,7 @@ export mutation remove(user: User, edit db: State, seen: Seen<Yard>) {
 
   seen.check_unchanged(saved)
   db.yards.remove(id)
+  _ = db.former_names.remove_range(:under(id))
 }
 
 fn to_save(details: Details) -> state.Yard {
@@ -158,9 +192,17 @@ fn check_is_free(db: State, user: User, name: Str, edited_id: Text?) {
 
   reviewed = db.reviews_under(name).map(((_, row)) => access.read_review(user, row).yard_id)
   if reviewed.first_where(id => id != edited_id) is some(holder) {
+    prove holds(db, holder, name)
     fail taken(
       holder,
       "Drivers reviewed another yard under that name. If this is a new one, add its town or street.",
+    )
+  }
+
+  if db.former_holders(name).first_where(id => id != edited_id) is some(holder) {
+    fail taken(
+      holder,
+      "Another yard had that name, and still has its reviews. If this is a new one, add its town or street.",
     )
   }
 }

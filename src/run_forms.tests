@@ -256,3 +256,38 @@ test "what's typed in \"Add a drop\" stays with its own form, until that's cance
     expect tab.value("Add a drop") == ""
   })
 }
+
+const with_quarry = "Someone else has saved these drops: Mill Lane in the dark, Harbor Road in daylight, Quarry in daylight."
+
+test "a form that comes back from the device shows the drops that someone else has saved" {
+  is_reloaded = each(false, true)
+  play(() => {
+    firm = set_up_firm()
+    tab = firm.dee.open_tab("/runs/{firm.north}/edit")
+    tab.type("Light at drop 2", "Dark")
+    if not is_reloaded { tab.click("Yards") }
+    firm.edit_north(plan => plan.drops = plan.drops + [drop(firm.quarry, :daylight)])
+    if is_reloaded { tab.reload() } else { tab.back() }
+    wait(1s)
+    tab.click("Save run")
+    expect tab.is_visible("Keep mine") and tab.texts(css(".theirs")) == [with_quarry]
+  })
+}
+
+test "a form that has stayed open shows their drops even if those are as they were at first" {
+  play(() => {
+    firm = set_up_firm()
+    tab = firm.dee.open_tab("/runs/{firm.north}/edit")
+    at_first = firm.north_plan().drops
+    firm.edit_north(plan => plan.drops = plan.drops + [drop(firm.quarry, :daylight)])
+    wait(1s)
+    expect planned(tab) == ["Mill Lane", "Harbor Road", "Quarry"]
+    tab.type("Light at drop 2", "Dark")
+    firm.edit_north(plan => plan.drops = at_first)
+    wait(1s)
+    tab.click("Save run")
+    expect tab.is_visible("Keep mine")
+      and tab.texts(css(".theirs"))
+        == ["Someone else has saved these drops: Mill Lane in the dark, Harbor Road in daylight."]
+  })
+}

@@ -123,7 +123,7 @@ A visitor sees only the forms for signing in and joining. Whoever joins by thems
 - A run can keep a driver who is no longer available, and can still be edited and approved.
 - Coming and earlier runs can both be repeated. The form starts with a week after the run's date and 1 week, and lists the dates. It keeps what was entered if it's refused, even once the run is deleted. It then leads to the Runs screen, and says how many were planned.
 - A repeat is checked against the run's name, date, length, driver and drops as they are now. So approving the run doesn't stop one, and an edit that has been undone needn't.
-- If two people change a run's drops at once, the second is shown what the first saved, and chooses whose to keep. A new drop's light has to be chosen.
+- If two people change a run's drops at once, the second chooses whose to keep. Whenever they're asked, they're shown the drops as they're saved now. A new drop's light has to be chosen.
 - Putting a run's drops in another order changes them. Changing its length or drops back doesn't bring an approval back.
 - Someone else's approval is a change to the run, so of two who approve at once, the second is refused. Deleting is refused if the run has been edited since it was shown.
 - An easy run may be approved with a reason too. An approval stands after its approver's account is disabled, or given another role.

@@ -61,7 +61,7 @@ pub view DropFields(edit drops: Draft<Drops>, unadded: unadded_drop, listed: [Ya
     unadded.set("")
   }
 
-  <fieldset form-part={edit @drops}>
+  <fieldset class="drop-fields" form-part={edit @drops}>
     <legend>"Drops, in order"</legend>
     <Sortable
       items={@rows}

@@ -91,13 +91,14 @@ view EditRunScreen(id: Text) at "/runs/{id}/edit" in Shell {
           tankers={@tankers}
           drivers={@drivers}
         />
-        // The form asks whose drops to keep, but doesn't show the other person's.
-        if @run.plan.drops != @first_drops and @run.plan.drops != @draft.drops.value() {
-          theirs = @run.plan.drops.map(it => "{yard_name(@listed, it.yard_id)} {it.light.phrase()}")
-          <p class="alert warning written theirs">
-            "Someone else has saved these drops: {theirs.join(", ")}."
-          </p>
-        }
+        // The form asks whose drops to keep, but doesn't show the other person's. Only it knows
+        // when it's asking, so style.css shows these then, and also if they've changed on this
+        // screen.
+        theirs = @run.plan.drops.map(it => "{yard_name(@listed, it.yard_id)} {it.light.phrase()}")
+        is_news = @run.plan.drops != @first_drops and @run.plan.drops != @draft.drops.value()
+        <p class="alert warning written theirs" class.is-news={is_news}>
+          "Someone else has saved these drops: {theirs.join(", ")}."
+        </p>
         <p class="muted">"Changing its length or drops makes it \"Not approved\"."</p>
         <footer>
           <button

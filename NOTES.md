@@ -2,8 +2,7 @@
 
 ## Open questions
 
-- **Can a run be repeated while its driver is no longer available?** Here it can't, until it has another driver or none. A copy is a new run, and only an enabled driver can be chosen for one. The alternatives are to copy it with that driver all the same, or with none.
-- **Does each copy count toward the 500 runs a day?** Here it does, since no account may add more, and a repeat that would go over is refused whole. The alternative is to count a repeat as one.
+There are none.
 
 ## Rules that must always hold
 
@@ -49,7 +48,7 @@ A visitor sees only the forms for signing in and joining. Whoever joins by thems
 ### Daily limits
 
 - No account adds more than 100 reviews, 500 yards or 500 runs in a day, from midnight to midnight UTC, even by calls made at once.
-- Only what's saved counts, once each, and each copy of a repeated run is one. Removing something gives nothing back, and nor does a restart. What was saved before there were limits doesn't count.
+- Only what's saved counts, once each, and each copy of a repeated run is one. A repeat that would go over is refused whole. Removing something gives nothing back, and nor does a restart. What was saved before there were limits doesn't count.
 - Corrections and removals are never limited.
 
 ### Answers
@@ -76,6 +75,7 @@ A visitor sees only the forms for signing in and joining. Whoever joins by thems
 
 - A repeat has a first date and 1 to 12 weeks. It plans one copy for that date and for every seventh day after it, one for each week. Each has the run's name, length, driver and drops, and is "Not approved".
 - It's refused if any of the dates is outside 2000 to 2099, or if the run has been edited or deleted since it was shown.
+- A copy is a new run, so a run whose driver is no longer available can't be repeated until it has another, or none.
 - A repeat saves all its copies or none, and saves them once, even if its reply is lost.
 - Repeating a run changes no run that's already there. Each copy is a run of its own, and repeating again makes more, even on the same dates.
 

@@ -13,6 +13,7 @@ from concurrent.futures import ThreadPoolExecutor
 
 YARDS, REVIEWS, REVIEWS_OF_BUSIEST = 1000, 8000, 1000
 COMING_RUNS, EARLIER_RUNS = 200, 20000
+RENAMES = 200  # of the busiest yard
 YARDS_A_DAY, REVIEWS_A_DAY, RUNS_A_DAY = 500, 100, 500  # for each account
 TODAY = datetime.date(2027, 3, 1)  # the reader's
 PASSWORD = "a-password"
@@ -39,14 +40,14 @@ def wait_for_log(pattern):
     raise SystemExit(f"the server never logged {pattern}")
 
 
-def post(cookie, name, arguments):
+def post(cookie, name, arguments, status=200):
     connection = http.client.HTTPConnection("127.0.0.1", int(os.environ["PORT"]), timeout=60)
     headers = {"content-type": "application/json", "cookie": cookie}
     connection.request("POST", f"/_calls/{name}", json.dumps(arguments), headers)
     reply = connection.getresponse()
     body = reply.read()
     connection.close()
-    assert reply.status == 200, (name, reply.status, body)
+    assert reply.status == status, (name, reply.status, body)
     return reply, json.loads(body)
 
 
@@ -171,6 +172,23 @@ def check_repeating(dispatcher):
     assert len(call(dispatcher, "run_lists/coming", today=str(TODAY))) == COMING_RUNS + 12
 
 
+def rename(dispatcher, yard_id, name):
+    was = call(dispatcher, "yards/one", id=yard_id)["details"]
+    call(dispatcher, "yards/update", id=yard_id, change={"was": was, "now": was | {"name": name}})
+
+
+def check_renaming(dispatcher, busiest):
+    names = [f"{n:03}" + "\ufdfa" * 77 for n in range(RENAMES)]
+    began = time.monotonic()
+    for name in names:
+        rename(dispatcher, busiest, name)
+    print(f"each rename took {(time.monotonic() - began) / RENAMES:.3f} s")
+    for name in ["Yard 0", names[0], names[-2]]:
+        _, refusal = post(dispatcher, "yards/add", {"details": {"name": name}}, status=400)
+        assert refusal["code"] == f"name_held_by:{busiest}"
+    rename(dispatcher, busiest, names[0])
+
+
 def check(driver, visits):
     listed = timed(driver, "answers/everywhere")
     assert {line["id"]: line["review_count"] for line in listed} == {k: len(v) for k, v in visits.items()}
@@ -194,6 +212,7 @@ try:
     check(drivers[0], visits)
     check_runs(dispatchers[0], drivers[-1], visits, plans)
     check_repeating(dispatchers[-1])
+    check_renaming(dispatchers[0], next(iter(visits)))
 finally:
     server.kill()
     server.wait()

@@ -106,7 +106,7 @@ A visitor sees only the forms for signing in and joining. Whoever joins by thems
 - A review that was saved with a date before 2000 still shows and counts, and can be set aside or removed. Any correction has to mend its date.
 - A run's form is kept on the device until it's saved or canceled, and so is an approver's reason. Text in "Add a drop" is only kept while its tab is open.
 - Enter in "Add a drop" adds the yard that's highlighted. That starts as the first on offer, or none if nothing is typed.
-- Forward, a reload, or loading the approval screen's address again in the same tab counts as having stayed on it too. Approving or canceling ends the reading.
+- Forward, a reload, or loading the approval screen's address again in the same tab counts as having stayed on it too. Once they've approved or canceled, only Back and Forward do, until the page is next loaded.
 - A new review that's half written stays on the device, for that account, until it's posted or discarded. It comes back by itself in the same form on the same day, and is otherwise offered. A reload closes a dialog, such as the one for a correction, and only quotes the text that was typed in it.
 - Names of yards, and of tankers, count as the same if they differ only in capitals, spaces, invisible characters, or the form of a character, such as a curly apostrophe, a long dash or a full-width letter. Two yards that were saved with such names both stay, and can still be edited.
 - Two entries for one yard stay separate, each with its own reviews.

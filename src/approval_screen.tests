@@ -232,3 +232,19 @@ test "neither a double click nor a device with no room gets her past a change" {
     expect tab.has_text(css(".form-error"), "has changed since")
   })
 }
+
+test "going Forward to a screen that she has finished with isn't a new reading" {
+  ending = each("Approve", "Cancel")
+  play(() => {
+    firm = set_up_firm()
+    tab = firm.dee.open_tab("/runs/{firm.north}")
+    for target in ["Approve…", ending] { tab.click(target) }
+    firm.edit_north(plan => plan.length = 16)
+    wait(6m)
+    tab.forward()
+    wait(1s)
+    tab.click("Approve")
+    expect firm.north_report().line.status is :not_approved
+    expect tab.has_text(css(".form-error"), "has changed since")
+  })
+}

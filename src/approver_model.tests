@@ -12,7 +12,16 @@ with scenarios, test_tabs
 type Change = nothing | harmless_review | warning | length | name
 
 // How she spends the time in which a change comes, and how she gets back to the screen.
-type Way = stay | reload | back | reload_and_back | forward | link | new_tab | cancel
+type Way =
+  | stay
+  | reload
+  | back
+  | reload_and_back
+  | forward
+  | link
+  | new_tab
+  | cancel
+  | cancel_and_forward
 
 type Reason = left_alone | typed | cleared
 
@@ -39,7 +48,7 @@ fn go(firm: Firm, tab: BrowserTab, way: Way, change: Change) -> BrowserTab {
     :back | :reload_and_back | :link => tab.click("Mill Lane")
     :forward => tab.back()
     :new_tab => tab.close()
-    :cancel => tab.click("Cancel")
+    :cancel | :cancel_and_forward => tab.click("Cancel")
   }
 
   make(firm, change)
@@ -47,7 +56,7 @@ fn go(firm: Firm, tab: BrowserTab, way: Way, change: Change) -> BrowserTab {
   match way {
     :stay | :reload => {}
     :back | :reload_and_back => tab.back()
-    :forward => tab.forward()
+    :forward | :cancel_and_forward => tab.forward()
     :link => {
       for target in ["Runs", css(".row-link"), "Approve…"] { tab.click(target) }
     }
@@ -77,7 +86,7 @@ fn compare(rounds: [Round]) {
       tab = go(firm, tab, round.way, round.change)
       wait(1s)
       if round.change is :warning | :length | :name { has_changed = true }
-      if round.way is :cancel { reason = "" }
+      if round.way is :cancel | :cancel_and_forward { reason = "" }
       if round.way is :link | :new_tab | :cancel and reason.is_empty() { has_changed = false }
       expect tab.value("Reason") == reason
 

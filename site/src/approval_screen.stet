@@ -17,6 +17,9 @@ import ./run_views { ApprovalStatus, DropRow, Particulars }
 // What this tab's approver has read of each run, until they approve it or cancel.
 live readings = storage.slot("readings", Map<Text, Grounds>(), area: :session)
 
+// After that it takes up no storage, but the history still leads to its screen.
+var ended_readings = Map<Text, Grounds>()
+
 // A reason can outlast its tab, so `reading` keeps what its writer had read, as JSON.
 data Entry { reason: Reason?, reading: Text? }
 
@@ -30,7 +33,8 @@ view ApprovalScreen(id: Text) at "/runs/{id}/approve" in Shell {
   // again from whatever is shown each time that the screen opens.
   var reading = match router.arrival {
     :pushed | :replaced => @briefing.grounds
-    :back_forward | :loaded => @readings.value.get(id) else @briefing.grounds
+    :back_forward | :loaded =>
+      @readings.value.get(id) else @ended_readings.get(id) else @briefing.grounds
   }
 
   task go_on_from_draft {
@@ -67,6 +71,7 @@ view ApprovalScreen(id: Text) at "/runs/{id}/approve" in Shell {
 
   fn leave() {
     run_id = id
+    @ended_readings[id] = @reading
     @readings.change(all => _ = all.swap_remove(run_id))
     router.return_to("/runs/{id}")
   }

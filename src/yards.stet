@@ -34,11 +34,8 @@ spec fn is_taken(db: State, name: Str, edited_id: Text?) -> Bool {
 
 // Whether all that's saved is as it was, apart from the yard with this id.
 spec fn is_only_change(db: State, was: State, id: Text) -> Bool {
-  identical(db, State { ..was, yards: db.yards, former_names: db.former_names })
-    and (every other: Text { other == id or db.yards.row(other) == was.yards.row(other) })
-    and every key: (Text, Text) {
-      key.0 == id or db.former_names.row(key) == was.former_names.row(key)
-    }
+  identical(db, State { ..was, yards: db.yards })
+    and every other: Text { other == id or db.yards.row(other) == was.yards.row(other) }
 }
 
 fn shown(id: Str, saved: state.Yard) -> Yard {
@@ -100,7 +97,18 @@ export mutation update(user: User, edit db: State, id: Text, change: Edit<Detail
   claim if succeeds and before is some(was) {
     result == change.over(was)
       and saved_details(db, id) == result
-      and is_only_change(db, old db, id)
+      and is_only_change(db, State { ..old db, former_names: db.former_names }, id)
+  }
+
+  // All that's recorded is the name that it gave up, with a review that it had.
+  claim if succeeds and before is some(was) {
+    every key: (Text, Text) {
+      db.former_names.row(key) == old db.former_names.row(key)
+        or (key == (id, was.name)
+          and result.name != was.name
+          and db.former_names.row(key) is some(newest)
+          and db.is_review_of(newest, id))
+    }
   }
 
   claim if not is_let_in(user) {
@@ -144,7 +152,12 @@ export mutation remove(user: User, edit db: State, seen: Seen<Yard>) {
       and (every review_id: Text { saved_visit(old db, seen.value.id, review_id) is none })
       and not is_on_a_run(old db, seen.value.id))
   claim if succeeds {
-    db.yards.row(seen.value.id) is none and is_only_change(db, old db, seen.value.id)
+    db.yards.row(seen.value.id) is none
+      and is_only_change(db, State { ..old db, former_names: db.former_names }, seen.value.id)
+      and every key: (Text, Text) {
+        db.former_names.row(key)
+          == if key.0 == seen.value.id { none } else { old db.former_names.row(key) }
+      }
   }
 
   claim if not is_let_in(user) {

@@ -7,7 +7,7 @@ Fuel tanker drivers rate each delivery yard as easy or difficult, and give their
 - An admin can set a mistaken easy review aside, with a reason, and can restore it. Admins see each review's driver's email address, since two people may have the same name.
 - An account may add at most 100 reviews, 500 yards and 500 runs a day, from midnight to midnight UTC. Each copy of a run counts. Corrections and removals aren't limited.
 - A yard's name can't be listed twice, even with other capitals, spaces or forms of a character. The form for a new yard also points out a name that contains the typed one, is contained in it, or has all its words. That can't catch a typo ("Quary"), an abbreviation ("Mill Ln", "St" or "&"), other punctuation inside a name ("Hill-Top Farm" for "Hill Top Farm"), different words added to each ("Mill Lane Depot" and "Mill Lane Yard"), or another name altogether. The two entries then stay separate, and one may be easy while the other has the warning.
-- While a yard has a review, no other yard may be given any name that it has had since that review was written. Renames from before the server began to record them aren't known, so of the names that were given up by then, only those that a review was written under are kept. A release from before that can't open the data once this one has saved it.
+- While a yard has a review, no other yard may be given any name that it has had since that review was written. Renames from before the server began to record them aren't known, so of the names that were given up by then, only those that a review was written under are kept. A release from before then won't start once one has been recorded.
 
 [NOTES.md](NOTES.md) has the rules, and who may do what.
 
@@ -51,8 +51,8 @@ About who is answered:
 - Someone who is waiting is refused every call about yards, tankers, reviews, answers and runs, in the same words whatever is saved. What they're told of their own account depends on none of those. This covers the calls that are listed in src/privacy.stet, which are all that there are today.
 
 About today's changes to reviews, yards and the fleet, including setting aside and restoring:
-- Each is accepted just when NOTES.md allows it, unless what the person saw has changed since.
-- Each saves just what was sent, and leaves every other review, yard, tanker and name alone. For a new review, that includes the yard's name and address.
+- Each is accepted just when NOTES.md allows it, unless what the person saw has changed since. That a review which is written after a rename doesn't keep the earlier name rests on the order of the store's ids, and is tested.
+- Each saves just what was sent, and leaves every other review, yard, tanker and name alone. For a new review, that includes the yard's name and address. A rename also records the name that's given up, if the yard has a review.
 
 About every change that the server saves, including any kind that's added later:
 - Only a driver can write, edit or remove a review, and only their own. No change touches more than one review, and one that its driver has changed is marked as edited.
@@ -60,7 +60,7 @@ About every change that the server saves, including any kind that's added later:
 - No account adds more than 100 reviews, 500 yards or 500 runs on one UTC day. Each that's saved counts once, and nothing lowers a count.
 - The name of a driver who has reviews doesn't change. Only dispatchers and admins can set someone else's name.
 - A review keeps its yard, and the name and address that the yard had. A yard that has reviews isn't removed.
-- A yard isn't given a name that another has, or that another's reviews were written under. That doesn't protect a name that a yard once had, if nobody reviewed it under that name. Which names count as the same is only tested.
+- A yard isn't given a name that another has, or that another's reviews were written under. Nor is it given one that another gave up while it had a review that's still saved, if this build made that rename. Which names count as the same is only tested.
 - No review is written or corrected with a date before 2000, or one that hasn't yet begun anywhere in the world.
 - Only dispatchers and admins can edit or remove a yard, or change the fleet. Nobody who is waiting can add a yard.
 - Only dispatchers and admins change a run, and no change to a run changes a review. A run's yards are listed, and a yard on a run isn't removed.
@@ -85,21 +85,24 @@ These aren't proved, but a change that breaks one saves nothing.
 - That a review is saved once through lost replies, races and crashes. src/model.tests compares the running server with a plain list, through corrections, removals, setting aside, changes of role and restarts.
 - That a repeat saves all its copies or none, and once, through lost replies, a reload, crashes and a race with an edit. REVIEWS.md has a case where a reload lets it be saved twice.
 - That a run's answer, approval and new warnings come through the store and the wire. src/run_model.tests compares them with a plain model, which keeps whole warnings. Other tests race an approval with a warning, and edits with each other.
+- That the page sends the server what its approver had read, through Back, Forward, a reload or a closed tab. src/approver_model.tests compares each press with a plain model. A device that won't store anything forgets it at a reload.
+- That a save never loses what's typed in "Add a drop", and that nobody is asked whose drops to keep without being shown the saved ones. src/editor_model.tests draws two people's edits.
 - Which runs are in each list, their order, the menu's count, the order of a run's tankers, and saying that a driver is no longer available.
 - What the page does with a run: its forms, listing a repeat's dates, drawing every warning for an approver with the new ones marked and first, filling in the review form, and knowing what day it is.
 - That the daily limits hold through restarts and calls made at once, and that rows from an earlier release still open, even with a date before 2000.
 - Which reviews are on each page of the newest, and the order of the yards and of the fleet.
+- Which yards are offered or pointed out for a name, including the one that holds a name that's refused. src/naming_model.tests compares who may have each name with a plain model, through renames, removals and restarts.
 - Which names count as the same, and how a length is written. The test of that tries every length.
 - The rest of what the page does with an answer: its banner, counts, chart, picture and buttons, showing a yard's earlier names and what's set aside, and putting the warnings first.
 - That every screen fits a phone, with the longest names.
 - That the review form sends the yard as the driver saw it, keeps what they've entered through a reload, and knows what day it is.
 - That visitors see nothing, and that only dispatchers and admins see the list of people and their email addresses.
 - Accounts and invitations, and who may disable whom.
-- Size: test/large_firm.py runs the built server with 1,000 yards and 8,000 reviews, from 80 drivers, and 200 coming runs and 20,000 earlier ones of 20 drops each. The list of yards reads every review each time, which took 20 to 40 ms at that size. The coming runs and the menu's count each read the reviews of their yards, and took about 30 ms. A page of earlier runs took about 12 ms, and a repeat of 12 weeks about 3 ms.
+- Size: test/large_firm.py runs the built server with 1,000 yards and 8,000 reviews, from 80 drivers, and 200 coming runs and 20,000 earlier ones of 20 drops each. The list of yards reads every review each time, which took 20 to 40 ms at that size. The coming runs and the menu's count each read the reviews of their yards, and took about 30 ms. A page of earlier runs took about 12 ms, a repeat of 12 weeks about 3 ms, and renaming a yard with 1,000 reviews about 1 ms.
 
 ## Finding your way
 
-- share/fit.stet is the rule that carries a review over to other trips, so start there. share/limits.stet applies it to every length at once.
+- share/fit.stet is the rule that carries a review over to other trips, so start there. share/limits.stet applies it to every length at once, and share/names.stet says which names count as the same.
 - src/ is the server. state.stet has the saved data and its rules, access.stet says who may do what, and answers.stet answers. moderation.stet sets reviews aside, and daily_limits.stet counts what's added. runs.stet plans a run and repeats it on the dates from share/weekly.stet, run_answers.stet answers it from survey.stet, approvals.stet approves it, and run_lists.stet lists them. answer_spec.stet, run_spec.stet and privacy.stet are only for the proofs.
 - site/src/ is the page, which starts in app.stet. It uses Stet's look, data tables, sortable list, combobox, dialogs, drafts, menus, tabs, toasts and tooltips. It leaves out relative_time, since a visit has a date and no time, and the combobox's MultiSelect, since a run's drops have an order and may repeat a yard. A repeat's form is a screen and not a dialog, so that it outlasts its run's deletion. The chart is drawn by hand, as Stet has no part for one.
 

@@ -4,15 +4,12 @@ import time
 import server/scenarios { wait }
 import ../share/fit { Length, Visit, visit }
 import ./account { signed_in }
-import ./approvals { correct }
 import ./firm { Firm, approve_run, drop, set_up_firm }
 import ./main { play }
-import ./reviews { write_review }
+import ./reviews { correct, write_review }
+import ./screens { errors, standing }
 
 with scenarios, test_tabs
-
-fn standing(tab: BrowserTab) -> List<Text> { tab.texts(css(".run-answer h2, .approval")) }
-fn errors(tab: BrowserTab) -> List<Text> { tab.texts(css(".field-error, .form-error")) }
 
 test "an easy run is approved without a reason" {
   play(() => {
@@ -30,7 +27,7 @@ test "an easy run is approved without a reason" {
 test "a difficult run shows its warning, takes a reason, and can be approved afresh" {
   play(() => {
     firm = set_up_firm()
-    firm.edit_north(plan => plan.drops = plan.drops + [drop(firm.quarry, :daylight)])
+    firm.add_quarry_to_north()
     tab = firm.dee.open_tab("/runs/{firm.north}/approve")
     expect tab.texts(css(".drop:nth-child(3) .review"))
       == ["Difficult 15 m in daylight The gate is narrow. Bo, Feb 26, 2027"]
@@ -152,7 +149,7 @@ test "a new warning is marked at each drop that it applies to, until the run is 
 
 // Dee adds Quarry to North, and opens "Approve…".
 fn approving_with_quarry(firm: Firm) -> BrowserTab {
-  firm.edit_north(plan => plan.drops = plan.drops + [drop(firm.quarry, :daylight)])
+  firm.add_quarry_to_north()
   tab = firm.dee.open_tab("/runs/{firm.north}")
   tab.click("Approve…")
   tab

@@ -1,4 +1,3 @@
-import calls { Edit }
 import tasks
 import server/scenarios { TestClient, kill, start }
 import ../share/fit { Visit, visit }
@@ -6,12 +5,12 @@ import ./account { signed_in }
 import ./firm { Firm, approve_run, drop, march, set_up_firm }
 import ./main { play }
 import ./moderation { restoring, setting_aside }
-import ./reviews { posting, removal, reviews_seen_by, write_review }
+import ./reviews { correct, posting, removal, reviews_seen_by, write_review }
 
 with scenarios
 
-// North's answer and approval, in a few words.
-fn standing(firm: Firm) -> Text {
+// North's answer and approval, as the server gives them.
+fn north_in_words(firm: Firm) -> Text {
   line = firm.north_report().line
   approval = match line.status {
     :not_approved => "not approved"
@@ -22,29 +21,22 @@ fn standing(firm: Firm) -> Text {
   "{line.verdict.name}, {approval}"
 }
 
-pub fn correct(driver: TestClient, id: Str, change: fn(edit Visit)) {
-  was = copy (reviews_seen_by(driver).first_where(it => it.id == id) else panic("not listed")).visit
-  var now = copy was
-  change(edit now)
-  _ = driver.send(Server.reviews.update(id, Edit.of(was, now)))
-}
-
 test "a warning that comes to apply has a run checked again, until it's removed" {
   play(() => {
     firm = set_up_firm()
-    expect standing(firm) == "easy, not approved"
+    expect north_in_words(firm) == "easy, not approved"
     approve_run(firm.dee, firm.north)
     _ = write_review(firm.bo, firm.harbor, visit(:difficult, 12, :dark))
     warning = write_review(firm.bo, firm.mill, visit(:difficult, 17, :daylight))
-    expect standing(firm) == "easy, approved by Dee"
+    expect north_in_words(firm) == "easy, approved by Dee"
 
     correct(firm.bo, warning.id, made => made.length = 16.5)
-    expect standing(firm) == "disputed, check 1 Mill Lane"
+    expect north_in_words(firm) == "disputed, check 1 Mill Lane"
     kill()
     start([])
-    expect standing(firm) == "disputed, check 1 Mill Lane"
+    expect north_in_words(firm) == "disputed, check 1 Mill Lane"
     firm.bo.send(removal(reviews_seen_by(firm.bo)[0]))
-    expect standing(firm) == "easy, approved by Dee"
+    expect north_in_words(firm) == "easy, approved by Dee"
   })
 }
 
@@ -52,26 +44,26 @@ test "a run that isn't easy takes a reason, and is checked again for a new or re
   play(() => {
     firm = set_up_firm()
     narrow = copy reviews_seen_by(firm.bo)[0]
-    firm.edit_north(plan => plan.drops = plan.drops + [drop(firm.quarry, :daylight)])
+    firm.add_quarry_to_north()
     expect approve_run(firm.dee, firm.north) fails e and e.field == "reason"
     approve_run(firm.dee, firm.north, "They'll open the back gate")
-    expect standing(firm) == "difficult, approved by Dee: They'll open the back gate"
+    expect north_in_words(firm) == "difficult, approved by Dee: They'll open the back gate"
 
     _ = write_review(firm.ann, firm.quarry, visit(:difficult, 16, :daylight))
-    expect standing(firm) == "difficult, check 3 Quarry"
+    expect north_in_words(firm) == "difficult, check 3 Quarry"
     approve_run(signed_in("admin"), firm.north, "Still fine")
-    expect standing(firm) == "difficult, approved by Admin: Still fine"
+    expect north_in_words(firm) == "difficult, approved by Admin: Still fine"
 
     correct(firm.bo, narrow.id, made => made.note = "The back gate is locked.")
-    expect standing(firm) == "difficult, check 3 Quarry"
+    expect north_in_words(firm) == "difficult, check 3 Quarry"
     correct(firm.bo, narrow.id, made => made.note = narrow.visit.note)
-    expect standing(firm) == "difficult, approved by Admin: Still fine"
+    expect north_in_words(firm) == "difficult, approved by Admin: Still fine"
 
     // There are as many warnings as before, in the same words, but this one is new.
     firm.bo.send(removal(narrow))
-    expect standing(firm) == "difficult, approved by Admin: Still fine"
+    expect north_in_words(firm) == "difficult, approved by Admin: Still fine"
     _ = write_review(firm.bo, firm.quarry, narrow.visit)
-    expect standing(firm) == "difficult, check 3 Quarry"
+    expect north_in_words(firm) == "difficult, check 3 Quarry"
   })
 }
 
@@ -80,9 +72,9 @@ test "a worse answer has a run checked again, and a new length makes it not appr
     (firm, admin) = (set_up_firm(), signed_in("admin"))
     approve_run(firm.dee, firm.north)
     admin.send(setting_aside(reviews_seen_by(admin)[4], "Feet"))
-    expect standing(firm) == "unknown, check 1 Mill Lane"
+    expect north_in_words(firm) == "unknown, check 1 Mill Lane"
     admin.send(restoring(reviews_seen_by(admin)[4]))
-    expect standing(firm) == "easy, approved by Dee"
+    expect north_in_words(firm) == "easy, approved by Dee"
 
     firm.edit_north(plan => plan = Plan {
       ..plan,
@@ -91,16 +83,16 @@ test "a worse answer has a run checked again, and a new length makes it not appr
       driver_id: firm.bo_id,
     })
 
-    expect standing(firm) == "easy, approved by Dee"
+    expect north_in_words(firm) == "easy, approved by Dee"
     expect firm.ann.send(Server.run_answers.one(firm.north)) fails e and e.kind is :not_found
     firm.edit_north(plan => plan.length = 13.6)
-    expect standing(firm) == "easy, not approved"
+    expect north_in_words(firm) == "easy, not approved"
     firm.edit_north(plan => plan.length = 16.5)
-    expect standing(firm) == "easy, not approved"
+    expect north_in_words(firm) == "easy, not approved"
 
     approve_run(firm.dee, firm.north)
     firm.edit_north(plan => plan.drops = plan.drops.reversed())
-    expect standing(firm) == "easy, not approved"
+    expect north_in_words(firm) == "easy, not approved"
   })
 }
 
@@ -143,7 +135,7 @@ test "a run isn't approved over a warning that's posted at the same moment" {
     }))
 
     expect replies[1].status() == 200
-    expect standing(firm)
+    expect north_in_words(firm)
       == if replies[0].status() == 200 {
         "difficult, check 1 Quarry"
       } else {

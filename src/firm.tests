@@ -64,6 +64,11 @@ pub fn Firm.edit_north(self, change: fn(edit Plan)) {
   _ = @dee.send(Server.runs.update(@north, Edit.of(was, now)))
 }
 
+// Dee adds a drop in daylight, which Bo has warned is difficult at North's length.
+pub fn Firm.add_quarry_to_north(self) {
+  @edit_north(plan => plan.drops = plan.drops + [drop(@quarry, :daylight)])
+}
+
 // Dee plans a run to Harbor Road in daylight, at 16.5 m. Returns its id.
 pub fn Firm.plan_run(self, name: RunName, day: RunDay, driver_id: Text? = none) -> Text {
   drops: Drops = [drop(@harbor, :daylight)]

@@ -1,5 +1,5 @@
 // An admin sets a mistaken easy review aside. Each expected answer was worked out by hand.
-import calls { Edit, ExportCall }
+import calls { ExportCall }
 import test_tabs { BrowserTab, css }
 import time
 import server/scenarios { TestClient, kill, start, wait }
@@ -7,7 +7,7 @@ import ../share/fit { Length, Light, Verdict, visit }
 import ./account { signed_in }
 import ./main { play }
 import ./people { dispatcher, driver }
-import ./reviews { Review, removal, reviews_seen_by, write_review }
+import ./reviews { Review, correct, removal, reviews_seen_by, write_review }
 import ./yards { add_yard }
 import ./answers
 import ./fleet
@@ -99,12 +99,6 @@ test "only an admin sets aside or restores, and only an easy review, for a reaso
   })
 }
 
-// Returns the review as it's then listed.
-fn correct(author: TestClient, review: Review, visit: Visit) -> Review {
-  _ = author.send(Server.reviews.update(review.id, Edit.of(review.visit, visit)))
-  copy reviews_seen_by(author)[0]
-}
-
 test "a new note or date leaves a review set aside, and a new length, light or rating doesn't" {
   play(() => {
     (ann, admin) = (driver("Ann"), signed_in("admin"))
@@ -115,8 +109,8 @@ test "a new note or date leaves a review set aside, and a new length, light or r
       and e.message == "A driver has reviewed this yard, so it can't be removed."
 
     day = time.Date { year: 2027, month: 1, day: 5 }
-    review = correct(ann, review, Visit { ..review.visit, note: "Roomy" })
-    review = correct(ann, review, Visit { ..review.visit, day })
+    review = correct(ann, review.id, made => made.note = "Roomy")
+    review = correct(ann, review.id, made => made.day = day)
     expect review.set_aside == feet and verdict_at(ann, mill, 16.46, :dark) == :unknown
 
     (corrected, verdict) = each(
@@ -124,7 +118,7 @@ test "a new note or date leaves a review set aside, and a new length, light or r
       (Visit { ..review.visit, light: :daylight }, Verdict.easy),
       (Visit { ..review.visit, rating: :difficult }, Verdict.difficult),
     )
-    expect correct(ann, review, corrected).set_aside is none
+    expect correct(ann, review.id, made => made = corrected).set_aside is none
     expect verdict_at(ann, mill, corrected.length, corrected.light) == verdict
     if verdict is :easy { expect verdict_at(ann, mill, 16.5, :dark) == :unknown }
   })
@@ -210,7 +204,7 @@ test "a review that's corrected while the admin decides isn't set aside" {
     tab = signed_in("admin").open_tab(each("/reviews", "/yards/{mill}?length=18"))
     tab.click("Set aside Ann's review of Mill Lane, 54 m in daylight")
     tab.type("Reason", feet)
-    _ = correct(ann, review, visit(:easy, 16.46, :daylight))
+    _ = correct(ann, review.id, made => made.length = 16.46)
     wait(each(0s, 20s))
     tab.click("Set aside")
     expect tab.screen().contains("This review has changed since you saw it.")

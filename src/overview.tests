@@ -6,6 +6,7 @@ import ./answers { ask, offsets, reviewed_mill_lane }
 import ./main { play }
 import ./people { dispatcher, driver }
 import ./reviews { write_review }
+import ./screens { names }
 import ./yards { add_yard, relist }
 
 with scenarios, test_tabs
@@ -20,7 +21,6 @@ fn open_four_yards() -> BrowserTab {
   dispatcher("dee").open_tab("/")
 }
 
-fn names(tab: BrowserTab) -> List<Text> { tab.texts(css(".row-link")) }
 fn verdicts(tab: BrowserTab) -> List<Text> { tab.texts(css("tbody .verdict")) }
 
 test "every yard has its own answer, and the answers are counted" {

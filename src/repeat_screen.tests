@@ -6,6 +6,7 @@ import ../share/plan { Plan }
 import ./account { signed_in }
 import ./firm { Firm, delete_run, drop, march, set_up_firm }
 import ./main { play }
+import ./screens { errors, rows }
 import ./run_lists
 import ./runs
 
@@ -24,8 +25,6 @@ fn enter(tab: BrowserTab, first_day: Str, weeks: Str) {
 
 fn entered(tab: BrowserTab) -> (Text, Text) { (tab.value("First date"), tab.value("Weeks")) }
 fn dates(tab: BrowserTab) -> List<Text> { tab.texts(css(".dates li")) }
-fn rows(tab: BrowserTab) -> List<Text> { tab.texts(css("tbody tr")) }
-fn errors(tab: BrowserTab) -> List<Text> { tab.texts(css(".field-error, .form-error")) }
 fn coming_count(firm: Firm) -> Int { firm.dee.send(Server.run_lists.coming(march(1))).size }
 
 test "a dispatcher repeats a run for the dates that are listed, and its driver sees the copies" {

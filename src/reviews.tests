@@ -26,8 +26,26 @@ pub fn reviews_seen_by(member: TestClient) -> List<Review> {
   member.send(Server.reviews.newest(false, none)).reviews
 }
 
+// The call that corrects a review, from a form that opened on it as it's given here.
+pub fn correcting(review: Review, corrected: Visit) -> ExportCall<Visit> {
+  Server.reviews.update(review.id, Edit.of(review.visit, corrected))
+}
+
 pub fn rerating(review: Review, rating: fit.Rating) -> ExportCall<Visit> {
-  Server.reviews.update(review.id, Edit.of(review.visit, Visit { ..review.visit, rating }))
+  correcting(review, Visit { ..review.visit, rating })
+}
+
+// Corrects it as it is now, and returns it as it's then listed.
+pub fn correct(author: TestClient, id: Str, change: fn(edit Visit)) -> ignorable Review {
+  review = as_listed(author, id)
+  var corrected = copy review.visit
+  change(edit corrected)
+  _ = author.send(correcting(review, corrected))
+  as_listed(author, id)
+}
+
+fn as_listed(member: TestClient, id: Str) -> Review {
+  reviews_seen_by(member).first_where(it => it.id == id) else panic("not listed")
 }
 
 pub fn removal(review: Review) -> ExportCall<()> {
@@ -97,8 +115,7 @@ test "a visit can't be dated later than today is anywhere" {
     review = write_review(ann, mill, visit(:easy, 12, :dark))
     tomorrow = Visit { ..review.visit, day: time.Date { year: 2027, month: 3, day: 2 } }
     expect ann.send(posting(ann, mill, tomorrow)) fails e and e.field == "day"
-    expect ann.send(Server.reviews.update(review.id, Edit.of(review.visit, tomorrow))) fails e
-      and e.field == "day"
+    expect ann.send(correcting(review, tomorrow)) fails e and e.field == "day"
     wait(1h)
     _ = ann.send(posting(ann, mill, tomorrow))
   })
@@ -111,13 +128,12 @@ test "a visit can't be dated before 2000" {
     review = write_review(ann, mill, visit(:easy, 12, :dark))
     (text, is_accepted) = each(("0027-01-05", false), ("1999-12-31", false), ("2000-01-01", true))
     dated = Visit { ..review.visit, day: time.Date.parse(text) else panic("that's a date") }
-    correcting = Server.reviews.update(review.id, Edit.of(review.visit, dated))
     if is_accepted {
-      _ = (ann.send(posting(ann, mill, dated)), ann.send(correcting))
+      _ = (ann.send(posting(ann, mill, dated)), ann.send(correcting(review, dated)))
       expect reviews_seen_by(ann).map(it => it.visit) == [dated, dated]
     } else {
       expect ann.send(posting(ann, mill, dated)) fails e and e.field == "day"
-      expect ann.send(correcting) fails e and e.field == "day"
+      expect ann.send(correcting(review, dated)) fails e and e.field == "day"
     }
   })
 }

@@ -24,7 +24,7 @@ test "a run's answer is its worst drop's, and comes with the tankers that would 
     expect firm.north_report().line.verdict is :unknown and tankers(firm) == ["Short", "Rigid"]
     expect firm.north_report().drops.map(it => it.needs_daylight) == [false, true]
 
-    firm.edit_north(plan => plan.drops = plan.drops + [drop(firm.quarry, :daylight)])
+    firm.add_quarry_to_north()
     expect firm.north_report().line.verdict is :difficult and tankers(firm) == ["Rigid"]
     firm.edit_north(plan => plan.drops = plan.drops + [drop(firm.farm, :dark)])
     expect firm.north_report().line.verdict is :difficult and tankers(firm) == []

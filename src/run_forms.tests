@@ -5,6 +5,7 @@ import ./account { signed_in }
 import ./firm { Firm, approve_run, drop, march, set_up_firm }
 import ./main { play }
 import ./people { invited }
+import ./screens { errors, names, standing }
 import ./run_lists
 
 with scenarios, test_tabs
@@ -16,7 +17,6 @@ fn add_drop(tab: BrowserTab, yard: Str, light: Str) {
 }
 
 fn planned(tab: BrowserTab) -> List<Text> { tab.texts(css(".planned .yard")) }
-fn errors(tab: BrowserTab) -> List<Text> { tab.texts(css(".field-error, .form-error")) }
 
 test "a dispatcher plans a run, edits it and deletes it" {
   play(() => {
@@ -47,7 +47,7 @@ test "a dispatcher plans a run, edits it and deletes it" {
 
     tab.click("Delete run")
     tab.click("Delete")
-    expect tab.address() == "/runs" and tab.texts(css(".row-link")) == ["North"]
+    expect tab.address() == "/runs" and names(tab) == ["North"]
   })
 }
 
@@ -136,8 +136,6 @@ test "a driver isn't offered the buttons or the forms" {
 
 const no_match = "No yard is listed by that name."
 const not_added = "Choose this yard from the list to add it, or clear the field."
-
-fn standing(tab: BrowserTab) -> List<Text> { tab.texts(css(".run-answer h2, .approval")) }
 
 test "a run isn't saved without the drop that was just typed" {
   play(() => {
@@ -266,7 +264,7 @@ test "a form that comes back from the device shows the drops that someone else h
     tab = firm.dee.open_tab("/runs/{firm.north}/edit")
     tab.type("Light at drop 2", "Dark")
     if not is_reloaded { tab.click("Yards") }
-    firm.edit_north(plan => plan.drops = plan.drops + [drop(firm.quarry, :daylight)])
+    firm.add_quarry_to_north()
     if is_reloaded { tab.reload() } else { tab.back() }
     wait(1s)
     tab.click("Save run")
@@ -279,7 +277,7 @@ test "a form that has stayed open shows their drops even if those are as they we
     firm = set_up_firm()
     tab = firm.dee.open_tab("/runs/{firm.north}/edit")
     at_first = firm.north_plan().drops
-    firm.edit_north(plan => plan.drops = plan.drops + [drop(firm.quarry, :daylight)])
+    firm.add_quarry_to_north()
     wait(1s)
     expect planned(tab) == ["Mill Lane", "Harbor Road", "Quarry"]
     tab.type("Light at drop 2", "Dark")

@@ -1,5 +1,5 @@
 // Plays generated steps on a run on the real server, and on a plain model, and compares the two.
-// The model is written from the ticket. It keeps whole warnings where the server keeps
+// The model is written from NOTES.md. It keeps whole warnings where the server keeps
 // fingerprints, so don't have it call the server's rules.
 import calls { Edit, Seen }
 import server/scenarios { kill, start }
@@ -10,7 +10,7 @@ import ./firm { march }
 import ./main { play }
 import ./moderation { restoring, setting_aside }
 import ./people { invited }
-import ./reviews { Review, removal, reviews_seen_by, write_review }
+import ./reviews { Review, correcting, removal, reviews_seen_by, write_review }
 import ./yards { add_yard }
 import ./approvals { Briefing }
 import ./run_answers { Line }
@@ -128,11 +128,11 @@ test "a run agrees with a plain model" (first: [(Place, Made); 3], route: Route,
       match step {
         :write(place, made) => _ = write_review(ann, yard_ids[Int(place)], made.to_visit())
         :correct(pick, made) => if all.get(pick % max(all.size, 1)) is some(review) {
-          _ = ann.send(Server.reviews.update(review.id, Edit.of(review.visit, made.to_visit())))
+          _ = ann.send(correcting(review, made.to_visit()))
         }
         :reword(pick) => if all.get(pick % max(all.size, 1)) is some(review) {
           now = Visit { ..review.visit, note: if review.visit.note == "" { "Tight" } else { "" } }
-          _ = ann.send(Server.reviews.update(review.id, Edit.of(review.visit, now)))
+          _ = ann.send(correcting(review, now))
         }
         :remove(pick) => if not all.is_empty() { ann.send(removal(all[pick % all.size])) }
         :toggle_aside(pick) => if all.get(pick % max(all.size, 1)) is some(review) {

@@ -6,13 +6,11 @@ import ./account { joined, signed_in }
 import ./firm { approve_run, delete_run, drop, march, set_up_firm }
 import ./main { play }
 import ./reviews { reviews_seen_by, write_review }
+import ./screens { run_banner }
 import ./yards { relist }
 import ./people
 
 with scenarios, test_tabs
-
-// The run's answer, and then what's said about tankers.
-fn banner(tab: BrowserTab) -> Text { tab.texts(css(".run-answer :is(h2, p, li)")).join(" | ") }
 
 fn drops(tab: BrowserTab) -> List<Text> { tab.texts(css(".drop")) }
 
@@ -22,20 +20,19 @@ test "a run shows each drop's answer, its own, and the tankers that would be eas
     tab = firm.dee.open_tab("/runs/{firm.north}")
     expect tab.texts(css("h1, .particulars, .approval"))
       == ["North", "Mar 2, 2027 · 16.5 m · Ann", "Not approved"]
-    expect banner(tab) == "Easy | Every drop is easy at 16.5 m."
+    expect run_banner(tab) == "Easy | Every drop is easy at 16.5 m."
     expect drops(tab) == ["Mill Lane Dark Easy", "Harbor Road Daylight Easy"]
 
     firm.edit_north(plan => plan.drops = [drop(firm.mill, :dark), drop(firm.harbor, :dark)])
-    expect becomes_true(1s, () => banner(tab).starts_with("Unknown"))
-    expect banner(tab)
+    expect becomes_true(1s, () => run_banner(tab).starts_with("Unknown"))
+    expect run_banner(tab)
       == "Unknown | These tankers would be easy at every drop: | Short (13.6 m) | Rigid (10 m)"
     expect drops(tab)[1] == "Harbor Road Dark Unknown It would be easy in daylight."
 
-    firm.edit_north(
-      plan => plan.drops = plan.drops + [drop(firm.quarry, :daylight), drop(firm.farm, :daylight)]
-    )
+    firm.add_quarry_to_north()
+    firm.edit_north(plan => plan.drops = plan.drops + [drop(firm.farm, :daylight)])
     expect becomes_true(1s, () => drops(tab).size == 4)
-    expect banner(tab) == "Difficult | No tanker in the fleet would be easy at every drop."
+    expect run_banner(tab) == "Difficult | No tanker in the fleet would be easy at every drop."
   })
 }
 

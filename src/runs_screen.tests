@@ -7,11 +7,10 @@ import ./account { sign_in_by_form }
 import ./firm { approve_run, march, set_up_firm }
 import ./main { play }
 import ./reviews { removal, write_review }
+import ./screens { names, rows }
 
 with scenarios, test_tabs
 
-fn rows(tab: BrowserTab) -> List<Text> { tab.texts(css("tbody tr")) }
-fn names(tab: BrowserTab) -> List<Text> { tab.texts(css(".row-link")) }
 fn menu_count(tab: BrowserTab) -> List<Text> { tab.texts(css("nav .to-check")) }
 
 const yesterday = time.Date { year: 2027, month: 2, day: 28 }

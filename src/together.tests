@@ -7,7 +7,7 @@ import ./account { signed_in }
 import ./main { play }
 import ./moderation { setting_aside }
 import ./people { dispatcher, driver }
-import ./reviews { posting, rerating, reviews_seen_by, write_review }
+import ./reviews { correcting, posting, rerating, reviews_seen_by, write_review }
 import ./yards { add_yard }
 import ./answers
 
@@ -84,9 +84,8 @@ test "a late correction from one device doesn't undo a newer one from another" {
     ann = driver("ann")
     review = write_review(ann, add_yard(ann, "Mill Lane"), visit(:easy, 15, :dark))
     _ = ann.send(rerating(review, :difficult))
-    late = calls.Edit.of(review.visit, visit(:easy, 16, :dark))
-    expect ann.send(Server.reviews.update(review.id, late)) fails e
-      and e.code == "changed_elsewhere"
+    late = correcting(review, visit(:easy, 16, :dark))
+    expect ann.send(late) fails e and e.code == "changed_elsewhere"
     expect reviews_seen_by(ann)[0].visit == visit(:difficult, 15, :dark)
   })
 }

@@ -4,6 +4,7 @@ import ../share/fit { visit }
 import ./main { play }
 import ./people { dispatcher, driver }
 import ./reviews { removal, reviews_seen_by, write_review }
+import ./screens
 
 pub fn add_yard(member: TestClient, name: YardName, address: Address = "") -> Text {
   member.send(Server.yards.add(Details { name, address }))
@@ -17,7 +18,7 @@ test "the yards are listed by name" with scenarios, test_tabs {
     for name in ["Quay Marine", "ash Farm", "Mill Lane"] { _ = add_yard(ann, name) }
     tab.reload()
     in_order: List<Text> = ["ash Farm", "Mill Lane", "Quay Marine"]
-    expect tab.texts(css(".row-link")) == in_order
+    expect screens.names(tab) == in_order
 
     // That table sorts itself, but the review form offers them as they come.
     expect ann.send(Server.yards.list()).map(yard => Text(yard.details.name)) == in_order

@@ -7,7 +7,7 @@ import ./account { signed_in }
 import ./firm { Firm, approve_run, drop, set_up_firm }
 import ./main { play }
 import ./reviews { correct, write_review }
-import ./screens { errors, standing }
+import ./screens { errors, run_banner, standing }
 
 with scenarios, test_tabs
 
@@ -153,6 +153,23 @@ fn approving_with_quarry(firm: Firm) -> BrowserTab {
   tab = firm.dee.open_tab("/runs/{firm.north}")
   tab.click("Approve…")
   tab
+}
+
+test "she's shown the tankers that would be easy at every drop, as the reviews change" {
+  play(() => {
+    firm = set_up_firm()
+    tab = approving_with_quarry(firm)
+    offer = "Difficult | These tankers would be easy at every drop:"
+    expect run_banner(tab) == "{offer} | Rigid (10 m)"
+
+    _ = write_review(firm.ann, firm.quarry, visit(:easy, 13.6, :daylight))
+    wait(1s)
+    expect run_banner(tab) == "{offer} | Short (13.6 m) | Rigid (10 m)"
+
+    _ = write_review(firm.ann, firm.mill, visit(:difficult, 10, :dark))
+    wait(1s)
+    expect run_banner(tab) == "Difficult | No tanker in the fleet would be easy at every drop."
+  })
 }
 
 test "a change that comes while she reads a drop's reviews stops her once, and keeps her reason" {

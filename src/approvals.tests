@@ -71,9 +71,9 @@ test "a worse answer has a run checked again, and a new length makes it not appr
   play(() => {
     (firm, admin) = (set_up_firm(), signed_in("admin"))
     approve_run(firm.dee, firm.north)
-    admin.send(setting_aside(reviews_seen_by(admin)[4], "Feet"))
+    admin.send(setting_aside(firm.review_of_mill(), "Feet"))
     expect north_in_words(firm) == "unknown, check 1 Mill Lane"
-    admin.send(restoring(reviews_seen_by(admin)[4]))
+    admin.send(restoring(firm.review_of_mill()))
     expect north_in_words(firm) == "easy, approved by Dee"
 
     firm.edit_north(plan => plan = Plan {

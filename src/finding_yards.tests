@@ -3,10 +3,13 @@ import test_tabs { BrowserTab, css }
 import server/scenarios { TestClient }
 import ../share/fit { visit }
 import ../share/names { Typed, spell }
+import ./account { signed_in }
 import ./firm { Firm, set_up_firm }
 import ./main { play }
+import ./moderation { setting_aside }
 import ./people { dispatcher, driver }
 import ./reviews { write_review }
+import ./screens { errors }
 import ./yards { add_yard, relist }
 import ./answers
 
@@ -42,6 +45,48 @@ test "a driver who looks for \"Hilltop Farm\" is led to \"Hill Top Farm\"" {
     expect firm.ann.send(Server.yards.list()).size == 5
     report = firm.ann.send(Server.answers.at_yard(hill_top, 16.5, :daylight))
     expect report.answer?.verdict == :disputed
+  })
+}
+
+test "a yard is offered first by its own name, even if 50 others match too" {
+  set_time_limit(2m)
+  play(() => {
+    firm = set_up_firm()
+    _ = add_yard(firm.dee, "York Road")
+    for number in 0..50 {
+      _ = add_yard(firm.dee, "Customer {number}", "{number} Hull Road, York")
+    }
+
+    cab = firm.ann.open_tab("/review")
+    cab.type("Yard", "York Road")
+    expect offered(cab).size == 50 and offered(cab)[0] == "York Road"
+
+    office = firm.dee.open_tab("/runs/new")
+    office.type("Add a drop", "York Road")
+    expect offered(office).size == 50 and offered(office)[0] == "York Road"
+    office.press("enter")
+    expect office.texts(css(".planned .yard")) == ["York Road"]
+  })
+}
+
+test "a refused name says why and shows its holder, whose only review may be set aside" {
+  play(() => {
+    (firm, admin) = (set_up_firm(), signed_in("admin"))
+    admin.send(setting_aside(firm.review_of_mill(), "Feet"))
+    relist(firm.dee, firm.mill, "Kiln Road")
+    relist(firm.dee, firm.mill, "Old entry")
+    tab = firm.dee.open_tab("/")
+    tab.click("Add a yard")
+    for (name, why) in [
+      ("Mill Lane", "Drivers reviewed another yard under that name."),
+      ("Kiln Road", "Another yard had that name, and still has its reviews."),
+      ("old entry", "There's already a yard with that name."),
+    ] {
+      tab.type("Name", name)
+      tab.click("Add yard")
+      expect errors(tab) is [error] and error.starts_with(why)
+      expect pointed_out(tab) == ["Old entry"]
+    }
   })
 }
 

@@ -6,7 +6,7 @@ import ../share/fit { Light, visit }
 import ../share/plan { Drop, Drops, Plan, RunDay, RunName }
 import ../share/weekly { Weekly, Weeks }
 import ./people { invited }
-import ./reviews { write_review }
+import ./reviews { Review, reviews_seen_by, write_review }
 import ./yards { add_yard }
 import ./state { Reason }
 import ./approvals
@@ -55,6 +55,11 @@ pub fn set_up_firm() -> Firm {
 pub fn Firm.north_plan(self) -> Plan { @dee.send(Server.runs.one(@north)).plan }
 
 pub fn Firm.north_report(self) -> RunReport { @dee.send(Server.run_answers.one(@north)) }
+
+// Bo's, which is easy.
+pub fn Firm.review_of_mill(self) -> Review {
+  reviews_seen_by(@bo).last_where(it => it.yard_id == @mill) else panic("it's been removed")
+}
 
 // Dee saves a change to North.
 pub fn Firm.edit_north(self, change: fn(edit Plan)) {

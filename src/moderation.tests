@@ -5,6 +5,7 @@ import time
 import server/scenarios { TestClient, kill, start, wait }
 import ../share/fit { Length, Light, Verdict, visit }
 import ./account { signed_in }
+import ./firm { set_up_firm }
 import ./main { play }
 import ./people { dispatcher, driver }
 import ./reviews { Review, correct, removal, reviews_seen_by, write_review }
@@ -131,6 +132,19 @@ test "a driver can remove a review that's set aside" {
     signed_in("admin").send(setting_aside(review, feet))
     ann.send(removal(review))
     expect reviews_seen_by(ann).is_empty()
+  })
+}
+
+test "a driver who is removing a review is told whether the answers will change" {
+  play(() => {
+    firm = set_up_firm()
+    signed_in("admin").send(setting_aside(firm.review_of_mill(), feet))
+    tab = firm.bo.open_tab("/reviews")
+    tab.click("Remove Mill Lane, 18 m in the dark")
+    expect tab.texts(css("dialog p")) == ["It's set aside, so this yard's answers won't change."]
+    tab.click("Cancel")
+    tab.click("Remove Quarry, 15 m in daylight")
+    expect tab.texts(css("dialog p")) == ["It will stop counting in this yard's answers."]
   })
 }
 

@@ -102,6 +102,21 @@ test "an edit that would undo someone else's is refused, and its form keeps what
   })
 }
 
+test "a run that's edited while the question is open isn't deleted until it's asked again" {
+  play(() => {
+    firm = set_up_firm()
+    tab = signed_in("admin").open_tab("/runs/{firm.north}")
+    tab.click("Delete run")
+    firm.add_quarry_to_north()
+    wait(each(0s, 20s))
+    tab.click("Delete")
+    expect tab.has_text(css("#notices"), "changed") and firm.north_plan().drops.size == 3
+
+    for button in ["Delete run", "Delete"] { tab.click(button) }
+    expect tab.address() == "/runs" and tab.is_visible("There are no runs today or later.")
+  })
+}
+
 test "only enabled drivers are offered, and two of one name can be told apart" {
   play(() => {
     firm = set_up_firm()

@@ -5,10 +5,10 @@ import ../share/fit { Visit, visit }
 import ./account { joined, signed_in }
 import ./firm { approve_run, delete_run, drop, march, set_up_firm }
 import ./main { play }
+import ./people { id_of }
 import ./reviews { reviews_seen_by, write_review }
-import ./screens { run_banner }
+import ./screens { errors, run_banner, standing }
 import ./yards { relist }
-import ./people
 
 with scenarios, test_tabs
 
@@ -69,6 +69,46 @@ test "a run says who approved it, and then which drops to check again, without a
       1s,
       () => tab.texts(css(".approval")) == ["Check again Harbor Road (drop 2)"],
     )
+  })
+}
+
+test "an approval stands, and is still watched, after its approver is demoted and disabled" {
+  play(() => {
+    (firm, admin) = (set_up_firm(), signed_in("admin"))
+    approve_run(firm.dee, firm.north)
+    tab = firm.ann.open_tab("/runs/{firm.north}")
+    admin.send(Server.people.set_role(firm.dee_id, :driver))
+    tab.reload()
+    expect standing(tab) == ["Easy", "Approved by Dee"]
+    admin.send(Server.people.set_disabled(firm.dee_id, true))
+    tab.reload()
+    expect standing(tab) == ["Easy", "Approved by Dee"]
+
+    _ = write_review(firm.bo, firm.mill, visit(:difficult, 12, :daylight))
+    wait(1s)
+    expect standing(tab) == ["Disputed", "Check again Mill Lane (drop 1)"]
+  })
+}
+
+test "a run whose invited driver is withdrawn says so, and can be approved but not repeated" {
+  play(() => {
+    firm = set_up_firm()
+    firm.dee.send(Server.people.invite("Cy", "cy@example.com", :driver))
+    tab = firm.dee.open_tab("/runs/{firm.north}/edit")
+    tab.type("Driver", "Cy")
+    tab.click("Save run")
+    expect tab.texts(css(".particulars")) == ["Mar 2, 2027 · 16.5 m · Cy"]
+
+    firm.dee.send(Server.people.withdraw(id_of(firm.dee, "cy")))
+    wait(3s)
+    expect tab.texts(css(".particulars"))
+      == ["Mar 2, 2027 · 16.5 m · Its driver is no longer available"]
+
+    for button in ["Approve…", "Approve"] { tab.click(button) }
+    expect standing(tab) == ["Easy", "Approved by Dee"]
+    for button in ["Repeat weekly", "Repeat"] { tab.click(button) }
+    expect errors(tab)
+      == ["This run's driver is no longer available. Give it another, or none, first."]
   })
 }
 

@@ -44,8 +44,9 @@ fn rules_for_people(before: State, after: State, edit tx: saved_state.Tx) {
 
 // ## Yards and the fleet
 
+// yard_names.stet has the rules for their names.
 fn rules_for_yards(before: State, after: State, edit tx: saved_state.Tx) {
-  State { yards, former_names, .. } = after
+  yards = after.yards
   yards_are_only_added = yards.all_old_rows(before.yards, _ => false)
   kept_yards =
     tx.keeps_rule("only staff can edit or remove a yard", yards_are_only_added or is_by_staff(tx))
@@ -54,56 +55,6 @@ fn rules_for_yards(before: State, after: State, edit tx: saved_state.Tx) {
   added_by_insider = yards.all_changes(before.yards, (_, _, _) => tx.role >= Role.driver.rank())
   kept_insiders = tx.keeps_rule("nobody adds a yard until they're let in", added_by_insider)
   proved require kept_insiders
-
-  // If a yard were listed twice, an answer about one entry would miss the other's reviews.
-  is_listed_once = yards.all_changes(before.yards, (id, old_yard, new_yard) => {
-    yard = new_yard else return true
-    old_yard?.name == yard.name
-      or yards.all_with_key(it => it.name, name_key(yard.name)).keys().all(holder => holder == id)
-  })
-
-  kept_once = tx.keeps_rule("a yard isn't given another's name", is_listed_once)
-  proved require kept_once
-
-  // People know a yard by its name, so handing that on would take the yard's warnings off it.
-  has_its_reviews = yards.all_changes(before.yards, (id, old_yard, new_yard) => {
-    yard = new_yard else return true
-    old_yard?.name == yard.name
-      or after.reviews_under(yard.name).all(((_, row)) => opened(row).yard_id == id)
-  })
-
-  kept_reviews =
-    tx.keeps_rule("a name stays with the yard that was reviewed under it", has_its_reviews)
-  proved require kept_reviews
-
-  // The next three do the same for every name that a yard has had since a review was written.
-  is_recorded = yards.all_changes(before.yards, (id, old_yard, new_yard) => {
-    (some(was), some(yard)) = (old_yard, new_yard) else return true
-    was.name == yard.name
-      or after.review_ids(id)
-        .all(review_id => former_names.get((id, was.name)) is some(newest) and review_id <= newest)
-  })
-
-  kept_record = tx.keeps_rule("a reviewed yard's name is recorded as it's given up", is_recorded)
-  proved require kept_record
-
-  is_remembered = former_names.all_changes(before.former_names, (key, old_newest, new_newest) => {
-    was = old_newest else return true
-    after.review_ids(key.0).all(id => id > was or (new_newest is some(newest) and id <= newest))
-  })
-
-  kept_former =
-    tx.keeps_rule("a former name lasts as long as any review from before it", is_remembered)
-  proved require kept_former
-
-  is_not_kept = yards.all_changes(before.yards, (id, old_yard, new_yard) => {
-    yard = new_yard else return true
-    old_yard?.name == yard.name or after.former_holders(yard.name).all(holder => holder == id)
-  })
-
-  kept_from_others =
-    tx.keeps_rule("a yard isn't given a former name that another keeps", is_not_kept)
-  proved require kept_from_others
 }
 
 fn rules_for_fleet(before: State, after: State, edit tx: saved_state.Tx) {

@@ -1,6 +1,6 @@
 // What the server saves. Rows are held in memory, and each change is synced to a log on disk before
 // the reply is sent.
-part rules
+part rules, yard_names
 
 import time
 import server/members
@@ -32,6 +32,7 @@ pub YardIndexes is store.Indexes<Text, Yard> {
   fn add_keys(edit self, _id: Text, yard: Yard) { @name.add(name_key(yard.name)) }
 }
 
+// Finds the rows of `former_names` by the name, which comes second in their keys.
 pub data FormerNameIndexes { name: store.Index<Text> }
 
 pub FormerNameIndexes is store.Indexes<(Text, Text), Text> {
@@ -172,79 +173,6 @@ pub State is store.Tables
 
 pub spec fn State.run(self, id: Str) -> Run? { run_in(try @runs.row(id)) }
 
-// The reviews that were written while their yard had this name, with their ids.
-pub fn State.reviews_under(self, name: Str) -> List<(Text, Private<Review>)> {
-  claim every (id, stored) in result {
-    @reviews.row(id) == stored and is_written_under(stored, name)
-  }
-
-  claim every id: Text {
-    if @reviews.row(id) is some(stored) and is_written_under(stored, name) {
-      result.has((id, stored))
-    }
-  }
-
-  @reviews.all_with_key(it => it.yard_name, name_key(name)).to_list()
-}
-
-pub spec fn is_written_under(stored: Private<Review>, name: Str) -> Bool {
-  contents(stored) is some(review) and name_key(review.yard_name) == name_key(name)
-}
-
-pub fn State.review_ids(self, yard_id: Str) -> List<Text> {
-  claim every id: Text { result.has(id) == @is_review_of(id, yard_id) }
-
-  @reviews.all_with_key(it => it.yard, yard_id).keys()
-}
-
-pub spec fn State.is_review_of(self, id: Text, yard_id: Str) -> Bool {
-  @reviews.row(id) is some(stored) and contents(stored)?.yard_id == yard_id
-}
-
-// The ids of the yards that gave up this name, and still have a review from before they did.
-pub fn State.former_holders(self, name: Str) -> List<Text> {
-  claim every yard_id in result { @keeps_former_name(yard_id, name) }
-  claim every yard_id: Text {
-    if @keeps_former_name(yard_id, name) { result.has(yard_id) }
-  }
-
-  @given_up(name)
-    .filter_map(((key, newest)) => if @has_review_up_to(key.0, newest) { key.0 } else { none })
-}
-
-fn State.given_up(self, name: Str) -> List<((Text, Text), Text)> {
-  claim every (key, newest) in result {
-    @former_names.row(key) == newest and name_key(key.1) == name_key(name)
-  }
-
-  claim every key: (Text, Text) {
-    if @former_names.row(key) is some(newest) and name_key(key.1) == name_key(name) {
-      result.has((key, newest))
-    }
-  }
-
-  @former_names.all_with_key(it => it.name, name_key(name)).to_list()
-}
-
-fn State.has_review_up_to(self, yard_id: Str, newest: Str) -> Bool {
-  claim result == @has_earlier_review(yard_id, newest)
-
-  @review_ids(yard_id).any(id => id <= newest)
-}
-
-spec fn State.has_earlier_review(self, yard_id: Str, newest: Str) -> Bool {
-  any id: Text { @is_review_of(id, yard_id) and id <= newest }
-}
-
-pub spec fn State.keeps_former_name(self, yard_id: Text, name: Str) -> Bool {
-  any key: (Text, Text) {
-    key.0 == yard_id
-      and name_key(key.1) == name_key(name)
-      and @former_names.row(key) is some(newest)
-      and @has_earlier_review(yard_id, newest)
-  }
-}
-
 pub spec fn State.has_every_reviewed_yard(self) -> Bool {
   every id: Text {
     if @reviews.row(id) is some(stored) {
@@ -308,6 +236,8 @@ pub State is saved_state.Stored {
 
     rules_for_people(before, after, edit tx)
     rules_for_yards(before, after, edit tx)
+    rules_for_giving_names(before, after, edit tx)
+    rules_for_former_names(before, after, edit tx)
     rules_for_fleet(before, after, edit tx)
     rules_for_who_reviews(before, after, edit tx)
     rules_for_what_reviews_say(before, after, edit tx)

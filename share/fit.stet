@@ -52,6 +52,12 @@ pub fn Visit.speaks_for(self, trip: Trip) -> Bool {
   }
 }
 
+// A review's visit, unless an admin has given a reason to set it aside. Answers and charts are made
+// from just these.
+pub fn counted(visit: Visit, set_aside: Str?) -> Visit? {
+  if set_aside is none { visit } else { none }
+}
+
 pub table weigh(is_vouched_for: Bool, is_warned_of: Bool) -> Verdict {
   true  | false => :easy
   true  | true  => :disputed

@@ -7,9 +7,9 @@ import ../share/fit { Length, Light, Trip, Verdict }
 import ../share/limits { Outlook }
 import ./access { is_let_in }
 import ./answer_spec {
-  are_all_saved, are_earlier_listings, is_true_report, lists_just, saved_count, saved_review,
-  saved_verdict, tells_of_relisting,
+  are_all_saved, are_earlier_listings, is_true_report, lists_just, saved_count, saved_verdict,
 }
+import ./digest { Digest }
 import ./reviews { Review }
 import ./state { State, database }
 
@@ -171,47 +171,13 @@ fn summary(db: State, user: User, id: Str, yard: state.Yard) -> Summary {
     every trip: Trip { result.outlook.verdict(trip) == saved_verdict(db, id, trip) }
   }
 
-  saved = saved_reviews(db, user, id)
+  Digest { saved, listed_as, outlook } = take Digest(db, user, id, yard)
   Summary {
     id,
     name: yard.name,
     address: yard.address,
-    reviewed_as: earlier_listings(saved, yard),
+    reviewed_as: listed_as,
     review_count: saved.size,
-    outlook: limits.outlook(state.counted(saved)),
+    outlook,
   }
-}
-
-fn saved_reviews(db: State, user: User, yard_id: Str) -> List<state.Review> {
-  claim succeeds == (is_let_in(user) and db.yards.row(yard_id) is not none)
-  claim if succeeds { result.size == saved_count(db, yard_id) }
-  claim if succeeds {
-    every id: Text {
-      if saved_review(db, yard_id, id) is some(review) { result.has(review) }
-    }
-  }
-
-  claim if succeeds {
-    every review in result {
-      any id: Text { saved_review(db, yard_id, id) == review }
-    }
-  }
-
-  access.reviews_of(db, user, yard_id).map(((_, row)) => access.read_review(user, row))
-}
-
-// Gives each once, however many reviews share it.
-pub fn earlier_listings(saved: [state.Review], yard: state.Yard) -> List<Text> {
-  claim every review in saved {
-    tells_of_relisting(none, review, yard)
-      or any words in result { tells_of_relisting(words, review, yard) }
-  }
-
-  claim every words in result {
-    any review in saved { tells_of_relisting(words, review, yard) }
-  }
-
-  var listings = saved.filter_map(review => reviews.earlier_listing(review, yard)).sorted()
-  listings.dedup()
-  listings
 }

@@ -35,9 +35,8 @@ pub fn Review.speaks_for(self, trip: Trip) -> Bool {
   @set_aside is none and @visit.speaks_for(trip)
 }
 
-// The visits that answers are made from.
 pub fn counted(all: [Review]) -> List<Visit> {
-  all.filter_map(review => if review.set_aside is none { review.visit } else { none })
+  all.filter_map(review => fit.counted(review.visit, review.set_aside))
 }
 
 pub fn shown(

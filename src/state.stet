@@ -61,11 +61,6 @@ pub fn Review.as_written(self) -> Review {
   Review { ..self, set_aside: none }
 }
 
-// The visits that answers are made from.
-pub fn counted(all: [Review]) -> List<Visit> {
-  all.filter_map(review => if review.set_aside is none { review.visit } else { none })
-}
-
 // What's in a private row, for claims to talk about.
 pub spec fn contents(stored: Private<Review>) -> Review? {
   stored.read(private_rows.read_as(stored.owner))

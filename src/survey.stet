@@ -6,7 +6,7 @@ import ../share/limits { Outlook }
 import ../share/plan { Drop, Plan }
 import ./access { is_let_in }
 import ./answer_spec { are_earlier_listings, saved_review, saved_verdict }
-import ./answers
+import ./digest { Digest }
 import ./fingerprint { Fingerprint, fingerprint }
 import ./run_spec { are_just_warnings, drop_verdict, warning }
 import ./state { Review, State }
@@ -79,37 +79,8 @@ fn findings(db: State, user: User, yard_id: Str) -> Findings {
   claim if succeeds { result.are_true(db, yard_id) }
 
   yard = access.yard(db, user, yard_id, :look)
-  numbered = saved_reviews(db, user, yard_id)
-  saved = numbered.map(((_, review)) => review)
-  prove every id: Text {
-    if saved_review(db, yard_id, id) is some(review) { saved.has(review) }
-  }
-
-  prove every review in saved {
-    any id: Text { saved_review(db, yard_id, id) == review }
-  }
-
-  Findings {
-    name: yard.name,
-    listed_as: answers.earlier_listings(saved, yard),
-    outlook: limits.outlook(state.counted(saved)),
-    difficulties: difficulties(numbered),
-  }
-}
-
-fn saved_reviews(db: State, user: User, yard_id: Str) -> List<(Text, Review)> {
-  claim succeeds == (is_let_in(user) and db.yards.row(yard_id) is not none)
-  claim if succeeds {
-    every (id, review) in result { saved_review(db, yard_id, id) == review }
-  }
-
-  claim if succeeds {
-    every id: Text {
-      if saved_review(db, yard_id, id) is some(review) { result.has((id, review)) }
-    }
-  }
-
-  access.reviews_of(db, user, yard_id).map(((id, row)) => (id, access.read_review(user, row)))
+  Digest { saved, listed_as, outlook } = take Digest(db, user, yard_id, yard)
+  Findings { name: yard.name, listed_as, outlook, difficulties: difficulties(saved) }
 }
 
 fn difficulties(saved: [(Text, Review)]) -> List<Difficulty> {

@@ -57,7 +57,7 @@ fn all_reviews(report: YardReport) -> List<Review> {
 
 view Evidence(report: YardReport, tankers: [Tanker], on.pick: Trip) {
   live trip = report.answer?.trip
-  live counted = all_reviews(report).filter(it => it.set_aside is none).map(it => it.visit)
+  live counted = all_reviews(report).filter_map(it => fit.counted(it.visit, it.set_aside))
 
   <div class="evidence">
     <div class="stack">

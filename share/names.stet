@@ -25,11 +25,3 @@ fn plain_form(letter: Char) -> Char {
     else => if unicode.category(letter) is :dash_punctuation { '-' } else { letter }
   }
 }
-
-// Whether one of these keys has the other in it, as "Mill Lane Depot" has "Mill Lane".
-pub fn overlap(one: Str, other: Str) -> Bool {
-  not one.is_empty() and not other.is_empty() and (one.contains(other) or other.contains(one))
-}
-
-// When a yard's name is refused as taken, the refusal's code is this, and then its holder's id.
-pub const held_by = "name_held_by:"

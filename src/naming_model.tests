@@ -4,7 +4,7 @@
 import calls { Edit, Seen }
 import server/scenarios { TestClient, kill, start }
 import ../share/fit { Rating, visit }
-import ../share/names { held_by }
+import ../share/taken_name { held_by }
 import ./main { play }
 import ./people { dispatcher, driver }
 import ./reviews { Review, removal, rerating, reviews_seen_by, write_review }

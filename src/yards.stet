@@ -2,7 +2,8 @@
 import calls { CallError, Edit, Seen }
 import server/backend { Tx, User }
 import ../share/fit { Note }
-import ../share/names { held_by, name_key }
+import ../share/names { name_key }
+import ../share/taken_name { held_by }
 import ./access { is_let_in, is_office }
 import ./answer_spec { saved_visit }
 import ./daily_limits

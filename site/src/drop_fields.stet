@@ -8,7 +8,7 @@ import ../../share/fit { Light }
 import ../../share/plan { Drops, most_drops }
 import ../../src/yards { Yard }
 import ./badges { light_label }
-import ./yard_forms { yards_to_offer }
+import ./yard_search { yards_to_offer }
 
 // Drops have no keys, so that a form never merges two people's changes to them. `id` tells their
 // rows apart on the screen, even if a yard comes twice.

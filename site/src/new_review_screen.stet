@@ -14,7 +14,8 @@ import ../../src/reviews
 import ../../src/yards { Yard }
 import ./layout { Shell }
 import ./visit_fields { VisitFields }
-import ./yard_forms { NewYardDialog, as_listing, yards_to_offer }
+import ./yard_forms { NewYardDialog }
+import ./yard_search { as_listing, yards_to_offer }
 
 // `yard` is the id of the one to start with. A drop gives the rest too, and its run's id to go back
 // to.

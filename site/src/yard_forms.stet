@@ -2,16 +2,13 @@
 import calls
 import editing { Draft }
 import router
-import text_search
 import widgets/dialog
 import widgets/toasts
 import ../../share/listing { Listing }
-import ../../share/names { name_key }
+import ../../share/taken_name { held_by }
 import ../../src/yards { Details, Yard }
 import ./layout { Field }
-
-// A name that was refused as taken, and the yard that holds it, perhaps from before a rename.
-data Taken { name: Text, holder_id: Text }
+import ./yard_search { Taken, as_listing, similar_to }
 
 // `on.chosen` is given the new yard, or one that turned out to be listed already.
 pub view NewYardDialog(on.close, on.chosen: Listing) {
@@ -26,7 +23,7 @@ pub view NewYardDialog(on.close, on.chosen: Listing) {
       on.submit={
         (name, address) = (Text(@draft.name.text()), Text(@draft.address.text()))
         id = await Server.yards.add(form) catch refusal {
-          if (refusal.code else "").strip_prefix(names.held_by) is some(holder_id) {
+          if (refusal.code else "").strip_prefix(held_by) is some(holder_id) {
             @taken = Taken { name, holder_id }
           }
 
@@ -75,57 +72,6 @@ view SimilarYards(name: Str, taken: Taken?, on.chosen: Listing) {
       </div>
     </div>
   }
-}
-
-// The yard that holds the name comes first, and then those whose names are nearest to it in length.
-fn similar_to(name: Str, taken: Taken?, listed: [Yard]) -> List<Yard> {
-  typed_key = name_key(name)
-
-  // The holder stays in view while they add a town to the name that was refused.
-  holder_id = if taken is some(it) and typed_key.contains(name_key(it.name)) {
-    taken?.holder_id
-  } else {
-    none
-  }
-
-  has_words = name.trim().char_count() >= 3
-  listed
-    .filter(yard => {
-      yard.id == holder_id
-        or names.overlap(name_key(yard.details.name), typed_key)
-        or (has_words and has_every_word(yard.details.name, name))
-    })
-    .sorted_by(yard => {
-      yard_key = name_key(yard.details.name)
-      (yard.id != holder_id, yard_key != typed_key, (Int(yard_key.size) - typed_key.size).abs())
-    })
-}
-
-const most_options = 50
-
-// What a picker offers for what's been typed. A yard whose name counts as the same comes first.
-pub fn yards_to_offer(listed: [Yard], typed: Str) -> List<Listing> {
-  typed_key = name_key(typed)
-  var same = List<Listing>(), others = List<Listing>()
-  for yard in listed.map(as_listing) {
-    if name_key(yard.name) == typed_key {
-      same.push(yard)
-    } else if has_every_word(yard.label(), typed) {
-      others.push(yard)
-    }
-  }
-
-  same.append(others)
-  same.truncate(most_options)
-  same
-}
-
-pub fn as_listing(yard: Yard) -> Listing {
-  Listing { id: yard.id, name: yard.details.name, address: yard.details.address }
-}
-
-fn has_every_word(text: Str, typed: Str) -> Bool {
-  typed.split(' ').list().all(word => text_search.contains(text, word))
 }
 
 pub view EditYardDialog(yard: Yard, may_remove: Bool, on.close) {

@@ -2,25 +2,18 @@
 import calls { Seen }
 import drafts
 import editing { Draft }
-import json
 import router
-import storage
 import ../../share/plan { Drop }
-import ../../src/approvals { Briefing, Grounds }
+import ../../src/approvals { Briefing }
 import ../../src/runs
 import ../../src/state { Reason }
 import ./layout { Field, Shell }
+import ./reading { reading }
 import ./review_row { ReviewRow }
 import ./run_screen { RunAnswer }
 import ./run_views { ApprovalStatus, DropRow, Particulars }
 
-// What this tab's approver has read of each run, until they approve it or cancel.
-live readings = storage.slot("readings", Map<Text, Grounds>(), area: :session)
-
-// After that it takes up no storage, but the history still leads to its screen.
-var ended_readings = Map<Text, Grounds>()
-
-// A reason can outlast its tab, so `reading` keeps what its writer had read, as JSON.
+// A reason can outlast its tab, so what its writer had read is kept with it.
 data Entry { reason: Reason?, reading: Text? }
 
 view ApprovalScreen(id: Text) at "/runs/{id}/approve" in Shell {
@@ -28,40 +21,18 @@ view ApprovalScreen(id: Text) at "/runs/{id}/approve" in Shell {
   live drivers = await Server.runs.drivers()
   live line = @briefing.report.line
   var draft = Draft<Entry>.blank()
-
-  // This is what the server compares with the run. `calls.deciding_on` won't do, since it starts
-  // again from whatever is shown each time that the screen opens.
-  var reading = match router.arrival {
-    :pushed | :replaced => @briefing.grounds
-    :back_forward | :loaded =>
-      @readings.value.get(id) else @ended_readings.get(id) else @briefing.grounds
-  }
-
-  task go_on_from_draft {
-    restart on @draft.reading.value()
-
-    if @draft.reading.value() is some(kept) {
-      @reading = json.try_decode<Grounds>(kept) else panic("a reading is Grounds")
-    }
-  }
-
-  task keep_in_tab {
-    restart on @reading
-
-    latest = @reading
-    @readings.change(all => all[latest.id] = latest)
-  }
+  live has_read = reading(@briefing.grounds, @draft.reading.value())
 
   fn keep_with_reason() {
-    @draft.reading.set(if @draft.reason.text().is_blank() { none } else { json.encode(@reading) })
+    @draft.reading.set(@has_read.to_keep_with(@draft.reason.text()))
   }
 
   fn approve(entry: Entry) {
-    // allow(unchecked-edit): a refresh never changes `@reading`.
-    await Server.approvals.approve(Seen.of(@reading), entry.reason) catch refusal {
+    // allow(unchecked-edit): a refresh never changes what they've read.
+    await Server.approvals.approve(Seen.of(@has_read.grounds), entry.reason) catch refusal {
       // This tells them of the change, which is on the screen by now.
       if refusal.code == "changed_elsewhere" {
-        @reading = @briefing.grounds
+        @has_read.catch_up(@briefing.grounds)
         keep_with_reason()
       }
 
@@ -70,9 +41,7 @@ view ApprovalScreen(id: Text) at "/runs/{id}/approve" in Shell {
   }
 
   fn leave() {
-    run_id = id
-    @ended_readings[id] = @reading
-    @readings.change(all => _ = all.swap_remove(run_id))
+    @has_read.finish()
     router.return_to("/runs/{id}")
   }
 

@@ -47,8 +47,6 @@ hgroup, dialog h2, td.wrap { overflow-wrap: anywhere }
 .one-form form > .primary { width: 100%; min-height: 3rem; font-size: 1.05rem }
 .unsent { display: contents }
 .unsent button + button { margin-inline-start: 0.5rem }
-/* The buttons in a field's message are "Keep mine" and "Use theirs". */
-form:not(:has(.drop-fields .field-error button)) .theirs:not(.is-news) { display: none }
 .form-dialog { width: 36rem }
 .form-dialog > h2 { padding-block-end: 1rem; margin-block: 0 }
 .form-dialog footer > .aside { margin-inline-end: auto }

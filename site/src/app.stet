@@ -4,6 +4,7 @@ import site
 import ./layout { Layout }
 import ./account_screen
 import ./approval_screen
+import ./drop_fields { unadded_drop }
 import ./fleet_screen
 import ./new_review_screen
 import ./people_screen
@@ -16,6 +17,11 @@ import ./runs_screen
 import ./welcome { Refusal, Welcome }
 import ./yard_screen
 import ./yards_screen
+import ../../src/runs
+
+// No form saves a run while "Add a drop" holds a drop that hasn't been added.
+claim before Server.runs.add(_) { unadded_drop.check_is_blank returned _ }
+claim before Server.runs.update(_, _) { unadded_drop.check_is_blank returned _ }
 
 const config = site.Config {}
 

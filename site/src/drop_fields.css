@@ -4,3 +4,7 @@ fieldset { display: grid; grid-template-columns: minmax(0, 1fr); gap: 0.5rem; mi
 .planned > select, .planned > button { flex: none }
 .planned > select { width: auto }
 .yard { overflow-wrap: anywhere }
+
+/* Code can't tell when the form is asking whose drops to keep, but its message then has buttons. */
+.theirs { display: none }
+.theirs.is-news, .drop-fields:has(:global(.field-error button)) ~ .theirs { display: flex }

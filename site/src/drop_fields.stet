@@ -14,7 +14,7 @@ import ./yard_search { yards_to_offer }
 // rows apart on the screen, even if a yard comes twice.
 data Row { id: Text, position: Size, name: Text }
 
-pub fn yard_name(listed: [Yard], id: Str) -> Text {
+fn yard_name(listed: [Yard], id: Str) -> Text {
   listed.first_where(yard => yard.id == id)?.details.name else "A yard that's been removed"
 }
 
@@ -30,7 +30,8 @@ fn as_rows(yard_ids: [Text], listed: [Yard]) -> List<Row> {
 }
 
 // What's typed in "Add a drop". A plan's draft has no place for it, so the tab keeps it under the
-// form's name.
+// form's name. This uses Storage and not a slot, since every run has a key of its own, and a slot
+// couldn't remove that once the field is blank.
 pub helper unadded_drop(form_name: Str) {
   pub var typed = Storage.get(:session, "unadded/{form_name}") else ""
 
@@ -124,4 +125,16 @@ pub view DropFields(edit drops: Draft<Drops>, unadded: unadded_drop, listed: [Ya
       <p class="muted">"A run can't have more than {most_drops} drops."</p>
     }
   </fieldset>
+}
+
+// The form asks whose drops to keep, but doesn't show the other person's. Put this after
+// DropFields, and drop_fields.css shows it while the form is asking, or sooner if they're news.
+pub view TheirDrops(saved: Drops, entered: Drops?, listed: [Yard]) {
+  var as_opened = saved
+  live is_news = saved != @as_opened and saved != entered
+  live in_words = saved.map(drop => "{yard_name(listed, drop.yard_id)} {drop.light.phrase()}")
+
+  <p class="alert warning written theirs" class.is-news={@is_news}>
+    "Someone else has saved these drops: {@in_words.join(", ")}."
+  </p>
 }

@@ -1,13 +1,15 @@
-// Where the office plans a run, or edits one.
+// Where the office plans a run, or edits one. Each screen has its own <form>, since one for both
+// would need a draft of an optional, and couldn't open the drafts that are on people's devices.
+// A claim in app.stet sees that neither forgets to check for an unadded drop.
 import drafts
 import editing { Draft }
 import router
 import ../../share/plan { Plan }
-import ../../src/account
+import ../../src/account { Me }
 import ../../src/fleet { Tanker }
 import ../../src/runs { Driver }
-import ../../src/yards { Yard }
-import ./drop_fields { DropFields, unadded_drop, yard_name }
+import ../../src/yards
+import ./drop_fields { DropFields, TheirDrops, unadded_drop }
 import ./fleet_views { TankerChips }
 import ./layout { Field, Shell }
 
@@ -20,44 +22,23 @@ view NewRunScreen() at "/runs/new" in Shell {
   live unadded = unadded_drop("new")
 
   <title>"Plan a run"</title>
-  <div class="stack one-form">
-    <h1>"Plan a run"</h1>
-    if @me.may.has(:plan_runs) {
-      <form
-        edits={edit @draft}
-        key={1}
-        on.submit={
-          @unadded.check_is_blank()
-          id = await Server.runs.add(form)
-          form.reset()
-          router.replace("/runs/{id}")
-        }
-      >
-        <div class="unsent"><drafts.Autosave name="run"/></div>
-        <PlanFields
-          plan={edit @draft}
-          unadded={@unadded}
-          listed={@listed}
-          tankers={@tankers}
-          drivers={@drivers}
-        />
-        <footer>
-          <button
-            type="button"
-            on.click={
-              form.reset()
-              router.push("/runs")
-            }
-          >
-            "Cancel"
-          </button>
-          <button class="primary">"Save run"</button>
-        </footer>
-      </form>
-    } else {
-      <OnlyForPlanners/>
-    }
-  </div>
+  <ForPlanners me={@me} heading="Plan a run">
+    <form
+      edits={edit @draft}
+      key={1}
+      on.submit={
+        @unadded.check_is_blank()
+        id = await Server.runs.add(form)
+        form.reset()
+        router.replace("/runs/{id}")
+      }
+    >
+      <div class="unsent"><drafts.Autosave name="run"/></div>
+      <PlanFields plan={edit @draft} tankers={@tankers} drivers={@drivers}/>
+      <DropFields drops={edit @draft.drops} unadded={@unadded} listed={@listed}/>
+      <Buttons on.cancel={router.push("/runs")}/>
+    </form>
+  </ForPlanners>
 }
 
 view EditRunScreen(id: Text) at "/runs/{id}/edit" in Shell {
@@ -68,54 +49,32 @@ view EditRunScreen(id: Text) at "/runs/{id}/edit" in Shell {
   live drivers = await Server.runs.drivers()
   var draft = Draft.of(@run.plan)
   live unadded = unadded_drop(id)
-  var first_drops = @run.plan.drops
 
   <title>"Edit {@run.plan.name}"</title>
+  <ForPlanners me={@me} heading="Edit this run">
+    <form
+      edits={edit @draft}
+      key={id}
+      on.submit={
+        @unadded.check_is_blank()
+        await Server.runs.update(id, form)
+        router.return_to("/runs/{id}")
+      }
+    >
+      <div class="unsent"><drafts.Autosave name="run"/></div>
+      <PlanFields plan={edit @draft} tankers={@tankers} drivers={@drivers}/>
+      <DropFields drops={edit @draft.drops} unadded={@unadded} listed={@listed}/>
+      <TheirDrops saved={@run.plan.drops} entered={@draft.drops.value()} listed={@listed}/>
+      <p class="muted">"Changing its length or drops makes it \"Not approved\"."</p>
+      <Buttons on.cancel={router.return_to("/runs/{id}")}/>
+    </form>
+  </ForPlanners>
+}
+
+view ForPlanners(me: Me, heading: Str, children: view()) {
   <div class="stack one-form">
-    <h1>"Edit this run"</h1>
-    if @me.may.has(:plan_runs) {
-      <form
-        edits={edit @draft}
-        key={id}
-        on.submit={
-          @unadded.check_is_blank()
-          await Server.runs.update(id, form)
-          router.return_to("/runs/{id}")
-        }
-      >
-        <div class="unsent"><drafts.Autosave name="run"/></div>
-        <PlanFields
-          plan={edit @draft}
-          unadded={@unadded}
-          listed={@listed}
-          tankers={@tankers}
-          drivers={@drivers}
-        />
-        // The form asks whose drops to keep, but doesn't show the other person's. Only it knows
-        // when it's asking, so style.css shows these then, and also if they've changed on this
-        // screen.
-        theirs = @run.plan.drops.map(it => "{yard_name(@listed, it.yard_id)} {it.light.phrase()}")
-        is_news = @run.plan.drops != @first_drops and @run.plan.drops != @draft.drops.value()
-        <p class="alert warning written theirs" class.is-news={is_news}>
-          "Someone else has saved these drops: {theirs.join(", ")}."
-        </p>
-        <p class="muted">"Changing its length or drops makes it \"Not approved\"."</p>
-        <footer>
-          <button
-            type="button"
-            on.click={
-              form.reset()
-              router.return_to("/runs/{id}")
-            }
-          >
-            "Cancel"
-          </button>
-          <button class="primary">"Save run"</button>
-        </footer>
-      </form>
-    } else {
-      <OnlyForPlanners/>
-    }
+    <h1>{heading}</h1>
+    if me.may.has(:plan_runs) { children() } else { <OnlyForPlanners/> }
   </div>
 }
 
@@ -123,13 +82,23 @@ pub view OnlyForPlanners() {
   <p class="empty">"Only dispatchers and admins can plan or edit a run."</p>
 }
 
-view PlanFields(
-  edit plan: Draft<Plan>,
-  unadded: unadded_drop,
-  listed: [Yard],
-  tankers: [Tanker],
-  drivers: [Driver],
-) {
+view Buttons(on.cancel) {
+  <footer>
+    <button
+      type="button"
+      on.click={
+        form.reset()
+        on.cancel()
+      }
+    >
+      "Cancel"
+    </button>
+    <button class="primary">"Save run"</button>
+  </footer>
+}
+
+// All but its drops.
+view PlanFields(edit plan: Draft<Plan>, tankers: [Tanker], drivers: [Driver]) {
   <Field label="Name" value={edit @plan.name} required autocomplete="off"/>
   <Field
     label="Date"
@@ -166,5 +135,4 @@ view PlanFields(
       }
     </select>
   </label>
-  <DropFields drops={edit @plan.drops} unadded={unadded} listed={listed}/>
 }

@@ -86,6 +86,7 @@ A visitor sees only the forms for signing in and joining. Whoever joins by thems
 ### People
 
 - Two people may have the same name.
+- Admins can demote or disable each other.
 - An invitation outlasts its sender's account, and can be withdrawn.
 - A driver's reviews still count, and an approver's approvals still stand, after their account is disabled or given another role.
 
